@@ -1,0 +1,3 @@
+# Polite Crawler Territories
+
+An HTTP service that divides websites among a search company's crawlers. SPEC.md describes it.

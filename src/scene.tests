@@ -1,0 +1,18 @@
+// Helpers for the tests that run the real server on a simulated network, disk and clock.
+import json
+import server/scenarios { Reply, TestClient, as_user }
+import ./main
+
+const operator_token = "an-operator-token-for-tests"
+
+pub fn with_server(scene: fn()) {
+  scenarios.run(main.main, settings: ["OPERATOR_TOKENS=ops:{operator_token}"], scene)
+}
+
+pub fn operator() -> TestClient {
+  as_user("ops").with_header("authorization", "Bearer {operator_token}")
+}
+
+pub fn register(name: Str) -> Reply {
+  operator().post("/crawlers", json.object().put("name", name).finish())
+}
