@@ -1,12 +1,41 @@
 // Who is calling, and what they may do.
+import codec
+import error
 import server/auth
 import server/config
-import server/http
+import server/http { SignedIn }
+import server/verbs
+import ./state { database }
 
+// These roles aren't ranks. An operator can't act as a crawler.
+const crawler_role = 1
 pub const operator_role = 2
+
+// This keeps a crawler's id apart from the ids of other callers.
+const crawler_prefix = "crawler:"
+
+pub fn sign_in(operators: config.Tokens, request: http.SignInRequest) -> auth.SignIn<Text> {
+  if auth.verify_token(request.bearer(), operators) is some(proof) {
+    return auth.by_proof(proof, operator_role)
+  }
+
+  auth.by_hash(request.bearer(), hash => {
+    (name, _) =
+      database.state().crawlers.find(it => it.key_hash, codec.hex(hash)) else return :unknown
+    :found("{crawler_prefix}{name}", crawler_role)
+  })
+}
 
 pub type Operator = http.Staff<Text>
 
-pub fn sign_in(operators: config.Tokens, request: http.SignInRequest) -> auth.SignIn<Text> {
-  auth.by_proof(auth.verify_token(request.bearer(), operators), operator_role)
+pub check AsCrawler { pub readonly caller: SignedIn<Text>, pub readonly name: Text }
+
+pub AsCrawler is verbs.Caller<Text> {
+  checks = ["crawler"]
+
+  fn admit(take by: SignedIn<Text>, _given: (), edit _tx: verbs.NoDatabase) -> AsCrawler {
+    if by.role != crawler_role { fail error.forbidden(code: "crawlers_only") }
+    name: Text = by.id.strip_prefix(crawler_prefix) else panic("sign_in adds the prefix")
+    AsCrawler { caller: by, name }
+  }
 }

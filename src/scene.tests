@@ -16,3 +16,7 @@ pub fn operator() -> TestClient {
 pub fn register(name: Str) -> Reply {
   operator().post("/crawlers", json.object().put("name", name).finish())
 }
+
+pub fn new_crawler(name: Str) -> TestClient {
+  as_user(name).with_header("authorization", "Bearer {register(name).text_at("key")}")
+}
