@@ -1,0 +1,75 @@
+// How fast a group may be visited. The limit halves at each sign of trouble, and then creeps back.
+import server/store
+
+pub const max_limit = 600
+const starting_limit = 60
+const wait_after_trouble = 10m
+const wait_between_raises = 1m
+const slow_response = 2s
+
+// These count visits in a minute. A limit is never 0, since only visits can show a recovery.
+pub type Rate = Int where 0 <= it <= max_limit
+pub type Limit = Int where 1 <= it <= max_limit
+
+pub type Pace {
+  pub readonly limit: Limit,
+  // What the latest instruction added up to. Owners' ceilings can keep it far below the limit.
+  pub readonly in_use: Rate,
+  // The limit doesn't rise before this.
+  pub readonly steady_until: Moment,
+}
+
+pub Pace is store.Row
+
+pub fn Pace.new(now: Moment) -> Pace {
+  Pace { limit: starting_limit, in_use: 0, steady_until: now + wait_between_raises }
+}
+
+pub type Outcome = healthy | trouble
+
+// Returns none if the crawler made no visit.
+pub fn outcome_of(is_refused: Bool, response_time: Duration?) -> Outcome? {
+  if is_refused { return :trouble }
+  if (try response_time) >= slow_response { :trouble } else { :healthy }
+}
+
+pub fn Pace.note_use(edit self, total: Rate) { @in_use = total }
+
+// This halves the rate that was really in use, since halving an unused limit would slow nothing.
+pub fn Pace.slow_down(edit self, now: Moment) {
+  claim @limit == 1 or 2 * @limit <= old @limit
+  claim if old @in_use > 0 { @limit == 1 or 2 * @limit <= old @in_use }
+  claim @steady_until >= now + 10m and @steady_until >= old @steady_until
+
+  troubling_rate = if @in_use == 0 { @limit } else { min(@limit, @in_use) }
+  @limit = max(troubling_rate / 2, 1)
+  @steady_until = max(@steady_until, now + wait_after_trouble)
+}
+
+// A healthy visit says nothing about a limit that wasn't reached, so that one stays as it is.
+pub fn Pace.recover(edit self, now: Moment) {
+  claim if now >= old @steady_until and old @in_use >= old @limit and old @limit < 600 {
+    @limit == old @limit + 1 and @steady_until == now + 1m
+  } else {
+    self == old self
+  }
+
+  if now < @steady_until or @in_use < @limit or @limit == max_limit { return }
+  @limit += 1
+  @steady_until = now + wait_between_raises
+}
+
+pub spec fn Pace.is_no_faster_than(self, other: Pace) -> Bool {
+  @limit <= other.limit and @steady_until >= other.steady_until
+}
+
+pub fn slower_of(a: Pace, b: Pace) -> Pace {
+  claim result.is_no_faster_than(a) and result.is_no_faster_than(b)
+  claim result.limit == a.limit or result.limit == b.limit
+
+  Pace {
+    limit: min(a.limit, b.limit),
+    in_use: max(a.in_use, b.in_use),
+    steady_until: max(a.steady_until, b.steady_until),
+  }
+}
