@@ -59,7 +59,7 @@ pub fn Pace.recover(edit self, now: Moment) {
   @steady_until = now + wait_between_raises
 }
 
-pub spec fn Pace.is_no_faster_than(self, other: Pace) -> Bool {
+pub fn Pace.is_no_faster_than(self, other: Pace) -> Bool {
   @limit <= other.limit and @steady_until >= other.steady_until
 }
 

@@ -1,0 +1,88 @@
+// A group of sites that share servers: who crawls it, how fast, and what that crawler was told.
+import server/store
+import ./pace { Outcome, Pace, slower_of }
+import ./shares { Allowance, Share, divide }
+
+// Rates count visits in a minute, so a share is also all the visits that one instruction allows.
+pub const instruction_time = 1m
+
+pub type Group {
+  pub readonly crawler: Text,
+  pub readonly pace: Pace,
+  // The rates of the instruction that ends at `busy_until`. There are none if it was withdrawn.
+  pub readonly shares: List<Share>,
+  // Until this time, some crawler may be following an instruction, even one that was withdrawn.
+  pub readonly busy_until: Moment,
+  // The next instruction starts after this site, so that sites take turns when visits are scarce.
+  pub readonly last_served: Text,
+}
+  claim @shares.sum(share => share.visits) <= @pace.limit
+
+pub Group is store.Row
+
+pub fn Group.new(crawler: Str, now: Moment) -> Group {
+  Group { crawler, pace: Pace(now), shares: [], busy_until: now, last_served: "" }
+}
+
+pub fn Group.is_busy(self, now: Moment) -> Bool { now < @busy_until }
+
+pub fn Group.instruction_start(self) -> Moment { @busy_until - instruction_time }
+
+pub fn Group.shares_in_force(self, now: Moment) -> List<Share> {
+  if @is_busy(now) { @shares } else { [] }
+}
+
+// Returns whether this group has all of the other's slowdown, and waits out its instructions.
+pub fn Group.is_as_gentle_as(self, other: Group) -> Bool {
+  @pace.is_no_faster_than(other.pace) and @busy_until >= other.busy_until
+}
+
+// Starts a new instruction, unless the last one isn't over or there's no site to visit.
+pub fn Group.instruct(edit self, allowances: [Allowance], now: Moment) {
+  claim @crawler == old @crawler and @is_as_gentle_as(old self)
+  claim if now < old @busy_until or allowances.is_empty() {
+    self == old self
+  } else {
+    @busy_until == now + 1m and @shares.size == allowances.size and every i in 0..@shares.size {
+      @shares[i].site == allowances[i].site and @shares[i].visits <= allowances[i].ceiling
+    }
+  }
+
+  if @is_busy(now) { return }
+  last = allowances.last() else return
+  @shares = divide(@pace.limit, allowances)
+  @pace.note_use(@shares.sum(share => Int(share.visits)))
+  @busy_until = now + instruction_time
+  @last_served = last.site
+}
+
+pub fn Group.learn(edit self, outcome: Outcome, now: Moment) {
+  claim @crawler == old @crawler and @busy_until == old @busy_until
+
+  match outcome {
+    :healthy => @pace.recover(now)
+    :trouble => {
+      @shares = []
+      @pace.slow_down(now)
+    }
+  }
+}
+
+pub fn Group.move_to(edit self, crawler: Str) {
+  claim @crawler == crawler and @pace == old @pace and @busy_until == old @busy_until
+  claim if crawler != old @crawler { @shares.is_empty() }
+
+  if crawler != @crawler { @shares = [] }
+  @crawler = crawler
+}
+
+// Takes on the slowdown and the wait of a group that merges into this one.
+pub fn Group.absorb(edit self, other: Group, now: Moment) {
+  claim @is_as_gentle_as(old self) and @is_as_gentle_as(other)
+  claim @crawler == old @crawler
+
+  // Our instruction only stands if it still fits, and has the servers to itself.
+  if other.pace.limit < @pace.limit or other.is_busy(now) or not @is_busy(now) { @shares = [] }
+  @pace = slower_of(@pace, other.pace)
+  @busy_until = max(@busy_until, other.busy_until)
+}

@@ -1,0 +1,40 @@
+const noon = Moment.from_seconds(1_800_014_400)
+
+fn Group.instruct_for(edit self, site: Str, now: Moment) {
+  @instruct([Allowance { site, ceiling: 600 }], now)
+}
+
+fn Group.visits_at(self, now: Moment) -> Int {
+  @shares_in_force(now).sum(share => Int(share.visits))
+}
+
+test "an instruction lasts a minute, and isn't replaced in that time" {
+  var group = Group("east", noon)
+  group.instruct_for("a.example", noon)
+  group.instruct_for("b.example", noon + 59s)
+  expect group.shares_in_force(noon + 59s) == [Share { site: "a.example", visits: 60 }]
+  expect group.visits_at(noon + 1m) == 0
+}
+
+test "a new crawler waits for the old instruction, and then goes at the slower pace" {
+  var group = Group("east", noon)
+  group.learn(:trouble, noon)
+  group.instruct_for("a.example", noon)
+  group.move_to("west")
+  group.instruct_for("a.example", noon + 59s)
+  expect group.visits_at(noon + 59s) == 0
+  group.instruct_for("a.example", noon + 1m)
+  expect group.visits_at(noon + 1m) == 30
+}
+
+test "a merge withdraws the instruction if the other group has one too" {
+  var group = Group("east", noon), other = Group("west", noon)
+  group.instruct_for("a.example", noon + 10s)
+  group.absorb(other, noon + 20s)
+  expect group.visits_at(noon + 20s) == 60
+
+  other.instruct_for("b.example", noon)
+  group.absorb(other, noon + 20s)
+  expect group.visits_at(noon + 20s) == 0
+  expect group.busy_until == noon + 70s
+}
