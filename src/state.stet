@@ -1,7 +1,10 @@
-// The stored data, and the rules that every change to it has to follow.
+// The stored data, and how to look things up in it.
 import error
 import server/saved_state { Tx }
 import server/store
+import ./group { Group }
+import ./rules { enforce }
+import ./site { Site }
 
 const name_letters = ascii_set_where(c => c is 'a'..='z' | '0'..='9' | '-')
 
@@ -22,8 +25,32 @@ pub CrawlerIndexes is store.Indexes<Text, Crawler> {
   }
 }
 
+pub data SiteIndexes {
+  group: store.Index<Text>,
+  server: store.Index<Text>,
+  server_and_group: store.Index<(Text, Text)>,
+}
+
+pub SiteIndexes is store.Indexes<Text, Site> {
+  fn add_keys(edit self, _name: Text, site: Site) {
+    @group.add(site.group)
+    for server in site.servers {
+      @server.add(server)
+      @server_and_group.add((server, site.group))
+    }
+  }
+}
+
+pub data GroupIndexes { crawler: store.Index<Text> }
+
+pub GroupIndexes is store.Indexes<Text, Group> {
+  fn add_keys(edit self, _id: Text, group: Group) { @crawler.add(group.crawler) }
+}
+
 pub type State {
   pub crawlers: store.Table<Text, Crawler, store.InMemory, CrawlerIndexes> = store.Table(),
+  pub sites: store.Table<Text, Site, store.InMemory, SiteIndexes> = store.Table(),
+  pub groups: store.Table<Text, Group, store.InMemory, GroupIndexes> = store.Table(),
 }
 
 pub State is store.Tables
@@ -37,8 +64,31 @@ pub State is saved_state.Stored {
     if @crawlers.find(it => it.key_hash, hash) is none { fail error.new(401, code: "key_revoked") }
   }
 
-  fn rules(_before: State, after: State, edit _tx: Tx) {
-    // A new table won't compile until it's listed here. Give it a rule, or write `name: _`.
-    State { crawlers: _ } = after
-  }
+  fn rules(before: State, after: State, edit tx: Tx) { enforce(before, after, edit tx) }
+}
+
+pub fn State.site(self, name: Str) -> Site { @sites.get(name) else panic("the site is stored") }
+
+pub fn State.group(self, id: Str) -> Group { @groups.get(id) else panic("the group is stored") }
+
+pub fn State.group_of(self, site: Str) -> Group { @group(@site(site).group) }
+
+pub fn State.edit_group(edit self, id: Str, change: fn(edit Group)) {
+  if not @groups.update(id, change) { panic("the group is stored") }
+}
+
+pub fn State.site_count(self, group_id: Str) -> Int { @sites.count_by(it => it.group, group_id) }
+
+pub fn State.group_count(self, crawler: Str) -> Int { @groups.count_by(it => it.crawler, crawler) }
+
+pub fn State.first_site_on(self, server: Str) -> Text? {
+  @sites.all_with_key(it => it.server, server).limit(1).keys().first()
+}
+
+// Returns the id of the group whose sites are on this server, if any are.
+pub fn State.group_on(self, server: Str) -> Text? { @site(try @first_site_on(server)).group }
+
+pub fn State.least_busy_crawler(self) -> Text? {
+  active = @crawlers.all_by(it => it.key_hash).keys()
+  active.min_by(name => (@group_count(name), name[..]))
 }

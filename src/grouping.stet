@@ -1,0 +1,50 @@
+// Keeps the sites that share servers in one group.
+import server/saved_state { Tx }
+import ./group { Group }
+import ./site { Site }
+import ./state { State }
+
+// Records that the site is on these servers.
+pub fn place(edit state: State, edit tx: Tx, name: Str, servers: List<Text>) {
+  if state.sites.has(name) { return }
+  join(edit state, edit tx, name, servers)
+}
+
+// Puts the site on the servers, and merges all the groups that it connects.
+fn join(edit state: State, edit tx: Tx, name: Str, servers: List<Text>) {
+  var ids = List<Text>()
+  for server in servers {
+    if state.group_on(server) is some(id) { ids.push_unique(id) }
+  }
+
+  // The largest group keeps its id and its crawler, so that the fewest sites have to change.
+  kept_id = ids.max_by(id => state.site_count(id)) else start_group(edit state, edit tx)
+  var kept = state.group(kept_id)
+  for server in servers {
+    // A pace that was learned on other servers says nothing about what a new one can take.
+    if state.group_on(server) is none { kept.absorb(Group(kept.crawler, tx.now), tx.now) }
+  }
+
+  for id in ids {
+    if id == kept_id { continue }
+    kept.absorb(state.group(id), tx.now)
+    move_sites(edit state, state.sites.all_with_key(it => it.group, id).keys(), kept_id)
+    state.groups.remove(id)
+  }
+
+  state.groups.put(kept_id, kept)
+  state.sites.put(name, Site { group: kept_id, servers })
+}
+
+fn start_group(edit state: State, edit tx: Tx) -> Text {
+  crawler = state.least_busy_crawler() else panic("the crawler that's reporting is active")
+  id = tx.new_id()
+  state.groups.insert(id, Group(crawler, tx.now))
+  id
+}
+
+fn move_sites(edit state: State, names: [Text], group_id: Str) {
+  for name in names {
+    state.sites.put(name, Site { ..state.site(name), group: group_id })
+  }
+}

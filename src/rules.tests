@@ -1,0 +1,21 @@
+// These break each rule on purpose. No route does, so nothing else would notice a weakened rule.
+import ./world { World }
+
+// Returns the rule that a change breaks, where the sites a and b are on the servers 1 and 2.
+fn broken_by(change: fn(edit State)) -> Text? {
+  var world = World()
+  world.place("a", "1")
+  world.place("b", "2")
+  world.try_change("crawler:east", (state, _) => change(edit state))
+}
+
+test "a site can't join a server without joining its group" {
+  expect broken_by(state => _ = state.sites.update("a", site => site.servers.push("2")))
+    == "sites that share a server are in one group"
+}
+
+test "a site can't lose its group" {
+  rule = "every site is in a group"
+  expect broken_by(state => state.groups.remove(state.site("a").group)) == rule
+  expect broken_by(state => _ = state.sites.update("a", site => { site.group = "gone" })) == rule
+}

@@ -1,0 +1,36 @@
+// A website, and the servers that it's on.
+import addr { Addr }
+
+const label_letters = ascii_set_where(c => c is 'a'..='z' | '0'..='9' | '-' | '_')
+
+// A site has one spelling, so that no other can get around what its owner asked for.
+pub type SiteName = Text
+  where is_site_name(it), "must be a lower-case domain name, with no dot at the end"
+
+fn is_site_name(name: Str) -> Bool {
+  (_, some(last_label)) = name.cut_last('.') else return false
+  name.size <= 253
+    and last_label.get(0) is some('a'..='z')  // This rules out IP addresses.
+    and name.split('.').all(label => is_label(label))
+}
+
+fn is_label(label: Str) -> Bool {
+  1 <= label.size <= 63 and label.skip(0, label_letters) == label.size
+}
+
+// A site whose name no longer resolves has no servers.
+pub data Site { group: Text, servers: List<Text> }
+
+// Returns the names of the servers at these addresses, sorted and without repeats.
+pub fn servers_at(addresses: [Addr]) -> List<Text> {
+  var servers = addresses.map(address => server_at(address)).sorted()
+  servers.dedup()
+  servers
+}
+
+fn server_at(address: Addr) -> Text {
+  match address.destination() {
+    :v4(host) => "{Addr.v4(host)}"
+    :v6(network, _) => "{Addr.v6(network, 0)}/64"
+  }
+}

@@ -1,0 +1,41 @@
+// Helpers for the tests that work on a State, with no server.
+import server/saved_state { Tx }
+import ./grouping
+import ./state { Crawler, State }
+
+pub const noon = Moment.from_seconds(1_800_014_400)
+
+pub data World { state: State, now: Moment }
+
+pub fn World.new() -> World {
+  var state = State {}
+  for name in ["east", "west"] { state.crawlers.put(name, Crawler { key_hash: name }) }
+  World { state, now: noon }
+}
+
+// Makes a change as the store would. If it breaks a rule, this returns the rule and saves nothing.
+pub fn World.try_change(edit self, user_id: Str, change: fn(edit State, edit Tx)) -> Text? {
+  @now += 1ms  // Two fake changes at one moment would make the same ids.
+  var after = copy @state, tx = saved_state.fake_tx(user_id, @now)
+  change(edit after, edit tx)
+  saved_state.run_rules(@state, after, edit tx)
+  if tx.broken_rule is some(rule) { return "{rule.text()}" }
+  @state = after
+  none
+}
+
+pub fn World.change(edit self, change: fn(edit State, edit Tx)) {
+  expect @try_change("crawler:east", change) == none
+}
+
+// `servers` has their names, with spaces between them.
+pub fn World.place(edit self, site: Str, servers: Str) {
+  names: List<Text> = servers.words().map(word => copy word)
+  @change((state, tx) => grouping.place(edit state, edit tx, site, names))
+}
+
+// Returns the sites of each group, as in "a b, c".
+pub fn World.groups(self) -> Text {
+  ids = @state.groups.all().keys()
+  ids.map(id => @state.sites.all_with_key(it => it.group, id).keys().join(" ")).sorted().join(", ")
+}
