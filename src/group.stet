@@ -56,13 +56,20 @@ pub fn Group.instruct(edit self, allowances: [Allowance], now: Moment) {
   @last_served = last.site
 }
 
+// The crawler may not hear of this, so the group stays busy until the instruction would have ended.
+pub fn Group.withdraw(edit self) {
+  claim @shares.is_empty() and @is_as_gentle_as(old self)
+
+  @shares = []
+}
+
 pub fn Group.learn(edit self, outcome: Outcome, now: Moment) {
   claim @crawler == old @crawler and @busy_until == old @busy_until
 
   match outcome {
     :healthy => @pace.recover(now)
     :trouble => {
-      @shares = []
+      @withdraw()
       @pace.slow_down(now)
     }
   }
@@ -72,7 +79,7 @@ pub fn Group.move_to(edit self, crawler: Str) {
   claim @crawler == crawler and @pace == old @pace and @busy_until == old @busy_until
   claim if crawler != old @crawler { @shares.is_empty() }
 
-  if crawler != @crawler { @shares = [] }
+  if crawler != @crawler { @withdraw() }
   @crawler = crawler
 }
 
@@ -82,7 +89,7 @@ pub fn Group.absorb(edit self, other: Group, now: Moment) {
   claim @crawler == old @crawler
 
   // Our instruction only stands if it still fits, and has the servers to itself.
-  if other.pace.limit < @pace.limit or other.is_busy(now) or not @is_busy(now) { @shares = [] }
+  if other.pace.limit < @pace.limit or other.is_busy(now) or not @is_busy(now) { @withdraw() }
   @pace = slower_of(@pace, other.pace)
   @busy_until = max(@busy_until, other.busy_until)
 }

@@ -1,18 +1,43 @@
 // Keeps the sites that share servers in one group.
 import server/saved_state { Tx }
 import ./group { Group }
+import ./parts { smaller_parts }
 import ./site { Site }
 import ./state { State }
 
-// Records that the site is on these servers.
+// Records that the site is on these servers, and no longer on any others.
 pub fn place(edit state: State, edit tx: Tx, name: Str, servers: List<Text>) {
-  if state.sites.has(name) { return }
+  if state.sites.get(name) is some(site) {
+    if site.servers == servers { return }
+
+    // This comes first, so that the sites left behind never merge with those on the new servers.
+    leave(edit state, edit tx, name, site.servers.filter(server => not servers.has(server)))
+  }
+
   join(edit state, edit tx, name, servers)
+}
+
+// Takes the site off the servers, and splits its group if it was what held that together.
+fn leave(edit state: State, edit tx: Tx, name: Str, left_servers: [Text]) {
+  var site = state.site(name)
+  site.servers.retain(server => not left_servers.has(server))
+  state.sites.put(name, site)
+
+  var starts = left_servers.filter_map(server => state.first_site_on(server))
+  starts.push(name)
+  for part in smaller_parts(state, starts) {
+    // Each part starts as a copy of the group, and so has its crawler, its pace and its wait.
+    state.edit_group(site.group, group => group.withdraw())
+    id = tx.new_id()
+    state.groups.insert(id, state.group(site.group))
+    move_sites(edit state, part, id)
+  }
 }
 
 // Puts the site on the servers, and merges all the groups that it connects.
 fn join(edit state: State, edit tx: Tx, name: Str, servers: List<Text>) {
   var ids = List<Text>()
+  if state.sites.get(name) is some(site) { ids.push(site.group) }
   for server in servers {
     if state.group_on(server) is some(id) { ids.push_unique(id) }
   }

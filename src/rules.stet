@@ -22,4 +22,12 @@ pub fn enforce(before: State, after: State, edit tx: Tx) {
   groups_exist = sites.all_new_values(before.sites, site => site.group, id => groups.has(id))
     and groups.all_changes(before.groups, (id, _, _) => groups.has(id) or after.site_count(id) == 0)
   tx.guard_rule("every site is in a group", groups_exist)
+  if not groups_exist { return }  // The other rules rely on this one.
+
+  keeps_slowdown = sites.all_changes(before.sites, (name, old_site, new_site) => {
+    old_site is none
+      or new_site is not none and after.group_of(name).is_as_gentle_as(before.group_of(name))
+  })
+
+  tx.guard_rule("a site keeps its slowdown and its wait wherever it goes", keeps_slowdown)
 }

@@ -1,4 +1,5 @@
 // These break each rule on purpose. No route does, so nothing else would notice a weakened rule.
+import ./group { Group }
 import ./world { World }
 
 // Returns the rule that a change breaks, where the sites a and b are on the servers 1 and 2.
@@ -18,4 +19,16 @@ test "a site can't lose its group" {
   rule = "every site is in a group"
   expect broken_by(state => state.groups.remove(state.site("a").group)) == rule
   expect broken_by(state => _ = state.sites.update("a", site => { site.group = "gone" })) == rule
+}
+
+test "a site can't shed its slowdown by changing groups" {
+  var world = World()
+  world.place("a", "1")
+  world.trouble("a")
+  broken = world.try_change("crawler:east", (state, tx) => {
+    state.groups.insert("fresh", Group("east", tx.now))
+    _ = state.sites.update("a", site => { site.group = "fresh" })
+  })
+
+  expect broken == "a site keeps its slowdown and its wait wherever it goes"
 }

@@ -34,6 +34,12 @@ pub fn World.place(edit self, site: Str, servers: Str) {
   @change((state, tx) => grouping.place(edit state, edit tx, site, names))
 }
 
+pub fn World.trouble(edit self, site: Str) {
+  @change((state, tx) => {
+    state.edit_group(state.site(site).group, group => group.learn(:trouble, tx.now))
+  })
+}
+
 // Returns the sites of each group, as in "a b, c".
 pub fn World.groups(self) -> Text {
   ids = @state.groups.all().keys()
