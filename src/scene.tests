@@ -20,3 +20,13 @@ pub fn register(name: Str) -> Reply {
 pub fn new_crawler(name: Str) -> TestClient {
   as_user(name).with_header("authorization", "Bearer {register(name).text_at("key")}")
 }
+
+// Reports the site's addresses, and returns the id of its group.
+pub fn locate(crawler: TestClient, site: Str, addresses: List<Text>) -> Text {
+  body = json.object().put("site", site).put("addresses", addresses).finish()
+  crawler.post("/reports", body).text_at("group")
+}
+
+pub fn report_refusal(crawler: TestClient, site: Str) -> Reply {
+  crawler.post("/reports", json.object().put("site", site).put("refused", true).finish())
+}

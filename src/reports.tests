@@ -1,0 +1,34 @@
+import server/scenarios { kill, start }
+import ./scene { locate, new_crawler, operator, report_refusal, with_server }
+
+with scenarios
+
+test "trouble at one site slows all that share its server, and that outlasts a crash" {
+  with_server(() => {
+    (east, west) = (new_crawler("east"), new_crawler("west"))
+    group = locate(east, "a.example", ["192.0.2.1"])
+    expect locate(west, "b.example", ["::ffff:192.0.2.1"]) == group
+    expect locate(east, "c.example", ["192.0.2.2"]) != group
+
+    expect east.post("/reports", `{"site":"a.example","response_ms":1999}`).int_at("limit") == 60
+    expect east.post("/reports", `{"site":"a.example","response_ms":2000}`).int_at("limit") == 30
+    expect report_refusal(west, "a.example").int_at("limit") == 15
+
+    kill()
+    start([])
+    expect operator().get("/sites/b.example").int_at("limit") == 15
+    expect operator().get("/sites/c.example").int_at("limit") == 60
+  })
+}
+
+test "a report is refused unless it's from a crawler and makes sense" {
+  with_server(() => {
+    east = new_crawler("east")
+    expect report_refusal(operator(), "a.example").status() == 403
+    expect report_refusal(east, "a.example").status() == 409
+    expect east.post("/reports", `{"site":"A.example","addresses":[]}`).status() == 400
+    expect east.post("/reports", `{"site":"a.example","addresses":["192.0.2"]}`).status() == 400
+    expect east.post("/reports", `{"site":"a.example","response_ms":-1}`).status() == 400
+    expect operator().get("/groups").int_at("items.size") == 0
+  })
+}

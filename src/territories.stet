@@ -1,0 +1,69 @@
+// The routes by which an operator oversees the groups and their sites.
+import error
+import json { Json }
+import server/http { Request }
+import server/verbs { Verbs }
+import ./access { Operator }
+import ./pace { Limit }
+import ./paging { Page, PageWanted }
+import ./site { SiteName }
+import ./state { State, database }
+
+pub fn add_routes(edit router: http.Router<Text>) {
+  router.read("GET /groups", list_groups)
+  router.read("GET /groups/:id", show_group)
+  router.read("GET /groups/:id/sites", list_sites)
+  router.read("GET /sites/:site", show_site)
+}
+
+data GroupView is Json { id: Text, crawler: Text, sites: Int, limit: Limit, busy_until: Moment }
+
+fn view_group(state: State, id: Str) -> GroupView {
+  group = error.found(state.groups.get(id))
+  GroupView {
+    id,
+    crawler: group.crawler,
+    sites: state.site_count(id),
+    limit: group.pace.limit,
+    busy_until: group.busy_until,
+  }
+}
+
+pub data SiteView { site: Text, servers: List<Text>, group: Text, crawler: Text, limit: Limit }
+pub SiteView is Json
+
+pub fn view_site(state: State, name: Str) -> SiteView {
+  site = error.found(state.sites.get(name))
+  group = state.group(site.group)
+  SiteView {
+    site: name,
+    servers: site.servers,
+    group: site.group,
+    crawler: group.crawler,
+    limit: group.pace.limit,
+  }
+}
+
+fn list_groups(_: Operator, request: Request, wanted: PageWanted) -> Page<GroupView> {
+  database.read(request, state => {
+    page = state.groups.all().page(wanted.from, wanted.limit, (id, _) => view_group(state, id))
+    Page { items: page.items, next: page.next }
+  })
+}
+
+fn show_group(_: Operator, request: Request, id: Str) -> GroupView {
+  database.read(request, state => view_group(state, id))
+}
+
+fn list_sites(_: Operator, request: Request, id: Str, wanted: PageWanted) -> Page<SiteView> {
+  database.read(request, state => {
+    if not state.groups.has(id) { fail error.not_found() }
+    members = state.sites.all_with_key(it => it.group, id)
+    page = members.page(wanted.from, wanted.limit, (name, _) => view_site(state, name))
+    Page { items: page.items, next: page.next }
+  })
+}
+
+fn show_site(_: Operator, request: Request, site: SiteName) -> SiteView {
+  database.read(request, state => view_site(state, site))
+}
