@@ -8,12 +8,14 @@ import server/http
 import server/saved_state
 import ./access
 import ./crawlers
+import ./instructions
 import ./reports
 import ./state { database }
 import ./territories
 
 fn add_routes(edit router: http.Router<Text>) {
   crawlers.add_routes(edit router)
+  instructions.add_routes(edit router)
   reports.add_routes(edit router)
   territories.add_routes(edit router)
   router.health("/healthz", () => true)

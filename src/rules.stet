@@ -1,6 +1,7 @@
 // The rules that every change has to follow, whichever route or job made it. A change that breaks
 // one isn't saved.
 import server/saved_state { Tx }
+import ./group { Group }
 import ./state { State }
 
 pub fn enforce(before: State, after: State, edit tx: Tx) {
@@ -30,4 +31,35 @@ pub fn enforce(before: State, after: State, edit tx: Tx) {
   })
 
   tx.guard_rule("a site keeps its slowdown and its wait wherever it goes", keeps_slowdown)
+
+  waits = groups.all_changes(before.groups, (_, old_group, new_group) => {
+    waits_out_instruction(old_group else return true, new_group else return true, tx.now)
+  })
+
+  tx.guard_rule("a group waits out its old instruction", waits)
+
+  is_gradual = groups.all_changes(before.groups, (_, old_group, new_group) => {
+    recovers_slowly(old_group else return true, new_group else return true, tx.now)
+  })
+
+  tx.guard_rule("a pace only comes back slowly", is_gradual)
+}
+
+// While an instruction lasts, its rates can only fall, and no other crawler is given them.
+fn waits_out_instruction(before: Group, after: Group, now: Moment) -> Bool {
+  if now >= before.busy_until { return true }
+  if after.shares.is_empty() { return after.busy_until >= before.busy_until }
+  assigned = Map.of(before.shares, share => (share.site, share.visits))
+  after.crawler == before.crawler
+    and after.busy_until == before.busy_until
+    and after.shares.all(
+      share => assigned.get(share.site) is some(visits) and share.visits <= visits
+    )
+}
+
+fn recovers_slowly(before: Group, after: Group, now: Moment) -> Bool {
+  if after.pace.is_no_faster_than(before.pace) { return true }
+  now >= before.pace.steady_until
+    and after.pace.limit == before.pace.limit + 1
+    and after.pace.steady_until >= now + 1m
 }

@@ -1,12 +1,14 @@
 // These break each rule on purpose. No route does, so nothing else would notice a weakened rule.
-import ./group { Group }
-import ./world { World }
+import ./shares { Allowance }
+import ./world { World, noon }
 
-// Returns the rule that a change breaks, where the sites a and b are on the servers 1 and 2.
+// Returns the rule that a change breaks, where the sites a and b are on the servers 1 and 2, and
+// a has an instruction.
 fn broken_by(change: fn(edit State)) -> Text? {
   var world = World()
   world.place("a", "1")
   world.place("b", "2")
+  _ = world.instruct("a")
   world.try_change("crawler:east", (state, _) => change(edit state))
 }
 
@@ -31,4 +33,20 @@ test "a site can't shed its slowdown by changing groups" {
   })
 
   expect broken == "a site keeps its slowdown and its wait wherever it goes"
+}
+
+fn broken_by_group_edit(change: fn(edit Group)) -> Text? {
+  broken_by(state => state.edit_group(state.site("a").group, change))
+}
+
+test "an instruction can't be forgotten or replaced early" {
+  rule = "a group waits out its old instruction"
+  allowance = Allowance { site: "a", ceiling: 1 }
+  expect broken_by_group_edit(group => { group = Group("west", noon + 1s) }) == rule
+  expect broken_by_group_edit(group => group.instruct([allowance], noon + 1h)) == rule
+}
+
+test "a pace can't rise early" {
+  expect broken_by_group_edit(group => group.learn(:healthy, noon + 1h))
+    == "a pace only comes back slowly"
 }

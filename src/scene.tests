@@ -30,3 +30,17 @@ pub fn locate(crawler: TestClient, site: Str, addresses: List<Text>) -> Text {
 pub fn report_refusal(crawler: TestClient, site: Str) -> Reply {
   crawler.post("/reports", json.object().put("site", site).put("refused", true).finish())
 }
+
+// Fetches the crawler's instructions, and returns their rates, as in "a.example=30 b.example=30".
+pub fn visits(crawler: TestClient) -> Text {
+  reply = crawler.post("/instructions", "")
+  var rates = List<Text>()
+  for item in 0..reply.int_at("items.size") {
+    for share in 0..reply.int_at("items.{item}.sites.size") {
+      path = "items.{item}.sites.{share}"
+      rates.push("{reply.text_at("{path}.site")}={reply.int_at("{path}.visits")}")
+    }
+  }
+
+  rates.sorted().join(" ")
+}

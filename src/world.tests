@@ -2,6 +2,7 @@
 import server/saved_state { Tx }
 import ./grouping
 import ./state { Crawler, State }
+import ./turns
 
 pub const noon = Moment.from_seconds(1_800_014_400)
 
@@ -38,6 +39,12 @@ pub fn World.trouble(edit self, site: Str) {
   @change((state, tx) => {
     state.edit_group(state.site(site).group, group => group.learn(:trouble, tx.now))
   })
+}
+
+// Asks for an instruction for the site's group, and returns the rates in force, as in "a=30 b=30".
+pub fn World.instruct(edit self, site: Str) -> Text {
+  @change((state, tx) => turns.renew_instruction(edit state, state.site(site).group, tx.now))
+  @state.group_of(site).shares_in_force(@now).map(share => "{share.site}={share.visits}").join(" ")
 }
 
 // Returns the sites of each group, as in "a b, c".

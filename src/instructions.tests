@@ -1,0 +1,53 @@
+import server/scenarios { move_clock, power_loss, start }
+import ./scene { locate, new_crawler, report_refusal, visits, with_server }
+
+with scenarios
+
+test "a crawler is told of its own groups, and asking again gets it nothing more" {
+  with_server(() => {
+    (east, west) = (new_crawler("east"), new_crawler("west"))
+    _ = locate(east, "a.example", ["192.0.2.1"])
+    _ = locate(east, "b.example", ["192.0.2.1"])
+    _ = locate(east, "c.example", ["192.0.2.2"])
+    expect visits(east) == "a.example=30 b.example=30"
+    expect visits(west) == "c.example=60"
+
+    first = east.post("/instructions", "").body
+    power_loss()
+    start([])
+    move_clock(30s)
+    expect east.post("/instructions", "").body == first
+  })
+}
+
+test "instructions come in pages" {
+  with_server(() => {
+    east = new_crawler("east")
+    for i in 0..3 { _ = locate(east, "s{i}.example", ["192.0.2.{i}"]) }
+    first = east.post("/instructions?limit=2", "")
+    second = east.post("/instructions?limit=2&from={first.text_at("next")}", "")
+    expect first.int_at("items.size") == 2
+    expect second.text_at("items.0.sites.0.site") == "s2.example"
+    expect second.json_at("next") == "null"
+  })
+}
+
+test "trouble withdraws the instruction, and only the group's crawler can show a recovery" {
+  with_server(() => {
+    (east, west) = (new_crawler("east"), new_crawler("west"))
+    healthy = `{"site":"a.example","response_ms":80}`
+    _ = locate(east, "a.example", ["192.0.2.1"])
+    expect visits(east) == "a.example=60"
+    _ = report_refusal(east, "a.example")
+    expect visits(east) == ""
+
+    move_clock(9m)
+    expect visits(east) == "a.example=30"
+    expect east.post("/reports", healthy).int_at("limit") == 30
+
+    move_clock(1m)
+    expect west.post("/reports", healthy).int_at("limit") == 30
+    for _ in 0..2 { expect east.post("/reports", healthy).int_at("limit") == 31 }
+    expect visits(east) == "a.example=31"
+  })
+}

@@ -1,0 +1,39 @@
+import ./world { World }
+
+test "sites take turns when there are more of them than visits" {
+  var world = World()
+  for site in ["a", "b", "c", "d", "e"] { world.place(site, "1") }
+  for _ in 0..4 { world.trouble("a") }
+  for expected in ["a=1 b=1 c=1", "d=1 e=1 a=1", "b=1 c=1 d=1"] {
+    expect world.instruct("a") == expected
+    world.now += 1m
+  }
+}
+
+test "a site that has no address gets no visits" {
+  var world = World()
+  world.place("a", "1")
+  world.place("a", "")
+  expect world.instruct("a") == ""
+}
+
+test "a new site waits for the next instruction, and doesn't disturb this one" {
+  var world = World()
+  world.place("a", "1")
+  expect world.instruct("a") == "a=60"
+  world.place("b", "1")
+  expect world.instruct("a") == "a=60"
+  world.now += 1m
+  expect world.instruct("a") == "b=30 a=30"
+}
+
+test "both parts of a split wait out the old instruction" {
+  var world = World()
+  world.place("a", "1")
+  world.place("b", "1")
+  expect world.instruct("a") == "a=30 b=30"
+  world.place("b", "2")
+  expect world.instruct("a") == "" and world.instruct("b") == ""
+  world.now += 1m
+  expect world.instruct("a") == "a=60" and world.instruct("b") == "b=60"
+}
