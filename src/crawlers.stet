@@ -30,12 +30,12 @@ fn register(operator: Operator, request: Request, new: NewCrawler) -> Response {
   })
 }
 
-data CrawlerView is Json { name: Text, retired: Bool }
+data CrawlerView is Json { name: Text, retired: Bool, groups: Int }
 
 fn list(_: Operator, request: Request, wanted: PageWanted) -> Page<CrawlerView> {
   database.read(request, state => {
     page = state.crawlers.all().page(wanted.from, wanted.limit, (name, crawler) => {
-      CrawlerView { name, retired: crawler.is_retired() }
+      CrawlerView { name, retired: crawler.is_retired(), groups: state.group_count(name) }
     })
 
     Page { items: page.items, next: page.next }
@@ -43,11 +43,9 @@ fn list(_: Operator, request: Request, wanted: PageWanted) -> Page<CrawlerView> 
 }
 
 fn retire(operator: Operator, request: Request, name: Str) -> Response {
-  database.write(request, operator, (state, _) => {
-    if not state.crawlers.update(name, crawler => { crawler.key_hash = none }) {
-      fail error.not_found()
-    }
-
+  database.write(request, operator, (state, tx) => {
+    if not state.crawlers.has(name) { fail error.not_found() }
+    state.crawlers.put(name, Crawler { key_hash: none, next_handover: tx.now })
     http.empty(204)
   })
 }

@@ -8,6 +8,7 @@ import server/http
 import server/saved_state
 import ./access
 import ./crawlers
+import ./handover
 import ./instructions
 import ./reports
 import ./state { database }
@@ -18,6 +19,7 @@ fn add_routes(edit router: http.Router<Text>) {
   instructions.add_routes(edit router)
   reports.add_routes(edit router)
   territories.add_routes(edit router)
+  handover.add_job(edit router)
   router.health("/healthz", () => true)
 }
 

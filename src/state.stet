@@ -12,16 +12,17 @@ pub type CrawlerName = Text
   where 1 <= it.size <= 64 and it.skip(0, name_letters) == it.size,
     "must be 1 to 64 lower-case letters, digits and hyphens"
 
-// A retired crawler has no key.
-pub data Crawler { key_hash: Text? }
+// A retired crawler has no key, and has a `next_handover` until all its groups have gone to others.
+pub data Crawler { key_hash: Text?, next_handover: Moment? = none }
 
 pub fn Crawler.is_retired(self) -> Bool { @key_hash is none }
 
-pub data CrawlerIndexes { key_hash: store.Index<Text> }
+pub data CrawlerIndexes { key_hash: store.Index<Text>, handover: store.Due }
 
 pub CrawlerIndexes is store.Indexes<Text, Crawler> {
   fn add_keys(edit self, _name: Text, crawler: Crawler) {
     if crawler.key_hash is some(hash) { @key_hash.add_unique(hash) }
+    @handover.add(crawler.next_handover)
   }
 }
 
@@ -87,6 +88,10 @@ pub fn State.first_site_on(self, server: Str) -> Text? {
 
 // Returns the id of the group whose sites are on this server, if any are.
 pub fn State.group_on(self, server: Str) -> Text? { @site(try @first_site_on(server)).group }
+
+pub fn State.is_active(self, name: Str) -> Bool {
+  @crawlers.get(name) is some(crawler) and not crawler.is_retired()
+}
 
 pub fn State.least_busy_crawler(self) -> Text? {
   active = @crawlers.all_by(it => it.key_hash).keys()

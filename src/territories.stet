@@ -1,18 +1,19 @@
 // The routes by which an operator oversees the groups and their sites.
 import error
 import json { Json }
-import server/http { Request }
+import server/http { Request, Response }
 import server/verbs { Verbs }
 import ./access { Operator }
 import ./pace { Limit }
 import ./paging { Page, PageWanted }
 import ./site { SiteName }
-import ./state { State, database }
+import ./state { CrawlerName, State, database }
 
 pub fn add_routes(edit router: http.Router<Text>) {
   router.read("GET /groups", list_groups)
   router.read("GET /groups/:id", show_group)
   router.read("GET /groups/:id/sites", list_sites)
+  router.write("PUT /groups/:id/crawler", move_group)
   router.read("GET /sites/:site", show_site)
 }
 
@@ -61,6 +62,17 @@ fn list_sites(_: Operator, request: Request, id: Str, wanted: PageWanted) -> Pag
     members = state.sites.all_with_key(it => it.group, id)
     page = members.page(wanted.from, wanted.limit, (name, _) => view_site(state, name))
     Page { items: page.items, next: page.next }
+  })
+}
+
+data Destination is Json { crawler: CrawlerName }
+
+fn move_group(operator: Operator, request: Request, id: Str, to: Destination) -> Response {
+  database.write(request, operator, (state, _) => {
+    if not state.groups.has(id) { fail error.not_found() }
+    if not state.is_active(to.crawler) { fail error.conflict(code: "no_such_crawler") }
+    state.edit_group(id, group => group.move_to(to.crawler))
+    http.json_of(200, view_group(state, id))
   })
 }
 

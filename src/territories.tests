@@ -1,5 +1,5 @@
-import server/scenarios
-import ./scene { locate, new_crawler, operator, with_server }
+import server/scenarios { kill, move_clock, start }
+import ./scene { locate, new_crawler, operator, report_refusal, visits, with_server }
 
 with scenarios
 
@@ -19,5 +19,33 @@ test "an operator pages through a group's sites" {
     for path in ["/groups/none", "/groups/none/sites", "/sites/c.example"] {
       expect operator().get(path).status() == 404
     }
+  })
+}
+
+test "a moved group keeps its slowdown and waits out the old instruction, even through a crash" {
+  with_server(() => {
+    (east, west) = (new_crawler("east"), new_crawler("west"))
+    id = locate(east, "a.example", ["192.0.2.1"])
+    _ = report_refusal(east, "a.example")
+    expect visits(east) == "a.example=30"
+    expect operator().put("/groups/{id}/crawler", `{"crawler":"west"}`).status() == 200
+
+    kill()
+    start([])
+    move_clock(55s)
+    expect visits(east) == "" and visits(west) == ""
+    move_clock(5s)
+    expect visits(east) == "" and visits(west) == "a.example=30"
+  })
+}
+
+test "a group only moves to an active crawler" {
+  with_server(() => {
+    id = locate(new_crawler("east"), "a.example", ["192.0.2.1"])
+    expect operator().put("/groups/none/crawler", `{"crawler":"east"}`).status() == 404
+    expect operator().put("/groups/{id}/crawler", `{"crawler":"west"}`).status() == 409
+    _ = new_crawler("west")
+    expect operator().delete("/crawlers/west").status() == 204
+    expect operator().put("/groups/{id}/crawler", `{"crawler":"west"}`).status() == 409
   })
 }
