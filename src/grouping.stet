@@ -4,6 +4,7 @@ import ./group { Group }
 import ./parts { smaller_parts }
 import ./site { Site }
 import ./state { State }
+import ./vacancies { occupy, vacate }
 
 // Records that the site is on these servers, and no longer on any others.
 pub fn place(edit state: State, edit tx: Tx, name: Str, servers: List<Text>) {
@@ -23,7 +24,14 @@ fn leave(edit state: State, edit tx: Tx, name: Str, left_servers: [Text]) {
   site.servers.retain(server => not left_servers.has(server))
   state.sites.put(name, site)
 
-  var starts = left_servers.filter_map(server => state.first_site_on(server))
+  var starts = List<Text>()
+  for server in left_servers {
+    match state.first_site_on(server) {
+      some(neighbor) => starts.push(neighbor)
+      none => vacate(edit state, server, site.group, tx.now)
+    }
+  }
+
   starts.push(name)
   for part in smaller_parts(state, starts) {
     // Each part starts as a copy of the group, and so has its crawler, its pace and its wait.
@@ -46,8 +54,7 @@ fn join(edit state: State, edit tx: Tx, name: Str, servers: List<Text>) {
   kept_id = ids.max_by(id => state.site_count(id)) else start_group(edit state, edit tx)
   var kept = state.group(kept_id)
   for server in servers {
-    // A pace that was learned on other servers says nothing about what a new one can take.
-    if state.group_on(server) is none { kept.absorb(Group(kept.crawler, tx.now), tx.now) }
+    if state.group_on(server) is none { occupy(edit state, server, kept_id, edit kept, tx.now) }
   }
 
   for id in ids {

@@ -13,6 +13,7 @@ import ./instructions
 import ./reports
 import ./state { database }
 import ./territories
+import ./vacancies
 
 fn add_routes(edit router: http.Router<Text>) {
   crawlers.add_routes(edit router)
@@ -20,6 +21,7 @@ fn add_routes(edit router: http.Router<Text>) {
   reports.add_routes(edit router)
   territories.add_routes(edit router)
   handover.add_job(edit router)
+  vacancies.add_job(edit router)
   router.health("/healthz", () => true)
 }
 

@@ -5,6 +5,7 @@ import server/store
 import ./group { Group }
 import ./rules { enforce }
 import ./site { Site }
+import ./vacancies { Vacancy, VacancyIndexes }
 
 const name_letters = ascii_set_where(c => c is 'a'..='z' | '0'..='9' | '-')
 
@@ -52,6 +53,7 @@ pub type State {
   pub crawlers: store.Table<Text, Crawler, store.InMemory, CrawlerIndexes> = store.Table(),
   pub sites: store.Table<Text, Site, store.InMemory, SiteIndexes> = store.Table(),
   pub groups: store.Table<Text, Group, store.InMemory, GroupIndexes> = store.Table(),
+  pub vacancies: store.Table<Text, Vacancy, store.InMemory, VacancyIndexes> = store.Table(),
 }
 
 pub State is store.Tables

@@ -1,6 +1,7 @@
 // Helpers for the tests that work on a State, with no server.
 import server/saved_state { Tx }
 import ./grouping
+import ./pace { Outcome }
 import ./state { Crawler, State }
 import ./turns
 
@@ -35,9 +36,11 @@ pub fn World.place(edit self, site: Str, servers: Str) {
   @change((state, tx) => grouping.place(edit state, edit tx, site, names))
 }
 
-pub fn World.trouble(edit self, site: Str) {
+pub fn World.trouble(edit self, site: Str) { @learn(site, :trouble) }
+
+pub fn World.learn(edit self, site: Str, outcome: Outcome) {
   @change((state, tx) => {
-    state.edit_group(state.site(site).group, group => group.learn(:trouble, tx.now))
+    state.edit_group(state.site(site).group, group => group.learn(outcome, tx.now))
   })
 }
 
