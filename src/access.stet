@@ -8,11 +8,13 @@ import server/verbs
 import ./state { database }
 
 // These roles aren't ranks. An operator can't act as a crawler.
+const owner_role = 0
 const crawler_role = 1
 pub const operator_role = 2
 
-// This keeps a crawler's id apart from the ids of other callers.
+// These prefixes keep each kind of caller's ids apart.
 const crawler_prefix = "crawler:"
+const owner_prefix = "owner:"
 
 pub fn sign_in(operators: config.Tokens, request: http.SignInRequest) -> auth.SignIn<Text> {
   if auth.verify_token(request.bearer(), operators) is some(proof) {
@@ -20,9 +22,14 @@ pub fn sign_in(operators: config.Tokens, request: http.SignInRequest) -> auth.Si
   }
 
   auth.by_hash(request.bearer(), hash => {
-    (name, _) =
-      database.state().crawlers.find(it => it.key_hash, codec.hex(hash)) else return :unknown
-    :found("{crawler_prefix}{name}", crawler_role)
+    state = database.state()
+    key_hash = codec.hex(hash)
+    if state.crawlers.find(it => it.key_hash, key_hash) is some((name, _)) {
+      return :found("{crawler_prefix}{name}", crawler_role)
+    }
+
+    if state.owners.count_by(it => it.key_hash, key_hash) == 0 { return :unknown }
+    :found("{owner_prefix}{key_hash}", owner_role)
   })
 }
 

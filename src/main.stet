@@ -10,6 +10,7 @@ import ./access
 import ./crawlers
 import ./handover
 import ./instructions
+import ./owners
 import ./reports
 import ./state { database }
 import ./territories
@@ -18,6 +19,7 @@ import ./vacancies
 fn add_routes(edit router: http.Router<Text>) {
   crawlers.add_routes(edit router)
   instructions.add_routes(edit router)
+  owners.add_routes(edit router)
   reports.add_routes(edit router)
   territories.add_routes(edit router)
   handover.add_job(edit router)

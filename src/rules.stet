@@ -6,7 +6,7 @@ import ./state { State }
 
 pub fn enforce(before: State, after: State, edit tx: Tx) {
   // A new table won't compile until it's listed here. Give it a rule, or write `name: _`.
-  State { crawlers: _, sites, groups, vacancies: _ } = after
+  State { crawlers: _, sites, groups, vacancies: _, owners: _ } = after
 
   one_group_per_server = sites.all_new_values(
     before.sites,

@@ -1,7 +1,8 @@
 // Helpers for the tests that run the real server on a simulated network, disk and clock.
 import json
-import server/scenarios { Reply, TestClient, as_user }
+import server/scenarios { Reply, TestClient, anonymous, as_user }
 import ./main
+import ./owner_files { OwnerFiles }
 
 const operator_token = "an-operator-token-for-tests"
 
@@ -43,4 +44,25 @@ pub fn visits(crawler: TestClient) -> Text {
   }
 
   rates.sorted().join(" ")
+}
+
+pub data OwnerKey { client: TestClient, fingerprint: Text }
+
+pub fn new_owner_key(name: Str) -> OwnerKey {
+  reply = anonymous().post("/owner-keys", "")
+  OwnerKey {
+    client: as_user(name).with_header("authorization", "Bearer {reply.text_at("key")}"),
+    fingerprint: reply.text_at("fingerprint"),
+  }
+}
+
+pub fn claim_site(site: Str, key: OwnerKey) -> Reply {
+  anonymous().put("/sites/{site}/owner", json.object().put("fingerprint", key.fingerprint).finish())
+}
+
+pub fn new_owner(name: Str, site: Str) -> TestClient {
+  key = new_owner_key(name)
+  OwnerFiles.fetch.answer_next(:found(key.fingerprint))
+  expect claim_site(site, key).status() == 204
+  key.client
 }

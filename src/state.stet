@@ -49,11 +49,21 @@ pub GroupIndexes is store.Indexes<Text, Group> {
   fn add_keys(edit self, _id: Text, group: Group) { @crawler.add(group.crawler) }
 }
 
+// A site's verified owner. One key may own many sites, even those that no crawler has reported.
+pub data Owner { key_hash: Text }
+
+pub data OwnerIndexes { key_hash: store.Index<Text> }
+
+pub OwnerIndexes is store.Indexes<Text, Owner> {
+  fn add_keys(edit self, _site: Text, owner: Owner) { @key_hash.add(owner.key_hash) }
+}
+
 pub type State {
   pub crawlers: store.Table<Text, Crawler, store.InMemory, CrawlerIndexes> = store.Table(),
   pub sites: store.Table<Text, Site, store.InMemory, SiteIndexes> = store.Table(),
   pub groups: store.Table<Text, Group, store.InMemory, GroupIndexes> = store.Table(),
   pub vacancies: store.Table<Text, Vacancy, store.InMemory, VacancyIndexes> = store.Table(),
+  pub owners: store.Table<Text, Owner, store.InMemory, OwnerIndexes> = store.Table(),
 }
 
 pub State is store.Tables
