@@ -1,6 +1,6 @@
 // A group of sites that share servers: who crawls it, how fast, and what that crawler was told.
 import server/store
-import ./pace { Outcome, Pace, slower_of }
+import ./pace { Outcome, Pace, Rate, slower_of }
 import ./shares { Allowance, Share, divide }
 
 // Rates count visits in a minute, so a share is also all the visits that one instruction allows.
@@ -61,6 +61,16 @@ pub fn Group.withdraw(edit self) {
   claim @shares.is_empty() and @is_as_gentle_as(old self)
 
   @shares = []
+}
+
+pub fn Group.cap(edit self, site: Str, ceiling: Rate) {
+  claim every share in @shares {
+    if share.site == site { share.visits <= ceiling }
+  }
+
+  for edit share in @shares {
+    if share.site == site { share.visits = min(share.visits, ceiling) }
+  }
 }
 
 pub fn Group.learn(edit self, outcome: Outcome, now: Moment) {

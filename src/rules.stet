@@ -6,7 +6,7 @@ import ./state { State }
 
 pub fn enforce(before: State, after: State, edit tx: Tx) {
   // A new table won't compile until it's listed here. Give it a rule, or write `name: _`.
-  State { crawlers: _, sites, groups, vacancies: _, owners: _ } = after
+  State { crawlers: _, sites, groups, vacancies: _, owners: _, wishes } = after
 
   one_group_per_server = sites.all_new_values(
     before.sites,
@@ -43,6 +43,24 @@ pub fn enforce(before: State, after: State, edit tx: Tx) {
   })
 
   tx.guard_rule("a pace only comes back slowly", is_gradual)
+
+  obeys_owners = groups.all_new_values(
+    before.groups,
+    group => group,
+    group => obeys_wishes(after, group),
+  )
+    and wishes.all_changes(before.wishes, (site, _, _) => {
+      not sites.has(site) or obeys_wishes(after, after.group_of(site))
+    })
+
+  tx.guard_rule("no site is assigned more than its owner allows", obeys_owners)
+}
+
+fn obeys_wishes(state: State, group: Group) -> Bool {
+  var totals = Map<Text, Int>()
+  for share in group.shares { totals.get_or_insert(share.site, 0) += share.visits }
+  starts = group.instruction_start()
+  totals.all((site, visits) => visits <= state.wishes_for(site).allowed_visits(starts))
 }
 
 // While an instruction lasts, its rates can only fall, and no other crawler is given them.

@@ -1,5 +1,6 @@
 // These break each rule on purpose. No route does, so nothing else would notice a weakened rule.
 import ./shares { Allowance }
+import ./wishes { Wishes }
 import ./world { World, noon }
 
 // Returns the rule that a change breaks, where the sites a and b are on the servers 1 and 2, and
@@ -49,4 +50,19 @@ test "an instruction can't be forgotten or replaced early" {
 test "a pace can't rise early" {
   expect broken_by_group_edit(group => group.learn(:healthy, noon + 1h))
     == "a pace only comes back slowly"
+}
+
+test "a rate can't be left or set above a ceiling" {
+  rule = "no site is assigned more than its owner allows"
+  expect broken_by(state => state.wishes.put("a", Wishes { ceiling: 59 })) == rule
+
+  var world = World()
+  world.place("a", "1")
+  world.wish("a", Wishes { quiet_hours: [12] })
+  broken = world.try_change("crawler:east", (state, tx) => {
+    allowance = Allowance { site: "a", ceiling: 1 }
+    state.edit_group(state.site("a").group, group => group.instruct([allowance], tx.now))
+  })
+
+  expect broken == rule
 }

@@ -6,6 +6,7 @@ import ./group { Group }
 import ./rules { enforce }
 import ./site { Site }
 import ./vacancies { Vacancy, VacancyIndexes }
+import ./wishes { Wishes }
 
 const name_letters = ascii_set_where(c => c is 'a'..='z' | '0'..='9' | '-')
 
@@ -64,6 +65,7 @@ pub type State {
   pub groups: store.Table<Text, Group, store.InMemory, GroupIndexes> = store.Table(),
   pub vacancies: store.Table<Text, Vacancy, store.InMemory, VacancyIndexes> = store.Table(),
   pub owners: store.Table<Text, Owner, store.InMemory, OwnerIndexes> = store.Table(),
+  pub wishes: store.Table<Text, Wishes> = store.Table(),
 }
 
 pub State is store.Tables
@@ -89,6 +91,8 @@ pub fn State.group_of(self, site: Str) -> Group { @group(@site(site).group) }
 pub fn State.edit_group(edit self, id: Str, change: fn(edit Group)) {
   if not @groups.update(id, change) { panic("the group is stored") }
 }
+
+pub fn State.wishes_for(self, site: Str) -> Wishes { @wishes.get(site) else Wishes {} }
 
 pub fn State.site_count(self, group_id: Str) -> Int { @sites.count_by(it => it.group, group_id) }
 

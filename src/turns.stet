@@ -1,29 +1,56 @@
-// Chooses the sites that a group's next instruction covers.
-import ./pace { max_limit }
+// Decides which sites an instruction covers, and holds it to what their owners have asked for.
 import ./shares { Allowance }
 import ./state { State }
+import ./wishes { Wishes }
 
 // Gives the group a new instruction, if its last one is over.
 pub fn renew_instruction(edit state: State, id: Str, now: Moment) {
+  claim if not (old state).group(id).is_busy(now) and state.group(id).is_busy(now) {
+    every share in state.group(id).shares {
+      share.visits <= state.wishes_for(share.site).allowed_visits(now)
+    }
+  }
+
   var group = state.group(id)
   if group.is_busy(now) { return }
-  group.instruct(next_sites(state, id, group.last_served, group.pace.limit), now)
+  group.instruct(next_sites(state, id, group.last_served, group.pace.limit, now), now)
   state.groups.put(id, group)
 }
 
 // Returns up to `count` of the group's sites that may be visited. They go in order of name,
 // starting after `last_served` and wrapping around.
-fn next_sites(state: State, id: Str, last_served: Text, count: Int) -> List<Allowance> {
+fn next_sites(
+  state: State,
+  id: Str,
+  last_served: Text,
+  count: Int,
+  now: Moment,
+) -> List<Allowance> {
+  claim every allowance in result {
+    allowance.ceiling <= state.wishes_for(allowance.site).allowed_visits(now)
+  }
+
   var allowances = List<Allowance>()
   for has_wrapped in [false, true] {
     members = state.sites.all_with_key(it => it.group, id)
     rows = if has_wrapped { members.through(last_served) } else { members.after(last_served) }
     for row in rows {
       if allowances.size == count { return allowances }
-      if row.value().servers.is_empty() { continue }
-      allowances.push(Allowance { site: row.key(), ceiling: max_limit })
+      site = row.key()
+      ceiling = state.wishes_for(site).allowed_visits(now)
+      if ceiling == 0 or row.value().servers.is_empty() { continue }
+      allowances.push(Allowance { site, ceiling })
     }
   }
 
   allowances
+}
+
+// The wishes also apply to the instruction that's in force. Its other sites keep their rates.
+pub fn set_wishes(edit state: State, name: Str, wishes: Wishes) {
+  state.wishes.put(name, wishes)
+  site = state.sites.get(name) else return
+  state.edit_group(site.group, group => {
+    group.cap(name, wishes.allowed_visits(group.instruction_start()))
+  })
 }

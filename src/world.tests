@@ -4,6 +4,7 @@ import ./grouping
 import ./pace { Outcome }
 import ./state { Crawler, State }
 import ./turns
+import ./wishes { Wishes }
 
 pub const noon = Moment.from_seconds(1_800_014_400)
 
@@ -48,6 +49,10 @@ pub fn World.learn(edit self, site: Str, outcome: Outcome) {
 pub fn World.instruct(edit self, site: Str) -> Text {
   @change((state, tx) => turns.renew_instruction(edit state, state.site(site).group, tx.now))
   @state.group_of(site).shares_in_force(@now).map(share => "{share.site}={share.visits}").join(" ")
+}
+
+pub fn World.wish(edit self, site: Str, wishes: Wishes) {
+  @change((state, _) => turns.set_wishes(edit state, site, wishes))
 }
 
 // Returns the sites of each group, as in "a b, c".
