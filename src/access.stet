@@ -5,7 +5,7 @@ import server/auth
 import server/config
 import server/http { SignedIn }
 import server/verbs
-import ./state { database }
+import ./state { State, database }
 
 // These roles aren't ranks. An operator can't act as a crawler.
 const owner_role = 0
@@ -28,7 +28,7 @@ pub fn sign_in(operators: config.Tokens, request: http.SignInRequest) -> auth.Si
       return :found("{crawler_prefix}{name}", crawler_role)
     }
 
-    if state.owners.count_by(it => it.key_hash, key_hash) == 0 { return :unknown }
+    if not state.is_owner_key(key_hash) { return :unknown }
     :found("{owner_prefix}{key_hash}", owner_role)
   })
 }
@@ -45,4 +45,16 @@ pub AsCrawler is verbs.Caller<Text> {
     name: Text = by.id.strip_prefix(crawler_prefix) else panic("sign_in adds the prefix")
     AsCrawler { caller: by, name }
   }
+}
+
+pub fn owns(state: State, user_id: Str, site: Str) -> Bool {
+  state.owners.get(site) is some(owner) and user_id == "{owner_prefix}{owner.key_hash}"
+}
+
+pub fn require_owner(state: State, user_id: Str, site: Str) {
+  if not owns(state, user_id, site) { fail error.forbidden(code: "not_the_owner") }
+}
+
+pub fn require_owner_or_operator(state: State, caller: SignedIn<Text>, site: Str) {
+  if caller.role != operator_role { require_owner(state, caller.id, site) }
 }

@@ -1,16 +1,19 @@
-// The routes by which someone shows that they own a site. They get a key, and publish its hash on
-// the site, so nothing is stored for a stranger until that has been seen.
+// The routes for sites' owners. An owner gets a key, and publishes its hash on the site. Nothing is
+// stored for a stranger until that has been seen, and then the key can set the site's wishes.
 import codec
 import error
 import json { Json }
 import server/auth
-import server/http { Anyone, Request, Response }
+import server/http { Anyone, Request, Response, SignedIn }
 import server/rate
 import server/rules
 import server/verbs { Verbs }
+import ./access
 import ./owner_files { OwnerFiles }
 import ./site { SiteName }
 import ./state { Owner, database }
+import ./turns
+import ./wishes { Wishes }
 
 // Each verification is a visit to a site, so strangers can't ask for many.
 type Attempts {}
@@ -21,6 +24,11 @@ pub fn add_routes(edit router: http.Router<Text>) {
   router.with(http.Options { time_limit: 20s }, routes => {
     routes.write("PUT /sites/:site/owner", verify)
   })
+
+  router.read("GET /sites/:site/wishes", show_wishes)
+
+  // allow(mass-assignment): every field of Wishes is the owner's to set.
+  router.write("PUT /sites/:site/wishes", set_wishes)
 }
 
 const hex_digits = ascii_set("0123456789abcdef")
@@ -55,4 +63,24 @@ fn verify(_: Anyone<Attempts>, request: Request, site: SiteName, claimed: Owners
 
 fn is_published(site: SiteName, fingerprint: Str) -> Bool {
   OwnerFiles.fetch(site) is :found(text) and text.trim() == fingerprint
+}
+
+fn show_wishes(caller: SignedIn<Text>, request: Request, site: SiteName) -> Wishes {
+  database.read(request, state => {
+    access.require_owner_or_operator(state, caller, site)
+    state.wishes_for(site)
+  })
+}
+
+fn set_wishes(
+  caller: SignedIn<Text>,
+  request: Request,
+  site: SiteName,
+  wishes: Wishes,
+) -> Response {
+  database.write(request, caller, (state, tx) => {
+    access.require_owner(state, tx.user_id, site)
+    turns.set_wishes(edit state, site, wishes)
+    http.json_of(200, wishes)
+  })
 }

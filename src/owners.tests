@@ -1,6 +1,8 @@
 import tasks
-import server/scenarios { anonymous, wait }
-import ./scene { claim_site, new_owner, new_owner_key, with_server }
+import server/scenarios { anonymous, kill, move_clock, start, wait }
+import ./scene {
+  claim_site, locate, new_crawler, new_owner, new_owner_key, operator, visits, with_server,
+}
 
 // `files` has each site's owner file.
 shared data FakeSites { files: Map<Text, Text> = Map() }
@@ -34,6 +36,45 @@ test "a new owner replaces the old one" {
     ann = new_owner("ann", "a.example")
     _ = new_owner("bo", "a.example")
     expect ann.get("/groups").status() == 401
+  })
+}
+
+test "an owner's ceiling and quiet hours reach the crawler, and outlast a crash" {
+  with_server(() => {  // It's just after 09:00.
+    (east, ann) = (new_crawler("east"), new_owner("ann", "a.example"))
+    _ = locate(east, "a.example", ["192.0.2.1"])
+    _ = locate(east, "b.example", ["192.0.2.1"])
+    expect visits(east) == "a.example=30 b.example=30"
+    expect ann.put("/sites/a.example/wishes", `{"ceiling":5,"quiet_hours":[10]}`).status() == 200
+    expect visits(east) == "a.example=5 b.example=30"
+
+    kill()
+    start([])
+    move_clock(1h)
+    expect visits(east) == "b.example=60"
+    move_clock(1h)
+    expect visits(east) == "a.example=5 b.example=55"
+  })
+}
+
+test "wishes belong to a site's present owner, and an operator may only read them" {
+  with_server(() => {
+    path = "/sites/a.example/wishes"
+    (ann, bo) = (new_owner("ann", "a.example"), new_owner("bo", "b.example"))
+    expect ann.put(path, `{"ceiling":5}`).status() == 200
+    for bad in [`{"ceiling":-1}`, `{"ceiling":601}`, `{"quiet_hours":[24]}`] {
+      expect ann.put(path, bad).status() == 400
+    }
+
+    for other in [bo, new_crawler("east"), operator()] {
+      expect other.put(path, `{}`).status() == 403
+    }
+
+    expect bo.get(path).status() == 403
+    expect operator().get(path).int_at("ceiling") == 5
+
+    expect new_owner("cy", "a.example").get(path).int_at("ceiling") == 5
+    expect ann.put(path, `{}`).status() == 401
   })
 }
 

@@ -1,6 +1,7 @@
 // The rules that every change has to follow, whichever route or job made it. A change that breaks
 // one isn't saved.
 import server/saved_state { Tx }
+import ./access { owns }
 import ./group { Group }
 import ./state { State }
 
@@ -54,6 +55,11 @@ pub fn enforce(before: State, after: State, edit tx: Tx) {
     })
 
   tx.guard_rule("no site is assigned more than its owner allows", obeys_owners)
+}
+
+// `State.rules` applies this one itself, since that's where a rule is proved of every change.
+pub fn only_owners_change_wishes(before: State, after: State, user_id: Str) -> Bool {
+  after.wishes.all_changes(before.wishes, (site, _, _) => owns(before, user_id, site))
 }
 
 fn obeys_wishes(state: State, group: Group) -> Bool {

@@ -66,3 +66,8 @@ test "a rate can't be left or set above a ceiling" {
 
   expect broken == rule
 }
+
+test "a crawler can't set a site's wishes" {
+  expect broken_by(state => state.wishes.put("b", Wishes { ceiling: 1 }))
+    == "only a site's owner changes its wishes"
+}

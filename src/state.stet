@@ -3,7 +3,7 @@ import error
 import server/saved_state { Tx }
 import server/store
 import ./group { Group }
-import ./rules { enforce }
+import ./rules { enforce, only_owners_change_wishes }
 import ./site { Site }
 import ./vacancies { Vacancy, VacancyIndexes }
 import ./wishes { Wishes }
@@ -73,13 +73,21 @@ pub State is store.Tables
 pub const database = saved_state.Database<State>.new()
 
 pub State is saved_state.Stored {
-  // A crawler may be retired while one of its requests is under way.
+  // A crawler may be retired, or an owner replaced, while one of their requests is under way.
   fn check_caller(self, user: saved_state.AppUser, _now: Moment) {
     hash = user.key_hash else return
-    if @crawlers.find(it => it.key_hash, hash) is none { fail error.new(401, code: "key_revoked") }
+    if @crawlers.find(it => it.key_hash, hash) is none and not @is_owner_key(hash) {
+      fail error.new(401, code: "key_revoked")
+    }
   }
 
-  fn rules(before: State, after: State, edit tx: Tx) { enforce(before, after, edit tx) }
+  fn rules(before: State, after: State, edit tx: Tx) {
+    enforce(before, after, edit tx)
+
+    by_owner = only_owners_change_wishes(before, after, tx.user_id)
+    kept_by_owner = tx.keeps_rule("only a site's owner changes its wishes", by_owner)
+    proved require kept_by_owner
+  }
 }
 
 pub fn State.site(self, name: Str) -> Site { @sites.get(name) else panic("the site is stored") }
@@ -93,6 +101,8 @@ pub fn State.edit_group(edit self, id: Str, change: fn(edit Group)) {
 }
 
 pub fn State.wishes_for(self, site: Str) -> Wishes { @wishes.get(site) else Wishes {} }
+
+pub fn State.is_owner_key(self, hash: Str) -> Bool { @owners.count_by(it => it.key_hash, hash) > 0 }
 
 pub fn State.site_count(self, group_id: Str) -> Int { @sites.count_by(it => it.group, group_id) }
 

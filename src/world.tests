@@ -2,7 +2,7 @@
 import server/saved_state { Tx }
 import ./grouping
 import ./pace { Outcome }
-import ./state { Crawler, State }
+import ./state { Crawler, Owner, State }
 import ./turns
 import ./wishes { Wishes }
 
@@ -52,7 +52,8 @@ pub fn World.instruct(edit self, site: Str) -> Text {
 }
 
 pub fn World.wish(edit self, site: Str, wishes: Wishes) {
-  @change((state, _) => turns.set_wishes(edit state, site, wishes))
+  @state.owners.put(site, Owner { key_hash: "ann" })
+  expect @try_change("owner:ann", (state, _) => turns.set_wishes(edit state, site, wishes)) == none
 }
 
 // Returns the sites of each group, as in "a b, c".
