@@ -1,0 +1,93 @@
+// Tests of the whole service, with crashes, races and generated requests.
+import json
+import tasks
+import server/access_test { Customer }
+import server/request_search
+import server/scenarios { checkpoint, move_clock }
+import ./scene { locate, new_crawler, new_owner, operator, report_refusal, visits, with_server }
+
+with scenarios
+
+test "whatever fails, two crawlers never hold instructions for a moving group at once" {
+  with_server(() => {
+    crawlers = [new_crawler("east"), new_crawler("west")]
+    id = locate(crawlers[0], "a.example", ["192.0.2.1"])
+    _ = report_refusal(crawlers[0], "a.example")
+
+    (during, _) = simulate(
+      () => tasks.all(
+        () => tasks.map_index(2, i => crawlers[i].post("/instructions", "")),
+        () => operator().put("/groups/{id}/crawler", `{"crawler":"west"}`),
+      )
+    )
+
+    expect operator().put("/groups/{id}/crawler", `{"crawler":"west"}`).status() == 200
+    if instruction_times(during[0]) is some((_, east_ends)) {
+      for reply in [during[1], crawlers[1].post("/instructions", "")] {
+        if instruction_times(reply) is some((west_starts, _)) { expect west_starts >= east_ends }
+      }
+    }
+
+    // This is over a minute away if the fault set the clock back.
+    free_at = json.decode<Moment>(operator().get("/groups/{id}").json_at("busy_until"))
+    move_clock(max(free_at - Moment.from_ms(checkpoint().at), 0s))
+    expect visits(crawlers[0]) == "" and visits(crawlers[1]) == "a.example=30"
+  })
+}
+
+// Returns when the instruction in a reply starts and ends, if one arrived.
+fn instruction_times(reply: scenarios.Reply) -> (Moment, Moment)? {
+  if reply.end is not :status(200) or reply.int_at("items.size") == 0 { return none }
+  starts = json.decode<Moment>(reply.json_at("items.0.starts"))
+  ends = json.decode<Moment>(reply.json_at("items.0.ends"))
+  (starts, ends)
+}
+
+test "crawlers that find a server at the same time make one group, and all their trouble counts" {
+  with_server(() => {
+    crawlers = [new_crawler("east"), new_crawler("west"), new_crawler("north")]
+    _ = simulate(only: [], () => tasks.map_index(3, i => {
+      _ = locate(crawlers[i], "s{i}.example", ["192.0.2.1"])
+      report_refusal(crawlers[i], "s{i}.example")
+    }))
+
+    groups = operator().get("/groups")
+    expect groups.int_at("items.size") == 1 and groups.int_at("items.0.limit") == 7
+  })
+}
+
+// Each customer is the owner of a site on one shared server.
+fn set_up_customer(name: Str) -> Customer {
+  site: Text = "{name}.example"
+  crawler_name = if name == access_test.names[0] { "east" } else { "west" }
+  (crawler, owner) = (new_crawler(crawler_name), new_owner("{name}-owner", site))
+  id = locate(crawler, site, ["192.0.2.1"])
+  destination = json.object().put("crawler", crawler_name).finish()
+  expect operator().put("/groups/{id}/crawler", destination).status() == 200
+  expect owner.put("/sites/{site}/wishes", `{"ceiling":7,"quiet_hours":[3]}`).status() == 200
+  _ = visits(crawler)
+  Customer {
+    people: [owner],
+    staff: [operator(), crawler],
+    staff_only: ["/crawlers/*", "/groups/*", "/sites/:site", "/reports", "/instructions"],
+  }
+}
+
+test "each route keeps owners apart" {
+  set_time_limit(5m)
+
+  // Anyone may ask for a verification, and the site's file decides. owners.tests covers that.
+  access_test.run(with_server, set_up_customer, [:untested("PUT /sites/:site/owner")])
+}
+
+fn set_up_everyone(name: Str) -> Customer {
+  customer = set_up_customer(name)
+  Customer { people: customer.staff + customer.people }
+}
+
+test "no sequence of requests breaks a rule" (seed: request_search.Seed) {
+  request_search.run(with_server, seed, set_up_everyone, except: [
+    "POST /owner-keys",
+    "PUT /sites/:site/owner",
+  ])
+}
