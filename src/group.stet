@@ -75,6 +75,13 @@ pub fn Group.cap(edit self, site: Str, ceiling: Rate) {
 
 pub fn Group.learn(edit self, outcome: Outcome, now: Moment) {
   claim @crawler == old @crawler and @busy_until == old @busy_until
+  claim if outcome is :trouble {
+    @pace.limit <= max(old @pace.limit / 2, 1) and @pace.steady_until >= now + 10m
+  } else if @pace != old @pace {
+    now >= old @pace.steady_until
+      and @pace.limit == old @pace.limit + 1
+      and @pace.steady_until == now + 1m
+  }
 
   match outcome {
     :healthy => @pace.recover(now)
