@@ -11,6 +11,15 @@
 - **Does a report add to a site's addresses, or replace them?** It replaces them, so a crawler has
   to send all that its lookup gave. Keeping old addresses for a while would suit rotating DNS
   better, but every site that changed hosts would tie the two hosts together.
+- **Should one site be able to slow a whole host?** It can. A merge takes the slower pace, even if
+  that comes from a single site that has moved in, and a site that points its name at someone else's
+  address joins their group. We chose to err on the gentle side.
+- **How is an owner verified?** By a file on the site, read once over HTTPS with no redirect. So a
+  site without HTTPS can't be verified, and an owner stays until another is verified. That read
+  isn't counted against the site's rate or its quiet hours.
+- **How large can groups get?** We set no limit, but a merge or a split rewrites the smaller side in
+  one change. That takes half a second for 50,000 sites with one address each. Past the store's limit
+  of about a second, the report gets 422 and nothing changes.
 - **How sharp, and how slow?** The spec gives no numbers. Ours are in src/pace.stet.
 
 ## Rules that must always hold
@@ -21,3 +30,23 @@
 4. Trouble cuts a group's pace sharply, and the pace only comes back slowly.
 5. My site is never assigned more than the ceiling that I asked for, or anything in my quiet hours.
 6. Nobody but a site's verified owner can change its ceiling or its quiet hours.
+
+## Other rules
+- A site is one host name, in lower case with no final dot. So www.a.example and a.example are two
+  sites, each with its own owner and wishes.
+- Any crawler may report any site's addresses or trouble. A site's first report needs its addresses.
+  An empty list means that its name doesn't resolve, and it then gets no visits.
+- A new group goes to the crawler with the fewest. In a merge or a split, the largest part keeps the
+  group's id, and the result has that part's crawler. A new crawler takes no groups from the others.
+- Trouble, a move and a split withdraw the instruction in force, and a merge may.
+- If ceilings keep a group below its limit, trouble halves the rate that was in use.
+- A limit is shared evenly, and what a ceiling leaves goes to the other sites. If there are more
+  sites than visits, they take turns.
+- A group that gains an unknown server drops to at most 60 visits a minute. A server that has lost
+  its last site keeps its slowdown for a week, for any other group that turns up there.
+- Instructions end by the service's clock, so crawlers' clocks have to agree with it. If it's set
+  back, groups wait that much longer.
+- Setting wishes replaces both of them. Stricter ones apply at once, and looser ones from the next
+  instruction. They stay when the owner changes, and can be set before a site is first reported.
+- One address may ask for ten owner keys or verifications in a minute.
+- A retired crawler's groups wait if no other crawler is active. Its name can be registered again.
