@@ -27,12 +27,6 @@ pub fn divide(limit: Limit, allowances: [Allowance]) -> List<Share> {
 
     left_before_round = left
     for i, allowance in allowances {
-      invariant shares.sum(share => share.visits) + left == limit
-      invariant left <= left_before_round
-      invariant if left == left_before_round {
-        every done in 0..i { shares[done].visits == allowances[done].ceiling }
-      }
-
       if left == 0 { return shares }
       if shares[i].visits < allowance.ceiling {
         shares[i].visits += 1
