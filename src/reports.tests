@@ -1,5 +1,5 @@
-import server/scenarios { kill, start }
-import ./scene { locate, new_crawler, operator, report_refusal, with_server }
+import server/scenarios { kill, move_clock, start }
+import ./scene { locate, new_crawler, operator, report_refusal, visits, with_server }
 
 with scenarios
 
@@ -30,5 +30,18 @@ test "a report is refused unless it's from a crawler and makes sense" {
     expect east.post("/reports", `{"site":"a.example","addresses":["192.0.2"]}`).status() == 400
     expect east.post("/reports", `{"site":"a.example","response_ms":-1}`).status() == 400
     expect operator().get("/groups").int_at("items.size") == 0
+  })
+}
+
+test "the report that takes a site to another group doesn't also raise its pace" {
+  with_server(() => {
+    east = new_crawler("east")
+    _ = locate(east, "a.example", ["192.0.2.1"])
+    for site in ["b.example", "c.example"] { _ = locate(east, site, ["192.0.2.2"]) }
+    _ = visits(east)
+
+    move_clock(1h)
+    moved = east.post("/reports", `{"site":"a.example","addresses":["192.0.2.2"],"response_ms":1}`)
+    expect moved.status() == 200 and moved.int_at("limit") == 60
   })
 }
