@@ -48,7 +48,7 @@ fn verify(_: Anyone<Attempts>, request: Request, site: SiteName, claimed: Owners
   if not is_published(site, claimed.fingerprint) {
     fail error.new(
       403,
-      "The site's /.well-known/crawler-owner.txt couldn't be read, or doesn't hold this fingerprint.",
+      "The site's /.well-known/crawler-owner.txt is unreadable, or doesn't hold this fingerprint.",
       code: "not_verified",
     )
   }

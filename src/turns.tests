@@ -38,7 +38,7 @@ test "both parts of a split wait out the old instruction" {
   expect world.instruct("a") == "a=60" and world.instruct("b") == "b=60"
 }
 
-test "a ceiling lowers a rate at once, and the other sites get what it leaves from the next minute" {
+test "a ceiling lowers a rate at once, and the other sites get what it leaves next time" {
   var world = World()
   world.place("a", "1")
   world.place("b", "1")
