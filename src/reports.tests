@@ -45,3 +45,16 @@ test "the report that takes a site to another group doesn't also raise its pace"
     expect moved.status() == 200 and moved.int_at("limit") == 60
   })
 }
+
+test "a report can change a site's address and raise its pace, if it stays in its group" {
+  with_server(() => {
+    east = new_crawler("east")
+    _ = locate(east, "a.example", ["192.0.2.1"])
+    _ = visits(east)
+    _ = locate(east, "a.example", [])
+
+    move_clock(1h)
+    back = east.post("/reports", `{"site":"a.example","addresses":["192.0.2.1"],"response_ms":1}`)
+    expect back.status() == 200 and back.int_at("limit") == 61
+  })
+}

@@ -27,7 +27,9 @@ pub fn enforce(before: State, after: State, edit tx: Tx) {
   if not groups_exist { return }  // The other rules rely on this one.
 
   keeps_slowdown = sites.all_changes(before.sites, (name, old_site, new_site) => {
+    // A site that stays in its group is covered by the next two rules.
     old_site is none
+      or old_site?.group == new_site?.group
       or new_site is not none and after.group_of(name).is_as_gentle_as(before.group_of(name))
   })
 
