@@ -39,7 +39,8 @@
 - A new group goes to the crawler with the fewest. In a merge or a split, the largest part keeps the
   group's id, and the result has that part's crawler. A new crawler takes no groups from the others.
 - Trouble, a move and a split withdraw the instruction in force, and a merge may.
-- A report that takes a site to another group can slow that group, but can't speed it up.
+- A report that takes a site to another group, or merges groups, can slow the group but can't speed
+  it up.
 - If ceilings keep a group below its limit, trouble halves the rate that was in use.
 - A limit is shared evenly, and what a ceiling leaves goes to the other sites. If there are more
   sites than visits, they take turns.

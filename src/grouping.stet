@@ -6,10 +6,11 @@ import ./site { Site }
 import ./state { State }
 import ./vacancies { occupy, vacate }
 
-// Records that the site is on these servers, and no longer on any others.
-pub fn place(edit state: State, edit tx: Tx, name: Str, servers: List<Text>) {
+// Records that the site is on these servers, and no longer on any others. Returns whether that
+// merged groups.
+pub fn place(edit state: State, edit tx: Tx, name: Str, servers: List<Text>) -> Bool {
   if state.sites.get(name) is some(site) {
-    if site.servers == servers { return }
+    if site.servers == servers { return false }
 
     // This comes first, so that the sites left behind never merge with those on the new servers.
     leave(edit state, edit tx, name, site.servers.filter(server => not servers.has(server)))
@@ -42,8 +43,9 @@ fn leave(edit state: State, edit tx: Tx, name: Str, left_servers: [Text]) {
   }
 }
 
-// Puts the site on the servers, and merges all the groups that it connects.
-fn join(edit state: State, edit tx: Tx, name: Str, servers: List<Text>) {
+// Puts the site on the servers, and merges all the groups that it connects. Returns whether there
+// were several.
+fn join(edit state: State, edit tx: Tx, name: Str, servers: List<Text>) -> Bool {
   var ids = List<Text>()
   if state.sites.get(name) is some(site) { ids.push(site.group) }
   for server in servers {
@@ -66,6 +68,7 @@ fn join(edit state: State, edit tx: Tx, name: Str, servers: List<Text>) {
 
   state.groups.put(kept_id, kept)
   state.sites.put(name, Site { group: kept_id, servers })
+  ids.size > 1
 }
 
 fn start_group(edit state: State, edit tx: Tx) -> Text {

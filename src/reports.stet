@@ -33,8 +33,9 @@ fn add_report(crawler: AsCrawler, request: Request, report: Report) -> Response 
 
 fn record(edit state: State, edit tx: Tx, crawler: Str, report: Report) {
   earlier_group = state.sites.get(report.site)?.group
+  var has_merged = false
   if report.addresses is some(addresses) {
-    grouping.place(edit state, edit tx, report.site, servers_at(addresses))
+    has_merged = grouping.place(edit state, edit tx, report.site, servers_at(addresses))
   }
 
   site = state.sites.get(report.site)
@@ -42,8 +43,8 @@ fn record(edit state: State, edit tx: Tx, crawler: Str, report: Report) {
   response_time = report.response_ms.map(ms => Duration.from_ms(ms))
   outcome = outcome_of(report.refused, response_time) else return
 
-  // A site that has just joined a group wasn't visited at its pace, so can't show that it's safe.
-  if outcome is :healthy and earlier_group != site.group { return }
+  // Sites that have just joined a group weren't visited at its pace, so it isn't known to be safe.
+  if outcome is :healthy and (has_merged or earlier_group != site.group) { return }
   if outcome is :trouble { tx.allow_when_full() }
   state.edit_group(site.group, group => {
     // Trouble still counts if it comes late, from a crawler that has just lost the group.

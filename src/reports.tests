@@ -46,6 +46,22 @@ test "the report that takes a site to another group doesn't also raise its pace"
   })
 }
 
+test "the report that merges another group into a site's own doesn't also raise its pace" {
+  with_server(() => {
+    east = new_crawler("east")
+    for site in ["a.example", "b.example"] { _ = locate(east, site, ["192.0.2.1"]) }
+    _ = locate(east, "c.example", ["192.0.2.2"])
+    _ = visits(east)
+
+    move_clock(1h)
+    report = `{"site":"a.example","addresses":["192.0.2.1","192.0.2.2"],"response_ms":1}`
+    merged = east.post("/reports", report)
+    expect merged.status() == 200 and merged.int_at("limit") == 60
+    expect operator().get("/sites/c.example").text_at("group") == merged.text_at("group")
+    expect east.post("/reports", report).int_at("limit") == 61
+  })
+}
+
 test "a report can change a site's address and raise its pace, if it stays in its group" {
   with_server(() => {
     east = new_crawler("east")

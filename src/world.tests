@@ -34,7 +34,7 @@ pub fn World.change(edit self, change: fn(edit State, edit Tx)) {
 // `servers` has their names, with spaces between them.
 pub fn World.place(edit self, site: Str, servers: Str) {
   names: List<Text> = servers.words().map(word => copy word)
-  @change((state, tx) => grouping.place(edit state, edit tx, site, names))
+  @change((state, tx) => _ = grouping.place(edit state, edit tx, site, names))
 }
 
 pub fn World.trouble(edit self, site: Str) { @learn(site, :trouble) }
