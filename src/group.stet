@@ -1,7 +1,7 @@
 // A group of sites that share servers: who crawls it, how fast, and what that crawler was told.
 import server/store
 import ./pace { Outcome, Pace, Rate, slower_of }
-import ./shares { Allowance, Share, divide }
+import ./shares { Allowance, Share, divide, is_even }
 
 // Rates count visits in a minute, so a share is also all the visits that one instruction allows.
 pub const instruction_time = 1m
@@ -37,16 +37,34 @@ pub fn Group.is_as_gentle_as(self, other: Group) -> Bool {
   @pace.is_no_faster_than(other.pace) and @busy_until >= other.busy_until
 }
 
+pub spec fn Group.differs_only_in_shares(self, other: Group) -> Bool {
+  @crawler == other.crawler
+    and @pace == other.pace
+    and @busy_until == other.busy_until
+    and @last_served == other.last_served
+}
+
 // Starts a new instruction, unless the last one isn't over or there's no site to visit.
 pub fn Group.instruct(edit self, allowances: [Allowance], now: Moment) {
-  claim @crawler == old @crawler and @is_as_gentle_as(old self)
-  claim if now < old @busy_until or allowances.is_empty() {
-    self == old self
-  } else {
+  spec starts_one = now >= (old @busy_until) and not allowances.is_empty()
+
+  claim if not starts_one { self == old self }
+  claim @crawler == old @crawler
+  claim @pace.limit == old @pace.limit and @pace.steady_until == old @pace.steady_until
+  claim if starts_one {
     @busy_until == now + 1m and @shares.size == allowances.size and every i in 0..@shares.size {
       @shares[i].site == allowances[i].site and @shares[i].visits <= allowances[i].ceiling
     }
   }
+
+  // It assigns the whole limit, unless every site is at its ceiling.
+  claim if starts_one { @pace.in_use == @shares.sum(share => share.visits) }
+  claim if starts_one and @pace.in_use != @pace.limit {
+    every i in 0..@shares.size { @shares[i].visits == allowances[i].ceiling }
+  }
+
+  // No site is starved for another.
+  claim if starts_one { is_even(@shares, allowances) }
 
   if @is_busy(now) { return }
   last = allowances.last() else return
@@ -58,7 +76,7 @@ pub fn Group.instruct(edit self, allowances: [Allowance], now: Moment) {
 
 // The crawler may not hear of this, so the group stays busy until the instruction would have ended.
 pub fn Group.withdraw(edit self) {
-  claim @shares.is_empty() and @is_as_gentle_as(old self)
+  claim @shares.is_empty() and @differs_only_in_shares(old self)
 
   @shares = []
 }
@@ -66,6 +84,13 @@ pub fn Group.withdraw(edit self) {
 pub fn Group.cap(edit self, site: Str, ceiling: Rate) {
   claim every share in @shares {
     if share.site == site { share.visits <= ceiling }
+  }
+
+  // Nothing changes but a rate of this site's that was over the ceiling.
+  claim @differs_only_in_shares(old self) and @shares.size == old @shares.size
+  claim every i, was in old @shares {
+    @shares[i].site == was.site
+      and @shares[i].visits == if was.site == site { min(was.visits, ceiling) } else { was.visits }
   }
 
   for edit share in @shares {
@@ -83,6 +108,11 @@ pub fn Group.learn(edit self, outcome: Outcome, now: Moment) {
       and @pace.steady_until == now + 1m
   }
 
+  claim if outcome is :trouble { @shares.is_empty() } else { @shares == old @shares }
+  claim if outcome is :trouble and old @pace.in_use > 0 {
+    @pace.limit <= max(old @pace.in_use / 2, 1)
+  }
+
   match outcome {
     :healthy => @pace.recover(now)
     :trouble => {
@@ -94,7 +124,7 @@ pub fn Group.learn(edit self, outcome: Outcome, now: Moment) {
 
 pub fn Group.move_to(edit self, crawler: Str) {
   claim @crawler == crawler and @pace == old @pace and @busy_until == old @busy_until
-  claim if crawler != old @crawler { @shares.is_empty() }
+  claim if crawler != old @crawler { @shares.is_empty() } else { self == old self }
 
   if crawler != @crawler { @withdraw() }
   @crawler = crawler
@@ -103,7 +133,10 @@ pub fn Group.move_to(edit self, crawler: Str) {
 // Takes on the slowdown and the wait of a group that merges into this one.
 pub fn Group.absorb(edit self, other: Group, now: Moment) {
   claim @is_as_gentle_as(old self) and @is_as_gentle_as(other)
-  claim @crawler == old @crawler
+  claim @crawler == old @crawler and @pace == slower_of(old @pace, other.pace)
+  claim @busy_until == old @busy_until or @busy_until == other.busy_until
+  claim @shares.is_empty()
+    or @shares == old @shares and @busy_until == old @busy_until and now >= other.busy_until
 
   // Our instruction only stands if it still fits, and has the servers to itself.
   if other.pace.limit < @pace.limit or other.is_busy(now) or not @is_busy(now) { @withdraw() }

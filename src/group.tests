@@ -38,3 +38,13 @@ test "a merge withdraws the instruction if the other group has one too" {
   expect group.visits_at(noon + 20s) == 0
   expect group.busy_until == noon + 70s
 }
+
+test "trouble after a merge halves the rate that the busier side was using" {
+  (ours, theirs, expected) = each((10, 0, 5), (0, 10, 5), (10, 40, 20), (40, 10, 20), (0, 0, 30))
+  var group = Group("east", noon), other = Group("west", noon)
+  group.instruct([Allowance { site: "a.example", ceiling: ours }], noon)
+  other.instruct([Allowance { site: "b.example", ceiling: theirs }], noon)
+  group.absorb(other, noon)
+  group.learn(:trouble, noon)
+  expect group.pace.limit == expected
+}

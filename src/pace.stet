@@ -29,6 +29,9 @@ pub type Outcome = healthy | trouble
 
 // Returns none if the crawler made no visit.
 pub fn outcome_of(is_refused: Bool, response_time: Duration?) -> Outcome? {
+  claim (result == :trouble) == (is_refused or response_time is some(time) and time >= 2s)
+  claim (result is none) == (not is_refused and response_time is none)
+
   if is_refused { return :trouble }
   if (try response_time) >= slow_response { :trouble } else { :healthy }
 }
@@ -66,6 +69,11 @@ pub fn Pace.is_no_faster_than(self, other: Pace) -> Bool {
 pub fn slower_of(a: Pace, b: Pace) -> Pace {
   claim result.is_no_faster_than(a) and result.is_no_faster_than(b)
   claim result.limit == a.limit or result.limit == b.limit
+  claim result.steady_until == a.steady_until or result.steady_until == b.steady_until
+
+  // Trouble halves the rate in use, and a side that was idle mustn't hide the other's.
+  claim result.in_use >= a.in_use and result.in_use >= b.in_use
+  claim result.in_use == a.in_use or result.in_use == b.in_use
 
   Pace {
     limit: min(a.limit, b.limit),
