@@ -3,6 +3,7 @@
 import server/saved_state { Tx }
 import ./access { owns }
 import ./group { Group }
+import ./shares { Share }
 import ./state { State }
 
 pub fn enforce(before: State, after: State, edit tx: Tx) {
@@ -71,21 +72,44 @@ fn obeys_wishes(state: State, group: Group) -> Bool {
   totals.all((site, visits) => visits <= state.wishes_for(site).allowed_visits(starts))
 }
 
-// While an instruction lasts, its rates can only fall, and no other crawler is given them.
+// An instruction's rates can only fall, and no other crawler is given them. The next one starts
+// when it's given, which is after that one has ended.
 fn waits_out_instruction(before: Group, after: Group, now: Moment) -> Bool {
-  if now >= before.busy_until { return true }
+  claim if result { after.busy_until >= before.busy_until }
+  claim if result and now < before.busy_until {
+    every i, share in after.shares {
+      after.crawler == before.crawler
+        and after.busy_until == before.busy_until
+        and before.shares.get(i) is some(was)
+        and share.site == was.site
+        and share.visits <= was.visits
+    }
+  }
+
   if after.shares.is_empty() { return after.busy_until >= before.busy_until }
-  assigned = Map.of(before.shares, share => (share.site, share.visits))
-  after.crawler == before.crawler
-    and after.busy_until == before.busy_until
-    and after.shares.all(
-      share => assigned.get(share.site) is some(visits) and share.visits <= visits
-    )
+  if now >= before.busy_until and after.busy_until == now + 1m { return true }
+  if after.crawler != before.crawler or after.busy_until != before.busy_until { return false }
+  for i, share in after.shares {
+    Share { site, visits } = before.shares.get(i) else return false
+    if share.site != site or share.visits > visits { return false }
+  }
+
+  true
 }
 
+// A pace doesn't come back at all in the change that moves its group to another crawler.
 fn recovers_slowly(before: Group, after: Group, now: Moment) -> Bool {
+  claim if result { after.pace.limit <= before.pace.limit + 1 }
+  claim if result { after.pace.steady_until >= before.pace.steady_until }
+  claim if result and after.pace.limit > before.pace.limit {
+    after.crawler == before.crawler
+      and before.pace.steady_until <= now
+      and now + 1m <= after.pace.steady_until
+  }
+
   if after.pace.is_no_faster_than(before.pace) { return true }
-  now >= before.pace.steady_until
+  after.crawler == before.crawler
+    and now >= before.pace.steady_until
     and after.pace.limit == before.pace.limit + 1
     and after.pace.steady_until >= now + 1m
 }

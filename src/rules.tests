@@ -1,5 +1,7 @@
 // These break each rule on purpose. No route does, so nothing else would notice a weakened rule.
+import ./pace { Rate }
 import ./shares { Allowance }
+import ./state { Owner }
 import ./wishes { Wishes }
 import ./world { World, noon }
 
@@ -36,6 +38,12 @@ test "a site can't shed its slowdown by changing groups" {
   expect broken == "a site keeps its slowdown and its wait wherever it goes"
 }
 
+test "a site can't shed its wait by changing groups, or by being forgotten" {
+  rule = "a site keeps its slowdown and its wait wherever it goes"
+  expect broken_by(state => state.sites.put("a", state.site("b"))) == rule
+  expect broken_by(state => state.sites.remove("a")) == rule
+}
+
 fn broken_by_group_edit(change: fn(edit Group)) -> Text? {
   broken_by(state => state.edit_group(state.site("a").group, change))
 }
@@ -50,6 +58,54 @@ test "an instruction can't be forgotten or replaced early" {
 test "a pace can't rise early" {
   expect broken_by_group_edit(group => group.learn(:healthy, noon + 1h))
     == "a pace only comes back slowly"
+}
+
+// Returns a crawler's group with a limit of 60, which was given these rates when `at` came.
+fn instructed(crawler: Str, rates: List<(Text, Rate)>, at: Moment = noon) -> Group {
+  var group = Group(crawler, noon)
+  group.instruct(rates.map(((site, ceiling)) => Allowance { site, ceiling }), at)
+  group
+}
+
+test "an instruction can't pass to another crawler, who gets a new one once it's over" {
+  east = instructed("east", [("a", 5)])
+  expect not waits_out_instruction(east, instructed("west", [("a", 5)]), each(noon, noon + 1m))
+  for now in [noon + 59_999ms, noon + 1m] {
+    west = instructed("west", [("a", 5)], now)
+    expect waits_out_instruction(east, west, now) == (now == noon + 1m)
+  }
+}
+
+test "a rate in force can fall, but can't rise, be repeated or go to another site" {
+  before = instructed("east", [("a", 5), ("b", 5)])
+  expect waits_out_instruction(before, instructed("east", [("a", 5), ("b", 4)]), noon)
+
+  after = each(
+    instructed("east", [("a", 4), ("b", 6)]),
+    instructed("east", [("a", 5), ("a", 5)]),
+    instructed("east", [("a", 5), ("c", 5)]),
+    instructed("east", [("a", 5), ("b", 5), ("c", 1)]),
+  )
+
+  expect not waits_out_instruction(before, after, noon)
+}
+
+// Uses the whole limit, and shows that it's safe.
+fn Group.raise(edit self, now: Moment) {
+  @instruct([Allowance { site: "a", ceiling: 600 }], now)
+  @learn(:healthy, now)
+}
+
+test "a limit rises by one, is then held for a minute, and can't rise as its group moves" {
+  before = Group("east", noon)
+  var after = copy before
+  after.raise(noon + 1m)
+  expect after.pace.limit == 61 and recovers_slowly(before, after, noon + 1m)
+  expect not recovers_slowly(before, after, noon + each(59_999ms, 60_001ms))
+  expect not recovers_slowly(Group("west", noon), after, noon + 1m)
+
+  after.raise(noon + 2m)
+  expect after.pace.limit == 62 and not recovers_slowly(before, after, noon + 2m)
 }
 
 test "a rate can't be left or set above a ceiling" {
@@ -70,4 +126,17 @@ test "a rate can't be left or set above a ceiling" {
 test "a crawler can't set a site's wishes" {
   expect broken_by(state => state.wishes.put("b", Wishes { ceiling: 1 }))
     == "only a site's owner changes its wishes"
+}
+
+test "an owner can't set or remove another's wishes, even by taking the site in the same change" {
+  var world = World()
+  world.wish("a", Wishes { ceiling: 1 })
+  world.state.owners.put("b", Owner { key_hash: "bo" })
+  (takes_site, removes) = (each(false, true), each(false, true))
+  broken = world.try_change("owner:bo", (state, _) => {
+    if takes_site { state.owners.put("a", Owner { key_hash: "bo" }) }
+    if removes { state.wishes.remove("a") } else { state.wishes.put("a", Wishes {}) }
+  })
+
+  expect broken == "only a site's owner changes its wishes"
 }
