@@ -1,4 +1,5 @@
-import server/scenarios { anonymous, kill, start }
+import tasks
+import server/scenarios { anonymous, kill, start, wait }
 import ./scene { with_server }
 
 with scenarios
@@ -26,5 +27,22 @@ test "a retired crawler's key stops working, even if its name is registered agai
 
     expect scene.new_crawler("east").get("/crawlers").status() == 403
     expect east.get("/crawlers").status() == 401
+  })
+}
+
+test "a crawler that's retired while its report is under way changes nothing" {
+  with_server(() => {
+    // The library turns away a body that takes seconds, before `check_caller` can see it.
+    slow_east = scene.new_crawler("east").with_slow_body(400ms)
+    (late, _) = tasks.all(
+      () => slow_east.post("/reports", `{"site":"a.example","addresses":["192.0.2.1"]}`),
+      () => {
+        wait(100ms)
+        scene.operator().delete("/crawlers/east")
+      },
+    )
+
+    expect late.status() == 401 and late.text_at("error") == "key_revoked"
+    expect scene.operator().get("/groups").int_at("items.size") == 0
   })
 }

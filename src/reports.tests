@@ -1,4 +1,4 @@
-import server/scenarios { kill, move_clock, start }
+import server/scenarios { kill, main_host, move_clock, start }
 import ./scene { locate, new_crawler, operator, report_refusal, visits, with_server }
 
 with scenarios
@@ -72,5 +72,21 @@ test "a report can change a site's address and raise its pace, if it stays in it
     move_clock(1h)
     back = east.post("/reports", `{"site":"a.example","addresses":["192.0.2.1"],"response_ms":1}`)
     expect back.status() == 200 and back.int_at("limit") == 61
+  })
+}
+
+test "trouble is still recorded when the store is full" {
+  with_server(() => {
+    east = new_crawler("east")
+    _ = locate(east, "a.example", ["192.0.2.1"])
+    main_host().edit_disk(disk => { disk.free_bytes = 0 })
+    expect east.post("/reports", `{"site":"b.example","addresses":["192.0.2.1"]}`).status() == 507
+    expect report_refusal(east, "a.example").int_at("limit") == 30
+    first_report = `{"site":"b.example","addresses":["192.0.2.1"],"response_ms":2000}`
+    expect east.post("/reports", first_report).int_at("limit") == 15
+
+    kill()
+    start([])
+    expect operator().get("/sites/b.example").int_at("limit") == 15
   })
 }
