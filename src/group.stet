@@ -44,6 +44,14 @@ pub spec fn Group.differs_only_in_shares(self, other: Group) -> Bool {
     and @last_served == other.last_served
 }
 
+// Returns whether this is the other group, though it may be slower, wait longer or have had its
+// instruction withdrawn.
+pub spec fn Group.is_slowed_from(self, other: Group) -> Bool {
+  @crawler == other.crawler
+    and @is_as_gentle_as(other)
+    and (@shares.is_empty() or @shares == other.shares and @busy_until == other.busy_until)
+}
+
 // Starts a new instruction, unless the last one isn't over or there's no site to visit.
 pub fn Group.instruct(edit self, allowances: [Allowance], now: Moment) {
   spec starts_one = now >= (old @busy_until) and not allowances.is_empty()

@@ -6,9 +6,25 @@ import ./site { Site }
 import ./state { State }
 import ./vacancies { occupy, vacate }
 
+spec fn groups_only_slow(before: State, after: State) -> Bool {
+  every id: Text {
+    if before.groups.row(id) is some(was) and after.groups.row(id) is some(group) {
+      group.is_slowed_from(was)
+    }
+  }
+}
+
+spec fn keeps_groups(before: State, after: State) -> Bool {
+  every id: Text {
+    if before.groups.row(id) is not none { after.groups.row(id) is not none }
+  }
+}
+
 // Records that the site is on these servers, and no longer on any others. Returns whether that
 // merged groups.
 pub fn place(edit state: State, edit tx: Tx, name: Str, servers: List<Text>) -> Bool {
+  claim groups_only_slow(old state, state)
+
   if state.sites.get(name) is some(site) {
     if site.servers == servers { return false }
 
@@ -21,6 +37,8 @@ pub fn place(edit state: State, edit tx: Tx, name: Str, servers: List<Text>) -> 
 
 // Takes the site off the servers, and splits its group if it was what held that together.
 fn leave(edit state: State, edit tx: Tx, name: Str, left_servers: [Text]) {
+  claim groups_only_slow(old state, state) and keeps_groups(old state, state)
+
   var site = state.site(name)
   site.servers.retain(server => not left_servers.has(server))
   state.sites.put(name, site)
@@ -46,6 +64,8 @@ fn leave(edit state: State, edit tx: Tx, name: Str, left_servers: [Text]) {
 // Puts the site on the servers, and merges all the groups that it connects. Returns whether there
 // were several.
 fn join(edit state: State, edit tx: Tx, name: Str, servers: List<Text>) -> Bool {
+  claim groups_only_slow(old state, state)
+
   var ids = List<Text>()
   if state.sites.get(name) is some(site) { ids.push(site.group) }
   for server in servers {
@@ -55,11 +75,16 @@ fn join(edit state: State, edit tx: Tx, name: Str, servers: List<Text>) -> Bool 
   // The largest group keeps its id and its crawler, so that the fewest sites have to change.
   kept_id = ids.max_by(id => state.site_count(id)) else start_group(edit state, edit tx)
   var kept = state.group(kept_id)
+  spec start = state
   for server in servers {
+    invariant identical(state.groups, start.groups) and kept.is_slowed_from(start.group(kept_id))
+
     if state.group_on(server) is none { occupy(edit state, server, kept_id, edit kept, tx.now) }
   }
 
   for id in ids {
+    invariant groups_only_slow(old state, state) and kept.is_slowed_from(start.group(kept_id))
+
     if id == kept_id { continue }
     kept.absorb(state.group(id), tx.now)
     move_sites(edit state, state.sites.all_with_key(it => it.group, id).keys(), kept_id)

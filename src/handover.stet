@@ -15,6 +15,14 @@ pub fn add_job(edit router: http.Router<Text>) {
 }
 
 fn hand_over_batch(edit state: State, edit tx: Tx, retired: Str) {
+  claim every id: Text {
+    if (old state).groups.row(id) is some(was) {
+      state.groups.row(id) is some(group)
+        and group.pace == was.pace
+        and group.busy_until == was.busy_until
+    }
+  }
+
   tx.allow_when_full()
   for id in state.groups.all_with_key(it => it.crawler, retired).limit(batch_size).keys() {
     successor = state.least_busy_crawler()

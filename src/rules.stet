@@ -28,25 +28,13 @@ pub fn enforce(before: State, after: State, edit tx: Tx) {
   if not groups_exist { return }  // The other rules rely on this one.
 
   keeps_slowdown = sites.all_changes(before.sites, (name, old_site, new_site) => {
-    // A site that stays in its group is covered by the next two rules.
+    // A site that stays in its group is covered by the rules on groups.
     old_site is none
       or old_site?.group == new_site?.group
       or new_site is not none and after.group_of(name).is_as_gentle_as(before.group_of(name))
   })
 
   tx.guard_rule("a site keeps its slowdown and its wait wherever it goes", keeps_slowdown)
-
-  waits = groups.all_changes(before.groups, (_, old_group, new_group) => {
-    waits_out_instruction(old_group else return true, new_group else return true, tx.now)
-  })
-
-  tx.guard_rule("a group waits out its old instruction", waits)
-
-  is_gradual = groups.all_changes(before.groups, (_, old_group, new_group) => {
-    recovers_slowly(old_group else return true, new_group else return true, tx.now)
-  })
-
-  tx.guard_rule("a pace only comes back slowly", is_gradual)
 
   obeys_owners = groups.all_new_values(
     before.groups,
@@ -60,9 +48,21 @@ pub fn enforce(before: State, after: State, edit tx: Tx) {
   tx.guard_rule("no site is assigned more than its owner allows", obeys_owners)
 }
 
-// `State.rules` applies this one itself, since that's where a rule is proved of every change.
+// `State.rules` applies the next three itself, since that's where a rule is proved of every change.
 pub fn only_owners_change_wishes(before: State, after: State, user_id: Str) -> Bool {
   after.wishes.all_changes(before.wishes, (site, _, _) => owns(before, user_id, site))
+}
+
+pub fn groups_wait(before: State, after: State, now: Moment) -> Bool {
+  after.groups.all_changes(before.groups, (_, old_group, new_group) => {
+    waits_out_instruction(old_group else return true, new_group else return true, now)
+  })
+}
+
+pub fn groups_recover_slowly(before: State, after: State, now: Moment) -> Bool {
+  after.groups.all_changes(before.groups, (_, old_group, new_group) => {
+    recovers_slowly(old_group else return true, new_group else return true, now)
+  })
 }
 
 fn obeys_wishes(state: State, group: Group) -> Bool {

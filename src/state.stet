@@ -3,7 +3,7 @@ import error
 import server/saved_state { Tx }
 import server/store
 import ./group { Group }
-import ./rules { enforce, only_owners_change_wishes }
+import ./rules { enforce, groups_recover_slowly, groups_wait, only_owners_change_wishes }
 import ./site { Site }
 import ./vacancies { Vacancy, VacancyIndexes }
 import ./wishes { Wishes }
@@ -83,6 +83,14 @@ pub State is saved_state.Stored {
 
   fn rules(before: State, after: State, edit tx: Tx) {
     enforce(before, after, edit tx)
+
+    waits = groups_wait(before, after, tx.now)
+    kept_waits = tx.keeps_rule("a group waits out its old instruction", waits)
+    proved require kept_waits
+
+    is_gradual = groups_recover_slowly(before, after, tx.now)
+    kept_is_gradual = tx.keeps_rule("a pace only comes back slowly", is_gradual)
+    proved require kept_is_gradual
 
     by_owner = only_owners_change_wishes(before, after, tx.user_id)
     kept_by_owner = tx.keeps_rule("only a site's owner changes its wishes", by_owner)
