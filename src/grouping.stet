@@ -1,10 +1,11 @@
 // Keeps the sites that share servers in one group.
 import server/saved_state { Tx }
 import ./group { Group }
-import ./parts { smaller_parts }
+import ./parts { smaller_parts, stands_alone }
 import ./site { Site }
 import ./state { State }
 import ./vacancies { occupy, vacate }
+import ./validity { group_id, is_grouped, is_on }
 
 spec fn groups_only_slow(before: State, after: State) -> Bool {
   every id: Text {
@@ -20,10 +21,17 @@ spec fn keeps_groups(before: State, after: State) -> Bool {
   }
 }
 
+spec fn has_same_servers(before: State, after: State) -> Bool {
+  every name: Text {
+    after.sites.row(name)?.servers == before.sites.row(name)?.servers
+  }
+}
+
 // Records that the site is on these servers, and no longer on any others. Returns whether that
 // merged groups.
 pub fn place(edit state: State, edit tx: Tx, name: Str, servers: List<Text>) -> Bool {
   claim groups_only_slow(old state, state)
+  claim if is_grouped(old state) { is_grouped(state) }
 
   if state.sites.get(name) is some(site) {
     if site.servers == servers { return false }
@@ -38,6 +46,7 @@ pub fn place(edit state: State, edit tx: Tx, name: Str, servers: List<Text>) -> 
 // Takes the site off the servers, and splits its group if it was what held that together.
 fn leave(edit state: State, edit tx: Tx, name: Str, left_servers: [Text]) {
   claim groups_only_slow(old state, state) and keeps_groups(old state, state)
+  claim if is_grouped(old state) { is_grouped(state) }
 
   var site = state.site(name)
   site.servers.retain(server => not left_servers.has(server))
@@ -52,7 +61,13 @@ fn leave(edit state: State, edit tx: Tx, name: Str, left_servers: [Text]) {
   }
 
   starts.push(name)
+  spec unsplit = state
   for part in smaller_parts(state, starts) {
+    invariant has_same_servers(unsplit, state)
+    invariant if is_grouped(old state) { is_grouped(state) }
+
+    prove stands_alone(state, part)
+
     // Each part starts as a copy of the group, and so has its crawler, its pace and its wait.
     state.edit_group(site.group, group => group.withdraw())
     id = tx.new_id()
@@ -65,12 +80,9 @@ fn leave(edit state: State, edit tx: Tx, name: Str, left_servers: [Text]) {
 // were several.
 fn join(edit state: State, edit tx: Tx, name: Str, servers: List<Text>) -> Bool {
   claim groups_only_slow(old state, state)
+  claim if is_grouped(old state) { is_grouped(state) }
 
-  var ids = List<Text>()
-  if state.sites.get(name) is some(site) { ids.push(site.group) }
-  for server in servers {
-    if state.group_on(server) is some(id) { ids.push_unique(id) }
-  }
+  ids = connected_groups(state, name, servers)
 
   // The largest group keeps its id and its crawler, so that the fewest sites have to change.
   kept_id = ids.max_by(id => state.site_count(id)) else start_group(edit state, edit tx)
@@ -82,7 +94,23 @@ fn join(edit state: State, edit tx: Tx, name: Str, servers: List<Text>) -> Bool 
     if state.group_on(server) is none { occupy(edit state, server, kept_id, edit kept, tx.now) }
   }
 
-  for id in ids {
+  for done, id in ids {
+    invariant has_same_servers(old state, state)
+    invariant every other: Text {
+      group_id(state, other)
+        == if group_id(old state, other) is some(was) and ids[..done].has(was) {
+          some(kept_id)
+        } else {
+          group_id(old state, other)
+        }
+    }
+
+    invariant every other: Text {
+      if (old state).groups.row(other) is not none and not ids[..done].has(other) {
+        state.groups.row(other) == (old state).groups.row(other)
+      }
+    }
+
     invariant groups_only_slow(old state, state) and kept.is_slowed_from(start.group(kept_id))
 
     if id == kept_id { continue }
@@ -96,6 +124,24 @@ fn join(edit state: State, edit tx: Tx, name: Str, servers: List<Text>) -> Bool 
   ids.size > 1
 }
 
+// Returns the ids of the site's own group, and of those on the servers.
+fn connected_groups(state: State, name: Str, servers: [Text]) -> List<Text> {
+  claim if group_id(state, name) is some(id) { result.has(id) }
+  claim every other: Text, server: Text {
+    if is_grouped(state) and servers.has(server) and is_on(state, other, server) {
+      group_id(state, other) is some(id) and result.has(id)
+    }
+  }
+
+  var ids = List<Text>()
+  if state.sites.get(name) is some(site) { ids.push(site.group) }
+  for server in servers {
+    if state.group_on(server) is some(id) { ids.push_unique(id) }
+  }
+
+  ids
+}
+
 fn start_group(edit state: State, edit tx: Tx) -> Text {
   crawler = state.least_busy_crawler() else panic("the crawler that's reporting is active")
   id = tx.new_id()
@@ -103,8 +149,16 @@ fn start_group(edit state: State, edit tx: Tx) -> Text {
   id
 }
 
-fn move_sites(edit state: State, names: [Text], group_id: Str) {
+fn move_sites(edit state: State, names: [Text], id: Str) {
+  claim identical(state, State { ..old state, sites: state.sites })
+  claim every name: Text {
+    group_id(state, name) == if names.has(name) { some(id) } else { group_id(old state, name) }
+  }
+
+  claim every name in names { group_id(old state, name) is not none }
+  claim has_same_servers(old state, state)
+
   for name in names {
-    state.sites.put(name, Site { ..state.site(name), group: group_id })
+    state.sites.put(name, Site { ..state.site(name), group: id })
   }
 }

@@ -1,5 +1,17 @@
 // Finds the parts that a group falls into when a site stops connecting them.
 import ./state { State }
+import ./validity { group_id, has_one_group_per_server, is_on }
+
+// Returns whether none of these sites shares a server with a site outside them.
+pub spec fn stands_alone(state: State, part: [Text]) -> Bool {
+  every a: Text, b: Text, server: Text {
+    if part.has(a) and is_on(state, a, server) and is_on(state, b, server) { part.has(b) }
+  }
+}
+
+pub spec fn all_in_group(state: State, names: [Text], id: Text?) -> Bool {
+  every name in names { group_id(state, name) == id }
+}
 
 // `starts` has a site from each part, and may have several from one. Returns the sites of every
 // part but the largest.
@@ -7,10 +19,27 @@ import ./state { State }
 // It searches a little way from each start, and then further, until just one search is unfinished.
 // So a small part can leave a huge group without a visit to all of that group's sites.
 pub fn smaller_parts(state: State, starts: [Text], first_budget: Int = 16) -> List<List<Text>> {
+  spec id = group_id(state, starts.last() else "")
+  spec is_one_group = has_one_group_per_server(state) and all_in_group(state, starts, id)
+
+  claim every part in result { stands_alone(state, part) }
+  claim if is_one_group {
+    every part in result { all_in_group(state, part, id) }
+  }
+
   var parts = List<List<Text>>(), unfinished = copy starts, budget = first_budget
   while unfinished.size > 1 {
+    invariant if is_one_group {
+      all_in_group(state, unfinished, id) and every part in parts { all_in_group(state, part, id) }
+    }
+
     var seen = Set<Text>()
     for start in replace(edit unfinished, []) {
+      invariant if is_one_group {
+        all_in_group(state, unfinished, id)
+          and every part in parts { all_in_group(state, part, id) }
+      }
+
       reached = connected_sites(state, start, budget)
       meets_earlier_search = seen.has_any(reached)
       seen.add_all(reached)
@@ -31,14 +60,71 @@ pub fn smaller_parts(state: State, starts: [Text], first_budget: Int = 16) -> Li
 // Returns `start` and the sites that shared servers connect it to, stopping at `budget` of them.
 fn connected_sites(state: State, start: Str, budget: Int) -> Set<Text> {
   require budget > 1
+  claim if result.size < budget { stands_alone(state, result.keys()) }
+  claim if has_one_group_per_server(state) {
+    all_in_group(state, result.keys(), group_id(state, start))
+  }
 
   var to_visit: List<Text> = [start]
   var reached = Set.of(to_visit), visited_servers = Set<Text>()
   while to_visit.pop() is some(name) {
-    for server in state.site(name).servers {
+    invariant every a: Text, s: Text {
+      if reached.has(a) and is_on(state, a, s) { to_visit.has(a) or visited_servers.has(s) }
+    }
+
+    invariant every b: Text, s: Text {
+      if visited_servers.has(s) and is_on(state, b, s) { reached.has(b) }
+    }
+
+    invariant every a in to_visit { reached.has(a) }
+    invariant every a: Text {
+      if has_one_group_per_server(state) and reached.has(a) {
+        group_id(state, a) == group_id(state, start)
+      }
+    }
+
+    servers = state.site(name).servers
+    for done, server in servers {
+      invariant every a: Text, s: Text {
+        if reached.has(a) and is_on(state, a, s) {
+          a == name or to_visit.has(a) or visited_servers.has(s)
+        }
+      }
+
+      invariant every i in 0..done { visited_servers.has(servers[i]) }
+      invariant every b: Text, s: Text {
+        if visited_servers.has(s) and is_on(state, b, s) { reached.has(b) }
+      }
+
+      invariant reached.has(name) and every a in to_visit { reached.has(a) }
+      invariant every a: Text {
+        if has_one_group_per_server(state) and reached.has(a) {
+          group_id(state, a) == group_id(state, start)
+        }
+      }
+
       if visited_servers.has(server) { continue }
       visited_servers.add(server)
       for row in state.sites.all_with_key(it => it.server, server) {
+        invariant every a: Text, s: Text {
+          if reached.has(a) and is_on(state, a, s) {
+            a == name or to_visit.has(a) or visited_servers.has(s)
+          }
+        }
+
+        invariant every b: Text, s: Text {
+          if visited_servers.has(s) and is_on(state, b, s) {
+            reached.has(b) or s == server and _rest.rows_left().has(b)
+          }
+        }
+
+        invariant reached.has(name) and every a in to_visit { reached.has(a) }
+        invariant every a: Text {
+          if has_one_group_per_server(state) and reached.has(a) {
+            group_id(state, a) == group_id(state, start)
+          }
+        }
+
         neighbor = row.key()
         if reached.has(neighbor) { continue }
         reached.add(neighbor)

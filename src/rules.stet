@@ -1,54 +1,74 @@
-// The rules that every change has to follow, whichever route or job made it. A change that breaks
-// one isn't saved.
-import server/saved_state { Tx }
+// The rules that every change has to follow, whichever route or job made it. `State.rules`
+// applies them, and a change that breaks one isn't saved.
 import ./access { owns }
 import ./group { Group }
 import ./shares { Share }
+import ./site { Site }
 import ./state { State }
+import ./validity { group_id, is_grouped, is_on }
 
-pub fn enforce(before: State, after: State, edit tx: Tx) {
-  // A new table won't compile until it's listed here. Give it a rule, or write `name: _`.
-  State { crawlers: _, sites, groups, vacancies: _, owners: _, wishes } = after
+pub fn one_group_per_server(before: State, after: State) -> Bool {
+  claim if is_grouped(after) { result }
 
-  one_group_per_server = sites.all_new_values(
+  after.sites.all_new_values(
     before.sites,
     site => site,
-    site => {
-      site.servers.all(server => {
-        sites.count_by(it => it.server, server)
-          == sites.count_by(it => it.server_and_group, (server, site.group))
-      })
-    },
+    site => site.servers.all(server => has_only_group(after, server, site.group)),
   )
-  tx.guard_rule("sites that share a server are in one group", one_group_per_server)
+}
 
-  groups_exist = sites.all_new_values(before.sites, site => site.group, id => groups.has(id))
-    and groups.all_changes(before.groups, (id, _, _) => groups.has(id) or after.site_count(id) == 0)
-  tx.guard_rule("every site is in a group", groups_exist)
-  if not groups_exist { return }  // The other rules rely on this one.
+// Returns whether all the sites on the server are in this group.
+fn has_only_group(state: State, server: Str, id: Str) -> Bool {
+  spec is_so = every name: Text {
+    if is_on(state, name, server) { group_id(state, name) == id }
+  }
 
-  keeps_slowdown = sites.all_changes(before.sites, (name, old_site, new_site) => {
+  claim if is_so { result }
+
+  spec on_server = state.sites.rows_with(it => it.server, server)
+  spec in_group = state.sites.rows_with(it => it.server_and_group, (server, id))
+  prove if is_so { on_server.size() == in_group.size() } by {
+    prove on_server == in_group
+    same_size(on_server, in_group)
+  }
+
+  state.sites.count_by(it => it.server, server)
+    == state.sites.count_by(it => it.server_and_group, (server, id))
+}
+
+proof fn same_size(a: SpecMap<Text, Site>, b: SpecMap<Text, Site>) {
+  require a == b
+  claim a.size() == b.size()
+
+  pigeonhole(a.keys(), key => key, b.keys())
+  pigeonhole(b.keys(), key => key, a.keys())
+}
+
+pub fn groups_exist(before: State, after: State) -> Bool {
+  claim if is_grouped(after) { result }
+
+  after.sites.all_new_values(before.sites, site => site.group, id => after.groups.has(id))
+    and after.groups.all_changes(before.groups, (id, _, _) => {
+      after.groups.has(id) or after.site_count(id) == 0
+    })
+}
+
+pub fn sites_keep_slowdown(before: State, after: State) -> Bool {
+  after.sites.all_changes(before.sites, (name, old_site, new_site) => {
     // A site that stays in its group is covered by the rules on groups.
     old_site is none
       or old_site?.group == new_site?.group
       or new_site is not none and after.group_of(name).is_as_gentle_as(before.group_of(name))
   })
-
-  tx.guard_rule("a site keeps its slowdown and its wait wherever it goes", keeps_slowdown)
-
-  obeys_owners = groups.all_new_values(
-    before.groups,
-    group => group,
-    group => obeys_wishes(after, group),
-  )
-    and wishes.all_changes(before.wishes, (site, _, _) => {
-      not sites.has(site) or obeys_wishes(after, after.group_of(site))
-    })
-
-  tx.guard_rule("no site is assigned more than its owner allows", obeys_owners)
 }
 
-// `State.rules` applies the next three itself, since that's where a rule is proved of every change.
+pub fn rates_obey_owners(before: State, after: State) -> Bool {
+  after.groups.all_new_values(before.groups, group => group, group => obeys_wishes(after, group))
+    and after.wishes.all_changes(before.wishes, (site, _, _) => {
+      not after.sites.has(site) or obeys_wishes(after, after.group_of(site))
+    })
+}
+
 pub fn only_owners_change_wishes(before: State, after: State, user_id: Str) -> Bool {
   after.wishes.all_changes(before.wishes, (site, _, _) => owns(before, user_id, site))
 }

@@ -3,9 +3,13 @@ import error
 import server/saved_state { Tx }
 import server/store
 import ./group { Group }
-import ./rules { enforce, groups_recover_slowly, groups_wait, only_owners_change_wishes }
+import ./rules {
+  groups_exist, groups_recover_slowly, groups_wait, one_group_per_server, only_owners_change_wishes,
+  rates_obey_owners, sites_keep_slowdown,
+}
 import ./site { Site }
 import ./vacancies { Vacancy, VacancyIndexes }
+import ./validity { is_on, is_valid }
 import ./wishes { Wishes }
 
 const name_letters = ascii_set_where(c => c is 'a'..='z' | '0'..='9' | '-')
@@ -36,6 +40,16 @@ pub data SiteIndexes {
 
 pub SiteIndexes is store.Indexes<Text, Site> {
   fn add_keys(edit self, _name: Text, site: Site) {
+    claim every id: Text { @group.has(id) == ((old @group).has(id) or id == site.group) }
+    claim every server: Text {
+      @server.has(server) == ((old @server).has(server) or site.servers.has(server))
+    }
+
+    claim every key: (Text, Text) {
+      @server_and_group.has(key)
+        == ((old @server_and_group).has(key) or site.servers.has(key.0) and key.1 == site.group)
+    }
+
     @group.add(site.group)
     for server in site.servers {
       @server.add(server)
@@ -82,7 +96,8 @@ pub State is saved_state.Stored {
   }
 
   fn rules(before: State, after: State, edit tx: Tx) {
-    enforce(before, after, edit tx)
+    // A new table won't compile until it's listed here. Give it a rule if it needs one.
+    State { crawlers: _, sites: _, groups: _, vacancies: _, owners: _, wishes: _ } = after
 
     waits = groups_wait(before, after, tx.now)
     kept_waits = tx.keeps_rule("a group waits out its old instruction", waits)
@@ -91,6 +106,26 @@ pub State is saved_state.Stored {
     is_gradual = groups_recover_slowly(before, after, tx.now)
     kept_is_gradual = tx.keeps_rule("a pace only comes back slowly", is_gradual)
     proved require kept_is_gradual
+
+    // The next four proofs rest on rows that a change doesn't read, so they start from a valid
+    // state. Only tests skip the proofs.
+    spec was_valid = is_valid(before) and not tx.skips_proof
+    proved require if was_valid { is_valid(after) }
+
+    are_together = one_group_per_server(before, after)
+    tx.guard_rule("sites that share a server are in one group", are_together)
+    proved require if was_valid { are_together }
+
+    have_groups = groups_exist(before, after)
+    tx.guard_rule("every site is in a group", have_groups)
+    proved require if was_valid { have_groups }
+    if not have_groups { return }  // The change is refused, and the next two rules would panic.
+
+    keep_slowdown = sites_keep_slowdown(before, after)
+    tx.guard_rule("a site keeps its slowdown and its wait wherever it goes", keep_slowdown)
+
+    obey_owners = rates_obey_owners(before, after)
+    tx.guard_rule("no site is assigned more than its owner allows", obey_owners)
 
     by_owner = only_owners_change_wishes(before, after, tx.user_id)
     kept_by_owner = tx.keeps_rule("only a site's owner changes its wishes", by_owner)
@@ -112,11 +147,27 @@ pub fn State.wishes_for(self, site: Str) -> Wishes { @wishes.get(site) else Wish
 
 pub fn State.is_owner_key(self, hash: Str) -> Bool { @owners.count_by(it => it.key_hash, hash) > 0 }
 
-pub fn State.site_count(self, group_id: Str) -> Int { @sites.count_by(it => it.group, group_id) }
+pub fn State.site_count(self, group_id: Str) -> Int {
+  claim if result != 0 {
+    any name: Text { @sites.row(name)?.group == group_id }
+  }
+
+  spec members = @sites.rows_with(it => it.group, group_id)
+  prove if members.keys().first() is some(name) {
+    members.has(name) and @sites.row(name)?.group == group_id
+  }
+
+  @sites.count_by(it => it.group, group_id)
+}
 
 pub fn State.group_count(self, crawler: Str) -> Int { @groups.count_by(it => it.crawler, crawler) }
 
 pub fn State.first_site_on(self, server: Str) -> Text? {
+  claim match result {
+    some(name) => is_on(self, name, server)
+    none => every name: Text { not is_on(self, name, server) }
+  }
+
   @sites.all_with_key(it => it.server, server).limit(1).keys().first()
 }
 
