@@ -1,16 +1,34 @@
 // Keeps the sites that share servers in one group.
 import server/saved_state { Tx }
 import ./group { Group }
-import ./parts { smaller_parts, stands_alone }
+import ./parts { all_in_group, smaller_parts, stands_alone }
 import ./site { Site }
 import ./state { State }
 import ./vacancies { occupy, vacate }
-import ./validity { group_id, is_grouped, is_on }
+import ./validity { group_id, group_row, is_grouped, is_on }
 
 spec fn groups_only_slow(before: State, after: State) -> Bool {
   every id: Text {
     if before.groups.row(id) is some(was) and after.groups.row(id) is some(group) {
       group.is_slowed_from(was)
+    }
+  }
+}
+
+// Returns whether every site has all of its slowdown and its wait, whichever group it's now in.
+spec fn sites_only_slow(before: State, after: State) -> Bool {
+  every name: Text {
+    if group_row(before, name) is some(was) {
+      group_row(after, name) is some(group) and group.is_as_gentle_as(was)
+    }
+  }
+}
+
+// Returns whether the sites that have changed groups have all gone to new ones.
+spec fn only_splits(before: State, after: State) -> Bool {
+  every name: Text {
+    if group_id(before, name) is some(was) {
+      group_id(after, name) is some(id) and (id == was or before.groups.row(id) is none)
     }
   }
 }
@@ -31,7 +49,9 @@ spec fn has_same_servers(before: State, after: State) -> Bool {
 // merged groups.
 pub fn place(edit state: State, edit tx: Tx, name: Str, servers: List<Text>) -> Bool {
   claim groups_only_slow(old state, state)
-  claim if is_grouped(old state) { is_grouped(state) }
+  claim if is_grouped(old state) { is_grouped(state) and sites_only_slow(old state, state) }
+  claim if not result { only_splits(old state, state) }
+  claim state.sites.row(name)?.servers == servers
 
   if state.sites.get(name) is some(site) {
     if site.servers == servers { return false }
@@ -45,8 +65,10 @@ pub fn place(edit state: State, edit tx: Tx, name: Str, servers: List<Text>) -> 
 
 // Takes the site off the servers, and splits its group if it was what held that together.
 fn leave(edit state: State, edit tx: Tx, name: Str, left_servers: [Text]) {
+  proved require every server in left_servers { is_on(state, name, server) }
   claim groups_only_slow(old state, state) and keeps_groups(old state, state)
-  claim if is_grouped(old state) { is_grouped(state) }
+  claim if is_grouped(old state) { is_grouped(state) and sites_only_slow(old state, state) }
+  claim only_splits(old state, state)
 
   var site = state.site(name)
   site.servers.retain(server => not left_servers.has(server))
@@ -54,6 +76,8 @@ fn leave(edit state: State, edit tx: Tx, name: Str, left_servers: [Text]) {
 
   var starts = List<Text>()
   for server in left_servers {
+    invariant if is_grouped(old state) { all_in_group(state, starts, site.group) }
+
     match state.first_site_on(server) {
       some(neighbor) => starts.push(neighbor)
       none => vacate(edit state, server, site.group, tx.now)
@@ -66,7 +90,12 @@ fn leave(edit state: State, edit tx: Tx, name: Str, left_servers: [Text]) {
     invariant has_same_servers(unsplit, state)
     invariant if is_grouped(old state) { is_grouped(state) }
 
+    invariant only_splits(old state, state) and keeps_groups(old state, state)
+    invariant groups_only_slow(old state, state)
+    invariant if is_grouped(old state) { sites_only_slow(old state, state) }
+
     prove stands_alone(state, part)
+    prove if is_grouped(old state) { all_in_group(unsplit, part, site.group) }
 
     // Each part starts as a copy of the group, and so has its crawler, its pace and its wait.
     state.edit_group(site.group, group => group.withdraw())
@@ -80,7 +109,12 @@ fn leave(edit state: State, edit tx: Tx, name: Str, left_servers: [Text]) {
 // were several.
 fn join(edit state: State, edit tx: Tx, name: Str, servers: List<Text>) -> Bool {
   claim groups_only_slow(old state, state)
-  claim if is_grouped(old state) { is_grouped(state) }
+  claim if is_grouped(old state) { is_grouped(state) and sites_only_slow(old state, state) }
+  claim every other: Text {
+    if not result and group_id(old state, other) is some(id) { group_id(state, other) == id }
+  }
+
+  claim state.sites.row(name)?.servers == servers
 
   ids = connected_groups(state, name, servers)
 
@@ -109,6 +143,10 @@ fn join(edit state: State, edit tx: Tx, name: Str, servers: List<Text>) -> Bool 
       if (old state).groups.row(other) is not none and not ids[..done].has(other) {
         state.groups.row(other) == (old state).groups.row(other)
       }
+    }
+
+    invariant every other in ids[..done] {
+      if (old state).groups.row(other) is some(was) { kept.is_as_gentle_as(was) }
     }
 
     invariant groups_only_slow(old state, state) and kept.is_slowed_from(start.group(kept_id))

@@ -11,6 +11,7 @@ import ./pace { outcome_of }
 import ./site { SiteName, servers_at }
 import ./state { State, database }
 import ./territories { view_site }
+import ./validity { group_row, is_grouped, is_on }
 
 pub fn add_routes(edit router: http.Router<Text>) { router.write("POST /reports", add_report) }
 
@@ -31,7 +32,44 @@ fn add_report(crawler: AsCrawler, request: Request, report: Report) -> Response 
   })
 }
 
+// Returns whether the site's rate is withdrawn, and its limit is halved and held for ten minutes.
+spec fn is_cut(before: State, after: State, name: Str, now: Moment) -> Bool {
+  group = group_row(after, name) else return false
+  group.shares.is_empty()
+    and group.pace.steady_until >= now + 10m
+    and if group_row(before, name) is some(was) { group.pace.limit <= max(was.pace.limit / 2, 1) }
+}
+
 fn record(edit state: State, edit tx: Tx, crawler: Str, report: Report) {
+  spec is_trouble = report.refused or report.response_ms is some(ms) and ms >= 2_000
+
+  claim fails == (report.addresses is none and (old state).sites.row(report.site) is none)
+  claim if report.addresses is some(found) {
+    state.sites.row(report.site)?.servers == servers_at(found)
+  }
+
+  // Trouble reaches the site and all that share a server with it, even when the store is full.
+  claim if succeeds and is_trouble { Tx.allow_when_full called }
+  claim if succeeds and is_trouble and is_grouped(old state) {
+    every name: Text, server: Text {
+      if name == report.site or is_on(state, name, server) and is_on(state, report.site, server) {
+        is_cut(old state, state, name, old tx.now)
+      }
+    }
+  }
+
+  // Only a healthy visit by a group's own crawler raises its limit.
+  claim every id: Text {
+    if (old state).groups.row(id) is some(was)
+        and state.groups.row(id) is some(group)
+        and group.pace.limit > was.pace.limit {
+      was.crawler == crawler
+        and report.response_ms is not none
+        and not is_trouble
+        and state.sites.row(report.site)?.group == id
+    }
+  }
+
   earlier_group = state.sites.get(report.site)?.group
   var has_merged = false
   if report.addresses is some(addresses) {

@@ -123,6 +123,7 @@ pub State is saved_state.Stored {
 
     keep_slowdown = sites_keep_slowdown(before, after)
     tx.guard_rule("a site keeps its slowdown and its wait wherever it goes", keep_slowdown)
+    proved require if was_valid { keep_slowdown }
 
     obey_owners = rates_obey_owners(before, after)
     tx.guard_rule("no site is assigned more than its owner allows", obey_owners)

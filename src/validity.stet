@@ -1,5 +1,6 @@
 // What's true of all the stored data. A new store starts out that way, and `State.rules` proves
 // that every change keeps it so. None of this runs.
+import ./group { Group }
 import ./state { State }
 
 pub spec fn is_on(state: State, name: Str, server: Str) -> Bool {
@@ -7,6 +8,11 @@ pub spec fn is_on(state: State, name: Str, server: Str) -> Bool {
 }
 
 pub spec fn group_id(state: State, name: Str) -> Text? { state.sites.row(name)?.group }
+
+pub spec fn group_row(state: State, name: Str) -> Group? {
+  id = group_id(state, name) else return none
+  state.groups.row(id)
+}
 
 pub spec fn has_one_group_per_server(state: State) -> Bool {
   every a: Text, b: Text, server: Text {
