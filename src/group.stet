@@ -44,12 +44,15 @@ pub spec fn Group.differs_only_in_shares(self, other: Group) -> Bool {
     and @last_served == other.last_served
 }
 
-// Returns whether this is the other group, though it may be slower, wait longer or have had its
-// instruction withdrawn.
-pub spec fn Group.is_slowed_from(self, other: Group) -> Bool {
+// Returns whether this has the other's crawler and wait, and either its instruction or none.
+pub spec fn Group.keeps_or_withdraws(self, other: Group) -> Bool {
   @crawler == other.crawler
-    and @is_as_gentle_as(other)
+    and @busy_until >= other.busy_until
     and (@shares.is_empty() or @shares == other.shares and @busy_until == other.busy_until)
+}
+
+pub spec fn Group.is_slowed_from(self, other: Group) -> Bool {
+  @keeps_or_withdraws(other) and @pace.is_no_faster_than(other.pace)
 }
 
 // Starts a new instruction, unless the last one isn't over or there's no site to visit.

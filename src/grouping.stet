@@ -5,12 +5,16 @@ import ./parts { all_in_group, smaller_parts, stands_alone }
 import ./site { Site }
 import ./state { State }
 import ./vacancies { occupy, vacate }
-import ./validity { group_id, group_row, is_grouped, is_on }
+import ./validity { group_id, group_row, is_grouped, is_on, is_valid, rates_are_for_members }
 
+// Returns whether no group is faster than it was, or has any new rates.
 spec fn groups_only_slow(before: State, after: State) -> Bool {
   every id: Text {
-    if before.groups.row(id) is some(was) and after.groups.row(id) is some(group) {
-      group.is_slowed_from(was)
+    if after.groups.row(id) is some(group) {
+      match before.groups.row(id) {
+        some(was) => group.is_slowed_from(was)
+        none => group.shares.is_empty()
+      }
     }
   }
 }
@@ -50,6 +54,7 @@ spec fn has_same_servers(before: State, after: State) -> Bool {
 pub fn place(edit state: State, edit tx: Tx, name: Str, servers: List<Text>) -> Bool {
   claim groups_only_slow(old state, state)
   claim if is_grouped(old state) { is_grouped(state) and sites_only_slow(old state, state) }
+  claim if is_valid(old state) { is_valid(state) }
   claim if not result { only_splits(old state, state) }
   claim state.sites.row(name)?.servers == servers
 
@@ -68,6 +73,7 @@ fn leave(edit state: State, edit tx: Tx, name: Str, left_servers: [Text]) {
   proved require every server in left_servers { is_on(state, name, server) }
   claim groups_only_slow(old state, state) and keeps_groups(old state, state)
   claim if is_grouped(old state) { is_grouped(state) and sites_only_slow(old state, state) }
+  claim if is_valid(old state) { rates_are_for_members(state) }
   claim only_splits(old state, state)
 
   var site = state.site(name)
@@ -93,6 +99,7 @@ fn leave(edit state: State, edit tx: Tx, name: Str, left_servers: [Text]) {
     invariant only_splits(old state, state) and keeps_groups(old state, state)
     invariant groups_only_slow(old state, state)
     invariant if is_grouped(old state) { sites_only_slow(old state, state) }
+    invariant if is_valid(old state) { rates_are_for_members(state) }
 
     prove stands_alone(state, part)
     prove if is_grouped(old state) { all_in_group(unsplit, part, site.group) }
@@ -110,6 +117,7 @@ fn leave(edit state: State, edit tx: Tx, name: Str, left_servers: [Text]) {
 fn join(edit state: State, edit tx: Tx, name: Str, servers: List<Text>) -> Bool {
   claim groups_only_slow(old state, state)
   claim if is_grouped(old state) { is_grouped(state) and sites_only_slow(old state, state) }
+  claim if rates_are_for_members(old state) { rates_are_for_members(state) }
   claim every other: Text {
     if not result and group_id(old state, other) is some(id) { group_id(state, other) == id }
   }

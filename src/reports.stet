@@ -11,7 +11,7 @@ import ./pace { outcome_of }
 import ./site { SiteName, servers_at }
 import ./state { State, database }
 import ./territories { view_site }
-import ./validity { group_row, is_grouped, is_on }
+import ./validity { group_id, group_row, is_grouped, is_on, is_valid }
 
 pub fn add_routes(edit router: http.Router<Text>) { router.write("POST /reports", add_report) }
 
@@ -43,6 +43,7 @@ spec fn is_cut(before: State, after: State, name: Str, now: Moment) -> Bool {
 fn record(edit state: State, edit tx: Tx, crawler: Str, report: Report) {
   spec is_trouble = report.refused or report.response_ms is some(ms) and ms >= 2_000
 
+  claim if succeeds and is_valid(old state) { is_valid(state) }
   claim fails == (report.addresses is none and (old state).sites.row(report.site) is none)
   claim if report.addresses is some(found) {
     state.sites.row(report.site)?.servers == servers_at(found)
@@ -54,6 +55,23 @@ fn record(edit state: State, edit tx: Tx, crawler: Str, report: Report) {
     every name: Text, server: Text {
       if name == report.site or is_on(state, name, server) and is_on(state, report.site, server) {
         is_cut(old state, state, name, old tx.now)
+      }
+    }
+  }
+
+  // A report may withdraw an instruction, but it never gives one or moves a group.
+  claim every id: Text {
+    if (old state).groups.row(id) is some(was) and state.groups.row(id) is some(group) {
+      group.keeps_or_withdraws(was)
+    }
+  }
+
+  // A site that changes groups keeps all of its slowdown and its wait.
+  claim if is_grouped(old state) {
+    every name: Text {
+      if group_row(old state, name) is some(was)
+          and group_id(state, name) != group_id(old state, name) {
+        group_row(state, name) is some(group) and group.is_as_gentle_as(was)
       }
     }
   }

@@ -5,7 +5,7 @@ import ./group { Group }
 import ./shares { Share }
 import ./site { Site }
 import ./state { State }
-import ./validity { group_id, is_grouped, is_on }
+import ./validity { all_suit_owners, group_id, is_grouped, is_on, suits_owners }
 
 pub fn one_group_per_server(before: State, after: State) -> Bool {
   claim if is_grouped(after) { result }
@@ -63,6 +63,8 @@ pub fn sites_keep_slowdown(before: State, after: State) -> Bool {
 }
 
 pub fn rates_obey_owners(before: State, after: State) -> Bool {
+  claim if all_suit_owners(after) { result }
+
   after.groups.all_new_values(before.groups, group => group, group => obeys_wishes(after, group))
     and after.wishes.all_changes(before.wishes, (site, _, _) => {
       not after.sites.has(site) or obeys_wishes(after, after.group_of(site))
@@ -86,8 +88,21 @@ pub fn groups_recover_slowly(before: State, after: State, now: Moment) -> Bool {
 }
 
 fn obeys_wishes(state: State, group: Group) -> Bool {
+  claim if suits_owners(state, group) { result }
+
   var totals = Map<Text, Int>()
-  for share in group.shares { totals.get_or_insert(share.site, 0) += share.visits }
+  for done, share in group.shares {
+    invariant if suits_owners(state, group) {
+      every site, visits in totals {
+        any i in 0..done {
+          group.shares[i].site == site and group.shares[i].visits == visits
+        }
+      }
+    }
+
+    totals.get_or_insert(share.site, 0) += share.visits
+  }
+
   starts = group.instruction_start()
   totals.all((site, visits) => visits <= state.wishes_for(site).allowed_visits(starts))
 }

@@ -127,6 +127,7 @@ pub State is saved_state.Stored {
 
     obey_owners = rates_obey_owners(before, after)
     tx.guard_rule("no site is assigned more than its owner allows", obey_owners)
+    proved require if was_valid { obey_owners }
 
     by_owner = only_owners_change_wishes(before, after, tx.user_id)
     kept_by_owner = tx.keeps_rule("only a site's owner changes its wishes", by_owner)

@@ -1,10 +1,12 @@
 // Decides which sites an instruction covers, and holds it to what their owners have asked for.
 import ./shares { Allowance }
 import ./state { State }
+import ./validity { group_id, is_valid }
 import ./wishes { Wishes }
 
 // Gives the group a new instruction, if its last one is over.
 pub fn renew_instruction(edit state: State, id: Str, now: Moment) {
+  claim if is_valid(old state) { is_valid(state) }
   claim if not (old state).group(id).is_busy(now) and state.group(id).is_busy(now) {
     every share in state.group(id).shares {
       share.visits <= state.wishes_for(share.site).allowed_visits(now)
@@ -26,15 +28,26 @@ fn next_sites(
   count: Int,
   now: Moment,
 ) -> List<Allowance> {
+  claim result.all_distinct(allowance => allowance.site)
+  claim every allowance in result { group_id(state, allowance.site) == id }
   claim every allowance in result {
     allowance.ceiling <= state.wishes_for(allowance.site).allowed_visits(now)
   }
 
   var allowances = List<Allowance>()
-  for has_wrapped in [false, true] {
+  for pass, has_wrapped in [false, true] {
+    invariant allowances.all_distinct(allowance => allowance.site)
+    invariant every allowance in allowances {
+      pass == 2 or pass == 1 and allowance.site > last_served
+    }
+
     members = state.sites.all_with_key(it => it.group, id)
     rows = if has_wrapped { members.through(last_served) } else { members.after(last_served) }
     for row in rows {
+      invariant allowances.all_distinct(allowance => allowance.site)
+      invariant every allowance in allowances { not _rest.rows_left().has(allowance.site) }
+      invariant every allowance in allowances { has_wrapped or allowance.site > last_served }
+
       if allowances.size == count { return allowances }
       site = row.key()
       ceiling = state.wishes_for(site).allowed_visits(now)
@@ -48,6 +61,16 @@ fn next_sites(
 
 // The wishes also apply to the instruction that's in force. Its other sites keep their rates.
 pub fn set_wishes(edit state: State, name: Str, wishes: Wishes) {
+  claim state.wishes.row(name) == wishes and state.wishes.differs_only_at((old state).wishes, name)
+  claim if is_valid(old state) { is_valid(state) }
+  claim every id: Text {
+    if (old state).groups.row(id) is some(was) {
+      state.groups.row(id) is some(group)
+        and group.differs_only_in_shares(was)
+        and every i, share in was.shares { share.site == name or group.shares.get(i) == share }
+    }
+  }
+
   state.wishes.put(name, wishes)
   site = state.sites.get(name) else return
   state.edit_group(site.group, group => {

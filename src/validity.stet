@@ -28,6 +28,30 @@ pub spec fn is_grouped(state: State) -> Bool {
   }
 }
 
-pub spec fn is_valid(state: State) -> Bool { is_grouped(state) }
+// So no site is in the instructions of two groups.
+pub spec fn rates_are_for_members(state: State) -> Bool {
+  every id: Text {
+    if state.groups.row(id) is some(group) {
+      every share in group.shares { group_id(state, share.site) == id }
+    }
+  }
+}
+
+// Returns whether the group's instruction has no site twice, and none above what its owner allows.
+pub spec fn suits_owners(state: State, group: Group) -> Bool {
+  group.shares.all_distinct(share => share.site) and every share in group.shares {
+    share.visits <= state.wishes_for(share.site).allowed_visits(group.instruction_start())
+  }
+}
+
+pub spec fn all_suit_owners(state: State) -> Bool {
+  every id: Text {
+    if state.groups.row(id) is some(group) { suits_owners(state, group) }
+  }
+}
+
+pub spec fn is_valid(state: State) -> Bool {
+  is_grouped(state) and rates_are_for_members(state) and all_suit_owners(state)
+}
 
 pub proof fn new_state_is_valid() { claim is_valid(State {}) }
