@@ -8,6 +8,7 @@ import ./paging { Page, PageWanted }
 import ./shares { Share }
 import ./state { State, database }
 import ./turns { renew_instruction }
+import ./validity { group_id, is_valid }
 
 // A page ends early once it has this many sites, since other writers wait while it's made.
 const sites_per_page = 2_000
@@ -18,9 +19,25 @@ data Instruction { group: Text, limit: Limit, starts: Moment, ends: Moment, site
 Instruction is Json
 
 fn fetch(crawler: AsCrawler, request: Request, wanted: PageWanted) -> Response {
+  claim before issue_page(_, name, _, _) { name == crawler.name }
+  claim before http.json_of<Page<Instruction>>(_, sent) {
+    any issue_page(_, _, _, _) returned page { identical(page, sent) }
+  }
+
   database.write(request, crawler.caller, (state, tx) => {
+    claim before issue_page(_, _, _, now) { now == old tx.now }
+
     http.json_of(200, issue_page(edit state, crawler.name, wanted, tx.now))
   })
+}
+
+// Returns whether this is what's stored for its group, and so ends when the next may start.
+spec fn Instruction.is_stored_in(self, state: State) -> Bool {
+  group = state.groups.row(@group) else return false
+  @sites == group.shares
+    and @limit == group.pace.limit
+    and @ends == group.busy_until
+    and @starts == @ends - 1m
 }
 
 fn issue_page(
@@ -29,10 +46,37 @@ fn issue_page(
   wanted: PageWanted,
   now: Moment,
 ) -> Page<Instruction> {
+  claim if is_valid(old state) { is_valid(state) }
+  claim result.items.all_distinct(sent => sent.group)
+  claim every sent in result.items {
+    sent.is_stored_in(state)
+      and now < sent.ends
+      and state.groups.row(sent.group)?.crawler == crawler
+  }
+
+  claim if is_valid(old state) {
+    every sent in result.items {
+      every share in sent.sites {
+        group_id(state, share.site) == sent.group
+          and share.visits <= state.wishes_for(share.site).allowed_visits(sent.starts)
+      }
+    }
+  }
+
   territory = state.groups.all_with_key(it => it.crawler, crawler)
   ids = territory.from(wanted.from).limit(wanted.limit + 1).keys()
   var items = List<Instruction>(), site_count = 0
   for done, id in ids {
+    invariant if is_valid(old state) { is_valid(state) }
+    invariant every other: Text {
+      state.groups.row(other)?.crawler == (old state).groups.row(other)?.crawler
+    }
+
+    invariant items.all_distinct(sent => sent.group)
+    invariant every sent in items {
+      sent.is_stored_in(state) and now < sent.ends and ids[..done].has(sent.group)
+    }
+
     if done == wanted.limit or site_count >= sites_per_page { return Page { items, next: id } }
     renew_instruction(edit state, id, now)
     instruction = instruction_in_force(state, id, now) else continue
@@ -45,6 +89,9 @@ fn issue_page(
 
 fn instruction_in_force(state: State, id: Str, now: Moment) -> Instruction? {
   claim if result is some(sent) { sent.sites.sum(share => share.visits) <= sent.limit }
+  claim if result is some(sent) { sent.group == id and sent.is_stored_in(state) }
+  claim (result is not none)
+    == (state.groups.row(id) is some(stored) and now < stored.busy_until and stored.shares.size > 0)
 
   group = state.group(id)
   sites = group.shares_in_force(now)

@@ -145,7 +145,11 @@ pub fn State.edit_group(edit self, id: Str, change: fn(edit Group)) {
   if not @groups.update(id, change) { panic("the group is stored") }
 }
 
-pub fn State.wishes_for(self, site: Str) -> Wishes { @wishes.get(site) else Wishes {} }
+pub fn State.wishes_for(self, site: Str) -> Wishes {
+  claim if @wishes.row(site) is some(stored) { result == stored }
+
+  @wishes.get(site) else Wishes {}
+}
 
 pub fn State.is_owner_key(self, hash: Str) -> Bool { @owners.count_by(it => it.key_hash, hash) > 0 }
 

@@ -4,12 +4,28 @@ import ./state { State }
 import ./validity { group_id, is_valid }
 import ./wishes { Wishes }
 
+spec fn may_visit(state: State, id: Str, name: Str, now: Moment) -> Bool {
+  site = state.sites.row(name) else return false
+  site.group == id and site.servers.size > 0 and state.wishes_for(name).allowed_visits(now) > 0
+}
+
 // Gives the group a new instruction, if its last one is over.
 pub fn renew_instruction(edit state: State, id: Str, now: Moment) {
   claim if is_valid(old state) { is_valid(state) }
   claim if not (old state).group(id).is_busy(now) and state.group(id).is_busy(now) {
     every share in state.group(id).shares {
       share.visits <= state.wishes_for(share.site).allowed_visits(now)
+    }
+  }
+
+  // A group that's free gets some visits, if it has a site that may be visited.
+  claim every name: Text {
+    if may_visit(old state, id, name, now)
+        and (old state).groups.row(id) is some(was)
+        and now >= was.busy_until {
+      state.groups.row(id) is some(renewed)
+        and renewed.busy_until == now + 1m
+        and renewed.shares.sum(share => share.visits) > 0
     }
   }
 
@@ -29,7 +45,14 @@ fn next_sites(
   now: Moment,
 ) -> List<Allowance> {
   claim result.all_distinct(allowance => allowance.site)
-  claim every allowance in result { group_id(state, allowance.site) == id }
+  claim every allowance in result {
+    group_id(state, allowance.site) == id and allowance.ceiling > 0
+  }
+
+  claim every name: Text {
+    if count > 0 and may_visit(state, id, name, now) { result.size > 0 }
+  }
+
   claim every allowance in result {
     allowance.ceiling <= state.wishes_for(allowance.site).allowed_visits(now)
   }
@@ -41,12 +64,23 @@ fn next_sites(
       pass == 2 or pass == 1 and allowance.site > last_served
     }
 
+    invariant every name: Text {
+      if allowances.is_empty() and may_visit(state, id, name, now) {
+        pass == 0 or pass == 1 and name <= last_served
+      }
+    }
+
     members = state.sites.all_with_key(it => it.group, id)
     rows = if has_wrapped { members.through(last_served) } else { members.after(last_served) }
     for row in rows {
       invariant allowances.all_distinct(allowance => allowance.site)
       invariant every allowance in allowances { not _rest.rows_left().has(allowance.site) }
       invariant every allowance in allowances { has_wrapped or allowance.site > last_served }
+      invariant every name: Text {
+        if allowances.is_empty() and may_visit(state, id, name, now) {
+          _rest.rows_left().has(name) or not has_wrapped and name <= last_served
+        }
+      }
 
       if allowances.size == count { return allowances }
       site = row.key()
