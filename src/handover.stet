@@ -20,6 +20,7 @@ fn hand_over_batch(edit state: State, edit tx: Tx, retired: Str) {
       state.groups.row(id) is some(group)
         and group.pace == was.pace
         and group.busy_until == was.busy_until
+        and (group == was or group.shares.is_empty())
     }
   }
 

@@ -78,6 +78,8 @@ fn set_wishes(
   site: SiteName,
   wishes: Wishes,
 ) -> Response {
+  claim before turns.set_wishes(_, name, saved) { name == site and saved == wishes }
+
   database.write(request, caller, (state, tx) => {
     access.require_owner(state, tx.user_id, site)
     turns.set_wishes(edit state, site, wishes)

@@ -26,6 +26,8 @@ data Report is Json {
 }
 
 fn add_report(crawler: AsCrawler, request: Request, report: Report) -> Response {
+  claim before record(_, _, name, recorded) { name == crawler.name and identical(recorded, report) }
+
   database.write(request, crawler.caller, (state, tx) => {
     record(edit state, edit tx, crawler.name, report)
     http.json_of(200, view_site(state, report.site))

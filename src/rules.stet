@@ -5,7 +5,7 @@ import ./group { Group }
 import ./shares { Share }
 import ./site { Site }
 import ./state { State }
-import ./validity { all_suit_owners, group_id, is_grouped, is_on, suits_owners }
+import ./validity { all_suit_owners, group_id, group_row, is_grouped, is_on, suits_owners }
 
 pub fn one_group_per_server(before: State, after: State) -> Bool {
   claim if is_grouped(after) { result }
@@ -85,6 +85,26 @@ pub fn groups_recover_slowly(before: State, after: State, now: Moment) -> Bool {
   after.groups.all_changes(before.groups, (_, old_group, new_group) => {
     recovers_slowly(old_group else return true, new_group else return true, now)
   })
+}
+
+// This says what the rules on waiting and slowdowns are for, from a site's side and without them.
+// No site goes to another crawler at a faster pace, or is given a rate by another crawler or
+// instruction while its old one may still be followed.
+pub spec fn no_site_is_hurried(before: State, after: State, now: Moment) -> Bool {
+  every name: Text {
+    if group_row(before, name) is some(was) {
+      group_row(after, name) is some(group) and is_patient_with(name, was, group, now)
+    }
+  }
+}
+
+spec fn is_patient_with(site: Str, was: Group, group: Group, now: Moment) -> Bool {
+  has_moved = group.crawler != was.crawler
+  has_early_rate = now < was.busy_until and any share in group.shares { share.site == site }
+  group.busy_until >= was.busy_until
+    and group.pace.steady_until >= was.pace.steady_until
+    and not (has_moved and group.pace.limit > was.pace.limit)
+    and not (has_early_rate and (has_moved or group.busy_until != was.busy_until))
 }
 
 fn obeys_wishes(state: State, group: Group) -> Bool {

@@ -4,8 +4,8 @@ import server/saved_state { Tx }
 import server/store
 import ./group { Group }
 import ./rules {
-  groups_exist, groups_recover_slowly, groups_wait, one_group_per_server, only_owners_change_wishes,
-  rates_obey_owners, sites_keep_slowdown,
+  groups_exist, groups_recover_slowly, groups_wait, no_site_is_hurried, one_group_per_server,
+  only_owners_change_wishes, rates_obey_owners, sites_keep_slowdown,
 }
 import ./site { Site }
 import ./vacancies { Vacancy, VacancyIndexes }
@@ -107,10 +107,11 @@ pub State is saved_state.Stored {
     kept_is_gradual = tx.keeps_rule("a pace only comes back slowly", is_gradual)
     proved require kept_is_gradual
 
-    // The next four proofs rest on rows that a change doesn't read, so they start from a valid
-    // state. Only tests skip the proofs.
+    // A proof that rests on rows which the change doesn't read has to start from a valid state.
+    // Only tests skip the proofs.
     spec was_valid = is_valid(before) and not tx.skips_proof
     proved require if was_valid { is_valid(after) }
+    proved require if was_valid { no_site_is_hurried(before, after, tx.now) }
 
     are_together = one_group_per_server(before, after)
     tx.guard_rule("sites that share a server are in one group", are_together)
