@@ -6,6 +6,7 @@ import server/config
 import server/http { SignedIn }
 import server/verbs
 import ./state { State, database }
+import ./wishes { Wishes }
 
 // These roles aren't ranks. An operator can't act as a crawler.
 const owner_role = 0
@@ -55,6 +56,7 @@ pub fn require_owner(state: State, user_id: Str, site: Str) {
   if not owns(state, user_id, site) { fail error.forbidden(code: "not_the_owner") }
 }
 
-pub fn require_owner_or_operator(state: State, caller: SignedIn<Text>, site: Str) {
-  if caller.role != operator_role { require_owner(state, caller.id, site) }
+pub fn visible_wishes(state: State, user_id: Str, role: Int, site: Str) -> Wishes {
+  if role != operator_role { require_owner(state, user_id, site) }
+  state.wishes_for(site)
 }

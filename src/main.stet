@@ -11,6 +11,7 @@ import ./crawlers
 import ./handover
 import ./instructions
 import ./owners
+import ./privacy
 import ./reports
 import ./state { database }
 import ./territories

@@ -66,10 +66,7 @@ fn is_published(site: SiteName, fingerprint: Str) -> Bool {
 }
 
 fn show_wishes(caller: SignedIn<Text>, request: Request, site: SiteName) -> Wishes {
-  database.read(request, state => {
-    access.require_owner_or_operator(state, caller, site)
-    state.wishes_for(site)
-  })
+  database.read(request, state => access.visible_wishes(state, caller.id, caller.role, site))
 }
 
 fn set_wishes(

@@ -1,5 +1,6 @@
 import tasks
 import server/scenarios { anonymous, kill, move_clock, start, wait }
+import server/two_worlds
 import ./scene {
   claim_site, locate, new_crawler, new_owner, new_owner_key, operator, visits, with_server,
 }
@@ -75,6 +76,22 @@ test "wishes belong to a site's present owner, and an operator may only read the
 
     expect new_owner("cy", "a.example").get(path).int_at("ceiling") == 5
     expect ann.put(path, `{}`).status() == 401
+  })
+}
+
+test "a neighbor can't tell what an owner has asked for" {
+  two_worlds.run(with_server, worlds => {
+    (ann, bo) = (new_owner("ann", "a.example"), new_owner("bo", "b.example"))
+    east = new_crawler("east")
+    for site in ["a.example", "b.example"] { _ = locate(east, site, ["192.0.2.1"]) }
+    _ = worlds.secretly(
+      owner: ann,
+      outsiders: [bo, anonymous()],
+      () => ann.put("/sites/a.example/wishes", `{"ceiling":5,"quiet_hours":[3]}`),
+    )
+
+    _ = visits(east)
+    worlds.also_get(["/sites/a.example/wishes", "/sites/b.example/wishes"])
   })
 }
 
