@@ -1,5 +1,8 @@
 import server/scenarios { move_clock, power_loss, start }
+import ./group { Group }
 import ./scene { locate, new_crawler, report_refusal, visits, with_server }
+import ./site { Site }
+import ./world { noon }
 
 with scenarios
 
@@ -50,4 +53,19 @@ test "trouble withdraws the instruction, and only the group's crawler can show a
     for _ in 0..2 { expect east.post("/reports", healthy).int_at("limit") == 31 }
     expect visits(east) == "a.example=31"
   })
+}
+
+test "a page ends early once it has 2,000 sites, and the next goes on from there" {
+  var state = State {}
+  for group in 10..50 {
+    state.groups.put("{group}", Group("east", noon))
+    for site in 0..60 {
+      state.sites.put("{group}-{site}", Site { group: "{group}", servers: ["{group}"] })
+    }
+  }
+
+  first = issue_page(edit state, "east", PageWanted {}, noon)
+  expect first.items.size == 34 and first.next == "44"
+  second = issue_page(edit state, "east", PageWanted { from: "44" }, noon)
+  expect second.items.size == 6 and second.next is none
 }

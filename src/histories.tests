@@ -1,0 +1,121 @@
+// Plays any history of valid requests through the real routes, and judges it only by the replies.
+// The proofs would all hold of a server that refused those requests, or sent no instructions.
+import json { Json }
+import server/scenarios { TestClient, move_clock, power_loss, start }
+import ./scene { new_crawler, new_owner, operator, with_server }
+
+type Few = Int where 0 <= it < 4
+type FewServers = List<Few> where it.size <= 3
+type Crawler = east | west
+type Visit = healthy | refused | not_made
+
+type Step =
+  | report(Crawler, site: Few, servers: FewServers, visit: Visit)
+  | move(site: Few, to: Crawler)
+  | set_ceiling(Few)
+  | wait_half_a_minute
+  | lose_power
+
+type Steps = List<Step> where it.size <= 12
+
+data Rate { site: Text, visits: Int }
+data Instruction { limit: Int, starts: Moment, ends: Moment, sites: List<Rate> }
+data Instructions is Json { items: List<Instruction> }
+
+data Sent { crawler: Crawler, starts: Moment, ends: Moment, rate: Rate }
+
+const owned_site = "s0.example"
+
+data History {
+  crawlers: List<TestClient>,
+  owner: TestClient,
+  ceiling: Int = 600,
+  servers: Map<Text, FewServers> = Map(),
+  sent: List<Sent> = [],
+}
+
+fn History.take_step(edit self, step: Step) {
+  match step {
+    :report(crawler, site, servers, visit) => @report(crawler, "s{site}.example", servers, visit)
+    :move(site, to) => {
+      id = operator().get("/sites/s{site}.example").text_at("group")
+      destination = json.object().put("crawler", to.name).finish()
+      expect operator().put("/groups/{id}/crawler", destination).text_at("crawler") == to.name
+    }
+    :set_ceiling(ceiling) => {
+      wishes = json.object().put("ceiling", ceiling).finish()
+      expect @owner.put("/sites/{owned_site}/wishes", wishes).status() == 200
+      @ceiling = ceiling
+    }
+    :wait_half_a_minute => move_clock(30s)
+    :lose_power => {
+      power_loss()
+      start([])
+    }
+  }
+}
+
+fn History.report(edit self, crawler: Crawler, site: Str, servers: FewServers, visit: Visit) {
+  addresses: List<Text> = servers.map(server => "192.0.2.{server}")
+  var body = json.object().put("site", site).put("addresses", addresses)
+  if visit is not :not_made {
+    body = body.put("response_ms", 80).put("refused", visit is :refused)
+  }
+
+  expect @crawlers[Int(crawler)].post("/reports", body.finish()).status() == 200
+  @servers[site] = servers
+}
+
+fn History.fetch_all(edit self) {
+  for crawler in Crawler.all {
+    reply = @crawlers[Int(crawler)].post("/instructions", "")
+    for Instruction { limit, starts, ends, sites } in json.decode<Instructions>(reply.body).items {
+      expect ends - starts == 1m and sites.sum(rate => rate.visits) <= limit
+      for rate in sites { @receive(Sent { crawler, starts, ends, rate }) }
+    }
+  }
+}
+
+fn History.receive(edit self, new: Sent) {
+  expect new.rate.site != owned_site or new.rate.visits <= @ceiling
+  for earlier in @sent {
+    if earlier.rate.site != new.rate.site or new.starts >= earlier.ends { continue }
+    expect new.crawler == earlier.crawler and new.ends == earlier.ends
+    expect new.rate.visits <= earlier.rate.visits
+  }
+
+  @sent.push(new)
+}
+
+test "valid requests are taken, no site has two rates at once, and none is starved" (steps: Steps)
+    with scenarios {
+  with_server(() => {
+    var history = History {
+      crawlers: Crawler.all.map(crawler => new_crawler(crawler.name)),
+      owner: new_owner("ann", owned_site),
+    }
+
+    // Each group starts out ready for a raise, which random steps would seldom reach.
+    for site in 0..4 { history.report(:east, "s{site}.example", [site], :not_made) }
+    history.fetch_all()
+    move_clock(1m)
+
+    for step in steps {
+      history.take_step(step)
+      history.fetch_all()
+    }
+
+    // Even at one visit a minute, four minutes give each site a turn.
+    already_sent = history.sent.size
+    for _ in 0..4 {
+      move_clock(1m)
+      history.fetch_all()
+    }
+
+    for site, servers in history.servers {
+      is_visited =
+        history.sent[already_sent..].any(sent => sent.rate.site == site and sent.rate.visits > 0)
+      expect is_visited == (servers.size > 0 and (site != owned_site or history.ceiling > 0))
+    }
+  })
+}
