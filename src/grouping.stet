@@ -1,7 +1,7 @@
 // Keeps the sites that share servers in one group.
 import server/saved_state { Tx }
 import ./group { Group }
-import ./parts { all_in_group, smaller_parts, stands_alone }
+import ./parts { all_in_group, smaller_parts }
 import ./site { Site }
 import ./state { State }
 import ./vacancies { occupy, vacate }
@@ -94,14 +94,11 @@ fn leave(edit state: State, edit tx: Tx, name: Str, left_servers: [Text]) {
   spec unsplit = state
   for part in smaller_parts(state, starts) {
     invariant has_same_servers(unsplit, state)
-    invariant if is_grouped(old state) { is_grouped(state) }
-
     invariant only_splits(old state, state) and keeps_groups(old state, state)
     invariant groups_only_slow(old state, state)
-    invariant if is_grouped(old state) { sites_only_slow(old state, state) }
+    invariant if is_grouped(old state) { is_grouped(state) and sites_only_slow(old state, state) }
     invariant if is_valid(old state) { rates_are_for_members(state) }
 
-    prove stands_alone(state, part)
     prove if is_grouped(old state) { all_in_group(unsplit, part, site.group) }
 
     // Each part starts as a copy of the group, and so has its crawler, its pace and its wait.
@@ -138,25 +135,8 @@ fn join(edit state: State, edit tx: Tx, name: Str, servers: List<Text>) -> Bool 
 
   for done, id in ids {
     invariant has_same_servers(old state, state)
-    invariant every other: Text {
-      group_id(state, other)
-        == if group_id(old state, other) is some(was) and ids[..done].has(was) {
-          some(kept_id)
-        } else {
-          group_id(old state, other)
-        }
-    }
-
-    invariant every other: Text {
-      if (old state).groups.row(other) is not none and not ids[..done].has(other) {
-        state.groups.row(other) == (old state).groups.row(other)
-      }
-    }
-
-    invariant every other in ids[..done] {
-      if (old state).groups.row(other) is some(was) { kept.is_as_gentle_as(was) }
-    }
-
+    invariant has_moved_sites(old state, state, ids[..done], kept_id)
+    invariant has_absorbed(old state, state, ids[..done], kept)
     invariant groups_only_slow(old state, state) and kept.is_slowed_from(start.group(kept_id))
 
     if id == kept_id { continue }
@@ -168,6 +148,27 @@ fn join(edit state: State, edit tx: Tx, name: Str, servers: List<Text>) -> Bool 
   state.groups.put(kept_id, kept)
   state.sites.put(name, Site { group: kept_id, servers })
   ids.size > 1
+}
+
+// Returns whether the sites of these groups, and no others, have gone to the one that's kept.
+spec fn has_moved_sites(before: State, after: State, ids: [Text], kept_id: Text) -> Bool {
+  every name: Text {
+    group_id(after, name)
+      == if group_id(before, name) is some(id) and ids.has(id) {
+        some(kept_id)
+      } else {
+        group_id(before, name)
+      }
+  }
+}
+
+// Returns whether `kept` has the slowdowns and waits of these groups, and the others are unchanged.
+spec fn has_absorbed(before: State, after: State, ids: [Text], kept: Group) -> Bool {
+  every id: Text {
+    if before.groups.row(id) is some(was) {
+      if ids.has(id) { kept.is_as_gentle_as(was) } else { after.groups.row(id) == was }
+    }
+  }
 }
 
 // Returns the ids of the site's own group, and of those on the servers.

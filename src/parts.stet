@@ -35,11 +35,6 @@ pub fn smaller_parts(state: State, starts: [Text], first_budget: Int = 16) -> Li
 
     var seen = Set<Text>()
     for start in replace(edit unfinished, []) {
-      invariant if is_one_group {
-        all_in_group(state, unfinished, id)
-          and every part in parts { all_in_group(state, part, id) }
-      }
-
       reached = connected_sites(state, start, budget)
       meets_earlier_search = seen.has_any(reached)
       seen.add_all(reached)
@@ -68,60 +63,25 @@ fn connected_sites(state: State, start: Str, budget: Int) -> Set<Text> {
   var to_visit: List<Text> = [start]
   var reached = Set.of(to_visit), visited_servers = Set<Text>()
   while to_visit.pop() is some(name) {
-    invariant every a: Text, s: Text {
-      if reached.has(a) and is_on(state, a, s) { to_visit.has(a) or visited_servers.has(s) }
-    }
-
-    invariant every b: Text, s: Text {
-      if visited_servers.has(s) and is_on(state, b, s) { reached.has(b) }
-    }
-
-    invariant every a in to_visit { reached.has(a) }
-    invariant every a: Text {
-      if has_one_group_per_server(state) and reached.has(a) {
-        group_id(state, a) == group_id(state, start)
-      }
-    }
+    invariant stays_in_group(state, start, reached, to_visit)
+    invariant covers_sites(state, reached, visited_servers)
+    invariant covers_servers(state, reached, visited_servers, to_visit, none)
 
     servers = state.site(name).servers
     for done, server in servers {
-      invariant every a: Text, s: Text {
-        if reached.has(a) and is_on(state, a, s) {
-          a == name or to_visit.has(a) or visited_servers.has(s)
-        }
-      }
-
+      invariant reached.has(name) and stays_in_group(state, start, reached, to_visit)
+      invariant covers_sites(state, reached, visited_servers)
+      invariant covers_servers(state, reached, visited_servers, to_visit, name)
       invariant every i in 0..done { visited_servers.has(servers[i]) }
-      invariant every b: Text, s: Text {
-        if visited_servers.has(s) and is_on(state, b, s) { reached.has(b) }
-      }
-
-      invariant reached.has(name) and every a in to_visit { reached.has(a) }
-      invariant every a: Text {
-        if has_one_group_per_server(state) and reached.has(a) {
-          group_id(state, a) == group_id(state, start)
-        }
-      }
 
       if visited_servers.has(server) { continue }
       visited_servers.add(server)
       for row in state.sites.all_with_key(it => it.server, server) {
-        invariant every a: Text, s: Text {
-          if reached.has(a) and is_on(state, a, s) {
-            a == name or to_visit.has(a) or visited_servers.has(s)
-          }
-        }
-
-        invariant every b: Text, s: Text {
-          if visited_servers.has(s) and is_on(state, b, s) {
-            reached.has(b) or s == server and _rest.rows_left().has(b)
-          }
-        }
-
-        invariant reached.has(name) and every a in to_visit { reached.has(a) }
-        invariant every a: Text {
-          if has_one_group_per_server(state) and reached.has(a) {
-            group_id(state, a) == group_id(state, start)
+        invariant reached.has(name) and stays_in_group(state, start, reached, to_visit)
+        invariant covers_servers(state, reached, visited_servers, to_visit, name)
+        invariant every site: Text, visited: Text {
+          if visited_servers.has(visited) and is_on(state, site, visited) {
+            reached.has(site) or visited == server and _rest.rows_left().has(site)
           }
         }
 
@@ -135,4 +95,34 @@ fn connected_sites(state: State, start: Str, budget: Int) -> Set<Text> {
   }
 
   reached
+}
+
+spec fn stays_in_group(state: State, start: Str, reached: Set<Text>, to_visit: [Text]) -> Bool {
+  (every site in to_visit { reached.has(site) }) and every site: Text {
+    if has_one_group_per_server(state) and reached.has(site) {
+      group_id(state, site) == group_id(state, start)
+    }
+  }
+}
+
+// Returns whether all the sites on the visited servers have been reached.
+spec fn covers_sites(state: State, reached: Set<Text>, visited: Set<Text>) -> Bool {
+  every site: Text, server: Text {
+    if visited.has(server) and is_on(state, site, server) { reached.has(site) }
+  }
+}
+
+// Returns whether all the servers of the sites that are finished with have been visited.
+spec fn covers_servers(
+  state: State,
+  reached: Set<Text>,
+  visited: Set<Text>,
+  to_visit: [Text],
+  current: Text?,
+) -> Bool {
+  every site: Text, server: Text {
+    if reached.has(site) and is_on(state, site, server) {
+      visited.has(server) or to_visit.has(site) or current == site
+    }
+  }
 }

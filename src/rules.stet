@@ -3,7 +3,6 @@
 import ./access { owns }
 import ./group { Group }
 import ./shares { Share }
-import ./site { Site }
 import ./state { State }
 import ./validity { all_suit_owners, group_id, group_row, is_grouped, is_on, suits_owners }
 
@@ -27,21 +26,10 @@ fn has_only_group(state: State, server: Str, id: Str) -> Bool {
 
   spec on_server = state.sites.rows_with(it => it.server, server)
   spec in_group = state.sites.rows_with(it => it.server_and_group, (server, id))
-  prove if is_so { on_server.size() == in_group.size() } by {
-    prove on_server == in_group
-    same_size(on_server, in_group)
-  }
+  prove if is_so { on_server.size() == in_group.size() } by { prove on_server == in_group }
 
   state.sites.count_by(it => it.server, server)
     == state.sites.count_by(it => it.server_and_group, (server, id))
-}
-
-proof fn same_size(a: SpecMap<Text, Site>, b: SpecMap<Text, Site>) {
-  require a == b
-  claim a.size() == b.size()
-
-  pigeonhole(a.keys(), key => key, b.keys())
-  pigeonhole(b.keys(), key => key, a.keys())
 }
 
 pub fn groups_exist(before: State, after: State) -> Bool {

@@ -123,6 +123,13 @@ test "a rate can't be left or set above a ceiling" {
   expect broken == rule
 }
 
+test "a site that's listed twice is held to its ceiling in total" {
+  var world = World()
+  world.wish("a", Wishes { ceiling: 9 })
+  expect obeys_wishes(world.state, instructed("east", [("a", 5), ("a", 4)]))
+  expect not obeys_wishes(world.state, instructed("east", [("a", 5), ("a", 5)]))
+}
+
 test "a crawler can't set a site's wishes" {
   expect broken_by(state => state.wishes.put("b", Wishes { ceiling: 1 }))
     == "only a site's owner changes its wishes"

@@ -33,6 +33,8 @@ pub fn divide(limit: Limit, allowances: [Allowance]) -> List<Share> {
   spec var rounds = 0
   loop {
     invariant shares.sum(share => share.visits) + left == limit
+
+    // Each round has given one visit to every site that could take it.
     invariant every k in 0..shares.size { shares[k].visits == min(rounds, allowances[k].ceiling) }
 
     left_before_round = left
