@@ -1,4 +1,4 @@
-import server/scenarios { wait }
+import server/scenarios { main_host, wait }
 import ./scene { locate, new_crawler, operator, report_refusal, visits, with_server }
 import ./state { Crawler }
 import ./world { World }
@@ -18,6 +18,31 @@ test "a retired crawler's groups go to the next that there is, still slowed" wit
     expect visits(west) == ""
     wait(10s)
     expect visits(west) == "a.example=30"
+  })
+}
+
+test "a crawler that's registered again keeps the groups that were waiting" with scenarios {
+  with_server(() => {
+    _ = locate(new_crawler("east"), "a.example", ["192.0.2.1"])
+    expect operator().delete("/crawlers/east").status() == 204
+    wait(1s)
+    (east, _) = (new_crawler("east"), new_crawler("west"))
+    wait(1m)
+    expect visits(east) == "a.example=60"
+    wait(1s)
+    expect visits(east) == "a.example=60"
+  })
+}
+
+test "groups are still handed over when the store is full" with scenarios {
+  with_server(() => {
+    (east, _) = (new_crawler("east"), new_crawler("west"))
+    _ = locate(east, "a.example", ["192.0.2.1"])
+    main_host().edit_disk(disk => { disk.free_bytes = 0 })
+    expect east.post("/reports", `{"site":"b.example","addresses":[]}`).status() == 507
+    expect operator().delete("/crawlers/east").status() == 204
+    wait(5s)
+    expect operator().get("/sites/a.example").text_at("crawler") == "west"
   })
 }
 

@@ -29,6 +29,9 @@ test "a report is refused unless it's from a crawler and makes sense" {
     expect east.post("/reports", `{"site":"A.example","addresses":[]}`).status() == 400
     expect east.post("/reports", `{"site":"a.example","addresses":["192.0.2"]}`).status() == 400
     expect east.post("/reports", `{"site":"a.example","response_ms":-1}`).status() == 400
+    too_many: List<Text> = List.filled_by(33, i => "192.0.2.{i}")
+    crowded = json.object().put("site", "a.example").put("addresses", too_many).finish()
+    expect east.post("/reports", crowded).status() == 400
     expect operator().get("/groups").int_at("items.size") == 0
   })
 }

@@ -62,3 +62,26 @@ test "quiet hours follow a site to another server" {
   world.now += 1h
   expect world.instruct("a") == "a=30 b=30"
 }
+
+test "quiet hours apply to the instruction in force" {
+  var world = World()
+  world.place("a", "1")
+  world.place("b", "1")
+  expect world.instruct("a") == "a=30 b=30"
+  world.wish("a", Wishes { quiet_hours: [12] })
+  expect world.instruct("a") == "a=0 b=30"
+}
+
+test "a healthy group reaches 600 visits a minute, shared among all its sites" {
+  site_count = each(1, 100)
+  var world = World()
+  for site in 0..site_count { world.place("{site}", "1") }
+  for _ in 60..=600 {
+    world.now += 1m
+    _ = world.instruct("0")
+    world.learn("0", :healthy)
+  }
+
+  shares = world.state.group_of("0").shares
+  expect shares.size == site_count and shares.all(share => share.visits == 600 / site_count)
+}
