@@ -19,7 +19,8 @@
   isn't counted against the site's rate or its quiet hours.
 - **How large can groups get?** We set no limit, but a merge or a split rewrites the smaller side in
   one change. That takes half a second for 50,000 sites with one address each. Past the store's limit
-  of about a second, the report gets 422 and nothing changes.
+  of about a second, the report gets 422 and nothing changes. Any trouble in it is lost too, unless
+  the crawler reports that again without the addresses.
 - **How sharp, and how slow?** The spec gives no numbers. Ours are in src/pace.stet.
 
 ## Rules that must always hold
@@ -50,5 +51,7 @@
   back, groups wait that much longer.
 - Setting wishes replaces both of them. Stricter ones apply at once, and looser ones from the next
   instruction. They stay when the owner changes, and can be set before a site is first reported.
+- When the store is full, trouble is still recorded and groups are still handed over, for as long as
+  its reserve lasts. Other writes may get 507.
 - One address may ask for ten owner keys or verifications in a minute.
 - A retired crawler's groups wait if no other crawler is active. Its name can be registered again.

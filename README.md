@@ -47,23 +47,46 @@ page.
 | Anyone | `GET /healthz` | Says whether the service is ready |
 
 ## What's proved, and what isn't
-**Proved:**
-- The rates assigned to a group's sites never add up to more than its limit. When a limit is
-  divided, visits are only left over if every site that was chosen is at its ceiling.
-- Moving a group to another crawler keeps its pace and its wait, and withdraws its rates. A group
-  isn't given a new instruction until that wait is over.
-- A group that absorbs another is no faster than either was, and waits as long as both.
-- When a group is told of trouble, its limit at least halves (down to 1), and it's held for ten
-  minutes. A healthy visit adds at most one, and then holds it for a minute.
-- A new instruction never gives a site a rate above its owner's ceiling, or any visit if it touches
-  a quiet hour. Telling which hour a moment is in is only tested.
-- No route or job changes a site's wishes, except for its recorded owner. Signing in, and verifying
-  who that owner is, are only tested.
+**Proved of every route and job** (`State.rules` in src/state.stet, and the claim on `Group`):
+- The rates assigned to a group's sites never add up to more than its limit.
+- A site that goes to another crawler or group, by a move, a merge or a split, keeps its slowdown and
+  its wait. Until its old instruction is over, no other crawler or instruction has a rate for it.
+- A group's rates in force only fall. Its limit rises by at most one, and is then held for a minute.
+- No site is assigned more than its owner's ceiling, or any visit in an instruction that touches a
+  quiet hour. That includes the instruction in force when the wishes change.
+- Every site is in a group, and sites that share a server are in the same one.
+- Only a site's recorded owner changes its wishes.
 
-**Checked on every change, which isn't saved if it fails** (src/rules.stet): sites that share a server
-are in one group; a site keeps its slowdown and its wait through merges and splits; rates in force
-only fall; limits only rise slowly; and new wishes apply to the instruction in force.
+**Proved of one request:**
+- A crawler is sent only its own groups' instructions. Their rates are the stored ones, and their
+  `ends` is the time that the next crawler waits for.
+- When a free group's instruction is renewed, it gets some visits if any of its sites may be visited.
+  The limit is shared evenly among the sites that were chosen, and visits are only left over if all of
+  those are at their ceilings.
+- A report that's saved with a refusal, or a response of 2 seconds or more, at least halves the limit
+  (down to 1) of the site and of all that share a server with it. It withdraws their rates, and holds
+  the limit for ten minutes. A report only raises a limit if it's of a healthy visit by the group's
+  own crawler.
+- Setting wishes saves just what was sent, and changes no pace, wait or other site's rate.
+- The answer to `GET /sites/:site/wishes`, even a refusal, doesn't depend on another owner's wishes,
+  unless an operator asks. Crawlers can tell wishes from the rates that they're sent.
 
-**Only tested:** that groups split when nothing connects them; which reports count as trouble, and
-that they reach the right group; that sites take turns; vacant servers; retiring a crawler; who may
-use each route; and crashes and races. Reading an owner's file has only been tested against fakes.
+**Where the proofs stop:**
+- They take the store's word for its tables and indexes. Those about sites and ceilings cover data
+  that this service's own changes made, starting from an empty store (src/validity.stet). Nothing
+  checks that of the data that's read at startup.
+- They don't rule out a panic, or a change that's too large for the store. Either saves nothing.
+- They end at the value that's handed to the JSON writer, and go by the service's clock. A crawler
+  that doesn't ask again may follow a withdrawn instruction until its `ends`.
+
+**Also checked on every change, which isn't saved if it fails** (src/rules.stet): the rules on shared
+servers, slowdowns, waits, ceilings and who sets wishes.
+
+**Only tested:**
+- That valid requests are accepted, and that paging reaches all of a crawler's groups.
+- That groups split when nothing connects them, that sites take turns, that a vacant server keeps its
+  slowdown, and that a retired crawler's groups are handed over.
+- Which addresses are one server, and which hour a moment is in.
+- Signing in, who may use each route, verifying an owner, and that no other route shows wishes to
+  another owner. Reading an owner's file has only been tested against fakes.
+- Crashes, races, and that trouble is saved on a full disk. Full memory isn't tested.
