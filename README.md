@@ -61,15 +61,17 @@ page.
 - A crawler is sent only its own groups' instructions. Their rates are the stored ones, and their
   `ends` is the time that the next crawler waits for.
 - When a free group's instruction is renewed, it gets some visits if any of its sites may be visited.
-  The limit is shared evenly among the sites that were chosen, and visits are only left over if all of
-  those are at their ceilings.
+- When a limit is divided, only a ceiling puts one of the chosen sites more than a visit behind
+  another, and visits are only left over if all are at their ceilings. Which sites are chosen is only
+  tested.
 - A report that's saved with a refusal, or a response of 2 seconds or more, at least halves the limit
   (down to 1) of the site and of all that share a server with it. It withdraws their rates, and holds
   the limit for ten minutes. A report only raises a limit if it's of a healthy visit by the group's
   own crawler.
 - Setting wishes saves just what was sent, and changes no pace, wait or other site's rate.
 - The answer to `GET /sites/:site/wishes`, even a refusal, doesn't depend on another owner's wishes,
-  unless an operator asks. Crawlers can tell wishes from the rates that they're sent.
+  unless an operator asks. That the route passes on its real caller is only tested. Crawlers can tell
+  wishes from the rates that they're sent.
 
 **Where the proofs stop:**
 - They take the store's word for its tables and indexes. Those about sites and ceilings cover data
