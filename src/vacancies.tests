@@ -29,6 +29,22 @@ test "a site that alternates between two servers speeds up, until it moves to an
   expect world.state.group_of("a").pace.limit == 60
 }
 
+test "a site that returns to a struggling server doesn't bring the pace of the one it was on" {
+  var world = World()
+  world.place("a", "small")
+  for _ in 0..6 { world.trouble("a") }
+  expect world.instruct("a") == "a=1"
+
+  world.place("a", "large")
+  world.thrive("a", minutes: 620)
+  expect world.instruct("a") == "a=600"
+
+  world.place("a", "small")
+  expect world.instruct("a") == ""
+  world.now += 1m
+  expect world.instruct("a") == "a=2"
+}
+
 test "a vacant server is forgotten after a week" with scenarios {
   with_server(() => {
     east = new_crawler("east")

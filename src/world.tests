@@ -51,6 +51,15 @@ pub fn World.instruct(edit self, site: Str) -> Text {
   @state.group_of(site).shares_in_force(@now).map(share => "{share.site}={share.visits}").join(" ")
 }
 
+// Gives the site's group an instruction and a healthy visit in each minute.
+pub fn World.thrive(edit self, site: Str, minutes: Int = 1) {
+  for _ in 0..minutes {
+    @now += 1m
+    _ = @instruct(site)
+    @learn(site, :healthy)
+  }
+}
+
 pub fn World.wish(edit self, site: Str, wishes: Wishes) {
   @state.owners.put(site, Owner { key_hash: "ann" })
   expect @try_change("owner:ann", (state, _) => turns.set_wishes(edit state, site, wishes)) == none
