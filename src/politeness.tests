@@ -11,6 +11,7 @@ type Step =
   | place(Few, FewServers)
   | trouble(Few)
   | healthy(Few)
+  | thrive(Few, minutes: Few)
   | move(Few, to_east: Bool)
   | set_ceiling(Few, ceiling: Few)
   | fetch(Few)
@@ -20,13 +21,24 @@ type Step =
 data Given { at: Moment, targets: Set<Text>, visits: Int }
 data Complaint { at: Moment, targets: Set<Text>, limit: Int }
 
-data History { world: World, given: List<Given> = [], complaints: List<Complaint> = [] }
+data History {
+  world: World,
+  given: List<Given> = [],
+  complaints: List<Complaint> = [],
+  // The limit that each server was last under.
+  limits: Map<Text, Int> = Map(),
+}
 
 fn History.take_step(edit self, step: Step) {
   match step {
     :place(site, servers) => @world.place("{site}", Set.of(servers).map(n => "server{n}").join(" "))
     :trouble(site) => @complain("{site}")
     :healthy(site) => @world.learn("{site}", :healthy)
+    :thrive(site, minutes) => for _ in 0..minutes {
+      @take_step(:wait(60))
+      @take_step(:fetch(site))
+      @take_step(:healthy(site))
+    }
     :move(site, to_east) => @world.change((state, _) => {
       crawler = if to_east { "east" } else { "west" }
       state.edit_group(state.site("{site}").group, group => group.move_to(crawler))
@@ -34,6 +46,19 @@ fn History.take_step(edit self, step: Step) {
     :set_ceiling(site, ceiling) => @world.wish("{site}", Wishes { ceiling })
     :fetch(site) => @fetch("{site}")
     :wait(seconds) => @world.now += Duration.from_seconds(seconds)
+  }
+
+  @check_limits()
+}
+
+// A server's limit starts at no more than 60 and never jumps, whichever sites come and go.
+fn History.check_limits(edit self) {
+  for site in @world.state.sites.all().values() {
+    limit = @world.state.group(site.group).pace.limit
+    for server in site.servers {
+      expect limit <= (@limits.get(server).map(last => last + 1) else 60)
+      @limits[server] = limit
+    }
   }
 }
 

@@ -25,6 +25,11 @@ pub fn vacate(edit state: State, server: Str, group_id: Str, now: Moment) {
 
 // Slows a group to suit a server that it's moving onto, which has no sites.
 pub fn occupy(edit state: State, server: Str, group_id: Str, edit group: Group, now: Moment) {
+  claim group.pace.limit <= match (old state).vacancies.row(server) {
+    some(vacancy) => vacancy.group.pace.limit + 1
+    none => 60
+  }
+
   // A pace that was learned on other servers says nothing about what an unknown one can take.
   vacancy = state.vacancies.get(server) else return group.absorb(Group(group.crawler, now), now)
   state.vacancies.remove(server)
