@@ -46,7 +46,8 @@
 - A limit is shared evenly, and what a ceiling leaves goes to the other sites. If there are more
   sites than visits, they take turns.
 - A group that gains an unknown server drops to at most 60 visits a minute. A server that has lost
-  its last site keeps its slowdown for a week, for any other group that turns up there.
+  its last site keeps its slowdown for a week, for any other group that turns up there. The group
+  that left it comes back at no more than one visit a minute above the limit that it left with.
 - Instructions end by the service's clock, so crawlers' clocks have to agree with it. If it's set
   back, groups wait that much longer.
 - Setting wishes replaces both of them. Stricter ones apply at once, and looser ones from the next

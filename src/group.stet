@@ -1,6 +1,6 @@
 // A group of sites that share servers: who crawls it, how fast, and what that crawler was told.
 import server/store
-import ./pace { Outcome, Pace, Rate, slower_of }
+import ./pace { Limit, Outcome, Pace, Rate, slower_of }
 import ./shares { Allowance, Share, divide, is_even }
 
 // Rates count visits in a minute, so a share is also all the visits that one instruction allows.
@@ -107,6 +107,13 @@ pub fn Group.cap(edit self, site: Str, ceiling: Rate) {
   for edit share in @shares {
     if share.site == site { share.visits = min(share.visits, ceiling) }
   }
+}
+
+pub fn Group.lower_limit(edit self, limit: Limit) {
+  claim @pace.limit == min(old @pace.limit, limit) and @is_slowed_from(old self)
+
+  if limit < @pace.limit { @withdraw() }
+  @pace.lower_limit(limit)
 }
 
 pub fn Group.learn(edit self, outcome: Outcome, now: Moment) {

@@ -38,6 +38,8 @@ pub fn outcome_of(is_refused: Bool, response_time: Duration?) -> Outcome? {
 
 pub fn Pace.note_use(edit self, total: Rate) { @in_use = total }
 
+pub fn Pace.lower_limit(edit self, limit: Limit) { @limit = min(@limit, limit) }
+
 // This halves the rate that was really in use, since halving an unused limit would slow nothing.
 pub fn Pace.slow_down(edit self, now: Moment) {
   claim @limit == 1 or 2 * @limit <= old @limit

@@ -4,6 +4,7 @@ import server/jobs
 import server/saved_state { Tx }
 import server/store
 import ./group { Group }
+import ./pace { max_limit }
 import ./state { State, database }
 
 const memory = 24h * 7
@@ -33,10 +34,11 @@ pub fn occupy(edit state: State, server: Str, group_id: Str, edit group: Group, 
   // A pace that was learned on other servers says nothing about what an unknown one can take.
   vacancy = state.vacancies.get(server) else return group.absorb(Group(group.crawler, now), now)
   state.vacancies.remove(server)
+  if vacancy.group_id != group_id { return group.absorb(vacancy.group, now) }
 
-  // A group that returns has kept learning. If it took its old pace back, then a site whose address
-  // rotates would never recover.
-  if vacancy.group_id != group_id { group.absorb(vacancy.group, now) }
+  // A group that returns keeps one step of what it has learned since. If it took its old pace back,
+  // then a site whose address rotates would never recover.
+  group.lower_limit(min(vacancy.group.pace.limit + 1, max_limit))
 }
 
 pub fn add_job(edit router: http.Router<Text>) {

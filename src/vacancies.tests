@@ -29,6 +29,19 @@ test "a site that alternates between two servers speeds up, until it moves to an
   expect world.state.group_of("a").pace.limit == 60
 }
 
+test "a site whose address rotates still recovers, however often it does" {
+  moves_per_minute = each(1, 2, 7)
+  var world = World()
+  world.place("a", "0 1 2")
+  world.trouble("a")
+  for move in 0..90 * moves_per_minute {
+    world.place("a", "{move % 3}")
+    if move % moves_per_minute == 0 { world.thrive("a") }
+  }
+
+  expect world.state.group_of("a").pace.limit > 60
+}
+
 test "a site that returns to a struggling server doesn't bring the pace of the one it was on" {
   var world = World()
   world.place("a", "small")
