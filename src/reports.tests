@@ -78,6 +78,18 @@ test "a report can change a site's address and raise its pace, if it stays in it
   })
 }
 
+test "a site that moves between its group's servers leaves the group's id and instruction alone" {
+  with_server(() => {
+    east = new_crawler("east")
+    group = locate(east, "a.example", ["192.0.2.1"])
+    _ = locate(east, "b.example", ["192.0.2.1", "192.0.2.2"])
+    expect visits(east) == "a.example=30 b.example=30"
+
+    expect locate(east, "a.example", ["192.0.2.2"]) == group
+    expect visits(east) == "a.example=30 b.example=30"
+  })
+}
+
 test "trouble is still recorded when the store is full" {
   with_server(() => {
     east = new_crawler("east")
