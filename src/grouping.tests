@@ -78,3 +78,26 @@ test "after any moves, the groups are just the connected sites" (moves: List<(Fe
     }
   }
 }
+
+fn State.sites_in(self, id: Str) -> List<Text> { @sites.all_with_key(it => it.group, id).keys() }
+
+test "a move leaves a group alone unless it changes its sites or gives it a server" (
+  moves: List<(Few, FewServers)>,
+) {
+  var world = World()
+  for (site, servers) in moves {
+    world.now += 1m
+    for name in world.state.sites.all().keys() { _ = world.instruct(name) }
+    before = copy world.state
+    world.place("{site}", Set.of(servers).map(server => "{server}").join(" "))
+
+    for (id, was) in before.groups.all().to_list() {
+      sites = before.sites_in(id)
+      new_id = world.state.site(sites[0]).group
+      if world.state.sites_in(new_id) != sites { continue }
+      gains_server = sites.has("{site}") and servers.any(n => before.group_on("{n}") is none)
+      expect new_id == id
+      expect gains_server or world.state.group(id) == was
+    }
+  }
+}
