@@ -39,7 +39,8 @@
   An empty list means that its name doesn't resolve, and it then gets no visits.
 - A new group goes to the crawler with the fewest. In a merge or a split, the largest part keeps the
   group's id, and the result has that part's crawler. A new crawler takes no groups from the others.
-- Trouble, a move and a split withdraw the instruction in force, and a merge may.
+- Trouble, a move and a split withdraw the instruction in force, and a merge or a new server may. A
+  site that only moves among its group's servers withdraws nothing, unless that splits the group.
 - A report that takes a site to another group, or merges groups, can slow the group but can't speed
   it up.
 - If ceilings keep a group below its limit, trouble halves the rate that was in use.

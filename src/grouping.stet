@@ -1,7 +1,7 @@
 // Keeps the sites that share servers in one group.
 import server/saved_state { Tx }
 import ./group { Group }
-import ./parts { all_in_group, smaller_parts }
+import ./parts { all_in_group, drop_reconnected, smaller_parts }
 import ./site { Site }
 import ./state { State }
 import ./vacancies { occupy, vacate }
@@ -62,21 +62,21 @@ pub fn place(edit state: State, edit tx: Tx, name: Str, servers: List<Text>) -> 
     if site.servers == servers { return false }
 
     // This comes first, so that the sites left behind never merge with those on the new servers.
-    leave(edit state, edit tx, name, site.servers.filter(server => not servers.has(server)))
+    leave(edit state, edit tx, name, servers)
   }
 
   join(edit state, edit tx, name, servers)
 }
 
-// Takes the site off the servers, and splits its group if it was what held that together.
-fn leave(edit state: State, edit tx: Tx, name: Str, left_servers: [Text]) {
-  proved require every server in left_servers { is_on(state, name, server) }
+// Takes the site off all but its next servers, and splits its group unless those hold it together.
+fn leave(edit state: State, edit tx: Tx, name: Str, next_servers: [Text]) {
   claim groups_only_slow(old state, state) and keeps_groups(old state, state)
   claim if is_grouped(old state) { is_grouped(state) and sites_only_slow(old state, state) }
   claim if is_valid(old state) { rates_are_for_members(state) }
   claim only_splits(old state, state)
 
   var site = state.site(name)
+  left_servers = site.servers.filter(server => not next_servers.has(server))
   site.servers.retain(server => not left_servers.has(server))
   state.sites.put(name, site)
 
@@ -91,8 +91,10 @@ fn leave(edit state: State, edit tx: Tx, name: Str, left_servers: [Text]) {
   }
 
   starts.push(name)
+  var parts = smaller_parts(state, starts)
+  drop_reconnected(edit parts, sites_to_connect(state, name, next_servers))
   spec unsplit = state
-  for part in smaller_parts(state, starts) {
+  for part in parts {
     invariant has_same_servers(unsplit, state)
     invariant only_splits(old state, state) and keeps_groups(old state, state)
     invariant groups_only_slow(old state, state)
@@ -107,6 +109,15 @@ fn leave(edit state: State, edit tx: Tx, name: Str, left_servers: [Text]) {
     state.groups.insert(id, state.group(site.group))
     move_sites(edit state, part, id)
   }
+}
+
+// Returns the site, and one from each of these servers that its group is already on.
+fn sites_to_connect(state: State, name: Str, servers: [Text]) -> List<Text> {
+  id = state.site(name).group
+  var sites = servers.filter_map(server => state.first_site_on(server))
+  sites.retain(site => state.site(site).group == id)
+  sites.push(name)
+  sites
 }
 
 // Puts the site on the servers, and merges all the groups that it connects. Returns whether there

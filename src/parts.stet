@@ -52,6 +52,15 @@ pub fn smaller_parts(state: State, starts: [Text], first_budget: Int = 16) -> Li
   parts
 }
 
+// Drops the smaller parts that will be joined to the largest again, once these sites of their group
+// are connected. Searching with that connection in place could take a visit to the whole group.
+pub fn drop_reconnected(edit parts: List<List<Text>>, sites: [Text]) {
+  claim every part in parts { (old parts).has(part) }
+
+  reaches_largest = sites.any(site => not parts.any(part => part.has(site)))
+  if reaches_largest { parts.retain(part => not sites.any(site => part.has(site))) }
+}
+
 // Returns `start` and the sites that shared servers connect it to, stopping at `budget` of them.
 fn connected_sites(state: State, start: Str, budget: Int) -> Set<Text> {
   require budget > 1

@@ -118,6 +118,7 @@ fn obeys_wishes(state: State, group: Group) -> Bool {
 // An instruction's rates can only fall, and no other crawler is given them. The next one starts
 // when it's given, which is after that one has ended.
 fn waits_out_instruction(before: Group, after: Group, now: Moment) -> Bool {
+  claim if after.keeps_or_withdraws(before) { result }
   claim if result { after.busy_until >= before.busy_until }
   claim if result and now < before.busy_until {
     every i, share in after.shares {
