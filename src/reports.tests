@@ -90,6 +90,23 @@ test "a site that moves between its group's servers leaves the group's id and in
   })
 }
 
+test "healthy reports don't undo a slowdown that no instruction has tried" {
+  with_server(() => {
+    east = new_crawler("east")
+    _ = locate(east, "a.example", ["192.0.2.1"])
+    expect visits(east) == "a.example=60"
+    for _ in 0..6 { _ = report_refusal(east, "a.example") }
+
+    // These come late, from visits that were made before the trouble.
+    for _ in 0..40 {
+      move_clock(1m)
+      _ = east.post("/reports", `{"site":"a.example","response_ms":80}`)
+    }
+
+    expect visits(east) == "a.example=1"
+  })
+}
+
 test "trouble is still recorded when the store is full" {
   with_server(() => {
     east = new_crawler("east")
