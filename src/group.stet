@@ -28,6 +28,12 @@ pub fn Group.is_busy(self, now: Moment) -> Bool { now < @busy_until }
 
 pub fn Group.instruction_start(self) -> Moment { @busy_until - instruction_time }
 
+pub fn Group.assigned(self) -> Int {
+  claim result == @shares.sum(share => share.visits)
+
+  @shares.sum(share => Int(share.visits))
+}
+
 pub fn Group.shares_in_force(self, now: Moment) -> List<Share> {
   if @is_busy(now) { @shares } else { [] }
 }
@@ -80,7 +86,7 @@ pub fn Group.instruct(edit self, allowances: [Allowance], now: Moment) {
   if @is_busy(now) { return }
   last = allowances.last() else return
   @shares = divide(@pace.limit, allowances)
-  @pace.note_use(@shares.sum(share => Int(share.visits)))
+  @pace.note_use(@assigned())
   @busy_until = now + instruction_time
   @last_served = last.site
 }

@@ -108,6 +108,14 @@ test "a limit rises by one, is then held for a minute, and can't rise as its gro
   expect after.pace.limit == 62 and not recovers_slowly(before, after, noon + 2m)
 }
 
+test "a limit can't rise unless all of it is assigned" {
+  before = Group("east", noon)
+  var after = copy before
+  after.raise(noon + 1m)
+  if each(false, true) { after.withdraw() } else { after.cap("a", 59) }
+  expect not recovers_slowly(before, after, noon + 1m)
+}
+
 test "a rate can't be left or set above a ceiling" {
   rule = "no site is assigned more than its owner allows"
   expect broken_by(state => state.wishes.put("a", Wishes { ceiling: 59 })) == rule
