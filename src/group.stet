@@ -128,6 +128,7 @@ pub fn Group.learn(edit self, outcome: Outcome, now: Moment) {
     @pace.limit <= max(old @pace.limit / 2, 1) and @pace.steady_until >= now + 10m
   } else if @pace != old @pace {
     now >= old @pace.steady_until
+      and @shares.sum(share => share.visits) == old @pace.limit
       and @pace.limit == old @pace.limit + 1
       and @pace.steady_until == now + 1m
   }
@@ -138,7 +139,7 @@ pub fn Group.learn(edit self, outcome: Outcome, now: Moment) {
   }
 
   match outcome {
-    :healthy => @pace.recover(now)
+    :healthy => @pace.recover(@assigned(), now)
     :trouble => {
       @withdraw()
       @pace.slow_down(now)

@@ -40,6 +40,14 @@ spec fn Instruction.is_stored_in(self, state: State) -> Bool {
     and @starts == @ends - 1m
 }
 
+// Returns whether every group has the limit that it had, and is held to it for just as long.
+spec fn has_same_limits(before: State, after: State) -> Bool {
+  every id: Text {
+    after.groups.row(id)?.pace.limit == before.groups.row(id)?.pace.limit
+      and after.groups.row(id)?.pace.steady_until == before.groups.row(id)?.pace.steady_until
+  }
+}
+
 fn issue_page(
   edit state: State,
   crawler: Str,
@@ -47,6 +55,7 @@ fn issue_page(
   now: Moment,
 ) -> Page<Instruction> {
   claim if is_valid(old state) { is_valid(state) }
+  claim has_same_limits(old state, state)
   claim result.items.all_distinct(sent => sent.group)
   claim every sent in result.items {
     sent.is_stored_in(state)

@@ -51,15 +51,15 @@ pub fn Pace.slow_down(edit self, now: Moment) {
   @steady_until = max(@steady_until, now + wait_after_trouble)
 }
 
-// A healthy visit says nothing about a limit that wasn't reached, so that one stays as it is.
-pub fn Pace.recover(edit self, now: Moment) {
-  claim if now >= old @steady_until and old @in_use >= old @limit and old @limit < 600 {
+// A healthy visit says nothing about a limit that isn't all assigned, so that one stays as it is.
+pub fn Pace.recover(edit self, assigned: Int, now: Moment) {
+  claim if now >= old @steady_until and assigned >= old @limit and old @limit < 600 {
     @limit == old @limit + 1 and @steady_until == now + 1m
   } else {
     self == old self
   }
 
-  if now < @steady_until or @in_use < @limit or @limit == max_limit { return }
+  if now < @steady_until or assigned < @limit or @limit == max_limit { return }
   @limit += 1
   @steady_until = now + wait_between_raises
 }

@@ -24,8 +24,7 @@ test "trouble under a low ceiling halves the rate in use" {
 // Returns the limit after this many minutes at full use, with a healthy visit in every second.
 fn limit_after(take pace: Pace, minutes: Int) -> Limit {
   for second in 0..=minutes * 60 {
-    pace.note_use(pace.limit)
-    pace.recover(noon + Duration.from_seconds(second))
+    pace.recover(pace.limit, noon + Duration.from_seconds(second))
   }
 
   pace.limit
@@ -42,7 +41,6 @@ test "one refusal takes most of an hour to recover from" {
 
 test "a limit that isn't reached doesn't rise" {
   var pace = Pace(noon)
-  pace.note_use(59)
-  pace.recover(noon + 1h)
+  pace.recover(59, noon + 1h)
   expect pace.limit == 60
 }

@@ -78,12 +78,13 @@ fn record(edit state: State, edit tx: Tx, crawler: Str, report: Report) {
     }
   }
 
-  // Only a healthy visit by a group's own crawler raises its limit.
+  // Only a healthy visit by a group's own crawler raises its limit, and only if it's all assigned.
   claim every id: Text {
     if (old state).groups.row(id) is some(was)
         and state.groups.row(id) is some(group)
         and group.pace.limit > was.pace.limit {
       was.crawler == crawler
+        and group.shares.sum(share => share.visits) >= was.pace.limit
         and report.response_ms is not none
         and not is_trouble
         and state.sites.row(report.site)?.group == id

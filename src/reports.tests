@@ -61,6 +61,8 @@ test "the report that merges another group into a site's own doesn't also raise 
     merged = east.post("/reports", report)
     expect merged.status() == 200 and merged.int_at("limit") == 60
     expect operator().get("/sites/c.example").text_at("group") == merged.text_at("group")
+    expect east.post("/reports", report).int_at("limit") == 60
+    _ = visits(east)
     expect east.post("/reports", report).int_at("limit") == 61
   })
 }

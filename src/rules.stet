@@ -144,6 +144,7 @@ fn waits_out_instruction(before: Group, after: Group, now: Moment) -> Bool {
 // A limit only rises if all of it is assigned, and not in the change that moves its group to
 // another crawler.
 fn recovers_slowly(before: Group, after: Group, now: Moment) -> Bool {
+  claim if after.pace.is_no_faster_than(before.pace) { result }
   claim if result { after.pace.limit <= before.pace.limit + 1 }
   claim if result { after.pace.steady_until >= before.pace.steady_until }
   claim if result and after.pace.limit > before.pace.limit {
