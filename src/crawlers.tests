@@ -1,5 +1,7 @@
+import sha256
 import tasks
-import server/scenarios { anonymous, kill, start, wait }
+import server/scenarios { TestClient, anonymous, as_user, kill, start, wait }
+import ./owner_files { OwnerFiles }
 import ./scene { with_server }
 
 with scenarios
@@ -32,8 +34,14 @@ test "a retired crawler's key stops working, even if its name is registered agai
 
 test "a crawler that's retired while its report is under way changes nothing" {
   with_server(() => {
+    east = if each(false, true) {
+      new_crawler_that_owns("east", "b.example")
+    } else {
+      scene.new_crawler("east")
+    }
+
     // The library turns away a body that takes seconds, before `check_caller` can see it.
-    slow_east = scene.new_crawler("east").with_slow_body(400ms)
+    slow_east = east.with_slow_body(400ms)
     (late, _) = tasks.all(
       () => slow_east.post("/reports", `{"site":"a.example","addresses":["192.0.2.1"]}`),
       () => {
@@ -45,4 +53,14 @@ test "a crawler that's retired while its report is under way changes nothing" {
     expect late.status() == 401 and late.text_at("error") == "key_revoked"
     expect scene.operator().get("/groups").int_at("items.size") == 0
   })
+}
+
+// Anyone may publish any fingerprint, so a crawler's key can also be a site's owner.
+fn new_crawler_that_owns(name: Str, site: Str) -> TestClient {
+  key = scene.register(name).text_at("key")
+  client = as_user(name).with_header("authorization", "Bearer {key}")
+  fingerprint = codec.hex(sha256.sha256(key))
+  OwnerFiles.fetch.answer_next(:found(fingerprint))
+  expect scene.claim_site(site, scene.OwnerKey { client, fingerprint }).status() == 204
+  client
 }
