@@ -10,7 +10,7 @@ import ./wishes { Wishes }
 
 // These roles aren't ranks. An operator can't act as a crawler.
 const owner_role = 0
-const crawler_role = 1
+pub const crawler_role = 1
 pub const operator_role = 2
 
 // These prefixes keep each kind of caller's ids apart.

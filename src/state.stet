@@ -2,6 +2,7 @@
 import error
 import server/saved_state { Tx }
 import server/store
+import ./access
 import ./group { Group }
 import ./rules {
   groups_exist, groups_recover_slowly, groups_wait, no_site_is_hurried, one_group_per_server,
@@ -89,6 +90,10 @@ pub const database = saved_state.Database<State>.new()
 pub State is saved_state.Stored {
   // A crawler may be retired, or an owner replaced, while one of their requests is under way.
   fn check_caller(self, user: saved_state.AppUser, _now: Moment) {
+    claim if succeeds and user.role == access.crawler_role and user.key_hash is some(used) {
+      @crawlers.count_by(it => it.key_hash, used) > 0
+    }
+
     hash = user.key_hash else return
     if @crawlers.find(it => it.key_hash, hash) is none and not @is_owner_key(hash) {
       fail error.new(401, code: "key_revoked")
