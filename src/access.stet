@@ -23,15 +23,18 @@ pub fn sign_in(operators: config.Tokens, request: http.SignInRequest) -> auth.Si
   }
 
   auth.by_hash(request.bearer(), hash => {
-    state = database.state()
-    key_hash = codec.hex(hash)
-    if state.crawlers.find(it => it.key_hash, key_hash) is some((name, _)) {
-      return :found("{crawler_prefix}{name}", crawler_role)
-    }
-
-    if not state.is_owner_key(key_hash) { return :unknown }
-    :found("{owner_prefix}{key_hash}", owner_role)
+    (id, role) = holder_of(database.state(), codec.hex(hash)) else return :unknown
+    :found(id, role)
   })
+}
+
+// Returns the id and the role that a key signs in with.
+pub fn holder_of(state: State, key_hash: Str) -> (Text, Int)? {
+  if state.crawlers.find(it => it.key_hash, key_hash) is some((name, _)) {
+    return ("{crawler_prefix}{name}", crawler_role)
+  }
+
+  if state.is_owner_key(key_hash) { ("{owner_prefix}{key_hash}", owner_role) } else { none }
 }
 
 pub type Operator = http.Staff<Text>

@@ -95,7 +95,7 @@ pub State is saved_state.Stored {
     }
 
     hash = user.key_hash else return
-    if @crawlers.find(it => it.key_hash, hash) is none and not @is_owner_key(hash) {
+    if access.holder_of(self, hash) != (user.id, user.role) {
       fail error.new(401, code: "key_revoked")
     }
   }
