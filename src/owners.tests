@@ -131,3 +131,11 @@ test "a slow read of the old file doesn't undo a new owner"
     expect late.status() == 409
   })
 }
+
+test "an owner who asks twice at once is verified both times"
+    with OwnerFiles = SlowSite { file: old_fingerprint } {
+  with_server(() => {
+    key = scene.OwnerKey { client: anonymous(), fingerprint: old_fingerprint }
+    expect tasks.map_index(2, _ => claim_site("a.example", key).status()) == [204, 204]
+  })
+}
