@@ -139,3 +139,22 @@ test "an owner who asks twice at once is verified both times"
     expect tasks.map_index(2, _ => claim_site("a.example", key).status()) == [204, 204]
   })
 }
+
+type Delay = Int where 0 <= it <= 8
+data Attempt { delay: Delay, is_published: Bool }
+type FewAttempts = List<Attempt> where it.size <= 4
+
+test "while a site's file stays the same, it alone decides, however requests overlap" (
+  attempts: FewAttempts,
+  has_owner: Bool,
+) with OwnerFiles = SlowSite { file: old_fingerprint } {
+  with_server(() => {
+    if has_owner { _ = new_owner("bo", "a.example") }
+    _ = tasks.map(attempts, attempt => {
+      wait(Duration.from_seconds(attempt.delay))
+      fingerprint = if attempt.is_published { old_fingerprint } else { "1".repeat(64) }
+      reply = claim_site("a.example", scene.OwnerKey { client: anonymous(), fingerprint })
+      expect reply.status() == if attempt.is_published { 204 } else { 403 }
+    })
+  })
+}
