@@ -55,8 +55,9 @@ fn verify(_: Anyone<Attempts>, request: Request, site: SiteName, claimed: Owners
 
   database.write(request, rules.no_caller(), (state, _) => {
     // A slow read of the old file mustn't undo a new owner's verification.
-    if state.owners.get(site) != earlier_owner { fail error.conflict(code: "owner_changed") }
-    state.owners.put(site, Owner { key_hash: claimed.fingerprint })
+    (owner, verified) = (state.owners.get(site), Owner { key_hash: claimed.fingerprint })
+    if owner != earlier_owner and owner != verified { fail error.conflict(code: "owner_changed") }
+    state.owners.put(site, verified)
     http.empty(204)
   })
 }
