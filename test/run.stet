@@ -1,12 +1,12 @@
-// Runs the built server with the largest reports that it takes: two hosts of 1,000 sites, each with
-// the longest name and 16 addresses, which a site with 32 addresses merges and then splits.
+// Runs the built server with the largest reports that it takes: two hosts of 15,000 sites, each
+// with the longest name and 16 addresses, which a site with 32 addresses merges and then splits.
 import exec
 import json { Json }
 import settings
 import tasks
 import web
 
-const sites_per_host = 1_000
+const sites_per_host = 15_000
 const operator_token = "an-operator-token-for-tests"
 
 data Registered is Json { key: Text }
