@@ -17,10 +17,12 @@
 - **How is an owner verified?** By a file on the site, read once over HTTPS with no redirect. So a
   site without HTTPS can't be verified, and an owner stays until another is verified. That read
   isn't counted against the site's rate or its quiet hours.
-- **How large can groups get?** We set no limit, but a merge or a split rewrites the smaller side in
-  one change. That takes half a second for 50,000 sites with one address each. Past the store's limit
-  of about a second, the report gets 422 and nothing changes. Any trouble in it is lost too, unless
-  the crawler reports that again without the addresses.
+- **How large can groups get?** A merge or a split rewrites the smaller side in one change, and all
+  other writes wait for it. That takes a second for each 100,000 sites with one address. Past about
+  600,000, or far fewer if they have many addresses or memory is short, the report gets 413, 422 or
+  507 and the groups stay as they were. Any trouble in it is lost too, unless the crawler reports
+  that again without the addresses. Regrouping in batches would lift the limit and the wait, but a
+  server would be in two groups meanwhile.
 - **How sharp, and how slow?** The spec gives no numbers. Ours are in src/pace.stet.
 
 ## Rules that must always hold
