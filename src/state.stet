@@ -152,7 +152,7 @@ pub fn State.edit_group(edit self, id: Str, change: fn(edit Group)) {
 }
 
 pub fn State.wishes_for(self, site: Str) -> Wishes {
-  claim if @wishes.row(site) is some(stored) { result == stored }
+  claim result == (@wishes.row(site) else Wishes { ceiling: 600, quiet_hours: [] })
 
   @wishes.get(site) else Wishes {}
 }

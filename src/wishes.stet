@@ -13,7 +13,9 @@ pub Wishes is Json
 // Returns the most visits that an instruction which starts at this time may give the site.
 pub fn Wishes.allowed_visits(self, starts: Moment) -> Rate {
   claim result <= @ceiling
-  claim if @quiet_hours.is_empty() { result == @ceiling }
+  claim result == @ceiling
+    or @quiet_hours.has(hour_of(starts))
+    or @quiet_hours.has(hour_of(starts + 1m - 1us))
   claim every moment: Moment {
     if starts <= moment < starts + 1m and @quiet_hours.has(hour_of(moment)) { result == 0 }
   }
