@@ -5,6 +5,12 @@
   crawler. When a limit falls, it lowers or withdraws the assigned rates in the same change, but a
   crawler that doesn't hear of it carries on until the instruction ends. So instructions last just
   one minute, and a group gets no new one until the old ones are over.
+- **Should each part of a split keep the whole limit?** It does. So a server with one site of a
+  hundred can go from 6 visits a minute to 600 when it's split off, and the same when its neighbors
+  go quiet. Dividing the limit at a split, or limiting each server, would be gentler and slower.
+- **Is a name that's registered again the same crawler?** Yes, so that a key can be replaced. For
+  groups that haven't been handed over, the new key is sent the instruction that the old one holds.
+  If that's another machine, both may follow it for up to a minute. We could make it wait instead.
 - **What is a shared server?** The same IPv4 address, or the same IPv6 /64, since hosts often give
   each site its own address in one /64. Sharing is transitive. A large CDN is treated like any other
   host, so its sites share one limit.
@@ -16,7 +22,10 @@
   address joins their group. We chose to err on the gentle side.
 - **How is an owner verified?** By a file on the site, read once over HTTPS with no redirect. So a
   site without HTTPS can't be verified, and an owner stays until another is verified. That read
-  isn't counted against the site's rate or its quiet hours.
+  isn't counted against the site's rate or its quiet hours, and strangers can cause ten a minute
+  from each address that they have. A limit for each site would let them lock its owner out.
+- **Should a full store still take stricter wishes?** They may get 507. Letting them use the reserve
+  would let anyone who has a site use up what's kept for trouble.
 - **How large can groups get?** A merge or a split rewrites the smaller side in one change, and all
   other writes wait for it. That takes a second for each 100,000 sites with one address. Past about
   600,000, or far fewer if they have many addresses or memory is short, the report gets 413, 422 or
@@ -45,7 +54,8 @@
   site that only moves among its group's servers withdraws nothing, unless that splits the group.
 - A report that takes a site to another group, or merges groups, can slow the group but can't speed
   it up.
-- If ceilings keep a group below its limit, trouble halves the rate that was in use.
+- If ceilings keep a group below its limit, trouble halves what its latest instruction first gave.
+- A limit doesn't rise while its instruction is withdrawn, or lowered by an owner.
 - A limit is shared evenly, and what a ceiling leaves goes to the other sites. If there are more
   sites than visits, they take turns.
 - A group that gains an unknown server drops to at most 60 visits a minute. A server that has lost
@@ -56,6 +66,6 @@
 - Setting wishes replaces both of them. Stricter ones apply at once, and looser ones from the next
   instruction. They stay when the owner changes, and can be set before a site is first reported.
 - When the store is full, trouble is still recorded and groups are still handed over, for as long as
-  its reserve lasts. Other writes may get 507.
+  its reserve lasts. Other writes may get 507, including a request for instructions.
 - One address may ask for ten owner keys or verifications in a minute.
-- A retired crawler's groups wait if no other crawler is active. Its name can be registered again.
+- A retired crawler's groups wait if no other crawler is active.

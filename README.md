@@ -16,6 +16,7 @@ OPERATOR_TOKENS=ops:$OPERATOR_KEY tmp/main &
 ```
 
 It listens on `HOST` (127.0.0.1) and `PORT` (8080), and keeps its data in the folder `DATA` (data).
+Behind a proxy, set `STET_BEHIND_PROXY=https`, or all owners share one address's limit on attempts.
 Once it's listening, this registers a crawler, reports two sites on one server, and gets 15 visits
 for each:
 
@@ -51,7 +52,8 @@ page.
 - The rates assigned to a group's sites never add up to more than its limit.
 - A site that goes to another crawler or group, by a move, a merge or a split, keeps its slowdown and
   its wait. Until its old instruction is over, no other crawler or instruction has a rate for it.
-- A group's rates in force only fall. Its limit rises by at most one, and is then held for a minute.
+- A group's rates in force only fall. Its limit rises by at most one, only when all of it is
+  assigned, and is then held for a minute.
 - No site is assigned more than its owner's ceiling, or any visit in an instruction that touches a
   quiet hour. That includes the instruction in force when the wishes change.
 - Every site is in a group, and sites that share a server are in the same one.
@@ -68,6 +70,7 @@ page.
   (down to 1) of the site and of all that share a server with it. It withdraws their rates, and holds
   the limit for ten minutes. A report only raises a limit if it's of a healthy visit by the group's
   own crawler.
+- Asking for instructions changes no limit.
 - Setting wishes saves just what was sent, and changes no pace, wait or other site's rate.
 - The answer to `GET /sites/:site/wishes`, even a refusal, doesn't depend on another owner's wishes,
   unless an operator asks. That the route passes on its real caller is only tested. Crawlers can tell
@@ -77,7 +80,11 @@ page.
 - They take the store's word for its tables and indexes. Those about sites and ceilings cover data
   that this service's own changes made, starting from an empty store (src/validity.stet). Nothing
   checks that of the data that's read at startup.
-- They don't rule out a panic, or a change that's too large for the store. Either saves nothing.
+- They don't rule out a panic, or a change that's too large for the store. Either saves nothing,
+  so two huge hosts can stay in separate groups though a site connects them (NOTES.md).
+- They know a crawler by its name, so a name that's registered again is the same crawler.
+- They limit a group, not each of its servers. One server's part of the limit can rise at once, as
+  after a split.
 - They end at the value that's handed to the JSON writer, and go by the service's clock. A crawler
   that doesn't ask again may follow a withdrawn instruction until its `ends`.
 
@@ -86,9 +93,9 @@ servers, slowdowns, waits, ceilings and who sets wishes.
 
 **Only tested:**
 - That valid requests are accepted, and that paging reaches all of a crawler's groups.
-- That groups split when nothing connects them, that sites take turns, that a vacant server keeps its
-  slowdown, and that a retired crawler's groups are handed over.
+- That groups split just when nothing connects them, that sites take turns, that a vacant server keeps
+  its slowdown, and that a retired crawler's groups are handed over.
 - Which addresses are one server, and which hour a moment is in.
 - Signing in, who may use each route, verifying an owner, and that no other route shows wishes to
-  another owner. Reading an owner's file has only been tested against fakes.
+  another owner. The tests read an owner's file from fakes, not over real HTTPS.
 - Crashes, races, and that trouble is saved on a full disk. Full memory isn't tested.
