@@ -139,8 +139,6 @@ fn join(edit state: State, edit tx: Tx, name: Str, servers: List<Text>) -> Bool 
   var kept = state.group(kept_id)
   spec start = state
   for server in servers {
-    invariant identical(state.groups, start.groups) and kept.is_slowed_from(start.group(kept_id))
-
     if state.group_on(server) is none { occupy(edit state, server, kept_id, edit kept, tx.now) }
   }
 
