@@ -1,0 +1,105 @@
+// What each part's limit is after a split, through the real routes.
+import json
+import server/scenarios { TestClient, move_clock }
+import ./scene { locate, new_crawler, operator, with_server }
+
+with scenarios
+
+const server_a = "192.0.2.1"
+const server_b = "192.0.2.2"
+const server_c = "192.0.2.3"
+
+// Adds sites such as a0.example and a1.example.
+fn add_sites(crawler: TestClient, prefix: Str, count: Int, server: Str) {
+  for i in 0..count { _ = locate(crawler, "{prefix}{i}.example", [server]) }
+}
+
+// Returns the crawler of a group that has these many sites on A and on B, and a bridge on both.
+fn bridged_group(on_a: Int, on_b: Int, limit: Int) -> TestClient {
+  east = new_crawler("east")
+  _ = locate(east, "bridge.example", [server_a, server_b])
+  bring_to(east, "bridge", limit)
+  add_sites(east, "a", on_a, server_a)
+  add_sites(east, "b", on_b, server_b)
+  east
+}
+
+fn limit_of(site: Str) -> Int { operator().get("/sites/{site}.example").int_at("limit") }
+
+fn bring_to(crawler: TestClient, site: Str, limit: Int) {
+  while limit_of(site) > limit { _ = scene.report_refusal(crawler, "{site}.example") }
+  healthy = json.object().put("site", "{site}.example").put("response_ms", 80).finish()
+  for _ in limit_of(site)..limit {
+    move_clock(1m)
+    _ = crawler.post("/instructions", "")
+    _ = crawler.post("/reports", healthy)
+  }
+
+  expect limit_of(site) == limit
+  move_clock(1m)
+}
+
+// Fetches the crawler's instructions, and returns what each adds up to.
+fn totals(crawler: TestClient) -> List<Int> {
+  reply = json.parse(crawler.post("/instructions", "").body)
+  reply.at("items").items().map(item => {
+    item.at("sites").items().map(share => share.at("visits").int()).sum()
+  })
+}
+
+test "a small server that's split off gets 60, and the rest get their share" {
+  (limit, large, small) = each((600, 594, 60), (63, 63, 60), (30, 30, 30))
+  with_server(() => {
+    east = bridged_group(98, 1, limit)
+    expect totals(east) == [limit]
+    _ = locate(east, "bridge.example", [server_a])
+    expect (limit_of("a0"), limit_of("bridge"), limit_of("b0")) == (large, large, small)
+    expect totals(east) == []
+    move_clock(1m)
+    expect totals(east) == [large, small]
+  })
+}
+
+test "shares are rounded up, and trouble in the same report halves the site's part's" {
+  (refused, expected) = each((false, 343), (true, 171))
+  with_server(() => {
+    east = bridged_group(3, 3, 600)
+    expect totals(east) == [600]
+    addresses: List<Text> = [server_a]
+    report = json.object().put("site", "bridge.example").put("addresses", addresses)
+    expect east.post("/reports", report.put("refused", refused).finish()).status() == 200
+    expect (limit_of("a0"), limit_of("b0")) == (expected, 258)
+  })
+}
+
+test "a site that leaves all of its group's servers isn't counted, and keeps the old limit" {
+  with_server(() => {
+    east = bridged_group(3, 3, 600)
+    _ = locate(east, "bridge.example", [])
+    expect (limit_of("a0"), limit_of("b0"), limit_of("bridge")) == (300, 300, 600)
+    expect totals(east) == [300, 300]
+  })
+}
+
+test "sites that stay connected keep their limit when one leaves" {
+  with_server(() => {
+    east = new_crawler("east")
+    add_sites(east, "a", 10, server_a)
+    bring_to(east, "a0", 600)
+    add_sites(east, "c", 10, server_c)
+    bring_to(east, "c0", 500)
+    _ = locate(east, "a0.example", [server_c])
+    expect (limit_of("a1"), limit_of("a0"), limit_of("c0")) == (600, 500, 500)
+  })
+}
+
+test "a part that merges with another group brings its share, counted without that group" {
+  with_server(() => {
+    east = bridged_group(98, 1, 600)
+    add_sites(east, "c", 5, server_c)
+    bring_to(east, "c0", 600)
+    id = locate(east, "bridge.example", [server_b, server_c])
+    expect operator().get("/groups/{id}").int_at("sites") == 7
+    expect (limit_of("a0"), limit_of("b0"), limit_of("c0")) == (588, 60, 60)
+  })
+}
