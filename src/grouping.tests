@@ -1,3 +1,5 @@
+import ./pace { Limit }
+import ./shares { Allowance }
 import ./world { World }
 
 test "sites on one server share a group, and new groups are spread among the crawlers" {
@@ -99,5 +101,64 @@ test "a move leaves a group alone unless it changes its sites or gives it a serv
       expect new_id == id
       expect gains_server or world.state.group(id) == was
     }
+  }
+}
+
+type Crowd = Int where 0 <= it <= 20
+type FewLinks = List<FewServers> where it.size <= 2
+
+fn group_at(limit: Limit) -> Group {
+  var now = Moment.epoch()
+  var group = Group("east", now)
+  group.lower_limit(limit)
+  while group.pace.limit < limit {
+    now += 1m
+    group.instruct([Allowance { site: "a", ceiling: 600 }], now)
+    group.learn(:healthy, now)
+  }
+
+  group.withdraw()
+  group
+}
+
+// Each server has a crowd of sites, and a few more sites link servers. A test above shows that the
+// groups are the connected sites, so this one can read the parts from them.
+test "after any move, each part has its share of the limit" (
+  crowds: [Crowd; 6],
+  links: FewLinks,
+  was_on: [Bool; 6],
+  moves_to: FewServers,
+  limit: Limit,
+) {
+  var world = World()
+  for server, crowd in crowds {
+    for i in 0..crowd { world.place("{server}-{i}", "{server}") }
+  }
+
+  for i, servers in links {
+    world.place("link-{i}", Set.of(servers).map(n => "{n}").join(" "))
+  }
+
+  old_servers = List.filled_by(6, n => n).filter(n => was_on[n])
+  world.place("mover", old_servers.map(n => "{n}").join(" "))
+  group = group_at(limit)
+  for id in world.state.groups.all().keys() { world.state.groups.put(id, group) }
+
+  old_id = world.state.site("mover").group
+  stays = moves_to.any(n => world.state.group_on("{n}") == old_id)
+  brings_new_server = moves_to.any(n => world.state.group_on("{n}") is none)
+  counted = world.state.sites_in(old_id).filter(site => stays or site != "mover")
+  world.place("mover", Set.of(moves_to).map(n => "{n}").join(" "))
+
+  for id in world.state.groups.all().keys() {
+    sites = world.state.sites_in(id)
+    part = sites.count(site => counted.has(site))
+    var expected: Int = limit
+    while part > 0 and expected > 60 and (expected - 1) * counted.size >= limit * part {
+      expected -= 1
+    }
+
+    if brings_new_server and sites.has("mover") { expected = min(expected, 60) }
+    expect world.state.group(id).pace.limit == expected
   }
 }
