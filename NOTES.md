@@ -5,9 +5,6 @@
   crawler. When a limit falls, it lowers or withdraws the assigned rates in the same change, but a
   crawler that doesn't hear of it carries on until the instruction ends. So instructions last just
   one minute, and a group gets no new one until the old ones are over.
-- **Should each part of a split keep the whole limit?** It does. So a server with one site of a
-  hundred can go from 6 visits a minute to 600 when it's split off, and the same when its neighbors
-  go quiet. Dividing the limit at a split, or limiting each server, would be gentler and slower.
 - **Is a name that's registered again the same crawler?** Yes, so that a key can be replaced. For
   groups that haven't been handed over, the new key is sent the instruction that the old one holds.
   If that's another machine, both may follow it for up to a minute. We could make it wait instead.
@@ -42,6 +39,7 @@
 4. Trouble cuts a group's pace sharply, and the pace only comes back slowly.
 5. My site is never assigned more than the ceiling that I asked for, or anything in my quiet hours.
 6. Nobody but a site's verified owner can change its ceiling or its quiet hours.
+7. After a split, no part's limit is above the old limit, or above the larger of 60 and its share.
 
 ## Other rules
 - A site is one host name, in lower case with no final dot. So www.a.example and a.example are two
@@ -50,6 +48,11 @@
   An empty list means that its name doesn't resolve, and it then gets no visits.
 - A new group goes to the crawler with the fewest. In a merge or a split, the largest part keeps the
   group's id, and the result has that part's crawler. A new crawler takes no groups from the others.
+- Each part of a split gets its share of the old limit, by number of sites and rounded up, but at
+  least 60, or the old limit if that's lower. Parts are counted with the site on its new servers, and
+  only by the old group's sites. A merge, a new server or trouble in that report then applies to it.
+- A site that leaves all of its group's servers is in no part and isn't counted. It takes the old
+  limit along. If the others stay connected, they keep theirs.
 - Trouble, a move and a split withdraw the instruction in force, and a merge or a new server may. A
   site that only moves among its group's servers withdraws nothing, unless that splits the group.
 - A report that takes a site to another group, or merges groups, can slow the group but can't speed

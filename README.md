@@ -5,7 +5,8 @@ form a group, which has one crawler and one limit, so their combined visits stay
 
 A limit counts visits in a minute, and starts at 60. Each refusal, or response that takes 2 seconds
 or more, halves it, down to 1. After ten minutes without trouble it rises by one a minute, up to 600,
-as long as all of it is assigned and the group's crawler reports healthy visits.
+as long as all of it is assigned and the group's crawler reports healthy visits. When a group splits,
+each part gets its share of the limit, by number of sites, though that takes no part below 60.
 
 ## Running it
 Build it with `stet build`, and then:
@@ -70,6 +71,9 @@ page.
   (down to 1) of the site and of all that share a server with it. It withdraws their rates, and holds
   the limit for ten minutes. A report only raises a limit if it's of a healthy visit by the group's
   own crawler.
+- The limit that's worked out for a part of a split is its share of the old one, rounded up, but at
+  least 60, or the old limit if that's lower. Counting the parts' sites, and giving each part that
+  limit, are only tested.
 - Asking for instructions changes no limit.
 - Setting wishes saves just what was sent, and changes no pace, wait or other site's rate.
 - The answer to `GET /sites/:site/wishes`, even a refusal, doesn't depend on another owner's wishes,
@@ -83,8 +87,8 @@ page.
 - They don't rule out a panic, or a change that's too large for the store. Either saves nothing,
   so two huge hosts can stay in separate groups though a site connects them (NOTES.md).
 - They know a crawler by its name, so a name that's registered again is the same crawler.
-- They limit a group, not each of its servers. One server's part of the limit can rise at once, as
-  after a split.
+- They limit a group, not each of its servers. One server's part of the limit can rise at once,
+  when its neighbors go quiet or leave.
 - They end at the value that's handed to the JSON writer, and go by the service's clock. A crawler
   that doesn't ask again may follow a withdrawn instruction until its `ends`.
 

@@ -1,6 +1,7 @@
 // Keeps the sites that share servers in one group.
 import server/saved_state { Tx }
 import ./group { Group }
+import ./pace { limit_for_part }
 import ./parts { all_in_group, drop_reconnected, smaller_parts }
 import ./site { Site }
 import ./state { State }
@@ -93,6 +94,9 @@ fn leave(edit state: State, edit tx: Tx, name: Str, next_servers: [Text]) {
   starts.push(name)
   var parts = smaller_parts(state, starts)
   drop_reconnected(edit parts, sites_to_connect(state, name, next_servers))
+  if parts.is_empty() { return }
+
+  var ids: List<Text> = [site.group]
   spec unsplit = state
   for part in parts {
     invariant has_same_servers(unsplit, state)
@@ -108,6 +112,28 @@ fn leave(edit state: State, edit tx: Tx, name: Str, next_servers: [Text]) {
     id = tx.new_id()
     state.groups.insert(id, state.group(site.group))
     move_sites(edit state, part, id)
+    ids.push(id)
+  }
+
+  share_limit(edit state, ids, name, next_servers)
+}
+
+// Lowers the limit of each group that a split has left, to suit its number of sites.
+fn share_limit(edit state: State, ids: [Text], name: Str, next_servers: [Text]) {
+  claim identical(state, State { ..old state, groups: state.groups })
+  claim groups_only_slow(old state, state) and keeps_groups(old state, state)
+
+  // A site that leaves all of the old group's servers is alone in its group, which isn't a part.
+  stays = next_servers.any(server => state.group_on(server) is some(id) and ids.has(id))
+  counted = ids.filter(id => stays or id != state.site(name).group)
+  whole = counted.sum(id => state.site_count(id))
+
+  // The site is about to join these again, so they count as one part.
+  rejoined = connected_groups(state, name, next_servers).filter(id => ids.has(id))
+  rejoined_size = rejoined.sum(id => state.site_count(id))
+  for id in counted {
+    size = if rejoined.has(id) { rejoined_size } else { state.site_count(id) }
+    state.edit_group(id, group => group.lower_limit(limit_for_part(group.pace.limit, size, whole)))
   }
 }
 

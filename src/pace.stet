@@ -83,3 +83,15 @@ pub fn slower_of(a: Pace, b: Pace) -> Pace {
     steady_until: max(a.steady_until, b.steady_until),
   }
 }
+
+// Returns the limit after a split, for `part` of the `whole` number of sites that shared `limit`.
+pub fn limit_for_part(limit: Limit, part: Int, whole: Int) -> Limit {
+  require 0 < part <= whole
+  claim min(limit, 60) <= result <= limit
+
+  // It covers the part's share, and is only above 60 if one visit less wouldn't.
+  claim result * whole >= limit * part
+  claim result <= 60 or (result - 1) * whole < limit * part
+
+  max((limit * part).ceil_div(whole), min(limit, starting_limit))
+}

@@ -8,6 +8,7 @@ with scenarios
 const server_a = "192.0.2.1"
 const server_b = "192.0.2.2"
 const server_c = "192.0.2.3"
+const server_d = "192.0.2.4"
 
 // Adds sites such as a0.example and a1.example.
 fn add_sites(crawler: TestClient, prefix: Str, count: Int, server: Str) {
@@ -78,6 +79,21 @@ test "a site that leaves all of its group's servers isn't counted, and keeps the
     _ = locate(east, "bridge.example", [])
     expect (limit_of("a0"), limit_of("b0"), limit_of("bridge")) == (300, 300, 600)
     expect totals(east) == [300, 300]
+  })
+}
+
+test "a site counts in the part that it moves to, and the parts that it connects count as one" {
+  with_server(() => {
+    east = new_crawler("east")
+    _ = locate(east, "bridge.example", [server_a, server_b, server_c, server_d])
+    bring_to(east, "bridge", 600)
+    add_sites(east, "a", 6, server_a)
+    add_sites(east, "b", 2, server_b)
+    _ = locate(east, "c0.example", [server_c, server_d])
+    _ = locate(east, "bridge.example", [server_a, server_b, server_c])
+
+    _ = locate(east, "bridge.example", [server_b, server_d])
+    expect (limit_of("a0"), limit_of("b0"), limit_of("c0")) == (360, 240, 240)
   })
 }
 
