@@ -1,6 +1,8 @@
 import sha256
 import tasks
-import server/scenarios { TestClient, anonymous, as_user, kill, start, wait }
+import server/scenarios {
+  TestClient, anonymous, as_user, checkpoint, kill, move_clock, start, wait,
+}
 import ./owner_files { OwnerFiles }
 import ./scene { with_server }
 
@@ -63,4 +65,80 @@ fn new_crawler_that_owns(name: Str, site: Str) -> TestClient {
   OwnerFiles.fetch.answer_next(:found(fingerprint))
   expect scene.claim_site(site, scene.OwnerKey { client, fingerprint }).status() == 204
   client
+}
+
+// Fetches every page of the crawler's instructions, and returns the visits in each.
+fn all_visits(crawler: TestClient) -> List<Int> {
+  var visits = List<Int>(), from = ""
+  loop {
+    page = json.parse(crawler.post("/instructions?limit=200&from={from}", "").body)
+    visits += page.at("items").items().map(item => item.at("sites").item(0).at("visits").int())
+    from = page.at("next").opt_text() else return visits
+  }
+}
+
+fn now() -> Moment { Moment.from_ms(checkpoint().at) }
+
+test "a new key waits out all of the old key's instructions, even through a crash" {
+  with_server(() => {
+    old_key = scene.new_crawler("east")
+    for i in 0..1_000 {
+      _ = scene.locate(old_key, "s{i}.example", ["2001:db8:{i}::1"])
+    }
+
+    first_sent = now()
+    expect all_visits(old_key) == List.filled(1_000, 60)
+    last_sent = now()
+
+    move_clock(10s)
+    new_key = scene.replace_key("east")
+    move_clock(1s)
+    expect all_visits(new_key).size == 0
+
+    kill()
+    start([])
+    move_clock(first_sent + 59s - now())
+    expect all_visits(new_key).size == 0
+    move_clock(last_sent + 1m - now())
+    expect all_visits(new_key) == List.filled(1_000, 60)
+  })
+}
+
+test "a registration that's refused leaves the key its instruction" {
+  with_server(() => {
+    east = scene.new_crawler("east")
+    _ = scene.locate(east, "a.example", ["192.0.2.1"])
+    first = east.post("/instructions", "")
+    expect first.int_at("items.size") == 1 and scene.register("east").status() == 409
+    expect east.post("/instructions", "").body == first.body
+  })
+}
+
+test "an old key's instruction raises no limit, and the group keeps its limit and its hold" {
+  healthy = `{"site":"a.example","response_ms":80}`
+  with_server(() => {
+    first = scene.new_crawler("east")
+    _ = scene.locate(first, "a.example", ["192.0.2.1"])
+    _ = scene.report_refusal(first, "a.example")
+
+    second = scene.replace_key("east")
+    move_clock(9m)
+    expect scene.visits(second) == "a.example=30"
+    expect second.post("/reports", healthy).int_at("limit") == 30
+
+    third = scene.replace_key("east")
+    move_clock(1m)
+    expect third.post("/reports", healthy).int_at("limit") == 30
+    expect scene.visits(third) == "a.example=30"
+    expect third.post("/reports", healthy).int_at("limit") == 31
+  })
+}
+
+test "a new key that repeats the old key's request isn't sent the old key's reply" {
+  with_server(() => {
+    east = scene.new_crawler("east")
+    _ = scene.locate(east, "a.example", ["192.0.2.1"])
+    expect scene.visits(east.with_header("idempotency-key", "fetch-1")) == "a.example=60"
+    expect scene.visits(scene.replace_key("east").with_header("idempotency-key", "fetch-1")) == ""
+  })
 }

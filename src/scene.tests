@@ -22,6 +22,12 @@ pub fn new_crawler(name: Str) -> TestClient {
   as_user(name).with_header("authorization", "Bearer {register(name).text_at("key")}")
 }
 
+// Retires the crawler and registers it again, and returns a client that has the new key.
+pub fn replace_key(name: Str) -> TestClient {
+  expect operator().delete("/crawlers/{name}").status() == 204
+  new_crawler(name)
+}
+
 // Reports the site's addresses, and returns the id of its group.
 pub fn locate(crawler: TestClient, site: Str, addresses: List<Text>) -> Text {
   body = json.object().put("site", site).put("addresses", addresses).finish()
