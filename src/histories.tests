@@ -12,6 +12,7 @@ type Visit = healthy | refused | not_made
 type Step =
   | report(Crawler, site: Few, servers: FewServers, visit: Visit)
   | move(site: Few, to: Crawler)
+  | replace_key(Crawler)
   | set_ceiling(Few)
   | wait_half_a_minute
   | lose_power
@@ -32,6 +33,10 @@ data History {
   ceiling: Int = 600,
   servers: Map<Text, FewServers> = Map(),
   sent: List<Sent> = [],
+  // How many times each crawler's key has been replaced.
+  replacements: List<Int> = [0, 0],
+  // The key that was sent each site's instruction, by when that ends.
+  holders: Map<(Text, Moment), (Crawler, Int)> = Map(),
 }
 
 fn History.take_step(edit self, step: Step) {
@@ -41,6 +46,10 @@ fn History.take_step(edit self, step: Step) {
       id = operator().get("/sites/s{site}.example").text_at("group")
       destination = json.object().put("crawler", to.name).finish()
       expect operator().put("/groups/{id}/crawler", destination).text_at("crawler") == to.name
+    }
+    :replace_key(crawler) => {
+      @crawlers[Int(crawler)] = scene.replace_key(crawler.name)
+      @replacements[Int(crawler)] += 1
     }
     :set_ceiling(ceiling) => {
       wishes = json.object().put("ceiling", ceiling).finish()
@@ -66,10 +75,25 @@ fn History.report(edit self, crawler: Crawler, site: Str, servers: FewServers, v
   @servers[site] = servers
 }
 
+fn History.fetch(edit self, crawler: Crawler, client: TestClient) -> List<Instruction> {
+  instructions = json.decode<Instructions>(client.post("/instructions", "").body).items
+  key = (crawler, @replacements[Int(crawler)])
+  for instruction in instructions {
+    for rate in instruction.sites {
+      expect @holders.get_or_insert((rate.site, instruction.ends), key) == key
+    }
+  }
+
+  instructions
+}
+
 fn History.fetch_all(edit self) {
   for crawler in Crawler.all {
-    reply = @crawlers[Int(crawler)].post("/instructions", "")
-    for Instruction { limit, starts, ends, sites } in json.decode<Instructions>(reply.body).items {
+    client = @crawlers[Int(crawler)]
+
+    // A repeat gets a stored reply, whose rates may be out of date but are still for just one key.
+    _ = @fetch(crawler, client.with_header("idempotency-key", "always-the-same"))
+    for Instruction { limit, starts, ends, sites } in @fetch(crawler, client) {
       expect ends - starts == 1m and sites.sum(rate => rate.visits) <= limit
       for rate in sites { @receive(Sent { crawler, starts, ends, rate }) }
     }

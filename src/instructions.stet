@@ -5,6 +5,7 @@ import server/verbs { Verbs }
 import ./access { AsCrawler }
 import ./pace { Limit }
 import ./paging { Page, PageWanted }
+import ./rules { recipient }
 import ./shares { Share }
 import ./state { State, database }
 import ./turns { renew_instruction }
@@ -61,6 +62,7 @@ fn issue_page(
     sent.is_stored_in(state)
       and now < sent.ends
       and state.groups.row(sent.group)?.crawler == crawler
+      and recipient(state, sent.group) == state.crawlers.row(crawler)?.key_hash
   }
 
   claim if is_valid(old state) {

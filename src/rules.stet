@@ -95,6 +95,24 @@ spec fn is_patient_with(site: Str, was: Group, group: Group, now: Moment) -> Boo
     and not (has_early_rate and (has_moved or group.busy_until != was.busy_until))
 }
 
+// Returns the hash of the key that may be sent the group's instruction, if there is one.
+pub spec fn recipient(state: State, id: Str) -> Text? {
+  group = state.groups.row(id) else return none
+  crawler = state.crawlers.row(group.crawler) else return none
+  if group.shares.is_empty() { none } else { crawler.key_hash }
+}
+
+// Only a new instruction gains a recipient, so none is ever sent to two keys.
+pub spec fn no_instruction_changes_keys(before: State, after: State, now: Moment) -> Bool {
+  every id: Text {
+    if recipient(after, id) is some(key) and recipient(before, id) != key {
+      before.groups.row(id) is some(was)
+        and now >= was.busy_until
+        and after.groups.row(id)?.busy_until == now + 1m
+    }
+  }
+}
+
 fn obeys_wishes(state: State, group: Group) -> Bool {
   claim if suits_owners(state, group) { result }
 

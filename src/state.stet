@@ -5,8 +5,8 @@ import server/store
 import ./access
 import ./group { Group }
 import ./rules {
-  groups_exist, groups_recover_slowly, groups_wait, no_site_is_hurried, one_group_per_server,
-  only_owners_change_wishes, rates_obey_owners, sites_keep_slowdown,
+  groups_exist, groups_recover_slowly, groups_wait, no_instruction_changes_keys, no_site_is_hurried,
+  one_group_per_server, only_owners_change_wishes, rates_obey_owners, sites_keep_slowdown,
 }
 import ./site { Site }
 import ./vacancies { Vacancy, VacancyIndexes }
@@ -117,6 +117,7 @@ pub State is saved_state.Stored {
     spec was_valid = is_valid(before) and not tx.skips_proof
     proved require if was_valid { is_valid(after) }
     proved require if was_valid { no_site_is_hurried(before, after, tx.now) }
+    proved require if was_valid { no_instruction_changes_keys(before, after, tx.now) }
 
     are_together = one_group_per_server(before, after)
     tx.guard_rule("sites that share a server are in one group", are_together)
