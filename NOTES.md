@@ -5,9 +5,6 @@
   crawler. When a limit falls, it lowers or withdraws the assigned rates in the same change, but a
   crawler that doesn't hear of it carries on until the instruction ends. So instructions last just
   one minute, and a group gets no new one until the old ones are over.
-- **Is a name that's registered again the same crawler?** Yes, so that a key can be replaced. For
-  groups that haven't been handed over, the new key is sent the instruction that the old one holds.
-  If that's another machine, both may follow it for up to a minute. We could make it wait instead.
 - **What is a shared server?** The same IPv4 address, or the same IPv6 /64, since hosts often give
   each site its own address in one /64. Sharing is transitive. A large CDN is treated like any other
   host, so its sites share one limit.
@@ -40,6 +37,7 @@
 5. My site is never assigned more than the ceiling that I asked for, or anything in my quiet hours.
 6. Nobody but a site's verified owner can change its ceiling or its quiet hours.
 7. After a split, no part's limit is above the old limit, or above the larger of 60 and its share.
+8. An instruction that was sent to one key is never sent to another.
 
 ## Other rules
 - A site is one host name, in lower case with no final dot. So www.a.example and a.example are two
@@ -72,3 +70,7 @@
   its reserve lasts. Other writes may get 507, including a request for instructions.
 - One address may ask for ten owner keys or verifications in a minute.
 - A retired crawler's groups wait if no other crawler is active.
+- A name that's registered again gets a new key, and keeps the groups that haven't been handed over,
+  with their limits and holds. The old key's instructions count as withdrawn, so the new key gets
+  nothing for a group until its instruction ends.
+- An `idempotency-key` header belongs to one key. If a new key reuses it, that's a new request.

@@ -39,7 +39,7 @@ page.
 | Crawler | `POST /reports` | Takes a `site`, and any of `addresses` (all that a lookup gave, up to 32), `response_ms` and `refused` |
 | Crawler | `POST /instructions` | Lists the `visits` that each site may get between `starts` and `ends`. Asking again before `ends` repeats the instruction, and allows no more visits |
 | Operator | `POST /crawlers`, `GET /crawlers` | Registers a `name` and returns its `key`, or lists the crawlers |
-| Operator | `DELETE /crawlers/:name` | Retires a crawler, and gives its groups to the others |
+| Operator | `DELETE /crawlers/:name` | Retires a crawler, and gives its groups to the others. To replace a key, register the name again. The new key waits out the old one's instructions |
 | Operator | `GET /groups`, `/groups/:id`, `/groups/:id/sites`, `/sites/:site` | Shows the territories |
 | Operator | `PUT /groups/:id/crawler` | Moves a group to another `crawler` |
 | Anyone | `POST /owner-keys` | Returns a new `key` and its `fingerprint` |
@@ -53,6 +53,7 @@ page.
 - The rates assigned to a group's sites never add up to more than its limit.
 - A site that goes to another crawler or group, by a move, a merge or a split, keeps its slowdown and
   its wait. Until its old instruction is over, no other crawler or instruction has a rate for it.
+- A stored instruction never passes to another key, even one with the same crawler's name.
 - A group's rates in force only fall. Its limit rises by at most one, only when all of it is
   assigned, and is then held for a minute.
 - No site is assigned more than its owner's ceiling, or any visit in an instruction that touches a
@@ -61,8 +62,8 @@ page.
 - Only a site's recorded owner changes its wishes.
 
 **Proved of one request:**
-- A crawler is sent only its own groups' instructions. Their rates are the stored ones, and their
-  `ends` is the time that the next crawler waits for.
+- A crawler is sent only its own groups' instructions, and only those for its current key. Their
+  rates are the stored ones, and their `ends` is the time that the next crawler or key waits for.
 - When a free group's instruction is renewed, it gets some visits if any of its sites may be visited.
 - When a limit is divided, only a ceiling puts one of the chosen sites more than a visit behind
   another, and visits are only left over if all are at their ceilings. Which sites are chosen is only
@@ -81,12 +82,13 @@ page.
   wishes from the rates that they're sent.
 
 **Where the proofs stop:**
-- They take the store's word for its tables and indexes. Those about sites and ceilings cover data
-  that this service's own changes made, starting from an empty store (src/validity.stet). Nothing
-  checks that of the data that's read at startup.
+- They take the store's word for its tables and indexes. Those about sites, ceilings and keys cover
+  data that this service's own changes made, starting from an empty store (src/validity.stet).
+  Nothing checks that of the data that's read at startup.
 - They don't rule out a panic, or a change that's too large for the store. Either saves nothing,
   so two huge hosts can stay in separate groups though a site connects them (NOTES.md).
-- They know a crawler by its name, so a name that's registered again is the same crawler.
+- They don't cover that a caller holds its crawler's current key, or that a reply stored for an
+  `idempotency-key` header goes to no other key. Both are tested.
 - They limit a group, not each of its servers. One server's part of the limit can rise at once,
   when its neighbors go quiet or leave.
 - They end at the value that's handed to the JSON writer, and go by the service's clock. A crawler

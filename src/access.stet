@@ -30,11 +30,17 @@ pub fn sign_in(operators: config.Tokens, request: http.SignInRequest) -> auth.Si
 
 // Returns the id and the role that a key signs in with.
 pub fn holder_of(state: State, key_hash: Str) -> (Text, Int)? {
-  if state.crawlers.find(it => it.key_hash, key_hash) is some((name, _)) {
-    return ("{crawler_prefix}{name}", crawler_role)
+  if state.crawlers.find(it => it.key_hash, key_hash) is some((name, crawler)) {
+    return (crawler_id(name, crawler.key_number), crawler_role)
   }
 
   if state.is_owner_key(key_hash) { ("{owner_prefix}{key_hash}", owner_role) } else { none }
+}
+
+// Replies to idempotency keys are stored by the caller's id, so each of a crawler's keys needs its
+// own, or it could be sent an earlier key's instructions.
+fn crawler_id(name: Str, key_number: Int) -> Text {
+  if key_number == 0 { "{crawler_prefix}{name}" } else { "{crawler_prefix}{name}:{key_number}" }
 }
 
 pub type Operator = http.Staff<Text>
@@ -46,7 +52,8 @@ pub AsCrawler is verbs.Caller<Text> {
 
   fn admit(take by: SignedIn<Text>, _given: (), edit _tx: verbs.NoDatabase) -> AsCrawler {
     if by.role != crawler_role { fail error.forbidden(code: "crawlers_only") }
-    name: Text = by.id.strip_prefix(crawler_prefix) else panic("sign_in adds the prefix")
+    name_and_number = by.id.strip_prefix(crawler_prefix) else panic("sign_in adds the prefix")
+    name: Text = name_and_number.cut(':').0
     AsCrawler { caller: by, name }
   }
 }

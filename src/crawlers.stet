@@ -21,11 +21,13 @@ data NewCrawler is Json { name: CrawlerName }
 fn register(operator: Operator, request: Request, new: NewCrawler) -> Response {
   key = auth.new_token()
   database.write(request, operator, (state, _) => {
-    if state.crawlers.get(new.name) is some(crawler) and not crawler.is_retired() {
-      fail error.conflict(code: "name_taken")
+    var key_number = 0
+    if state.crawlers.get(new.name) is some(crawler) {
+      if not crawler.is_retired() { fail error.conflict(code: "name_taken") }
+      key_number = crawler.key_number + 1
     }
 
-    state.crawlers.put(new.name, Crawler { key_hash: codec.hex(key.hash) })
+    state.crawlers.put(new.name, Crawler { key_hash: codec.hex(key.hash), key_number })
     http.json_of(201, new).with_token("key", key)
   })
 }
@@ -44,8 +46,8 @@ fn list(_: Operator, request: Request, wanted: PageWanted) -> Page<CrawlerView> 
 
 fn retire(operator: Operator, request: Request, name: Str) -> Response {
   database.write(request, operator, (state, tx) => {
-    if not state.crawlers.has(name) { fail error.not_found() }
-    state.crawlers.put(name, Crawler { key_hash: none, next_handover: tx.now })
+    crawler = error.found(state.crawlers.get(name))
+    state.crawlers.put(name, Crawler { ..crawler, key_hash: none, next_handover: tx.now })
     http.empty(204)
   })
 }

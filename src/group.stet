@@ -15,6 +15,9 @@ pub type Group {
   pub readonly busy_until: Moment,
   // The next instruction starts after this site, so that sites take turns when visits are scarce.
   pub readonly last_served: Text,
+  // Which of the crawler's keys the instruction is for. It counts as withdrawn once that key is
+  // replaced. A crawler may have too many groups for one change to clear all their shares.
+  pub readonly key_number: Int = 0,
 }
   claim @shares.sum(share => share.visits) <= @pace.limit
 
@@ -48,11 +51,13 @@ pub spec fn Group.differs_only_in_shares(self, other: Group) -> Bool {
     and @pace == other.pace
     and @busy_until == other.busy_until
     and @last_served == other.last_served
+    and @key_number == other.key_number
 }
 
 // Returns whether this has the other's crawler and wait, and either its instruction or none.
 pub spec fn Group.keeps_or_withdraws(self, other: Group) -> Bool {
   @crawler == other.crawler
+    and @key_number == other.key_number
     and @busy_until >= other.busy_until
     and (@shares.is_empty() or @shares == other.shares and @busy_until == other.busy_until)
 }
@@ -62,11 +67,12 @@ pub spec fn Group.is_slowed_from(self, other: Group) -> Bool {
 }
 
 // Starts a new instruction, unless the last one isn't over or there's no site to visit.
-pub fn Group.instruct(edit self, allowances: [Allowance], now: Moment) {
+pub fn Group.instruct(edit self, allowances: [Allowance], key_number: Int, now: Moment) {
   spec starts_one = now >= (old @busy_until) and not allowances.is_empty()
 
   claim if not starts_one { self == old self }
   claim @crawler == old @crawler
+  claim if starts_one { @key_number == key_number }
   claim @pace.limit == old @pace.limit and @pace.steady_until == old @pace.steady_until
   claim if starts_one {
     @busy_until == now + 1m and @shares.size == allowances.size and every i in 0..@shares.size {
@@ -89,6 +95,7 @@ pub fn Group.instruct(edit self, allowances: [Allowance], now: Moment) {
   @pace.note_use(@assigned())
   @busy_until = now + instruction_time
   @last_served = last.site
+  @key_number = key_number
 }
 
 // The crawler may not hear of this, so the group stays busy until the instruction would have ended.

@@ -1,7 +1,7 @@
 const noon = Moment.from_seconds(1_800_014_400)
 
 fn Group.instruct_for(edit self, site: Str, now: Moment) {
-  @instruct([Allowance { site, ceiling: 600 }], now)
+  @instruct([Allowance { site, ceiling: 600 }], 0, now)
 }
 
 fn Group.visits_at(self, now: Moment) -> Int {
@@ -42,8 +42,8 @@ test "a merge withdraws the instruction if the other group has one too" {
 test "trouble after a merge halves the rate that the busier side was using" {
   (ours, theirs, expected) = each((10, 0, 5), (0, 10, 5), (10, 40, 20), (40, 10, 20), (0, 0, 30))
   var group = Group("east", noon), other = Group("west", noon)
-  group.instruct([Allowance { site: "a.example", ceiling: ours }], noon)
-  other.instruct([Allowance { site: "b.example", ceiling: theirs }], noon)
+  group.instruct([Allowance { site: "a.example", ceiling: ours }], 0, noon)
+  other.instruct([Allowance { site: "b.example", ceiling: theirs }], 0, noon)
   group.absorb(other, noon)
   group.learn(:trouble, noon)
   expect group.pace.limit == expected

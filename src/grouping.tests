@@ -113,7 +113,7 @@ fn group_at(limit: Limit) -> Group {
   group.lower_limit(limit)
   while group.pace.limit < limit {
     now += 1m
-    group.instruct([Allowance { site: "a", ceiling: 600 }], now)
+    group.instruct([Allowance { site: "a", ceiling: 600 }], 0, now)
     group.learn(:healthy, now)
   }
 

@@ -102,11 +102,14 @@ fn instruction_in_force(state: State, id: Str, now: Moment) -> Instruction? {
   claim if result is some(sent) { sent.sites.sum(share => share.visits) <= sent.limit }
   claim if result is some(sent) { sent.group == id and sent.is_stored_in(state) }
   claim (result is not none)
-    == (state.groups.row(id) is some(stored) and now < stored.busy_until and stored.shares.size > 0)
+    == (state.groups.row(id) is some(stored)
+      and now < stored.busy_until
+      and stored.shares.size > 0
+      and stored.key_number == state.crawlers.row(stored.crawler)?.key_number)
 
   group = state.group(id)
   sites = group.shares_in_force(now)
-  if sites.is_empty() { return none }
+  if sites.is_empty() or state.has_replaced_key(group) { return none }
   Instruction {
     group: id,
     limit: group.pace.limit,

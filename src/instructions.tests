@@ -2,6 +2,7 @@ import server/scenarios { move_clock, power_loss, start }
 import ./group { Group }
 import ./scene { locate, new_crawler, report_refusal, visits, with_server }
 import ./site { Site }
+import ./state { Crawler }
 import ./world { noon }
 
 with scenarios
@@ -57,6 +58,7 @@ test "trouble withdraws the instruction, and only the group's crawler can show a
 
 test "a page ends early once it has 2,000 sites, and the next goes on from there" {
   var state = State {}
+  state.crawlers.put("east", Crawler { key_hash: "east" })
   for group in 10..50 {
     state.groups.put("{group}", Group("east", noon))
     for site in 0..60 {

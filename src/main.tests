@@ -35,6 +35,22 @@ test "whatever fails, two crawlers never hold instructions for a moving group at
   })
 }
 
+test "a key that's replaced while it fetches never shares an instruction with the new key" {
+  with_server(() => {
+    old_key = new_crawler("east")
+    _ = locate(old_key, "a.example", ["192.0.2.1"])
+    (old_reply, new_reply) = simulate(
+      only: [],
+      () => tasks.all(
+        () => old_key.post("/instructions", ""),
+        () => scene.replace_key("east").post("/instructions", ""),
+      ),
+    )
+
+    expect (instruction_times(old_reply) is none) != (instruction_times(new_reply) is none)
+  })
+}
+
 // Returns when the instruction in a reply starts and ends, if one arrived.
 fn instruction_times(reply: scenarios.Reply) -> (Moment, Moment)? {
   if reply.end is not :status(200) or reply.int_at("items.size") == 0 { return none }

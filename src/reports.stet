@@ -109,6 +109,7 @@ fn record(edit state: State, edit tx: Tx, crawler: Str, report: Report) {
 
   // Sites that have just joined a group weren't visited at its pace, so it isn't known to be safe.
   if outcome is :healthy and (has_merged or earlier_group != site.group) { return }
+  if outcome is :healthy and state.has_replaced_key(state.group(site.group)) { return }
   if outcome is :trouble { tx.allow_when_full() }
   state.edit_group(site.group, group => {
     // Trouble still counts if it comes late, from a crawler that has just lost the group.

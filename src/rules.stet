@@ -71,7 +71,9 @@ pub fn groups_wait(before: State, after: State, now: Moment) -> Bool {
 
 pub fn groups_recover_slowly(before: State, after: State, now: Moment) -> Bool {
   after.groups.all_changes(before.groups, (_, old_group, new_group) => {
-    recovers_slowly(old_group else return true, new_group else return true, now)
+    (was, group) = (old_group else return true, new_group else return true)
+    recovers_slowly(was, group, now)
+      and not (group.pace.limit > was.pace.limit and after.has_replaced_key(group))
   })
 }
 
@@ -99,7 +101,11 @@ spec fn is_patient_with(site: Str, was: Group, group: Group, now: Moment) -> Boo
 pub spec fn recipient(state: State, id: Str) -> Text? {
   group = state.groups.row(id) else return none
   crawler = state.crawlers.row(group.crawler) else return none
-  if group.shares.is_empty() { none } else { crawler.key_hash }
+  if group.shares.is_empty() or group.key_number != crawler.key_number {
+    none
+  } else {
+    crawler.key_hash
+  }
 }
 
 // Only a new instruction gains a recipient, so none is ever sent to two keys.

@@ -1,7 +1,7 @@
 // These break each rule on purpose. No route does, so nothing else would notice a weakened rule.
 import ./pace { Rate }
 import ./shares { Allowance }
-import ./state { Owner }
+import ./state { Crawler, Owner }
 import ./wishes { Wishes }
 import ./world { World, noon }
 
@@ -52,7 +52,7 @@ test "an instruction can't be forgotten or replaced early" {
   rule = "a group waits out its old instruction"
   allowance = Allowance { site: "a", ceiling: 1 }
   expect broken_by_group_edit(group => { group = Group("west", noon + 1s) }) == rule
-  expect broken_by_group_edit(group => group.instruct([allowance], noon + 1h)) == rule
+  expect broken_by_group_edit(group => group.instruct([allowance], 0, noon + 1h)) == rule
 }
 
 test "a pace can't rise early" {
@@ -63,7 +63,7 @@ test "a pace can't rise early" {
 // Returns a crawler's group with a limit of 60, which was given these rates when `at` came.
 fn instructed(crawler: Str, rates: List<(Text, Rate)>, at: Moment = noon) -> Group {
   var group = Group(crawler, noon)
-  group.instruct(rates.map(((site, ceiling)) => Allowance { site, ceiling }), at)
+  group.instruct(rates.map(((site, ceiling)) => Allowance { site, ceiling }), 0, at)
   group
 }
 
@@ -92,7 +92,7 @@ test "a rate in force can fall, but can't rise, be repeated or go to another sit
 
 // Uses the whole limit, and shows that it's safe.
 fn Group.raise(edit self, now: Moment) {
-  @instruct([Allowance { site: "a", ceiling: 600 }], now)
+  @instruct([Allowance { site: "a", ceiling: 600 }], 0, now)
   @learn(:healthy, now)
 }
 
@@ -116,6 +116,19 @@ test "a limit can't rise unless all of it is assigned" {
   expect not recovers_slowly(before, after, noon + 1m)
 }
 
+test "a limit can't rise on an instruction whose key has been replaced" {
+  var world = World()
+  world.place("a", "1")
+  world.now += 1m
+  _ = world.instruct("a")
+  world.state.crawlers.put("east", Crawler { key_hash: "new", key_number: 1 })
+  broken = world.try_change("crawler:east:1", (state, tx) => {
+    state.edit_group(state.site("a").group, group => group.learn(:healthy, tx.now))
+  })
+
+  expect broken == "a pace only comes back slowly"
+}
+
 test "a rate can't be left or set above a ceiling" {
   rule = "no site is assigned more than its owner allows"
   expect broken_by(state => state.wishes.put("a", Wishes { ceiling: 59 })) == rule
@@ -125,7 +138,7 @@ test "a rate can't be left or set above a ceiling" {
   world.wish("a", Wishes { quiet_hours: [12] })
   broken = world.try_change("crawler:east", (state, tx) => {
     allowance = Allowance { site: "a", ceiling: 1 }
-    state.edit_group(state.site("a").group, group => group.instruct([allowance], tx.now))
+    state.edit_group(state.site("a").group, group => group.instruct([allowance], 0, tx.now))
   })
 
   expect broken == rule

@@ -20,7 +20,8 @@ pub type CrawlerName = Text
     "must be 1 to 64 lower-case letters, digits and hyphens"
 
 // A retired crawler has no key, and has a `next_handover` until all its groups have gone to others.
-pub data Crawler { key_hash: Text?, next_handover: Moment? = none }
+// `key_number` goes up by one each time that its name is registered again.
+pub data Crawler { key_hash: Text?, next_handover: Moment? = none, key_number: Int = 0 }
 
 pub fn Crawler.is_retired(self) -> Bool { @key_hash is none }
 
@@ -140,6 +141,15 @@ pub State is saved_state.Stored {
     kept_by_owner = tx.keeps_rule("only a site's owner changes its wishes", by_owner)
     proved require kept_by_owner
   }
+}
+
+pub fn State.crawler(self, name: Str) -> Crawler {
+  @crawlers.get(name) else panic("the crawler is stored")
+}
+
+// Returns whether the group's instruction is for an earlier key, and so counts as withdrawn.
+pub fn State.has_replaced_key(self, group: Group) -> Bool {
+  group.key_number != @crawler(group.crawler).key_number
 }
 
 pub fn State.site(self, name: Str) -> Site { @sites.get(name) else panic("the site is stored") }

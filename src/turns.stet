@@ -31,7 +31,8 @@ pub fn renew_instruction(edit state: State, id: Str, now: Moment) {
 
   var group = state.group(id)
   if group.is_busy(now) { return }
-  group.instruct(next_sites(state, id, group.last_served, group.pace.limit, now), now)
+  allowances = next_sites(state, id, group.last_served, group.pace.limit, now)
+  group.instruct(allowances, state.crawler(group.crawler).key_number, now)
   state.groups.put(id, group)
 }
 

@@ -50,8 +50,20 @@ pub spec fn all_suit_owners(state: State) -> Bool {
   }
 }
 
+// So a key that's registered later finds no instruction waiting for it.
+spec fn rates_are_for_issued_keys(state: State) -> Bool {
+  every id: Text {
+    if state.groups.row(id) is some(group) and not group.shares.is_empty() {
+      state.crawlers.row(group.crawler) is some(crawler) and group.key_number <= crawler.key_number
+    }
+  }
+}
+
 pub spec fn is_valid(state: State) -> Bool {
-  is_grouped(state) and rates_are_for_members(state) and all_suit_owners(state)
+  is_grouped(state)
+    and rates_are_for_members(state)
+    and all_suit_owners(state)
+    and rates_are_for_issued_keys(state)
 }
 
 pub proof fn new_state_is_valid() { claim is_valid(State {}) }
