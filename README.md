@@ -48,6 +48,14 @@ page.
 | Owner or operator | `GET /sites/:site/wishes` | Shows them |
 | Anyone | `GET /healthz` | Says whether the service is ready |
 
+## Very large groups
+A merge or a split rewrites the sites on its smaller side in one change. All other writes wait for
+it, about a second for each 100,000 sites with one address, and up to 20 seconds.
+
+The store's limit is about 600,000 such sites, or far fewer if they have many addresses or memory is
+short. Past it, the report gets 413, 422 or 507 and the groups stay as they were. Any trouble in
+that report is lost too, so the crawler should report it again without `addresses`.
+
 ## What's proved, and what isn't
 **Proved of every route and job** (`State.rules` in src/state.stet, and the claim on `Group`):
 - The rates assigned to a group's sites never add up to more than its limit.
@@ -86,7 +94,7 @@ page.
   data that this service's own changes made, starting from an empty store (src/validity.stet).
   Nothing checks that of the data that's read at startup.
 - They don't rule out a panic, or a change that's too large for the store. Either saves nothing,
-  so two huge hosts can stay in separate groups though a site connects them (NOTES.md).
+  so two huge hosts can stay in separate groups though a site connects them (see above).
 - They don't cover that a caller holds its crawler's current key, or that a reply stored for an
   `idempotency-key` header goes to no other key. Both are tested.
 - They limit a group, not each of its servers. One server's part of the limit can rise at once,
