@@ -25,6 +25,7 @@ pub fn renew_instruction(edit state: State, id: Str, now: Moment) {
         and now >= was.busy_until {
       state.groups.row(id) is some(renewed)
         and renewed.busy_until == now + 1m
+        and renewed.key_number == state.crawlers.row(renewed.crawler)?.key_number
         and renewed.shares.sum(share => share.visits) > 0
     }
   }
