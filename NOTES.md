@@ -1,20 +1,23 @@
 # Notes
 
 ## Open questions about the spec
-- **Should one site be able to slow a whole host?** It can. A merge takes the slower pace, even if
-  that comes from a single site that has moved in, and a site that points its name at someone else's
-  address joins their group. That errs on the gentle side, until a later ticket decides.
+None.
 
 ## Rules that must always hold
 1. The rates assigned to a group's sites never add up to more than its limit.
 2. Sites that share a server are in one group, and a group has one crawler.
 3. Moving a group to another crawler keeps its slowdown and waits out the old instruction. So do
    merging and splitting it.
-4. Trouble cuts a group's pace sharply, and the pace only comes back slowly.
+4. Trouble that rule 10 doesn't cover cuts a group's pace sharply, once for each instruction. Every
+   limit, a group's or a site's own, only rises slowly.
 5. My site is never assigned more than the ceiling that I asked for, or anything in my quiet hours.
 6. Nobody but a site's verified owner can change its ceiling or its quiet hours.
 7. After a split, no part's limit is above the old limit, or above the larger of 60 and its share.
 8. An instruction that was sent to one key is never sent to another.
+9. No site is assigned more than its own limit, or any visit during its pause, wherever it moves.
+   Nothing shortens a pause.
+10. While at most half of a group's sites are suspects, more trouble at one of them never lowers the
+    group's limit or another site's rate.
 
 ## Other rules
 - A site is one host name, in lower case with no final dot. So www.a.example and a.example are two
@@ -33,19 +36,42 @@
   then applies to the part's new limit.
 - A site that leaves all of its group's servers is in no part and isn't counted. It takes the old
   limit along. If the others stay connected, they keep theirs.
+- A site that moves onto another host brings its old group's slower pace, and a merge takes the
+  slower pace. The host recovers from that as from any slowdown.
 - A merge or a split that's past the store's limit on one change is refused, along with any trouble
   in its report. README.md has the size, and what the crawler should do.
 - An instruction lasts one minute, and a group gets no new one until the old ones are over. When a
   limit falls, its rates are lowered or withdrawn in the same change, but a crawler that doesn't
   hear of that may carry on until the instruction ends.
-- A limit starts at 60, and stays from 1 to 600. A refusal, or a response of 2 seconds or more,
-  halves it and holds it for ten minutes. It rises by at most one a minute.
-- Trouble, a move and a split withdraw the instruction in force, and a merge or a new server may. A
+- A limit starts at 60, and stays from 1 to 600. It rises by at most one a minute.
+- Trouble is a refusal, or a response of 2 seconds or more. Unless the group is spared (rule 10), it
+  cuts the group: the limit is halved, and held for ten minutes. Until the group has had a new
+  instruction, another cut only renews the hold.
+- The parts of a cut group count as cut, and so does a site that leaves it. A merged group does only
+  if all its parts did, even if one is a single site that has moved in. Gaining a new site, or a
+  server that has no sites, doesn't change whether a group counts as cut.
+- A cut, a move and a split withdraw the instruction in force, and a merge or a new server may. A
   site that only moves among its group's servers withdraws nothing, unless that splits the group.
 - A report that takes a site to another group, or merges groups, can slow the group but can't speed
-  it up.
-- If ceilings keep a group below its limit, trouble halves what its latest instruction first gave.
-- A limit doesn't rise while its instruction is withdrawn, or lowered by an owner.
+  it up. Nor does it raise the site's own limit, or clear it.
+- If ceilings or own limits keep a group below its limit, a cut halves what its latest instruction
+  first gave.
+- A group's limit doesn't rise while its instruction is withdrawn, or lowered by an owner, an own
+  limit or a pause.
+- Trouble makes a site a suspect, whose own limit works like a ceiling. It starts at the group's
+  limit after the report, divided by its number of sites and rounded up. Later trouble lowers it to
+  half of what the site was last given as a suspect, if anything, rounded down but at least 1.
+- What a site was last given is its rate, before any lowering, in the latest instruction that had
+  it. An instruction that leaves it out doesn't count.
+- From ten minutes after a site's latest trouble, its own limit rises as a group's does, on healthy
+  visits to that site. From an hour after, a healthy visit by the group's crawler clears the suspect
+  instead, if it was last given less than its own limit then allowed. That instruction needn't still
+  stand.
+- For rule 10, sites and suspects are counted after the report's addresses are applied. A spared
+  group's hold stays as it was.
+- A refusal's `retry_after_s` pauses the site, for at most a day. Unless it's 0, the site's rate in
+  force falls to 0, and it's left out of instructions that start during the pause. A pause goes on
+  even if the suspect is cleared.
 - A limit is shared evenly, and what a ceiling leaves goes to the other sites. If there are more
   sites than visits, they take turns. So a server's part of a limit may rise at once when its
   neighbors go quiet or leave.
