@@ -18,8 +18,11 @@ pub type Group {
   // Which of the crawler's keys the instruction is for. It counts as withdrawn once that key is
   // replaced. A crawler may have too many groups for one change to clear all their shares.
   pub readonly key_number: Int = 0,
+  // Whether trouble has halved the limit since the latest instruction.
+  pub readonly is_cut: Bool = false,
 }
   claim @shares.sum(share => share.visits) <= @pace.limit
+  claim not @is_cut or @shares.is_empty()
 
 pub Group is store.Row
 
@@ -46,12 +49,18 @@ pub fn Group.is_as_gentle_as(self, other: Group) -> Bool {
   @pace.is_no_faster_than(other.pace) and @busy_until >= other.busy_until
 }
 
+// The same, and trouble that would have halved the other's limit will halve this one's.
+pub spec fn Group.inherits_from(self, other: Group) -> Bool {
+  @is_as_gentle_as(other) and (other.is_cut or not @is_cut)
+}
+
 pub spec fn Group.differs_only_in_shares(self, other: Group) -> Bool {
   @crawler == other.crawler
     and @pace == other.pace
     and @busy_until == other.busy_until
     and @last_served == other.last_served
     and @key_number == other.key_number
+    and @is_cut == other.is_cut
 }
 
 // Returns whether this has the other's crawler and wait, and either its instruction or none.
@@ -63,7 +72,7 @@ pub spec fn Group.keeps_or_withdraws(self, other: Group) -> Bool {
 }
 
 pub spec fn Group.is_slowed_from(self, other: Group) -> Bool {
-  @keeps_or_withdraws(other) and @pace.is_no_faster_than(other.pace)
+  @keeps_or_withdraws(other) and @inherits_from(other)
 }
 
 // Starts a new instruction, unless the last one isn't over or there's no site to visit.
@@ -72,7 +81,7 @@ pub fn Group.instruct(edit self, allowances: [Allowance], key_number: Int, now: 
 
   claim if not starts_one { self == old self }
   claim @crawler == old @crawler
-  claim if starts_one { @key_number == key_number }
+  claim if starts_one { @key_number == key_number and not @is_cut }
   claim @pace.limit == old @pace.limit and @pace.steady_until == old @pace.steady_until
   claim if starts_one {
     @busy_until == now + 1m and @shares.size == allowances.size and every i in 0..@shares.size {
@@ -91,6 +100,7 @@ pub fn Group.instruct(edit self, allowances: [Allowance], key_number: Int, now: 
 
   if @is_busy(now) { return }
   last = allowances.last() else return
+  @is_cut = false
   @shares = divide(@pace.limit, allowances)
   @pace.note_use(@assigned())
   @busy_until = now + instruction_time
@@ -132,7 +142,12 @@ pub fn Group.lower_limit(edit self, limit: Limit) {
 pub fn Group.learn(edit self, outcome: Outcome, now: Moment) {
   claim @crawler == old @crawler and @busy_until == old @busy_until
   claim if outcome is :trouble {
-    @pace.limit <= max(old @pace.limit / 2, 1) and @pace.steady_until >= now + 10m
+    @pace.steady_until >= now + 10m
+      and if old @is_cut {
+        @pace.limit == old @pace.limit
+      } else {
+        @pace.limit <= max(old @pace.limit / 2, 1)
+      }
   } else if @pace != old @pace {
     now >= old @pace.steady_until
       and @shares.sum(share => share.visits) == old @pace.limit
@@ -141,7 +156,8 @@ pub fn Group.learn(edit self, outcome: Outcome, now: Moment) {
   }
 
   claim if outcome is :trouble { @shares.is_empty() } else { @shares == old @shares }
-  claim if outcome is :trouble and old @pace.in_use > 0 {
+  claim @is_cut == (outcome is :trouble or old @is_cut)
+  claim if outcome is :trouble and not old @is_cut and old @pace.in_use > 0 {
     @pace.limit <= max(old @pace.in_use / 2, 1)
   }
 
@@ -149,7 +165,8 @@ pub fn Group.learn(edit self, outcome: Outcome, now: Moment) {
     :healthy => @pace.recover(@assigned(), now)
     :trouble => {
       @withdraw()
-      @pace.slow_down(now)
+      if @is_cut { @pace.hold(now) } else { @pace.slow_down(now) }
+      @is_cut = true
     }
   }
 }
@@ -162,10 +179,11 @@ pub fn Group.move_to(edit self, crawler: Str) {
   @crawler = crawler
 }
 
-// Takes on the slowdown and the wait of a group that merges into this one.
+// Takes on the slowdown and the wait of another group, whose servers this one is gaining.
 pub fn Group.absorb(edit self, other: Group, now: Moment) {
   claim @is_as_gentle_as(old self) and @is_as_gentle_as(other)
   claim @crawler == old @crawler and @pace == slower_of(old @pace, other.pace)
+  claim @is_cut == old @is_cut
   claim @busy_until == old @busy_until or @busy_until == other.busy_until
   claim @shares.is_empty()
     or @shares == old @shares and @busy_until == old @busy_until and now >= other.busy_until
@@ -174,4 +192,9 @@ pub fn Group.absorb(edit self, other: Group, now: Moment) {
   if other.pace.limit < @pace.limit or other.is_busy(now) or not @is_busy(now) { @withdraw() }
   @pace = slower_of(@pace, other.pace)
   @busy_until = max(@busy_until, other.busy_until)
+}
+
+pub fn Group.merge(edit self, other: Group, now: Moment) {
+  @absorb(other, now)
+  @is_cut = @is_cut and other.is_cut
 }

@@ -24,7 +24,7 @@ spec fn groups_only_slow(before: State, after: State) -> Bool {
 spec fn sites_only_slow(before: State, after: State) -> Bool {
   every name: Text {
     if group_row(before, name) is some(was) {
-      group_row(after, name) is some(group) and group.is_as_gentle_as(was)
+      group_row(after, name) is some(group) and group.inherits_from(was)
     }
   }
 }
@@ -175,7 +175,7 @@ fn join(edit state: State, edit tx: Tx, name: Str, servers: List<Text>) -> Bool 
     invariant groups_only_slow(old state, state) and kept.is_slowed_from(start.group(kept_id))
 
     if id == kept_id { continue }
-    kept.absorb(state.group(id), tx.now)
+    kept.merge(state.group(id), tx.now)
     move_sites(edit state, state.sites.all_with_key(it => it.group, id).keys(), kept_id)
     state.groups.remove(id)
   }
@@ -201,7 +201,7 @@ spec fn has_moved_sites(before: State, after: State, ids: [Text], kept_id: Text)
 spec fn has_absorbed(before: State, after: State, ids: [Text], kept: Group) -> Bool {
   every id: Text {
     if before.groups.row(id) is some(was) {
-      if ids.has(id) { kept.is_as_gentle_as(was) } else { after.groups.row(id) == was }
+      if ids.has(id) { kept.inherits_from(was) } else { after.groups.row(id) == was }
     }
   }
 }

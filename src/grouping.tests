@@ -47,6 +47,48 @@ test "the sites that one leaves behind don't get the slowdown of where it goes" 
   expect world.state.group_of("mover").pace.limit == 30
 }
 
+test "a cut group is held again by more trouble, but only halved after a new instruction" {
+  var world = World()
+  world.place("a", "1")
+  world.trouble("a")
+  world.now += 5m
+  world.trouble("a")
+  pace = world.state.group_of("a").pace
+  expect pace.limit == 30 and pace.steady_until == world.now + 10m
+  expect world.instruct("a") == "a=30"
+  world.trouble("a")
+  expect world.state.group_of("a").pace.limit == 15
+}
+
+test "the parts of a cut group count as cut, even on a server that's unknown or vacant" {
+  var world = World()
+  world.place("gone", "vacant")
+  world.place("gone", "")
+  world.place("a", "1")
+  world.place("b", "2")
+  world.place("bridge", "1 2")
+  world.trouble("a")
+  world.place("bridge", each("1", "1 unknown", "unknown", "vacant"))
+  for site in ["a", "b", "bridge"] {
+    world.trouble(site)
+    expect world.state.group_of(site).pace.limit == 30
+  }
+}
+
+test "a merged group counts as cut only if all its parts did" {
+  (is_a_cut, is_c_cut, expected) = each((true, false, 15), (false, true, 15), (true, true, 30))
+  var world = World()
+  for site in ["a1", "a2"] { world.place(site, "A") }
+  for site in ["c1", "c2", "c3"] { world.place(site, "C") }
+  for site in ["a1", "c1"] { _ = world.instruct(site) }
+  if is_a_cut { world.trouble("a1") }
+  if is_c_cut { world.trouble("c1") }
+  world.place("new", "A C")
+  expect world.state.group_of("new").pace.limit == 30
+  world.trouble("new")
+  expect world.state.group_of("new").pace.limit == expected
+}
+
 type Few = Int where 0 <= it < 6
 type FewServers = List<Few> where it.size <= 3
 

@@ -59,7 +59,7 @@ fn instruction_times(reply: scenarios.Reply) -> (Moment, Moment)? {
   (starts, ends)
 }
 
-test "crawlers that find a server at the same time make one group, and all their trouble counts" {
+test "crawlers that find a server at the same time make one group, and their trouble cuts it once" {
   with_server(() => {
     crawlers = [new_crawler("east"), new_crawler("west"), new_crawler("north")]
     _ = simulate(only: [], () => tasks.map_index(3, i => {
@@ -68,7 +68,7 @@ test "crawlers that find a server at the same time make one group, and all their
     }))
 
     groups = operator().get("/groups")
-    expect groups.int_at("items.size") == 1 and groups.int_at("items.0.limit") == 7
+    expect groups.int_at("items.size") == 1 and groups.int_at("items.0.limit") == 30
   })
 }
 

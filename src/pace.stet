@@ -1,4 +1,4 @@
-// How fast a group may be visited. The limit halves at each sign of trouble, and then creeps back.
+// How fast a group may be visited. The limit halves after trouble, and then creeps back.
 import server/store
 
 pub const max_limit = 600
@@ -48,6 +48,10 @@ pub fn Pace.slow_down(edit self, now: Moment) {
 
   troubling_rate = if @in_use == 0 { @limit } else { min(@limit, @in_use) }
   @limit = max(troubling_rate / 2, 1)
+  @hold(now)
+}
+
+pub fn Pace.hold(edit self, now: Moment) {
   @steady_until = max(@steady_until, now + wait_after_trouble)
 }
 

@@ -6,7 +6,7 @@ expect outcome_of(false, 2s) == :trouble
 expect outcome_of(true, none) == :trouble
 expect outcome_of(true, 5ms) == :trouble
 
-test "each sign of trouble halves the limit, down to one visit a minute" {
+test "each cut halves the limit, down to one visit a minute" {
   var pace = Pace(noon)
   for expected in [30, 15, 7, 3, 1, 1] {
     pace.slow_down(noon)

@@ -19,7 +19,7 @@ type Step =
 
 // `targets` has the names of sites and of their servers.
 data Given { at: Moment, targets: Set<Text>, visits: Int }
-data Complaint { at: Moment, targets: Set<Text>, limit: Int }
+data Complaint { at: Moment, targets: Set<Text>, most_visits: Int }
 
 data History {
   world: World,
@@ -67,9 +67,10 @@ fn History.targets_of(self, sites: [Text]) -> Set<Text> {
 }
 
 fn History.complain(edit self, site: Text) {
-  limit = @world.state.group_of(site).pace.limit
+  group = @world.state.group_of(site)
+  most_visits = if group.is_cut { group.pace.limit } else { max(group.pace.limit / 2, 1) }
   @world.trouble(site)
-  @complaints.push(Complaint { at: @world.now, targets: @targets_of([site]), limit })
+  @complaints.push(Complaint { at: @world.now, targets: @targets_of([site]), most_visits })
 }
 
 fn History.fetch(edit self, site: Str) {
@@ -93,7 +94,7 @@ fn History.fetch(edit self, site: Str) {
 
   for complaint in @complaints {
     if complaint.targets.has_any(new.targets) and new.at < complaint.at + 10m {
-      expect new.visits <= max(complaint.limit / 2, 1)
+      expect new.visits <= complaint.most_visits
     }
   }
 

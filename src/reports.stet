@@ -39,12 +39,15 @@ fn add_report(crawler: AsCrawler, request: Request, report: Report) -> Response 
   })
 }
 
-// Returns whether the site's rate is withdrawn, and its limit is halved and held for ten minutes.
+// Returns whether the site's rate is withdrawn, and its group's limit is held for ten minutes, and
+// halved unless it was already cut.
 spec fn is_cut(before: State, after: State, name: Str, now: Moment) -> Bool {
   group = group_row(after, name) else return false
   group.shares.is_empty()
     and group.pace.steady_until >= now + 10m
-    and if group_row(before, name) is some(was) { group.pace.limit <= max(was.pace.limit / 2, 1) }
+    and if group_row(before, name) is some(was) {
+      group.pace.limit <= if was.is_cut { was.pace.limit } else { max(was.pace.limit / 2, 1) }
+    }
 }
 
 fn record(edit state: State, edit tx: Tx, crawler: Str, report: Report) {

@@ -12,6 +12,7 @@ test "trouble at one site slows all that share its server, and that outlasts a c
 
     expect east.post("/reports", `{"site":"a.example","response_ms":1999}`).int_at("limit") == 60
     expect east.post("/reports", `{"site":"a.example","response_ms":2000}`).int_at("limit") == 30
+    _ = visits(east)
     expect report_refusal(west, "a.example").int_at("limit") == 15
 
     kill()
@@ -97,7 +98,11 @@ test "healthy reports don't undo a slowdown that no instruction has tried" {
     east = new_crawler("east")
     _ = locate(east, "a.example", ["192.0.2.1"])
     expect visits(east) == "a.example=60"
-    for _ in 0..6 { _ = report_refusal(east, "a.example") }
+    for _ in 0..6 {
+      move_clock(1m)
+      _ = visits(east)
+      _ = report_refusal(east, "a.example")
+    }
 
     // These come late, from visits that were made before the trouble.
     for _ in 0..40 {
@@ -113,10 +118,11 @@ test "trouble is still recorded when the store is full" {
   with_server(() => {
     east = new_crawler("east")
     _ = locate(east, "a.example", ["192.0.2.1"])
+    _ = locate(east, "c.example", ["192.0.2.2"])
     main_host().edit_disk(disk => { disk.free_bytes = 0 })
     expect east.post("/reports", `{"site":"b.example","addresses":["192.0.2.1"]}`).status() == 507
     expect report_refusal(east, "a.example").int_at("limit") == 30
-    first_report = `{"site":"b.example","addresses":["192.0.2.1"],"response_ms":2000}`
+    first_report = `{"site":"b.example","addresses":["192.0.2.1","192.0.2.2"],"response_ms":2000}`
     expect east.post("/reports", first_report).int_at("limit") == 15
 
     kill()

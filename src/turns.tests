@@ -2,8 +2,9 @@ import ./world { World }
 
 test "sites take turns when there are more of them than visits" {
   var world = World()
-  for site in ["a", "b", "c", "d", "e"] { world.place(site, "1") }
-  for _ in 0..4 { world.trouble("a") }
+  world.place("e", "1")
+  world.halve("e", times: 4)
+  for site in ["a", "b", "c", "d"] { world.place(site, "1") }
   for expected in ["a=1 b=1 c=1", "d=1 e=1 a=1", "b=1 c=1 d=1"] {
     expect world.instruct("a") == expected
     world.now += 1m

@@ -45,7 +45,7 @@ test "a site whose address rotates still recovers, however often it does" {
 test "a site that returns to a struggling server doesn't bring the pace of the one it was on" {
   var world = World()
   world.place("a", "small")
-  for _ in 0..6 { world.trouble("a") }
+  world.halve("a", times: 6)
   expect world.instruct("a") == "a=1"
 
   world.place("a", "large")

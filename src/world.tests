@@ -39,6 +39,15 @@ pub fn World.place(edit self, site: Str, servers: Str) {
 
 pub fn World.trouble(edit self, site: Str) { @learn(site, :trouble) }
 
+// Halves the limit of the site's group this many times, with an instruction before each.
+pub fn World.halve(edit self, site: Str, times: Int) {
+  for _ in 0..times {
+    _ = @instruct(site)
+    @now += 1m
+    @trouble(site)
+  }
+}
+
 pub fn World.learn(edit self, site: Str, outcome: Outcome) {
   @change((state, tx) => {
     state.edit_group(state.site(site).group, group => group.learn(outcome, tx.now))
