@@ -40,6 +40,10 @@ pub fn Group.assigned(self) -> Int {
   @shares.sum(share => Int(share.visits))
 }
 
+pub fn Group.assigned_to(self, site: Str) -> Rate {
+  @shares.first_where(share => share.site == site)?.visits else 0
+}
+
 pub fn Group.shares_in_force(self, now: Moment) -> List<Share> {
   if @is_busy(now) { @shares } else { [] }
 }

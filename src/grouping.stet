@@ -181,7 +181,8 @@ fn join(edit state: State, edit tx: Tx, name: Str, servers: List<Text>) -> Bool 
   }
 
   state.groups.put(kept_id, kept)
-  state.sites.put(name, Site { group: kept_id, servers })
+  site = state.sites.get(name) else Site { group: kept_id, servers: [] }
+  state.sites.put(name, Site { ..site, group: kept_id, servers })
   ids.size > 1
 }
 

@@ -1,4 +1,4 @@
-// How fast a group may be visited. The limit halves after trouble, and then creeps back.
+// How fast a group or a suspect may be visited. Trouble halves the limit, which then creeps back.
 import server/store
 
 pub const max_limit = 600
@@ -21,8 +21,8 @@ pub type Pace {
 
 pub Pace is store.Row
 
-pub fn Pace.new(now: Moment) -> Pace {
-  Pace { limit: starting_limit, in_use: 0, steady_until: now + wait_between_raises }
+pub fn Pace.new(now: Moment, limit: Limit = starting_limit) -> Pace {
+  Pace { limit, in_use: 0, steady_until: now + wait_between_raises }
 }
 
 pub type Outcome = healthy | trouble

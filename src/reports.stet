@@ -7,6 +7,7 @@ import server/saved_state { Tx }
 import server/verbs { Verbs }
 import ./access { AsCrawler }
 import ./grouping
+import ./outcomes { record_healthy, record_trouble }
 import ./pace { outcome_of }
 import ./site { SiteName, servers_at }
 import ./state { State, database }
@@ -109,13 +110,15 @@ fn record(edit state: State, edit tx: Tx, crawler: Str, report: Report) {
     else fail error.conflict("A site's first report needs its addresses.", code: "unknown_site")
   response_time = report.response_ms.map(ms => Duration.from_ms(ms))
   outcome = outcome_of(report.refused, response_time) else return
-
-  // Sites that have just joined a group weren't visited at its pace, so it isn't known to be safe.
-  if outcome is :healthy and (has_merged or earlier_group != site.group) { return }
-  if outcome is :healthy and state.has_replaced_key(state.group(site.group)) { return }
-  if outcome is :trouble { tx.allow_when_full() }
-  state.edit_group(site.group, group => {
-    // Trouble still counts if it comes late, from a crawler that has just lost the group.
-    if outcome is :trouble or group.crawler == crawler { group.learn(outcome, tx.now) }
-  })
+  match outcome {
+    :trouble => {
+      tx.allow_when_full()
+      record_trouble(edit state, report.site, tx.now)
+    }
+    // Sites that have just joined a group weren't visited at its pace, so it isn't known to be
+    // safe.
+    :healthy => if not has_merged and earlier_group == site.group {
+      record_healthy(edit state, report.site, crawler, tx.now)
+    }
+  }
 }

@@ -1,5 +1,7 @@
 // A website, and the servers that it's on.
 import addr { Addr }
+import ./pace { Rate, max_limit }
+import ./suspect { Suspect }
 
 const label_letters = ascii_set_where(c => c is 'a'..='z' | '0'..='9' | '-' | '_')
 
@@ -19,7 +21,10 @@ fn is_label(label: Str) -> Bool {
 }
 
 // A site whose name no longer resolves has no servers.
-pub data Site { group: Text, servers: List<Text> }
+pub data Site { group: Text, servers: List<Text>, suspect: Suspect? = none }
+
+// Returns the most visits that the site's troubles let an instruction give it.
+pub fn Site.allowed_visits(self) -> Rate { @suspect?.pace.limit else max_limit }
 
 // Returns the names of the servers at these addresses, sorted and without repeats.
 pub fn servers_at(addresses: [Addr]) -> List<Text> {

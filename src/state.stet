@@ -38,6 +38,7 @@ pub data SiteIndexes {
   group: store.Index<Text>,
   server: store.Index<Text>,
   server_and_group: store.Index<(Text, Text)>,
+  suspect_in: store.Index<Text>,
 }
 
 pub SiteIndexes is store.Indexes<Text, Site> {
@@ -52,7 +53,13 @@ pub SiteIndexes is store.Indexes<Text, Site> {
         == ((old @server_and_group).has(key) or site.servers.has(key.0) and key.1 == site.group)
     }
 
+    claim every id: Text {
+      @suspect_in.has(id)
+        == ((old @suspect_in).has(id) or site.suspect is not none and id == site.group)
+    }
+
     @group.add(site.group)
+    if site.suspect is not none { @suspect_in.add(site.group) }
     for server in site.servers {
       @server.add(server)
       @server_and_group.add((server, site.group))
@@ -181,6 +188,10 @@ pub fn State.site_count(self, group_id: Str) -> Int {
   }
 
   @sites.count_by(it => it.group, group_id)
+}
+
+pub fn State.suspect_count(self, group_id: Str) -> Int {
+  @sites.count_by(it => it.suspect_in, group_id)
 }
 
 pub fn State.group_count(self, crawler: Str) -> Int { @groups.count_by(it => it.crawler, crawler) }

@@ -17,7 +17,14 @@ pub fn add_routes(edit router: http.Router<Text>) {
   router.read("GET /sites/:site", show_site)
 }
 
-data GroupView is Json { id: Text, crawler: Text, sites: Int, limit: Limit, busy_until: Moment }
+data GroupView is Json {
+  id: Text,
+  crawler: Text,
+  sites: Int,
+  suspects: Int,
+  limit: Limit,
+  busy_until: Moment,
+}
 
 fn view_group(state: State, id: Str) -> GroupView {
   group = error.found(state.groups.get(id))
@@ -25,13 +32,22 @@ fn view_group(state: State, id: Str) -> GroupView {
     id,
     crawler: group.crawler,
     sites: state.site_count(id),
+    suspects: state.suspect_count(id),
     limit: group.pace.limit,
     busy_until: group.busy_until,
   }
 }
 
-pub data SiteView { site: Text, servers: List<Text>, group: Text, crawler: Text, limit: Limit }
-pub SiteView is Json
+pub data SiteView {
+  site: Text,
+  servers: List<Text>,
+  group: Text,
+  crawler: Text,
+  limit: Limit,
+  own_limit: Limit?,
+}
+
+pub SiteView is Json { writes_null = true }
 
 pub fn view_site(state: State, name: Str) -> SiteView {
   site = error.found(state.sites.get(name))
@@ -42,6 +58,7 @@ pub fn view_site(state: State, name: Str) -> SiteView {
     group: site.group,
     crawler: group.crawler,
     limit: group.pace.limit,
+    own_limit: site.suspect?.pace.limit,
   }
 }
 

@@ -1,5 +1,5 @@
-// Decides which sites an instruction covers, and holds it to what their owners have asked for.
-import ./shares { Allowance }
+// Decides which sites an instruction covers, and holds each to its owner's wishes and own limit.
+import ./shares { Allowance, Share }
 import ./state { State }
 import ./validity { group_id, is_valid }
 import ./wishes { Wishes }
@@ -33,8 +33,20 @@ pub fn renew_instruction(edit state: State, id: Str, now: Moment) {
   var group = state.group(id)
   if group.is_busy(now) { return }
   allowances = next_sites(state, id, group.last_served, group.pace.limit, now)
+  if allowances.is_empty() { return }
   group.instruct(allowances, state.crawler(group.crawler).key_number, now)
+  if state.suspect_count(id) > 0 { note_given(edit state, group.shares) }
   state.groups.put(id, group)
+}
+
+// A suspect remembers its share as it's first given, since the group's copy may be lowered or lost.
+fn note_given(edit state: State, shares: [Share]) {
+  for share in shares {
+    var site = state.site(share.site)
+    edit suspect = site.suspect else continue
+    suspect.note_given(share.visits)
+    state.sites.put(share.site, site)
+  }
 }
 
 // Returns up to `count` of the group's sites that may be visited. They go in order of name,
@@ -85,10 +97,10 @@ fn next_sites(
       }
 
       if allowances.size == count { return allowances }
-      site = row.key()
-      ceiling = state.wishes_for(site).allowed_visits(now)
-      if ceiling == 0 or row.value().servers.is_empty() { continue }
-      allowances.push(Allowance { site, ceiling })
+      (name, site) = (row.key(), row.value())
+      ceiling = min(state.wishes_for(name).allowed_visits(now), site.allowed_visits())
+      if ceiling == 0 or site.servers.is_empty() { continue }
+      allowances.push(Allowance { site: name, ceiling })
     }
   }
 

@@ -1,0 +1,29 @@
+// What a visit's outcome does to its site, and to that site's group.
+import ./state { State }
+import ./suspect { Suspect }
+
+// Trouble counts whoever reports it, since it may come late from a crawler that has lost the group.
+pub fn record_trouble(edit state: State, name: Str, now: Moment) {
+  var site = state.site(name)
+  var group = state.group(site.group)
+  group.learn(:trouble, now)
+  if edit site.suspect is some(suspect) {
+    suspect.slow_down(now)
+  } else {
+    site.suspect = Suspect(group.pace.limit, state.site_count(site.group), now)
+  }
+
+  state.groups.put(site.group, group)
+  state.sites.put(name, site)
+}
+
+pub fn record_healthy(edit state: State, name: Str, crawler: Str, now: Moment) {
+  var site = state.site(name)
+  group = state.group(site.group)
+  if group.crawler != crawler or state.has_replaced_key(group) { return }
+  state.edit_group(site.group, stored => stored.learn(:healthy, now))
+
+  edit suspect = site.suspect else return
+  suspect.recover(group.assigned_to(name), now)
+  state.sites.put(name, site)
+}

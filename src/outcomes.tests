@@ -1,0 +1,118 @@
+// What trouble does to a site and its neighbors, through the real routes.
+import json
+import server/scenarios { Reply, TestClient, checkpoint, move_clock }
+import ./scene { locate, new_crawler, operator, report_refusal, visits, with_server }
+
+with scenarios
+
+const server_a = "192.0.2.1"
+const server_c = "192.0.2.3"
+
+// This is on the day that a scene starts.
+const noon = Moment.from_seconds(1_803_902_400)
+
+fn go_to(since_noon: Duration) {
+  move_clock(noon + since_noon - Moment.from_ms(checkpoint().at))
+}
+
+// Puts these sites on the two servers, and returns their crawler, who fetched instructions at noon.
+fn crawler_of(on_a: Str, on_c: Str = "") -> TestClient {
+  east = new_crawler("east")
+  for site in on_a.words() { _ = locate(east, "{site}.example", [server_a]) }
+  for site in on_c.words() { _ = locate(east, "{site}.example", [server_c]) }
+  _ = rates_at(east, 0s)
+  east
+}
+
+// Fetches the crawler's instructions at this time, and returns their rates, as in "a=30 b=30".
+fn rates_at(crawler: TestClient, since_noon: Duration) -> Text {
+  go_to(since_noon)
+  visits(crawler).replace(".example", "")
+}
+
+// Returns the group's limit and the site's own.
+fn limits_in(reply: Reply) -> (Int, Int?) {
+  (reply.int_at("limit"), json.decode<Int?>(reply.json_at("own_limit")))
+}
+
+fn shown(site: Str) -> Reply { operator().get("/sites/{site}.example") }
+
+fn limits_of(site: Str) -> (Int, Int?) { limits_in(shown(site)) }
+
+fn suspects_around(site: Str) -> Int {
+  operator().get("/groups/{shown(site).text_at("group")}").int_at("suspects")
+}
+
+fn refuse(crawler: TestClient, site: Str) -> (Int, Int?) {
+  limits_in(report_refusal(crawler, "{site}.example"))
+}
+
+fn visit(crawler: TestClient, site: Str, response_ms: Int = 80) -> (Int, Int?) {
+  body = json.object().put("site", "{site}.example").put("response_ms", response_ms)
+  limits_in(crawler.post("/reports", body.finish()))
+}
+
+test "a hiccup at five of twenty sites cuts their group once, and makes them suspects" {
+  with_server(() => {
+    east = crawler_of(List.filled_by(20, i => "s{i}").join(" "))
+    go_to(10s)
+    for i in 0..5 { expect refuse(east, "s{i}") == (30, 2) }
+    expect rates_at(east, 11s) == "" and suspects_around("s0") == 5
+    for i in 0..20 {
+      expect limits_of("s{i}") == (30, if i < 5 { some(2) } else { none })
+    }
+
+    rates = rates_at(east, 1m)
+    expect rates.count("=2") == 10 and rates.count("=1") == 10
+    expect visit(east, "s5", response_ms: 2_000) == (15, 1)
+  })
+}
+
+test "a site that's alone falls and rises with its group" {
+  with_server(() => {
+    east = crawler_of("a")
+    expect refuse(east, "a") == (30, 30)
+    expect rates_at(east, 1m) == "a=30"
+    go_to(1m + 10s)
+    expect refuse(east, "a") == (15, 15)
+    expect rates_at(east, 11m + 10s) == "a=15"
+    expect visit(new_crawler("west"), "a") == (15, 15)
+    expect visit(east, "a") == (16, 16)
+
+    // Neither rises again until the 16 have been assigned.
+    go_to(13m)
+    expect visit(east, "a") == (16, 16)
+  })
+}
+
+test "a merged group is halved again, unless both its parts were cut" {
+  (is_c_cut, expected) = each((false, 15), (true, 30))
+  with_server(() => {
+    east = crawler_of("a1 a2", on_c: "c1 c2 c3")
+    expect refuse(east, "a1").0 == 30
+    if is_c_cut { _ = refuse(east, "c1") }
+    _ = locate(east, "new.example", [server_a, server_c])
+    expect limits_of("new") == (30, none)
+    expect refuse(east, "new").0 == expected
+    expect limits_of("a1") == (expected, 15)
+  })
+}
+
+test "an operator's lists show suspects" {
+  with_server(() => {
+    _ = refuse(crawler_of("a b"), "a")
+    groups = operator().get("/groups")
+    expect groups.int_at("items.0.suspects") == 1
+    sites = operator().get("/groups/{groups.text_at("items.0.id")}/sites")
+    expect sites.int_at("items.0.own_limit") == 15 and sites.json_at("items.1.own_limit") == "null"
+  })
+}
+
+test "a suspect keeps its own limit when it moves, and the others get what it leaves" {
+  with_server(() => {
+    east = crawler_of("a b c", on_c: "d")
+    for _ in 0..2 { expect refuse(east, "a") == (30, 10) }
+    _ = locate(east, "a.example", [server_c])
+    expect rates_at(east, 1m) == "a=10 b=15 c=15 d=20"
+  })
+}

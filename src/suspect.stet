@@ -1,0 +1,29 @@
+// A site that has had trouble, and so has a limit of its own.
+import server/store
+import ./pace { Limit, Pace, Rate }
+
+pub type Suspect {
+  // Its `in_use` is what the site was last given as a suspect, or 0 if it has been given nothing.
+  pub readonly pace: Pace,
+}
+
+pub Suspect is store.Row
+
+// A suspect starts with an even share of its group's limit.
+pub fn Suspect.new(group_limit: Limit, site_count: Int, now: Moment) -> Suspect {
+  require site_count > 0
+
+  var pace = Pace(now, limit: group_limit.ceil_div(site_count))
+  pace.hold(now)
+  Suspect { pace }
+}
+
+pub fn Suspect.note_given(edit self, visits: Rate) { @pace.note_use(visits) }
+
+// This halves what was given and not the limit, so that one instruction's trouble only counts once.
+pub fn Suspect.slow_down(edit self, now: Moment) {
+  if @pace.in_use > 0 { @pace.lower_limit(max(@pace.in_use / 2, 1)) }
+  @pace.hold(now)
+}
+
+pub fn Suspect.recover(edit self, assigned: Rate, now: Moment) { @pace.recover(assigned, now) }
