@@ -1,18 +1,25 @@
 // What a visit's outcome does to its site, and to that site's group.
+import ./site { Site }
 import ./state { State }
 import ./suspect { Suspect }
+
+// Trouble is put down to the site alone if it's already a suspect, like at most half its group.
+fn spares_group(state: State, site: Site) -> Bool {
+  site.suspect is not none and state.suspect_count(site.group) <= state.site_count(site.group) / 2
+}
 
 // Trouble counts whoever reports it, since it may come late from a crawler that has lost the group.
 pub fn record_trouble(edit state: State, name: Str, now: Moment) {
   var site = state.site(name)
   var group = state.group(site.group)
-  group.learn(:trouble, now)
+  if not spares_group(state, site) { group.learn(:trouble, now) }
   if edit site.suspect is some(suspect) {
     suspect.slow_down(now)
   } else {
     site.suspect = Suspect(group.pace.limit, state.site_count(site.group), now)
   }
 
+  group.cap(name, site.allowed_visits())
   state.groups.put(site.group, group)
   state.sites.put(name, site)
 }

@@ -1,6 +1,6 @@
 // What trouble does to a site and its neighbors, through the real routes.
 import json
-import server/scenarios { Reply, TestClient, checkpoint, move_clock }
+import server/scenarios { Reply, TestClient, move_clock }
 import ./scene { locate, new_crawler, operator, report_refusal, visits, with_server }
 
 with scenarios
@@ -11,8 +11,10 @@ const server_c = "192.0.2.3"
 // This is on the day that a scene starts.
 const noon = Moment.from_seconds(1_803_902_400)
 
+// A request's time varies by a few ms. So this runs 12 ms a minute late, which keeps a step from
+// arriving just before the end of an instruction or a hold that it's meant to follow.
 fn go_to(since_noon: Duration) {
-  move_clock(noon + since_noon - Moment.from_ms(checkpoint().at))
+  move_clock(noon + since_noon + since_noon / 5_000 - Clock.now())
 }
 
 // Puts these sites on the two servers, and returns their crawler, who fetched instructions at noon.
@@ -65,6 +67,68 @@ test "a hiccup at five of twenty sites cuts their group once, and makes them sus
     rates = rates_at(east, 1m)
     expect rates.count("=2") == 10 and rates.count("=1") == 10
     expect visit(east, "s5", response_ms: 2_000) == (15, 1)
+  })
+}
+
+// Returns the crawler of a, b and c, on server A, after a has refused at 12:00:10 and at 12:01:10.
+fn after_repeated_refusals(on_c: Str = "") -> TestClient {
+  east = crawler_of("a b c", on_c)
+  go_to(10s)
+  expect refuse(east, "a") == (30, 10)
+  expect rates_at(east, 1m).starts_with("a=10 b=10 c=10")
+  go_to(1m + 10s)
+  expect refuse(east, "a") == (30, 5)
+  east
+}
+
+test "more trouble at a suspect slows only that site, and its group recovers meanwhile" {
+  with_server(() => {
+    east = after_repeated_refusals()
+    expect refuse(east, "a") == (30, 5)
+    expect rates_at(east, 1m + 11s) == "a=5 b=10 c=10"
+    expect rates_at(east, 10m) == "a=5 b=13 c=12"
+    go_to(10m + 10s)
+    expect visit(east, "b") == (31, none)
+  })
+}
+
+test "a suspect's trouble cuts the group once more than half of its sites are suspects" {
+  with_server(() => {
+    east = crawler_of("a b c d")
+    for minute in 1..=540 {
+      _ = rates_at(east, 61s * minute)
+      _ = visit(east, "a")
+    }
+
+    expect rates_at(east, 10h) == "a=150 b=150 c=150 d=150"
+    for site in ["a", "b"] { expect refuse(east, site) == (300, 75) }
+    expect rates_at(east, 10h + 1m) == "a=75 b=75 c=75 d=75"
+    expect refuse(east, "a") == (300, 37)
+    expect refuse(east, "c") == (150, 38)
+    expect rates_at(east, 10h + 2m) == "a=37 b=38 c=38 d=37"
+    expect refuse(east, "a") == (75, 18) and suspects_around("a") == 3
+  })
+}
+
+test "a suspect that moves is counted in its new group, and brings its old group's pace" {
+  with_server(() => {
+    east = after_repeated_refusals(on_c: "d e f g h")
+    go_to(1m + 20s)
+    _ = locate(east, "a.example", [server_c])
+    expect limits_of("a") == (30, 5) and suspects_around("d") == 1
+    expect limits_of("b") == (30, none) and suspects_around("b") == 0
+    expect rates_at(east, 2m) == "a=5 b=15 c=15 d=5 e=5 f=5 g=5 h=5"
+  })
+}
+
+test "suspects are counted after the report's addresses are applied" {
+  (on_a, on_c, expected) = each(("a", "c d", (30, 15)), ("a b c", "", (15, 5)))
+  with_server(() => {
+    east = crawler_of(on_a, on_c)
+    _ = refuse(east, "a")
+    _ = rates_at(east, 1m)
+    moved = east.post("/reports", `{"site":"a.example","addresses":["192.0.2.3"],"refused":true}`)
+    expect limits_in(moved) == (expected.0, some(expected.1))
   })
 }
 

@@ -13,7 +13,7 @@ test "trouble at one site slows all that share its server, and that outlasts a c
     expect east.post("/reports", `{"site":"a.example","response_ms":1999}`).int_at("limit") == 60
     expect east.post("/reports", `{"site":"a.example","response_ms":2000}`).int_at("limit") == 30
     _ = visits(east)
-    expect report_refusal(west, "a.example").int_at("limit") == 15
+    expect report_refusal(west, "b.example").int_at("limit") == 15
 
     kill()
     start([])
