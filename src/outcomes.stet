@@ -27,10 +27,18 @@ pub fn record_trouble(edit state: State, name: Str, now: Moment) {
 pub fn record_healthy(edit state: State, name: Str, crawler: Str, now: Moment) {
   var site = state.site(name)
   group = state.group(site.group)
-  if group.crawler != crawler or state.has_replaced_key(group) { return }
-  state.edit_group(site.group, stored => stored.learn(:healthy, now))
+  if group.crawler != crawler { return }
+  may_raise = not state.has_replaced_key(group)
+  if may_raise {
+    state.edit_group(site.group, stored => stored.learn(:healthy, now))
+  }
 
   edit suspect = site.suspect else return
-  suspect.recover(group.assigned_to(name), now)
+  if suspect.can_be_cleared(now) {
+    site.suspect = none
+  } else if may_raise {
+    suspect.recover(group.assigned_to(name), now)
+  }
+
   state.sites.put(name, site)
 }

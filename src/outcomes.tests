@@ -1,7 +1,9 @@
 // What trouble does to a site and its neighbors, through the real routes.
 import json
 import server/scenarios { Reply, TestClient, move_clock }
-import ./scene { locate, new_crawler, operator, report_refusal, visits, with_server }
+import ./scene {
+  locate, new_crawler, new_owner, operator, replace_key, report_refusal, visits, with_server,
+}
 
 with scenarios
 
@@ -89,6 +91,60 @@ test "more trouble at a suspect slows only that site, and its group recovers mea
     expect rates_at(east, 10m) == "a=5 b=13 c=12"
     go_to(10m + 10s)
     expect visit(east, "b") == (31, none)
+  })
+}
+
+test "an own limit rises from ten minutes after trouble, and stays while it holds its site back" {
+  with_server(() => {
+    east = after_repeated_refusals()
+    expect rates_at(east, 11m) == "a=5 b=13 c=12"
+    go_to(11m + 9s)
+    expect visit(east, "a").1 == 5
+    go_to(11m + 10s)
+    expect visit(east, "a").1 == 6
+    expect rates_at(east, 62m) == "a=6 b=13 c=12"
+    for _ in 0..2 { expect visit(east, "a").1 == 7 }
+  })
+}
+
+// Goes on from a's repeated refusals. Its owner sets a ceiling of 3, which it's given at 13:00:00.
+fn after_low_ceiling(on_c: Str = "") -> TestClient {
+  east = after_repeated_refusals(on_c)
+  owner = new_owner("ann", "a.example")
+  expect owner.put("/sites/a.example/wishes", `{"ceiling":3}`).status() == 200
+  expect rates_at(east, 1h).starts_with("a=3 ")
+  east
+}
+
+test "an hour after its trouble, a suspect that was given less than its own limit is cleared" {
+  with_server(() => {
+    east = after_low_ceiling()
+    go_to(61m + 9s)
+    expect visit(east, "a").1 == 5
+    expect rates_at(east, each(61m + 10s, 62m)).starts_with("a=3 ")
+    expect visit(new_crawler("west"), "a").1 == 5
+    expect visit(east, "a").1 is none and suspects_around("a") == 0
+  })
+}
+
+test "a report that moves a suspect to another group, or merges groups, doesn't clear it" {
+  addresses: List<Text> = each([server_c], [server_a, server_c], ["192.0.2.9"])
+  with_server(() => {
+    east = after_low_ceiling(on_c: "d")
+    go_to(62m)
+    body = json.object().put("site", "a.example").put("addresses", addresses).put("response_ms", 80)
+    expect limits_in(east.post("/reports", body.finish())).1 == 5
+    expect visit(east, "a").1 is none
+  })
+}
+
+test "an own limit doesn't rise on an instruction whose key has been replaced" {
+  with_server(() => {
+    _ = rates_at(after_repeated_refusals(), 12m)
+    new_key = replace_key("east")
+    expect visit(new_key, "a") == (30, 5)
+    _ = rates_at(new_key, 13m)
+    expect visit(new_key, "a") == (31, 6)
   })
 }
 

@@ -2,9 +2,14 @@
 import server/store
 import ./pace { Limit, Pace, Rate }
 
+const wait_to_clear = 1h
+
 pub type Suspect {
   // Its `in_use` is what the site was last given as a suspect, or 0 if it has been given nothing.
   pub readonly pace: Pace,
+  // Whether that was less than its limit at the time, so that the limit wasn't holding it back.
+  pub readonly had_room: Bool,
+  pub readonly latest_trouble: Moment,
 }
 
 pub Suspect is store.Row
@@ -15,15 +20,23 @@ pub fn Suspect.new(group_limit: Limit, site_count: Int, now: Moment) -> Suspect 
 
   var pace = Pace(now, limit: group_limit.ceil_div(site_count))
   pace.hold(now)
-  Suspect { pace }
+  Suspect { pace, had_room: false, latest_trouble: now }
 }
 
-pub fn Suspect.note_given(edit self, visits: Rate) { @pace.note_use(visits) }
+pub fn Suspect.note_given(edit self, visits: Rate) {
+  @pace.note_use(visits)
+  @had_room = visits < @pace.limit
+}
 
 // This halves what was given and not the limit, so that one instruction's trouble only counts once.
 pub fn Suspect.slow_down(edit self, now: Moment) {
   if @pace.in_use > 0 { @pace.lower_limit(max(@pace.in_use / 2, 1)) }
   @pace.hold(now)
+  @latest_trouble = max(@latest_trouble, now)
 }
 
 pub fn Suspect.recover(edit self, assigned: Rate, now: Moment) { @pace.recover(assigned, now) }
+
+pub fn Suspect.can_be_cleared(self, now: Moment) -> Bool {
+  @had_room and now >= @latest_trouble + wait_to_clear
+}
