@@ -72,6 +72,22 @@ test "crawlers that find a server at the same time make one group, and their tro
   })
 }
 
+test "of the pauses that crawlers report at the same time, the longest stands" {
+  with_server(() => {
+    crawlers = [new_crawler("east"), new_crawler("west"), new_crawler("north")]
+    for site in ["a.example", "b.example"] { _ = locate(crawlers[0], site, ["192.0.2.1"]) }
+    _ = simulate(only: [], () => tasks.map_index(3, i => {
+      refusal = json.object().put("site", "a.example").put("refused", true)
+      crawlers[i].post("/reports", refusal.put("retry_after_s", 300 * i).finish())
+    }))
+
+    move_clock(9m)
+    expect visits(crawlers[0]) == "b.example=30"
+    move_clock(1m)
+    expect visits(crawlers[0]) == "a.example=15 b.example=15"
+  })
+}
+
 // Each customer is the owner of a site on one shared server.
 fn set_up_customer(name: Str) -> Customer {
   site: Text = "{name}.example"
@@ -81,6 +97,8 @@ fn set_up_customer(name: Str) -> Customer {
   destination = json.object().put("crawler", crawler_name).finish()
   expect operator().put("/groups/{id}/crawler", destination).status() == 200
   expect owner.put("/sites/{site}/wishes", `{"ceiling":7,"quiet_hours":[3]}`).status() == 200
+  refusal = json.object().put("site", site).put("refused", true).put("retry_after_s", 0).finish()
+  expect crawler.post("/reports", refusal).status() == 200
   _ = visits(crawler)
   Customer {
     people: [owner],

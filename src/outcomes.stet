@@ -9,7 +9,7 @@ fn spares_group(state: State, site: Site) -> Bool {
 }
 
 // Trouble counts whoever reports it, since it may come late from a crawler that has lost the group.
-pub fn record_trouble(edit state: State, name: Str, now: Moment) {
+pub fn record_trouble(edit state: State, name: Str, retry_after: Duration, now: Moment) {
   var site = state.site(name)
   var group = state.group(site.group)
   if not spares_group(state, site) { group.learn(:trouble, now) }
@@ -19,7 +19,10 @@ pub fn record_trouble(edit state: State, name: Str, now: Moment) {
     site.suspect = Suspect(group.pace.limit, state.site_count(site.group), now)
   }
 
-  group.cap(name, site.allowed_visits())
+  site.pause(retry_after, now)
+
+  // If the clock was set back, the instruction in force may seem to start after the pause.
+  group.cap(name, site.allowed_visits(min(group.instruction_start(), now)))
   state.groups.put(site.group, group)
   state.sites.put(name, site)
 }

@@ -1,6 +1,6 @@
 // What trouble does to a site and its neighbors, through the real routes.
 import json
-import server/scenarios { Reply, TestClient, move_clock }
+import server/scenarios { Reply, TestClient, kill, move_clock, start }
 import ./scene {
   locate, new_crawler, new_owner, operator, replace_key, report_refusal, visits, with_server,
 }
@@ -234,5 +234,73 @@ test "a suspect keeps its own limit when it moves, and the others get what it le
     for _ in 0..2 { expect refuse(east, "a") == (30, 10) }
     _ = locate(east, "a.example", [server_c])
     expect rates_at(east, 1m) == "a=10 b=15 c=15 d=20"
+  })
+}
+
+fn ask_to_wait(crawler: TestClient, site: Str, seconds: Int) -> Reply {
+  body = json.object().put("site", "{site}.example").put("refused", true)
+  crawler.post("/reports", body.put("retry_after_s", seconds).finish())
+}
+
+// Returns how long after noon the site's pause ends, in whole seconds.
+fn pause_in(reply: Reply) -> Duration? {
+  end = try json.decode<Moment?>(reply.json_at("paused_until"))
+  Duration.from_seconds((end - noon).seconds())
+}
+
+test "a pause isn't shortened, outlasts a crash and a new crawler, and lasts at most a day" {
+  with_server(() => {
+    east = crawler_of("a b c")
+    go_to(10s)
+    expect pause_in(ask_to_wait(east, "a", 300)) == 5m + 10s
+    go_to(20s)
+    expect pause_in(ask_to_wait(east, "a", 5)) == 5m + 10s
+
+    kill()
+    start([])
+    (west, id) = (new_crawler("west"), shown("a").text_at("group"))
+    expect operator().put("/groups/{id}/crawler", `{"crawler":"west"}`).status() == 200
+    expect rates_at(west, 5m + 9s) == "b=15 c=15" and pause_in(shown("a")) == 5m + 10s
+    expect rates_at(west, 6m + 9s) == "a=10 b=10 c=10" and pause_in(shown("a")) is none
+    expect pause_in(ask_to_wait(west, "a", each(1_000_000, 4_294_967_295))) == 24h + 6m + 9s
+  })
+}
+
+test "a pause that's out of range, or comes without a refusal, changes nothing" {
+  with_server(() => {
+    east = crawler_of("a b c")
+    before = shown("a").body
+    for body in [
+      `{"site":"a.example","refused":true,"retry_after_s":-1}`,
+      `{"site":"a.example","refused":true,"retry_after_s":1.5}`,
+      `{"site":"a.example","refused":true,"retry_after_s":4294967296}`,
+      `{"site":"a.example","refused":false,"retry_after_s":0}`,
+      `{"site":"a.example","addresses":[],"response_ms":2000,"retry_after_s":5}`,
+    ] {
+      expect east.post("/reports", body).status() == 400
+    }
+
+    expect shown("a").body == before and rates_at(east, 10s) == "a=20 b=20 c=20"
+  })
+}
+
+test "any pause but one of 0 stops a rate in force, even if the clock was set back" {
+  (seconds, expected) = each((0, "a=5 b=10 c=10"), (1, "a=0 b=10 c=10"))
+  with_server(() => {
+    east = after_repeated_refusals()
+    go_to(each(1m + 20s, 30s))
+    expect (pause_in(ask_to_wait(east, "a", seconds)) is none) == (seconds == 0)
+    expect rates_at(east, 1m + 30s) == expected
+  })
+}
+
+test "a pause goes on after its suspect is cleared, and follows the site to another host" {
+  with_server(() => {
+    east = after_low_ceiling(on_c: "d")
+    expect pause_in(ask_to_wait(east, "a", 7_200)) == 3h
+    go_to(2h)
+    expect visit(east, "a") == (30, none)
+    _ = locate(east, "a.example", [server_c])
+    expect rates_at(east, 2h + 1m) == "b=15 c=15 d=30" and pause_in(shown("a")) == 3h
   })
 }

@@ -29,14 +29,15 @@ data Report is Json {
   addresses: Addresses? = none,
   response_ms: u32? = none,
   refused: Bool = false,
-}
+  retry_after_s: u32? = none,
+} where refused or retry_after_s is none, "can only have retry_after_s with a refusal"
 
 fn add_report(crawler: AsCrawler, request: Request, report: Report) -> Response {
   claim before record(_, _, name, recorded) { name == crawler.name and identical(recorded, report) }
 
   database.write(request, crawler.caller, (state, tx) => {
     record(edit state, edit tx, crawler.name, report)
-    http.json_of(200, view_site(state, report.site))
+    http.json_of(200, view_site(state, report.site, tx.now))
   })
 }
 
@@ -113,7 +114,8 @@ fn record(edit state: State, edit tx: Tx, crawler: Str, report: Report) {
   match outcome {
     :trouble => {
       tx.allow_when_full()
-      record_trouble(edit state, report.site, tx.now)
+      retry_after = Duration.from_seconds(report.retry_after_s else 0)
+      record_trouble(edit state, report.site, retry_after, tx.now)
     }
     // Sites that have just joined a group weren't visited at its pace, so it isn't known to be
     // safe.

@@ -122,11 +122,14 @@ test "trouble is still recorded when the store is full" {
     main_host().edit_disk(disk => { disk.free_bytes = 0 })
     expect east.post("/reports", `{"site":"b.example","addresses":["192.0.2.1"]}`).status() == 507
     expect report_refusal(east, "a.example").int_at("limit") == 30
+    pause = `{"site":"a.example","refused":true,"retry_after_s":600}`
+    expect east.post("/reports", pause).status() == 200
     first_report = `{"site":"b.example","addresses":["192.0.2.1","192.0.2.2"],"response_ms":2000}`
     expect east.post("/reports", first_report).int_at("limit") == 15
 
     kill()
     start([])
     expect operator().get("/sites/b.example").int_at("limit") == 15
+    expect operator().get("/sites/a.example").json_at("paused_until") != "null"
   })
 }

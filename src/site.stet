@@ -1,4 +1,4 @@
-// A website, and the servers that it's on.
+// A website, the servers that it's on, and how its own trouble has slowed it.
 import addr { Addr }
 import ./pace { Rate, max_limit }
 import ./suspect { Suspect }
@@ -20,11 +20,28 @@ fn is_label(label: Str) -> Bool {
   1 <= label.size <= 63 and label.skip(0, label_letters) == label.size
 }
 
-// A site whose name no longer resolves has no servers.
-pub data Site { group: Text, servers: List<Text>, suspect: Suspect? = none }
+const longest_pause = 24h
 
-// Returns the most visits that the site's troubles let an instruction give it.
-pub fn Site.allowed_visits(self) -> Rate { @suspect?.pace.limit else max_limit }
+pub data Site {
+  group: Text,
+  // There are none if the site's name no longer resolves.
+  servers: List<Text>,
+  suspect: Suspect? = none,
+  // When its latest pause ends, or ended. A pause can outlast the site's time as a suspect.
+  paused_until: Moment? = none,
+}
+
+pub fn Site.is_paused(self, now: Moment) -> Bool { @paused_until is some(end) and now < end }
+
+pub fn Site.pause(edit self, wanted: Duration, now: Moment) {
+  end = now + min(wanted, longest_pause)
+  if end > now and not @is_paused(end) { @paused_until = end }
+}
+
+// Returns the most visits that its own limit and pause allow, in an instruction that starts then.
+pub fn Site.allowed_visits(self, starts: Moment) -> Rate {
+  if @is_paused(starts) { 0 } else { @suspect?.pace.limit else max_limit }
+}
 
 // Returns the names of the servers at these addresses, sorted and without repeats.
 pub fn servers_at(addresses: [Addr]) -> List<Text> {

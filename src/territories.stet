@@ -45,11 +45,12 @@ pub data SiteView {
   crawler: Text,
   limit: Limit,
   own_limit: Limit?,
+  paused_until: Moment?,
 }
 
 pub SiteView is Json { writes_null = true }
 
-pub fn view_site(state: State, name: Str) -> SiteView {
+pub fn view_site(state: State, name: Str, now: Moment) -> SiteView {
   site = error.found(state.sites.get(name))
   group = state.group(site.group)
   SiteView {
@@ -59,6 +60,7 @@ pub fn view_site(state: State, name: Str) -> SiteView {
     crawler: group.crawler,
     limit: group.pace.limit,
     own_limit: site.suspect?.pace.limit,
+    paused_until: if site.is_paused(now) { site.paused_until } else { none },
   }
 }
 
@@ -74,10 +76,11 @@ fn show_group(_: Operator, request: Request, id: Str) -> GroupView {
 }
 
 fn list_sites(_: Operator, request: Request, id: Str, wanted: PageWanted) -> Page<SiteView> {
+  now = Clock.now()
   database.read(request, state => {
     if not state.groups.has(id) { fail error.not_found() }
     members = state.sites.all_with_key(it => it.group, id)
-    page = members.page(wanted.from, wanted.limit, (name, _) => view_site(state, name))
+    page = members.page(wanted.from, wanted.limit, (name, _) => view_site(state, name, now))
     Page { items: page.items, next: page.next }
   })
 }
@@ -94,5 +97,6 @@ fn move_group(operator: Operator, request: Request, id: Str, to: Destination) ->
 }
 
 fn show_site(_: Operator, request: Request, site: SiteName) -> SiteView {
-  database.read(request, state => view_site(state, site))
+  now = Clock.now()
+  database.read(request, state => view_site(state, site, now))
 }

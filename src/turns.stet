@@ -6,7 +6,10 @@ import ./wishes { Wishes }
 
 spec fn may_visit(state: State, id: Str, name: Str, now: Moment) -> Bool {
   site = state.sites.row(name) else return false
-  site.group == id and site.servers.size > 0 and state.wishes_for(name).allowed_visits(now) > 0
+  site.group == id
+    and site.servers.size > 0
+    and not site.is_paused(now)
+    and state.wishes_for(name).allowed_visits(now) > 0
 }
 
 // Gives the group a new instruction, if its last one is over.
@@ -98,7 +101,7 @@ fn next_sites(
 
       if allowances.size == count { return allowances }
       (name, site) = (row.key(), row.value())
-      ceiling = min(state.wishes_for(name).allowed_visits(now), site.allowed_visits())
+      ceiling = min(state.wishes_for(name).allowed_visits(now), site.allowed_visits(now))
       if ceiling == 0 or site.servers.is_empty() { continue }
       allowances.push(Allowance { site: name, ceiling })
     }
