@@ -23,7 +23,7 @@ pub fn add_routes(edit router: http.Router<Text>) {
 
 type Addresses = List<Addr> where it.size <= 32
 
-data Report is Json {
+pub data Report {
   site: SiteName,
   // All that a lookup gave. It's left out if the crawler made no lookup.
   addresses: Addresses? = none,
@@ -31,6 +31,8 @@ data Report is Json {
   refused: Bool = false,
   retry_after_s: u32? = none,
 } where refused or retry_after_s is none, "can only have retry_after_s with a refusal"
+
+Report is Json
 
 fn add_report(crawler: AsCrawler, request: Request, report: Report) -> Response {
   claim before record(_, _, name, recorded) { name == crawler.name and identical(recorded, report) }
@@ -52,7 +54,7 @@ spec fn is_cut(before: State, after: State, name: Str, now: Moment) -> Bool {
     }
 }
 
-fn record(edit state: State, edit tx: Tx, crawler: Str, report: Report) {
+pub fn record(edit state: State, edit tx: Tx, crawler: Str, report: Report) {
   spec is_trouble = report.refused or report.response_ms is some(ms) and ms >= 2_000
 
   claim if succeeds and is_valid(old state) { is_valid(state) }
