@@ -98,7 +98,8 @@ fn set_up_customer(name: Str) -> Customer {
   expect operator().put("/groups/{id}/crawler", destination).status() == 200
   expect owner.put("/sites/{site}/wishes", `{"ceiling":7,"quiet_hours":[3]}`).status() == 200
   refusal = json.object().put("site", site).put("refused", true).put("retry_after_s", 0).finish()
-  expect crawler.post("/reports", refusal).status() == 200
+  no_refusal = json.object().put("site", site).put("refused", false).finish()
+  for body in [refusal, no_refusal] { expect crawler.post("/reports", body).status() == 200 }
   _ = visits(crawler)
   Customer {
     people: [owner],
