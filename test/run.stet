@@ -1,5 +1,6 @@
 // Runs the built server with the largest reports that it takes: two hosts of 15,000 sites, each
 // with the longest name and 16 addresses, which a site with 32 addresses merges and then splits.
+// Then it fetches a full page of instructions in which every site is a suspect.
 import exec
 import json { Json }
 import settings
@@ -42,7 +43,7 @@ fn report(crawler: web.Client, site: Str, addresses: List<Text>, refused: Bool =
 }
 
 fn instructions(crawler: web.Client) -> List<Instruction> {
-  crawler.post("/instructions", :empty).parse_json<Instructions>().items
+  crawler.post("/instructions?limit=200", :empty).parse_json<Instructions>().items
 }
 
 fn require_groups(operator: web.Client, expected: List<Group>) {
@@ -79,6 +80,15 @@ fn main() {
     Group { sites: sites_per_host, limit: 30 },
   ])
   if not instructions(crawler).is_empty() { panic("the old instruction wasn't waited out") }
+
+  _ = tasks.map_index(70, host => {
+    addresses = addresses_of(100 + host) + addresses_of(200 + host)
+    for number in 0..30 {
+      report(crawler, longest_name(3, 30 * host + number), addresses, refused: true)
+    }
+  })
+
+  if instructions(crawler).sum(sent => sent.sites.size) != 2_010 { panic("the page isn't full") }
 
   if exec.stop(server, :term, 10s) is not :exited(0) { panic("the server didn't stop cleanly") }
 }
