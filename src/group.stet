@@ -75,6 +75,32 @@ pub spec fn Group.keeps_or_withdraws(self, other: Group) -> Bool {
     and (@shares.is_empty() or @shares == other.shares and @busy_until == other.busy_until)
 }
 
+// Returns whether this has the other's instruction, except that this site's rate may be lower.
+pub spec fn Group.only_lowers(self, other: Group, site: Str) -> Bool {
+  @crawler == other.crawler
+    and @key_number == other.key_number
+    and @busy_until == other.busy_until
+    and @shares.size == other.shares.size
+    and every i, was in other.shares {
+      @shares[i].site == was.site
+        and if was.site == site {
+          @shares[i].visits <= was.visits
+        } else {
+          @shares[i].visits == was.visits
+        }
+    }
+}
+
+// Returns whether the rates are withdrawn, and the limit is held for ten minutes, and halved unless
+// the other's was already cut.
+pub spec fn Group.is_cut_from(self, other: Group?, now: Moment) -> Bool {
+  @shares.is_empty()
+    and @pace.steady_until >= now + 10m
+    and if other is some(was) {
+      @pace.limit <= if was.is_cut { was.pace.limit } else { max(was.pace.limit / 2, 1) }
+    }
+}
+
 pub spec fn Group.is_slowed_from(self, other: Group) -> Bool {
   @keeps_or_withdraws(other) and @inherits_from(other)
 }

@@ -50,13 +50,23 @@ spec fn has_same_servers(before: State, after: State) -> Bool {
   }
 }
 
+// Returns whether each site has just the own limit and the pause that it had, if any.
+spec fn has_same_troubles(before: State, after: State) -> Bool {
+  every name: Text {
+    after.sites.row(name)?.suspect == before.sites.row(name)?.suspect
+      and after.sites.row(name)?.paused_until == before.sites.row(name)?.paused_until
+  }
+}
+
 // Records that the site is on these servers, and no longer on any others. Returns whether that
 // merged groups.
 pub fn place(edit state: State, edit tx: Tx, name: Str, servers: List<Text>) -> Bool {
   claim groups_only_slow(old state, state)
   claim if is_grouped(old state) { is_grouped(state) and sites_only_slow(old state, state) }
   claim if is_valid(old state) { is_valid(state) }
+  claim if (old state).sites.row(name)?.servers == servers { identical(state, old state) }
   claim if not result { only_splits(old state, state) }
+  claim has_same_troubles(old state, state)
   claim state.sites.row(name)?.servers == servers
 
   if state.sites.get(name) is some(site) {
@@ -74,7 +84,7 @@ fn leave(edit state: State, edit tx: Tx, name: Str, next_servers: [Text]) {
   claim groups_only_slow(old state, state) and keeps_groups(old state, state)
   claim if is_grouped(old state) { is_grouped(state) and sites_only_slow(old state, state) }
   claim if is_valid(old state) { rates_are_for_members(state) }
-  claim only_splits(old state, state)
+  claim only_splits(old state, state) and has_same_troubles(old state, state)
 
   var site = state.site(name)
   left_servers = site.servers.filter(server => not next_servers.has(server))
@@ -99,7 +109,7 @@ fn leave(edit state: State, edit tx: Tx, name: Str, next_servers: [Text]) {
   var ids: List<Text> = [site.group]
   spec unsplit = state
   for part in parts {
-    invariant has_same_servers(unsplit, state)
+    invariant has_same_servers(unsplit, state) and has_same_troubles(old state, state)
     invariant only_splits(old state, state) and keeps_groups(old state, state)
     invariant groups_only_slow(old state, state)
     invariant if is_grouped(old state) { is_grouped(state) and sites_only_slow(old state, state) }
@@ -151,6 +161,7 @@ fn sites_to_connect(state: State, name: Str, servers: [Text]) -> List<Text> {
 fn join(edit state: State, edit tx: Tx, name: Str, servers: List<Text>) -> Bool {
   claim groups_only_slow(old state, state)
   claim if is_grouped(old state) { is_grouped(state) and sites_only_slow(old state, state) }
+  claim has_same_troubles(old state, state)
   claim if rates_are_for_members(old state) { rates_are_for_members(state) }
   claim every other: Text {
     if not result and group_id(old state, other) is some(id) { group_id(state, other) == id }
@@ -169,7 +180,7 @@ fn join(edit state: State, edit tx: Tx, name: Str, servers: List<Text>) -> Bool 
   }
 
   for done, id in ids {
-    invariant has_same_servers(old state, state)
+    invariant has_same_servers(old state, state) and has_same_troubles(old state, state)
     invariant has_moved_sites(old state, state, ids[..done], kept_id)
     invariant has_absorbed(old state, state, ids[..done], kept)
     invariant groups_only_slow(old state, state) and kept.is_slowed_from(start.group(kept_id))
@@ -239,7 +250,7 @@ fn move_sites(edit state: State, names: [Text], id: Str) {
   }
 
   claim every name in names { group_id(old state, name) is not none }
-  claim has_same_servers(old state, state)
+  claim has_same_servers(old state, state) and has_same_troubles(old state, state)
 
   for name in names {
     state.sites.put(name, Site { ..state.site(name), group: id })

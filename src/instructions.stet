@@ -8,7 +8,7 @@ import ./paging { Page, PageWanted }
 import ./rules { recipient }
 import ./shares { Share }
 import ./state { State, database }
-import ./turns { renew_instruction }
+import ./turns { only_notes_visits, renew_instruction }
 import ./validity { group_id, is_valid }
 
 // A page ends early once it has this many sites, since other writers wait while it's made.
@@ -56,7 +56,7 @@ fn issue_page(
   now: Moment,
 ) -> Page<Instruction> {
   claim if is_valid(old state) { is_valid(state) }
-  claim has_same_limits(old state, state)
+  claim has_same_limits(old state, state) and only_notes_visits(old state, state)
   claim result.items.all_distinct(sent => sent.group)
   claim every sent in result.items {
     sent.is_stored_in(state)
@@ -78,6 +78,7 @@ fn issue_page(
   ids = territory.from(wanted.from).limit(wanted.limit + 1).keys()
   var items = List<Instruction>(), site_count = 0
   for done, id in ids {
+    invariant only_notes_visits(old state, state)
     invariant if is_valid(old state) { is_valid(state) }
     invariant every other: Text {
       state.groups.row(other)?.crawler == (old state).groups.row(other)?.crawler

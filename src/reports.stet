@@ -7,11 +7,13 @@ import server/saved_state { Tx }
 import server/verbs { Verbs }
 import ./access { AsCrawler }
 import ./grouping
-import ./outcomes { record_healthy, record_trouble }
+import ./outcomes { has_few_suspects, record_healthy, record_trouble }
 import ./pace { outcome_of }
+import ./rules { no_site_is_hurried, sites_recover_slowly }
 import ./site { SiteName, servers_at }
 import ./state { State, database }
 import ./territories { view_site }
+import ./turns { only_changes_rate_of }
 import ./validity { group_id, group_row, is_grouped, is_on, is_valid }
 
 pub fn add_routes(edit router: http.Router<Text>) {
@@ -43,40 +45,60 @@ fn add_report(crawler: AsCrawler, request: Request, report: Report) -> Response 
   })
 }
 
-// Returns whether the site's rate is withdrawn, and its group's limit is held for ten minutes, and
-// halved unless it was already cut.
-spec fn is_cut(before: State, after: State, name: Str, now: Moment) -> Bool {
-  group = group_row(after, name) else return false
-  group.shares.is_empty()
-    and group.pace.steady_until >= now + 10m
-    and if group_row(before, name) is some(was) {
-      group.pace.limit <= if was.is_cut { was.pace.limit } else { max(was.pace.limit / 2, 1) }
-    }
-}
-
 pub fn record(edit state: State, edit tx: Tx, crawler: Str, report: Report) {
   spec is_trouble = report.refused or report.response_ms is some(ms) and ms >= 2_000
+  spec stored = (old state).sites.row(report.site)
+  spec was_suspect = stored?.suspect is not none
+  spec had_few_suspects = stored?.group is some(own) and has_few_suspects(old state, own)
+  spec stays = if report.addresses is some(sent) { stored?.servers == servers_at(sent) }
 
   claim if succeeds and is_valid(old state) { is_valid(state) }
-  claim fails == (report.addresses is none and (old state).sites.row(report.site) is none)
+  claim if is_valid(old state) { sites_recover_slowly(old state, state, old tx.now) }
+  claim if is_valid(old state) { no_site_is_hurried(old state, state, old tx.now) }
+  claim fails == (report.addresses is none and stored is none)
   claim if report.addresses is some(found) {
     state.sites.row(report.site)?.servers == servers_at(found)
   }
 
-  // Trouble reaches the site and all that share a server with it, even when the store is full.
+  // Trouble makes the site a suspect, and pauses it if it asks, even when the store is full.
   claim if succeeds and is_trouble { Tx.allow_when_full called }
-  claim if succeeds and is_trouble and is_grouped(old state) {
+  claim if succeeds and is_trouble {
+    state.sites.row(report.site)?.suspect is some(suspect) and suspect.latest_trouble >= old tx.now
+  }
+
+  claim if succeeds and report.retry_after_s is some(seconds) and seconds > 0 {
+    state.sites.row(report.site)?.paused_until is some(end)
+      and end >= old tx.now + min(Duration.from_seconds(seconds), 24h)
+  }
+
+  claim if is_trouble and stored?.suspect is some(was) and was.pace.in_use > 0 {
+    state.sites.row(report.site)?.suspect is some(suspect)
+      and suspect.pace.limit <= max(was.pace.in_use / 2, 1)
+  }
+
+  // More trouble at one of a few suspects costs no other site anything.
+  claim if is_trouble and was_suspect and stays and had_few_suspects {
+    only_changes_rate_of(old state, state, report.site)
+  }
+
+  // Other trouble reaches the site and all that share a server with it. For a suspect that moves,
+  // see the claims of `record_trouble`, which counts the suspects in its new group.
+  claim if succeeds
+      and is_trouble
+      and is_grouped(old state)
+      and (not was_suspect or stays and not had_few_suspects) {
     every name: Text, server: Text {
       if name == report.site or is_on(state, name, server) and is_on(state, report.site, server) {
-        is_cut(old state, state, name, old tx.now)
+        group_row(state, name) is some(group)
+          and group.is_cut_from(group_row(old state, name), old tx.now)
       }
     }
   }
 
-  // A report may withdraw an instruction, but it never gives one or moves a group.
+  // A report may withdraw rates or lower its site's, but it never gives any or moves a group.
   claim every id: Text {
     if (old state).groups.row(id) is some(was) and state.groups.row(id) is some(group) {
-      group.keeps_or_withdraws(was)
+      group.keeps_or_withdraws(was) or group.only_lowers(was, report.site)
     }
   }
 
@@ -109,6 +131,9 @@ pub fn record(edit state: State, edit tx: Tx, crawler: Str, report: Report) {
     has_merged = grouping.place(edit state, edit tx, report.site, servers_at(addresses))
   }
 
+  spec placed = state
+  prove if is_valid(old state) { no_site_is_hurried(old state, placed, tx.now) }
+
   site = state.sites.get(report.site)
     else fail error.conflict("A site's first report needs its addresses.", code: "unknown_site")
   response_time = report.response_ms.map(ms => Duration.from_ms(ms))
@@ -118,9 +143,17 @@ pub fn record(edit state: State, edit tx: Tx, crawler: Str, report: Report) {
       tx.allow_when_full()
       retry_after = Duration.from_seconds(report.retry_after_s else 0)
       record_trouble(edit state, report.site, retry_after, tx.now)
+      prove every name: Text {
+        group_id(state, name) == group_id(placed, name)
+          and group_row(state, name)
+            == if group_id(placed, name) == site.group {
+              group_row(state, report.site)
+            } else {
+              group_row(placed, name)
+            }
+      }
     }
-    // Sites that have just joined a group weren't visited at its pace, so it isn't known to be
-    // safe.
+    // Sites that have just joined a group weren't visited at its pace, so it may not be safe.
     :healthy => if not has_merged and earlier_group == site.group {
       record_healthy(edit state, report.site, crawler, tx.now)
     }

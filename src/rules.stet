@@ -3,6 +3,7 @@
 import ./access { owns }
 import ./group { Group }
 import ./shares { Share }
+import ./site { Site }
 import ./state { State }
 import ./validity { all_suit_owners, group_id, group_row, is_grouped, is_on, suits_owners }
 
@@ -97,6 +98,32 @@ spec fn is_patient_with(site: Str, was: Group, group: Group, now: Moment) -> Boo
     and not (has_early_rate and (has_moved or group.busy_until != was.busy_until))
 }
 
+// No pause is shortened, and a suspect's own limit is only lifted slowly, and never by a move.
+pub spec fn sites_recover_slowly(before: State, after: State, now: Moment) -> Bool {
+  every name: Text {
+    if before.sites.row(name) is some(was) {
+      after.sites.row(name) is some(site)
+        and keeps_pause(was, site)
+        and keeps_own_limit(was, site, now)
+    }
+  }
+}
+
+spec fn keeps_pause(was: Site, site: Site) -> Bool {
+  if was.paused_until is some(old_end) { site.paused_until is some(end) and end >= old_end }
+}
+
+spec fn keeps_own_limit(was: Site, site: Site, now: Moment) -> Bool {
+  before = was.suspect else return true
+  stays = site.group == was.group
+  after = site.suspect else return stays and before.had_room and now >= before.latest_trouble + 1h
+  takes_one_step = after.pace.limit == before.pace.limit + 1
+    and now >= before.pace.steady_until
+    and after.pace.steady_until >= now + 1m
+  after.latest_trouble >= before.latest_trouble
+    and (after.pace.is_no_faster_than(before.pace) or stays and takes_one_step)
+}
+
 // Returns the hash of the key that may be sent the group's instruction, if there is one.
 pub spec fn recipient(state: State, id: Str) -> Text? {
   group = state.groups.row(id) else return none
@@ -143,6 +170,10 @@ fn obeys_wishes(state: State, group: Group) -> Bool {
 // when it's given, which is after that one has ended.
 fn waits_out_instruction(before: Group, after: Group, now: Moment) -> Bool {
   claim if after.keeps_or_withdraws(before) { result }
+  claim every site: Text {
+    if after.only_lowers(before, site) { result }
+  }
+
   claim if result { after.busy_until >= before.busy_until }
   claim if result and now < before.busy_until {
     every i, share in after.shares {

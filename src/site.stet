@@ -35,7 +35,7 @@ pub fn Site.is_paused(self, now: Moment) -> Bool { @paused_until is some(end) an
 
 pub fn Site.pause(edit self, wanted: Duration, now: Moment) {
   end = now + min(wanted, longest_pause)
-  if end > now and not @is_paused(end) { @paused_until = end }
+  if wanted > 0s and not @is_paused(end) { @paused_until = end }
 }
 
 // Returns the most visits that its own limit and pause allow, in an instruction that starts then.

@@ -7,6 +7,7 @@ import ./group { Group }
 import ./rules {
   groups_exist, groups_recover_slowly, groups_wait, no_instruction_changes_keys, no_site_is_hurried,
   one_group_per_server, only_owners_change_wishes, rates_obey_owners, sites_keep_slowdown,
+  sites_recover_slowly,
 }
 import ./site { Site }
 import ./vacancies { Vacancy, VacancyIndexes }
@@ -126,6 +127,7 @@ pub State is saved_state.Stored {
     proved require if was_valid { is_valid(after) }
     proved require if was_valid { no_site_is_hurried(before, after, tx.now) }
     proved require if was_valid { no_instruction_changes_keys(before, after, tx.now) }
+    proved require if was_valid { sites_recover_slowly(before, after, tx.now) }
 
     are_together = one_group_per_server(before, after)
     tx.guard_rule("sites that share a server are in one group", are_together)

@@ -11,12 +11,15 @@ pub type Suspect {
   pub readonly had_room: Bool,
   pub readonly latest_trouble: Moment,
 }
+  claim @pace.steady_until >= @latest_trouble + 10m
 
 pub Suspect is store.Row
 
 // A suspect starts with an even share of its group's limit.
 pub fn Suspect.new(group_limit: Limit, site_count: Int, now: Moment) -> Suspect {
   require site_count > 0
+  claim (result.pace.limit - 1) * site_count < group_limit <= result.pace.limit * site_count
+  claim result.pace.in_use == 0 and not result.had_room and result.latest_trouble == now
 
   var pace = Pace(now, limit: group_limit.ceil_div(site_count))
   pace.hold(now)

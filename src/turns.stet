@@ -1,7 +1,7 @@
 // Decides which sites an instruction covers, and holds each to its owner's wishes and own limit.
 import ./shares { Allowance, Share }
 import ./state { State }
-import ./validity { group_id, is_valid }
+import ./validity { group_id, is_valid, suits_site }
 import ./wishes { Wishes }
 
 spec fn may_visit(state: State, id: Str, name: Str, now: Moment) -> Bool {
@@ -12,8 +12,22 @@ spec fn may_visit(state: State, id: Str, name: Str, now: Moment) -> Bool {
     and state.wishes_for(name).allowed_visits(now) > 0
 }
 
+// Returns whether the sites are as they were, apart from what suspects were last given.
+pub spec fn only_notes_visits(before: State, after: State) -> Bool {
+  every name: Text {
+    (was, site) = (before.sites.row(name), after.sites.row(name))
+    site?.group == was?.group
+      and site?.servers == was?.servers
+      and site?.paused_until == was?.paused_until
+      and site?.suspect?.pace.limit == was?.suspect?.pace.limit
+      and site?.suspect?.pace.steady_until == was?.suspect?.pace.steady_until
+      and site?.suspect?.latest_trouble == was?.suspect?.latest_trouble
+  }
+}
+
 // Gives the group a new instruction, if its last one is over.
 pub fn renew_instruction(edit state: State, id: Str, now: Moment) {
+  claim only_notes_visits(old state, state)
   claim if is_valid(old state) { is_valid(state) }
   claim if not (old state).group(id).is_busy(now) and state.group(id).is_busy(now) {
     every share in state.group(id).shares {
@@ -38,12 +52,22 @@ pub fn renew_instruction(edit state: State, id: Str, now: Moment) {
   allowances = next_sites(state, id, group.last_served, group.pace.limit, now)
   if allowances.is_empty() { return }
   group.instruct(allowances, state.crawler(group.crawler).key_number, now)
-  if state.suspect_count(id) > 0 { note_given(edit state, group.shares) }
+  prove every i in 0..group.shares.size {
+    state.sites.row(group.shares[i].site) is some(site)
+      and suits_site(site, group.shares[i].visits, now)
+  }
+
   state.groups.put(id, group)
+  prove if is_valid(old state) { is_valid(state) }
+  if state.suspect_count(id) > 0 { note_given(edit state, state.group(id).shares) }
 }
 
 // A suspect remembers its share as it's first given, since the group's copy may be lowered or lost.
 fn note_given(edit state: State, shares: [Share]) {
+  claim identical(state, State { ..old state, sites: state.sites })
+  claim only_notes_visits(old state, state)
+  claim if is_valid(old state) { is_valid(state) }
+
   for share in shares {
     var site = state.site(share.site)
     edit suspect = site.suspect else continue
@@ -72,6 +96,10 @@ fn next_sites(
 
   claim every allowance in result {
     allowance.ceiling <= state.wishes_for(allowance.site).allowed_visits(now)
+  }
+
+  claim every allowance in result {
+    state.sites.row(allowance.site) is some(site) and suits_site(site, allowance.ceiling, now)
   }
 
   var allowances = List<Allowance>()
@@ -110,17 +138,22 @@ fn next_sites(
   allowances
 }
 
-// The wishes also apply to the instruction that's in force. Its other sites keep their rates.
-pub fn set_wishes(edit state: State, name: Str, wishes: Wishes) {
-  claim state.wishes.row(name) == wishes and state.wishes.differs_only_at((old state).wishes, name)
-  claim if is_valid(old state) { is_valid(state) }
-  claim every id: Text {
-    if (old state).groups.row(id) is some(was) {
-      state.groups.row(id) is some(group)
+// Returns whether every group is as it was, apart from this site's rate.
+pub spec fn only_changes_rate_of(before: State, after: State, name: Str) -> Bool {
+  every id: Text {
+    if before.groups.row(id) is some(was) {
+      after.groups.row(id) is some(group)
         and group.differs_only_in_shares(was)
         and every i, share in was.shares { share.site == name or group.shares.get(i) == share }
     }
   }
+}
+
+// The wishes also apply to the instruction that's in force. Its other sites keep their rates.
+pub fn set_wishes(edit state: State, name: Str, wishes: Wishes) {
+  claim state.wishes.row(name) == wishes and state.wishes.differs_only_at((old state).wishes, name)
+  claim if is_valid(old state) { is_valid(state) }
+  claim only_changes_rate_of(old state, state, name)
 
   state.wishes.put(name, wishes)
   site = state.sites.get(name) else return

@@ -1,6 +1,7 @@
 // What's true of all the stored data. A new store starts out that way, and `State.rules` proves
 // that every change keeps it so. None of this runs.
 import ./group { Group }
+import ./site { Site }
 import ./state { State }
 
 pub spec fn is_on(state: State, name: Str, server: Str) -> Bool {
@@ -50,6 +51,25 @@ pub spec fn all_suit_owners(state: State) -> Bool {
   }
 }
 
+// Returns whether an instruction that starts at this time may give the site this many visits.
+// Adding a minute to both sides only matters in a Moment's last minute, where sums are clamped.
+pub spec fn suits_site(site: Site, visits: Int, starts: Moment) -> Bool {
+  (if site.suspect is some(suspect) { visits <= suspect.pace.limit })
+    and if site.paused_until is some(end) { visits == 0 or end + 1m <= starts + 1m }
+}
+
+pub spec fn all_suit_sites(state: State) -> Bool {
+  every id: Text {
+    if state.groups.row(id) is some(group) {
+      every share in group.shares {
+        if state.sites.row(share.site) is some(site) {
+          suits_site(site, share.visits, group.instruction_start())
+        }
+      }
+    }
+  }
+}
+
 // So a key that's registered later finds no instruction waiting for it.
 spec fn rates_are_for_issued_keys(state: State) -> Bool {
   every id: Text {
@@ -63,6 +83,7 @@ pub spec fn is_valid(state: State) -> Bool {
   is_grouped(state)
     and rates_are_for_members(state)
     and all_suit_owners(state)
+    and all_suit_sites(state)
     and rates_are_for_issued_keys(state)
 }
 
