@@ -3,10 +3,17 @@
 An HTTP service that divides websites among a search company's crawlers. Sites that share servers
 form a group, which has one crawler and one limit, so their combined visits stay gentle.
 
-A limit counts visits in a minute, and starts at 60. Each refusal, or response that takes 2 seconds
-or more, halves it, down to 1. After ten minutes without trouble it rises by one a minute, up to 600,
-as long as all of it is assigned and the group's crawler reports healthy visits. When a group splits,
-each part gets its share of the limit, by number of sites, though that takes no part below 60.
+A limit counts visits in a minute, and starts at 60. Trouble, which is a refusal or a response that
+takes 2 seconds or more, halves it, down to 1, but only once for each instruction. Ten minutes after
+such trouble it starts to rise by one a minute, up to 600, as long as all of it is assigned and the
+group's crawler reports healthy visits. When a group splits, each part gets its share of the limit,
+by number of sites, though that takes no part below 60.
+
+Trouble also makes its site a *suspect*, with a limit of its own, which starts at an even share of
+the group's and falls and rises in much the same way. While at most half of a group's sites are
+suspects, more trouble at one of them slows only that site. An hour after its last trouble, a healthy
+visit clears a suspect that was last given less than its own limit. A refusal can also pass on a
+Retry-After, which pauses the site for up to a day. NOTES.md has the exact rules.
 
 ## Running it
 Build it with `stet build`, and then:
@@ -36,11 +43,11 @@ page.
 
 | Who | Route | What it does |
 |-|-|-|
-| Crawler | `POST /reports` | Takes a `site`, and any of `addresses` (all that a lookup gave, up to 32), `response_ms` and `refused` |
+| Crawler | `POST /reports` | Takes a `site`, and any of `addresses` (all that a lookup gave, up to 32), `response_ms` and `refused`. A refusal may have `retry_after_s`. Returns the site |
 | Crawler | `POST /instructions` | Lists the `visits` that each site may get between `starts` and `ends`. Asking again before `ends` repeats the instruction, and allows no more visits |
 | Operator | `POST /crawlers`, `GET /crawlers` | Registers a `name` and returns its `key`, or lists the crawlers |
 | Operator | `DELETE /crawlers/:name` | Retires a crawler, and gives its groups to the others. To replace a key, register the name again. The new key waits out the old one's instructions |
-| Operator | `GET /groups`, `/groups/:id`, `/groups/:id/sites`, `/sites/:site` | Shows the territories |
+| Operator | `GET /groups`, `/groups/:id`, `/groups/:id/sites`, `/sites/:site` | Shows the territories. A group has its number of `suspects`. A site has its group's `limit`, and its `own_limit` and `paused_until`, which are null if it has none now |
 | Operator | `PUT /groups/:id/crawler` | Moves a group to another `crawler` |
 | Anyone | `POST /owner-keys` | Returns a new `key` and its `fingerprint` |
 | Anyone | `PUT /sites/:site/owner` | Takes a `fingerprint`. Its key becomes the site's owner if `https://SITE/.well-known/crawler-owner.txt` holds just that |
@@ -66,6 +73,11 @@ that report is lost too, so the crawler should report it again without `addresse
   assigned, and is then held for a minute.
 - No site is assigned more than its owner's ceiling, or any visit in an instruction that touches a
   quiet hour. That includes the instruction in force when the wishes change.
+- No site is assigned more than its own limit, or any visit in an instruction that starts before its
+  pause ends. That includes the instruction in force when trouble is reported.
+- Nothing shortens a pause. An own limit rises by at most one, no sooner than ten minutes after the
+  site's latest trouble, and is then held for a minute. A suspect isn't cleared within an hour of that
+  trouble. It's neither raised nor cleared as it changes groups.
 - Every site is in a group, and sites that share a server are in the same one.
 - Only a site's recorded owner changes its wishes.
 
@@ -76,10 +88,17 @@ that report is lost too, so the crawler should report it again without `addresse
 - When a limit is divided, only a ceiling puts one of the chosen sites more than a visit behind
   another, and visits are only left over if all are at their ceilings. Which sites are chosen is only
   tested.
-- A report that's saved with a refusal, or a response of 2 seconds or more, at least halves the limit
-  (down to 1) of the site and of all that share a server with it. It withdraws their rates, and holds
-  the limit for ten minutes. A report only raises a limit if it's of a healthy visit by the group's
-  own crawler.
+- A report that's saved with trouble makes its site a suspect, and pauses it for at least as long as
+  it asks, or a day. It leaves the own limit at no more than half (down to 1) of what the site is
+  recorded as last given. Recording that is only tested.
+- While at most half of a group's sites are suspects, more trouble at one of them changes no group's
+  limit or hold, and no other site's rate.
+- Other trouble withdraws the rates of the site and of all that share a server with it, and holds
+  their limit for ten minutes. It at least halves that limit (down to 1), unless they count as cut
+  already. A group that has rates never does.
+- If a suspect's report also changes its servers, those two are proved from where the move left it.
+  That the move comes first is only tested.
+- A report only raises a group's limit if it's of a healthy visit by the group's own crawler.
 - The limit that's worked out for a part of a split is its share of the old one, rounded up, but at
   least 60, or the old limit if that's lower. Counting the parts' sites, and giving each part that
   limit, are only tested.
@@ -109,6 +128,9 @@ servers, slowdowns, waits, ceilings and who sets wishes.
 - That valid requests are accepted, and that paging reaches all of a crawler's groups.
 - That groups split just when nothing connects them, that sites take turns, that a vacant server keeps
   its slowdown, and that a retired crawler's groups are handed over.
+- A suspect's exact limit, that only its group's crawler raises or clears it and on what conditions,
+  that a pause is no longer than was asked for, and that a group stays cut through splits and merges.
+  Generated histories of two hosts are compared with a plain model (src/model.tests).
 - Which addresses are one server, and which hour a moment is in.
 - Signing in, who may use each route, verifying an owner, and that no other route shows wishes to
   another owner. The tests read an owner's file from fakes, not over real HTTPS.
