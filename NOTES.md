@@ -1,7 +1,9 @@
 # Notes
 
 ## Open questions about the spec
-None.
+- Should a removed site ever be forgotten? The ticket on removal has a later report add it again "as
+  usual", but rules 3, 4 and 9 don't let a site shed a wait, a slowdown, an own limit or a pause. So
+  it brings those back, however long it was away, and its name stays in the store.
 
 ## Rules that must always hold
 1. The rates assigned to a group's sites never add up to more than its limit.
@@ -18,6 +20,9 @@ None.
    Nothing shortens a pause.
 10. While at most half of a group's sites are suspects, more trouble at one of them never lowers the
     group's limit or another site's rate.
+11. A removed site is in no list, count or instruction, until a crawler reports its addresses again.
+12. Only an operator can remove a site.
+13. Removing a site changes no group but the one that it was in.
 
 ## Other rules
 - A site is one host name, in lower case with no final dot. So www.a.example and a.example are two
@@ -27,6 +32,12 @@ None.
 - A report replaces a site's addresses, so a crawler has to send all that its lookup gave.
 - Any crawler may report any site's addresses or trouble. A site's first report needs its addresses.
   An empty list means that its name doesn't resolve, and it then gets no visits.
+- Removing a site treats the rest of its group, and its servers, as a report of no addresses would.
+  The site's owner and wishes stay, and can still be read and changed.
+- A removed site that's reported again is grouped like a new one, so it never decides a group's id
+  or crawler. But it's still a suspect, and paused, if it was. And it brings the slower pace and the
+  wait that it left with, like a site that moves, even to the group that it was removed from. If it
+  starts a group, that counts as cut if the one that it left did.
 - A new group goes to the crawler with the fewest. A new crawler takes no groups from the others.
 - In a merge or a split, the largest part keeps the group's id, and the result has that part's
   crawler. For this, a split's parts are compared before the site joins any further servers.
@@ -94,3 +105,5 @@ None.
   with their limits and holds. The old key's instructions count as withdrawn, so the new key gets
   nothing for a group until its instruction ends.
 - An `idempotency-key` header belongs to one key. If a new key reuses it, that's a new request.
+- A repeat under an `idempotency-key` gets the first reply, less any instruction that has a site
+  which is now removed. A repeated report doesn't bring a removed site back.
