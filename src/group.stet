@@ -26,8 +26,8 @@ pub type Group {
 
 pub Group is store.Row
 
-pub fn Group.new(crawler: Str, now: Moment) -> Group {
-  Group { crawler, pace: Pace(now), shares: [], busy_until: now, last_served: "" }
+pub fn Group.new(crawler: Str, now: Moment, is_cut: Bool = false) -> Group {
+  Group { crawler, pace: Pace(now), shares: [], busy_until: now, last_served: "", is_cut }
 }
 
 pub fn Group.is_busy(self, now: Moment) -> Bool { now < @busy_until }

@@ -3,7 +3,7 @@ import server/saved_state { Tx }
 import ./group { Group }
 import ./pace { limit_for_part }
 import ./parts { all_in_group, drop_reconnected, smaller_parts }
-import ./site { Site }
+import ./site { RemovedSite, Site }
 import ./state { State }
 import ./vacancies { occupy, vacate }
 import ./validity { group_id, group_row, is_grouped, is_on, is_valid, rates_are_for_members }
@@ -76,7 +76,31 @@ pub fn place(edit state: State, edit tx: Tx, name: Str, servers: List<Text>) -> 
     leave(edit state, edit tx, name, servers)
   }
 
-  join(edit state, edit tx, name, servers)
+  has_merged = join(edit state, edit tx, name, servers)
+  restore(edit state, name, tx.now)
+  has_merged
+}
+
+// Takes the site off its servers, and then out of the sites, along with the group that's left to
+// it.
+pub fn remove(edit state: State, edit tx: Tx, name: Str) {
+  if not state.site(name).servers.is_empty() { leave(edit state, edit tx, name, []) }
+  site = state.site(name)
+  var group = state.group(site.group)
+  group.withdraw()
+  state.removed_sites.put(name, RemovedSite { site, group })
+  state.sites.remove(name)
+  if state.site_count(site.group) != 0 { panic("a site with no servers is alone in its group") }
+  state.groups.remove(site.group)
+}
+
+// If the site has just joined as a new one but was removed before, gives it back what slowed it.
+fn restore(edit state: State, name: Str, now: Moment) {
+  removed = state.removed_sites.get(name) else return
+  joined = state.site(name)
+  state.sites.put(name, Site { ..removed.site, group: joined.group, servers: joined.servers })
+  state.edit_group(joined.group, group => group.absorb(removed.group, now))
+  state.removed_sites.remove(name)
 }
 
 // Takes the site off all but its next servers, and splits its group unless those hold it together.
@@ -172,7 +196,7 @@ fn join(edit state: State, edit tx: Tx, name: Str, servers: List<Text>) -> Bool 
   ids = connected_groups(state, name, servers)
 
   // The largest group keeps its id and its crawler, so that the fewest sites have to change.
-  kept_id = ids.max_by(id => state.site_count(id)) else start_group(edit state, edit tx)
+  kept_id = ids.max_by(id => state.site_count(id)) else start_group(edit state, edit tx, name)
   var kept = state.group(kept_id)
   spec start = state
   for server in servers {
@@ -236,10 +260,11 @@ fn connected_groups(state: State, name: Str, servers: [Text]) -> List<Text> {
   ids
 }
 
-fn start_group(edit state: State, edit tx: Tx) -> Text {
+fn start_group(edit state: State, edit tx: Tx, site: Str) -> Text {
   crawler = state.least_busy_crawler() else panic("the crawler that's reporting is active")
+  is_cut = state.removed_sites.get(site) is some(removed) and removed.group.is_cut
   id = tx.new_id()
-  state.groups.insert(id, Group(crawler, tx.now))
+  state.groups.insert(id, Group(crawler, tx.now, is_cut))
   id
 }
 

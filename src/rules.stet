@@ -45,10 +45,16 @@ pub fn groups_exist(before: State, after: State) -> Bool {
 pub fn sites_keep_slowdown(before: State, after: State) -> Bool {
   after.sites.all_changes(before.sites, (name, old_site, new_site) => {
     // A site that stays in its group is covered by the rules on groups.
-    old_site is none
-      or old_site?.group == new_site?.group
-      or new_site is not none and after.group_of(name).is_as_gentle_as(before.group_of(name))
+    old_site?.group == new_site?.group or keeps_slowdown(before, after, name)
   })
+    and after.removed_sites.all_changes(before.removed_sites, (name, _, _) => {
+      keeps_slowdown(before, after, name)
+    })
+}
+
+fn keeps_slowdown(before: State, after: State, site: Str) -> Bool {
+  was = before.latest_group_of(site) else return true
+  after.latest_group_of(site) is some(group) and group.is_as_gentle_as(was)
 }
 
 pub fn rates_obey_owners(before: State, after: State) -> Bool {

@@ -44,6 +44,21 @@ test "a site can't shed its wait by changing groups, or by being forgotten" {
   expect broken_by(state => state.sites.remove("a")) == rule
 }
 
+test "a removed site can't be forgotten, or come back without its slowdown" {
+  var world = World()
+  world.place("a", "1")
+  world.place("b", "2")
+  world.trouble("a")
+  world.remove("a")
+  comes_back = each(false, true)
+  broken = world.try_change("crawler:east", (state, _) => {
+    state.removed_sites.remove("a")
+    if comes_back { state.sites.put("a", state.site("b")) }
+  })
+
+  expect broken == "a site keeps its slowdown and its wait wherever it goes"
+}
+
 fn broken_by_group_edit(change: fn(edit Group)) -> Text? {
   broken_by(state => state.edit_group(state.site("a").group, change))
 }

@@ -1,5 +1,6 @@
 // A website, the servers that it's on, and how its own trouble has slowed it.
 import addr { Addr }
+import ./group { Group }
 import ./pace { Rate, max_limit }
 import ./suspect { Suspect }
 
@@ -30,6 +31,10 @@ pub data Site {
   // When its latest pause ends, or ended. A pause can outlast the site's time as a suspect.
   paused_until: Moment? = none,
 }
+
+// What's kept of a removed site, so that it can't shed a slowdown, a wait or a pause by coming
+// back. `group` is the one that it was left alone in, which is no longer among the groups.
+pub data RemovedSite { site: Site, group: Group }
 
 pub fn Site.is_paused(self, now: Moment) -> Bool { @paused_until is some(end) and now < end }
 

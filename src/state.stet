@@ -9,7 +9,7 @@ import ./rules {
   one_group_per_server, only_owners_change_wishes, rates_obey_owners, sites_keep_slowdown,
   sites_recover_slowly,
 }
-import ./site { Site }
+import ./site { RemovedSite, Site }
 import ./vacancies { Vacancy, VacancyIndexes }
 import ./validity { is_on, is_valid }
 import ./wishes { Wishes }
@@ -90,6 +90,7 @@ pub type State {
   pub vacancies: store.Table<Text, Vacancy, store.InMemory, VacancyIndexes> = store.Table(),
   pub owners: store.Table<Text, Owner, store.InMemory, OwnerIndexes> = store.Table(),
   pub wishes: store.Table<Text, Wishes> = store.Table(),
+  pub removed_sites: store.Table<Text, RemovedSite> = store.Table(),
 }
 
 pub State is store.Tables
@@ -111,7 +112,15 @@ pub State is saved_state.Stored {
 
   fn rules(before: State, after: State, edit tx: Tx) {
     // A new table won't compile until it's listed here. Give it a rule if it needs one.
-    State { crawlers: _, sites: _, groups: _, vacancies: _, owners: _, wishes: _ } = after
+    State {
+      crawlers: _,
+      sites: _,
+      groups: _,
+      vacancies: _,
+      owners: _,
+      wishes: _,
+      removed_sites: _,
+    } = after
 
     waits = groups_wait(before, after, tx.now)
     kept_waits = tx.keeps_rule("a group waits out its old instruction", waits)
@@ -166,6 +175,11 @@ pub fn State.site(self, name: Str) -> Site { @sites.get(name) else panic("the si
 pub fn State.group(self, id: Str) -> Group { @groups.get(id) else panic("the group is stored") }
 
 pub fn State.group_of(self, site: Str) -> Group { @group(@site(site).group) }
+
+// Returns the site's group, or the one that it had when it was removed.
+pub fn State.latest_group_of(self, site: Str) -> Group? {
+  if @sites.has(site) { @group_of(site) } else { @removed_sites.get(site)?.group }
+}
 
 pub fn State.edit_group(edit self, id: Str, change: fn(edit Group)) {
   if not @groups.update(id, change) { panic("the group is stored") }

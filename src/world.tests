@@ -37,6 +37,10 @@ pub fn World.place(edit self, site: Str, servers: Str) {
   @change((state, tx) => _ = grouping.place(edit state, edit tx, site, names))
 }
 
+pub fn World.remove(edit self, site: Str) {
+  @change((state, tx) => grouping.remove(edit state, edit tx, site))
+}
+
 pub fn World.trouble(edit self, site: Str) { @learn(site, :trouble) }
 
 // Halves the limit of the site's group this many times, with an instruction before each.
