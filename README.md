@@ -48,6 +48,7 @@ page.
 | Operator | `POST /crawlers`, `GET /crawlers` | Registers a `name` and returns its `key`, or lists the crawlers |
 | Operator | `DELETE /crawlers/:name` | Retires a crawler, and gives its groups to the others. To replace a key, register the name again. The new key waits out the old one's instructions |
 | Operator | `GET /groups`, `/groups/:id`, `/groups/:id/sites`, `/sites/:site` | Shows the territories. A group has its number of `suspects`. A site has its group's `limit`, and its `own_limit` and `paused_until`, which are null if it has none now |
+| Operator | `DELETE /sites/:site` | Removes a site, which may split its group. A later report with `addresses` adds it again, with any slowdown or pause that it had |
 | Operator | `PUT /groups/:id/crawler` | Moves a group to another `crawler` |
 | Anyone | `POST /owner-keys` | Returns a new `key` and its `fingerprint` |
 | Anyone | `PUT /sites/:site/owner` | Takes a `fingerprint`. Its key becomes the site's owner if `https://SITE/.well-known/crawler-owner.txt` holds just that |

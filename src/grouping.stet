@@ -1,4 +1,5 @@
 // Keeps the sites that share servers in one group.
+import server/http
 import server/saved_state { Tx }
 import ./group { Group }
 import ./pace { limit_for_part }
@@ -7,6 +8,9 @@ import ./site { RemovedSite, Site }
 import ./state { State }
 import ./vacancies { occupy, vacate }
 import ./validity { group_id, group_row, is_grouped, is_on, is_valid, rates_are_for_members }
+
+// A merge or a split rewrites every site on its smaller side, which may be a whole large host.
+pub const route_options = http.Options { cpu: 20s, memory: 2 << 30 }
 
 // Returns whether no group is faster than it was, or has any new rates.
 spec fn groups_only_slow(before: State, after: State) -> Bool {

@@ -17,10 +17,7 @@ import ./turns { only_changes_rate_of }
 import ./validity { group_id, group_row, is_grouped, is_on, is_valid }
 
 pub fn add_routes(edit router: http.Router<Text>) {
-  // A merge or a split rewrites every site on its smaller side, which may be a whole large host.
-  router.with(http.Options { cpu: 20s, memory: 2 << 30 }, routes => {
-    routes.write("POST /reports", add_report)
-  })
+  router.with(grouping.route_options, routes => routes.write("POST /reports", add_report))
 }
 
 type Addresses = List<Addr> where it.size <= 32

@@ -1,6 +1,6 @@
 // Helpers for the tests that run the real server on a simulated network, disk and clock.
 import json
-import server/scenarios { Reply, TestClient, anonymous, as_user }
+import server/scenarios { Reply, TestClient, anonymous, as_user, move_clock }
 import ./main
 import ./owner_files { OwnerFiles }
 
@@ -50,6 +50,21 @@ pub fn visits(crawler: TestClient) -> Text {
   }
 
   rates.sorted().join(" ")
+}
+
+pub fn limit_of(site: Str) -> Int { operator().get("/sites/{site}.example").int_at("limit") }
+
+pub fn bring_to(crawler: TestClient, site: Str, limit: Int) {
+  while limit_of(site) > limit { _ = report_refusal(crawler, "{site}.example") }
+  healthy = json.object().put("site", "{site}.example").put("response_ms", 80).finish()
+  for _ in limit_of(site)..limit {
+    move_clock(1m)
+    _ = crawler.post("/instructions", "")
+    _ = crawler.post("/reports", healthy)
+  }
+
+  expect limit_of(site) == limit
+  move_clock(1m)
 }
 
 pub data OwnerKey { client: TestClient, fingerprint: Text }

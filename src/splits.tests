@@ -1,7 +1,7 @@
 // What each part's limit is after a split, through the real routes.
 import json
 import server/scenarios { TestClient, move_clock }
-import ./scene { locate, new_crawler, operator, with_server }
+import ./scene { bring_to, limit_of, locate, new_crawler, operator, with_server }
 
 with scenarios
 
@@ -23,21 +23,6 @@ fn bridged_group(on_a: Int, on_b: Int, limit: Int) -> TestClient {
   add_sites(east, "a", on_a, server_a)
   add_sites(east, "b", on_b, server_b)
   east
-}
-
-fn limit_of(site: Str) -> Int { operator().get("/sites/{site}.example").int_at("limit") }
-
-fn bring_to(crawler: TestClient, site: Str, limit: Int) {
-  while limit_of(site) > limit { _ = scene.report_refusal(crawler, "{site}.example") }
-  healthy = json.object().put("site", "{site}.example").put("response_ms", 80).finish()
-  for _ in limit_of(site)..limit {
-    move_clock(1m)
-    _ = crawler.post("/instructions", "")
-    _ = crawler.post("/reports", healthy)
-  }
-
-  expect limit_of(site) == limit
-  move_clock(1m)
 }
 
 // Fetches the crawler's instructions, and returns what each adds up to.

@@ -4,6 +4,7 @@ import json { Json }
 import server/http { Request, Response }
 import server/verbs { Verbs }
 import ./access { Operator }
+import ./grouping
 import ./pace { Limit }
 import ./paging { Page, PageWanted }
 import ./site { SiteName }
@@ -15,6 +16,7 @@ pub fn add_routes(edit router: http.Router<Text>) {
   router.read("GET /groups/:id/sites", list_sites)
   router.write("PUT /groups/:id/crawler", move_group)
   router.read("GET /sites/:site", show_site)
+  router.with(grouping.route_options, routes => routes.write("DELETE /sites/:site", remove_site))
 }
 
 data GroupView is Json {
@@ -99,4 +101,12 @@ fn move_group(operator: Operator, request: Request, id: Str, to: Destination) ->
 fn show_site(_: Operator, request: Request, site: SiteName) -> SiteView {
   now = Clock.now()
   database.read(request, state => view_site(state, site, now))
+}
+
+fn remove_site(operator: Operator, request: Request, site: SiteName) -> Response {
+  database.write(request, operator, (state, tx) => {
+    if not state.sites.has(site) { fail error.not_found() }
+    grouping.remove(edit state, edit tx, site)
+    http.empty(204)
+  })
 }

@@ -1,0 +1,207 @@
+// Removing a site, and reporting it again, through the real routes.
+import tasks
+import server/scenarios { Reply, TestClient, anonymous, kill, main_host, move_clock, start }
+import ./scene {
+  bring_to, limit_of, locate, new_crawler, new_owner, operator, report_refusal, visits, with_server,
+}
+
+with scenarios
+
+const server_a = "192.0.2.1"
+const server_c = "192.0.2.3"
+const third_server = "192.0.2.4"
+
+// Puts these sites on the two servers, and returns their crawler.
+fn crawler_of(on_a: Str, on_c: Str = "") -> TestClient {
+  east = new_crawler("east")
+  for site in on_a.words() { _ = locate(east, "{site}.example", [server_a]) }
+  for site in on_c.words() { _ = locate(east, "{site}.example", [server_c]) }
+  east
+}
+
+fn shown(site: Str) -> Reply { operator().get("/sites/{site}.example") }
+
+fn remove(site: Str) -> Int { operator().delete("/sites/{site}.example").status() }
+
+fn rates(crawler: TestClient) -> Text { visits(crawler).replace(".example", "") }
+
+// Returns a field of each item in one of the operator's lists.
+fn listed(path: Str, field: Str) -> List<Text> {
+  reply = operator().get(path)
+  List.filled_by(
+    reply.int_at("items.size"),
+    i => reply.json_at("items.{i}.{field}").trim_chars("\""),
+  )
+}
+
+test "a removed site is gone from its group and its instructions, even after a restart" {
+  with_server(() => {
+    east = crawler_of("a b c")
+    id = shown("a").text_at("group")
+    expect remove("a") == 204
+    for _ in 0..2 {
+      expect shown("a").status() == 404 and remove("a") == 404
+      expect listed("/groups", "id") == [id] and listed("/groups", "sites") == ["2"]
+      expect listed("/groups/{id}/sites", "site") == ["b.example", "c.example"]
+      expect rates(east) == "b=30 c=30"
+      kill()
+      start([])
+    }
+  })
+}
+
+test "a removal withdraws its own group's instruction, and no other" {
+  with_server(() => {
+    east = crawler_of("a b c", "d e")
+    first = east.post("/instructions", "")
+    of_c = if first.text_at("items.0.sites.0.site") == "d.example" { 0 } else { 1 }
+    move_clock(10s)
+    expect remove("a") == 204
+    move_clock(10s)
+    second = east.post("/instructions", "")
+    expect second.int_at("items.size") == 1
+    expect second.json_at("items.0") == first.json_at("items.{of_c}")
+    move_clock(40s)
+    expect rates(east) == "b=30 c=30 d=30 e=30"
+  })
+}
+
+test "removing the site that connects a group splits it, and shares out its limit" {
+  with_server(() => {
+    east = crawler_of("a b c", "d")
+    id = locate(east, "m.example", [server_a, server_c])
+    bring_to(east, "m", 600)
+    expect remove("m") == 204
+    expect listed("/groups", "limit").sorted() == ["150", "450"]
+    expect listed("/groups/{id}/sites", "site") == ["a.example", "b.example", "c.example"]
+    expect (limit_of("a"), limit_of("d")) == (450, 150)
+  })
+}
+
+test "a site that was alone takes its group with it, so its crawler gets the next one" {
+  with_server(() => {
+    (east, _) = (new_crawler("east"), new_crawler("west"))
+    of_a = locate(east, "a.example", [server_a])
+    of_b = locate(east, "b.example", [server_c])
+    expect (shown("a").text_at("crawler"), shown("b").text_at("crawler")) == ("east", "west")
+    expect remove("b") == 204
+    expect listed("/groups", "id") == [of_a] and operator().get("/groups/{of_b}").status() == 404
+    expect listed("/crawlers", "name") == ["east", "west"]
+    expect listed("/crawlers", "groups") == ["1", "0"]
+    _ = locate(east, "c.example", [third_server])
+    expect shown("c").text_at("crawler") == "west"
+  })
+}
+
+test "a name that doesn't resolve can be removed" {
+  with_server(() => {
+    _ = locate(new_crawler("east"), "a.example", [])
+    expect remove("a") == 204
+    expect listed("/groups", "id") == [] and listed("/crawlers", "groups") == ["0"]
+  })
+}
+
+test "a removed site is unknown until its addresses are reported again" {
+  with_server(() => {
+    east = crawler_of("a b")
+    id = shown("b").text_at("group")
+    expect remove("a") == 204
+    for body in [`{"site":"a.example","response_ms":80}`, `{"site":"a.example","refused":true}`] {
+      refused = east.post("/reports", body)
+      expect refused.status() == 409 and refused.contains("unknown_site")
+    }
+
+    added = east.post("/reports", `{"site":"a.example","addresses":["192.0.2.1"]}`)
+    expect added.status() == 200 and added.text_at("group") == id and added.int_at("limit") == 60
+    expect rates(east) == "a=30 b=30"
+  })
+}
+
+test "only an operator removes a site, and only one that was reported" {
+  with_server(() => {
+    east = crawler_of("a")
+    for (caller, status) in [
+      (east, 403),
+      (new_owner("ann", "a.example"), 403),
+      (anonymous(), 401),
+    ] {
+      for path in ["/sites/a.example", "/sites/never.example"] {
+        refusal = caller.delete(path)
+        expect refusal.status() == status and refusal.body == caller.get(path).body
+      }
+    }
+
+    expect shown("a").status() == 200 and remove("never") == 404 and remove("A") == 404
+  })
+}
+
+test "a removed suspect isn't counted, but comes back with its own limit and its pause" {
+  server = each(server_a, third_server)
+  with_server(() => {
+    east = crawler_of("a b c")
+    paused = east.post("/reports", `{"site":"a.example","refused":true,"retry_after_s":300}`)
+    expect paused.int_at("own_limit") == 10
+    expect remove("a") == 204 and listed("/groups", "suspects") == ["0"]
+
+    kill()
+    start([])
+    id = locate(east, "a.example", [server])
+    expect operator().get("/groups/{id}").int_at("suspects") == 1
+    expect shown("a").json_at("paused_until") == paused.json_at("paused_until")
+    expect rates(east) == "b=15 c=15"
+    move_clock(5m)
+    expect rates(east).starts_with("a=10 ")
+  })
+}
+
+test "a removed site's owner and wishes stay, and apply when it comes back" {
+  with_server(() => {
+    (east, ann) = (crawler_of("a"), new_owner("ann", "a.example"))
+    expect ann.put("/sites/a.example/wishes", `{"ceiling":7}`).status() == 200
+    expect remove("a") == 204
+    expect ann.get("/sites/a.example/wishes").int_at("ceiling") == 7
+    expect ann.put("/sites/a.example/wishes", `{"ceiling":5}`).status() == 200
+    expect shown("a").status() == 404
+    _ = locate(east, "a.example", [server_a])
+    expect rates(east) == "a=5"
+  })
+}
+
+test "a removed site's server keeps its slowdown and its wait" {
+  with_server(() => {
+    east = crawler_of("a")
+    _ = report_refusal(east, "a.example")
+    expect rates(east) == "a=30" and remove("a") == 204
+    _ = locate(east, "b.example", [server_a])
+    expect rates(east) == ""
+    move_clock(1m)
+    expect rates(east) == "b=30"
+  })
+}
+
+test "a pause that races with two removals is kept just if it was accepted" {
+  with_server(() => {
+    east = crawler_of("a b")
+    refusal = `{"site":"a.example","refused":true,"retry_after_s":300}`
+    (removals, report) = simulate(
+      only: [],
+      () => tasks.all(
+        () => tasks.map_index(2, _ => remove("a")),
+        () => east.post("/reports", refusal),
+      ),
+    )
+
+    expect removals.sorted() == [204, 404] and report.status() is 200 | 409
+    _ = locate(east, "a.example", [server_a])
+    expect rates(east) == if report.status() == 200 { "b=30" } else { "a=30 b=30" }
+  })
+}
+
+test "a site can be removed when the disk is full" {
+  with_server(() => {
+    east = crawler_of("a b")
+    main_host().edit_disk(disk => { disk.free_bytes = 0 })
+    expect east.post("/reports", `{"site":"c.example","addresses":[]}`).status() == 507
+    expect remove("a") == 204 and shown("a").status() == 404
+  })
+}
