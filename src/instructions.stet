@@ -22,14 +22,32 @@ Instruction is Json
 fn fetch(crawler: AsCrawler, request: Request, wanted: PageWanted) -> Response {
   claim before issue_page(_, name, _, _) { name == crawler.name }
   claim before http.json_of<Page<Instruction>>(_, sent) {
-    any issue_page(_, _, _, _) returned page { identical(page, sent) }
+    (any issue_page(_, _, _, _) returned page { identical(page, sent) })
+      or any without_removed_sites(_, _) returned page { identical(page, sent) }
   }
 
-  database.write(request, crawler.caller, (state, tx) => {
+  response = database.write(request, crawler.caller, (state, tx) => {
     claim before issue_page(_, _, _, now) { now == old tx.now }
 
     http.json_of(200, issue_page(edit state, crawler.name, wanted, tx.now))
   })
+
+  // A reply that was stored for an idempotency key may have a site that has since been removed.
+  if not response.is_repeat { return response }
+  body = response.bytes() else panic("instructions hold no secret")
+  stored = json.decode<Page<Instruction>>(body) catch _ { panic("only pages are stored") }
+  page = database.read(request, state => without_removed_sites(state, stored))
+  if page == stored { response } else { http.json_of(200, page).as_repeat() }
+}
+
+// Removing a site withdraws its group's whole instruction, so none of that is repeated.
+fn without_removed_sites(state: State, page: Page<Instruction>) -> Page<Instruction> {
+  claim every sent in result.items {
+    page.items.has(sent) and every share in sent.sites { state.sites.row(share.site) is not none }
+  }
+
+  items = page.items.filter(sent => sent.sites.all(share => state.sites.has(share.site)))
+  Page { items, next: page.next }
 }
 
 // Returns whether this is what's stored for its group, and so ends when the next may start.

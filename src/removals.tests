@@ -66,6 +66,19 @@ test "a removal withdraws its own group's instruction, and no other" {
   })
 }
 
+test "a repeat under an idempotency key leaves out just the instruction that had a removed site" {
+  with_server(() => {
+    retrying = crawler_of("a b", "c").with_header("idempotency-key", "fetch-1")
+    first = retrying.post("/instructions", "")
+    move_clock(1m)
+    expect retrying.post("/instructions", "").body == first.body
+    expect rates(retrying) == "a=30 b=30 c=60"
+    expect remove("a") == 204
+    repeat = retrying.post("/instructions", "")
+    expect rates(retrying) == "c=60" and first.body.contains(repeat.json_at("items.0"))
+  })
+}
+
 test "removing the site that connects a group splits it, and shares out its limit" {
   with_server(() => {
     east = crawler_of("a b c", "d")
