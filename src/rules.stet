@@ -1,6 +1,6 @@
 // The rules that every change has to follow, whichever route or job made it. `State.rules`
 // applies them, and a change that breaks one isn't saved.
-import ./access { owns }
+import ./access { operator_role, owns }
 import ./group { Group }
 import ./shares { Share }
 import ./site { Site }
@@ -68,6 +68,12 @@ pub fn rates_obey_owners(before: State, after: State) -> Bool {
 
 pub fn only_owners_change_wishes(before: State, after: State, user_id: Str) -> Bool {
   after.wishes.all_changes(before.wishes, (site, _, _) => owns(before, user_id, site))
+}
+
+// `sites_keep_slowdown` lets a site go nowhere else but to this table.
+pub fn only_operators_remove_sites(before: State, after: State, role: Int) -> Bool {
+  role == operator_role
+    or after.removed_sites.all_changes(before.removed_sites, (_, _, removed) => removed is none)
 }
 
 pub fn groups_wait(before: State, after: State, now: Moment) -> Bool {

@@ -1,4 +1,7 @@
 // These break each rule on purpose. No route does, so nothing else would notice a weakened rule.
+import server/saved_state
+import ./access
+import ./grouping
 import ./pace { Rate }
 import ./shares { Allowance }
 import ./state { Crawler, Owner }
@@ -57,6 +60,16 @@ test "a removed site can't be forgotten, or come back without its slowdown" {
   })
 
   expect broken == "a site keeps its slowdown and its wait wherever it goes"
+}
+
+test "a crawler, an owner or a job can't remove a site" {
+  var world = World()
+  world.place("a", "1")
+  (user_id, role) = each(("crawler:east", access.crawler_role), ("owner:ann", 0), ("", 0))
+  var after = copy world.state, tx = saved_state.fake_tx(user_id, world.now + 1ms, role)
+  grouping.remove(edit after, edit tx, "a")
+  saved_state.run_rules(world.state, after, edit tx)
+  expect tx.broken_rule is some(rule) and "{rule.text()}" == "only an operator removes a site"
 }
 
 fn broken_by_group_edit(change: fn(edit Group)) -> Text? {

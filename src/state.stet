@@ -6,8 +6,8 @@ import ./access
 import ./group { Group }
 import ./rules {
   groups_exist, groups_recover_slowly, groups_wait, no_instruction_changes_keys, no_site_is_hurried,
-  one_group_per_server, only_owners_change_wishes, rates_obey_owners, sites_keep_slowdown,
-  sites_recover_slowly,
+  one_group_per_server, only_operators_remove_sites, only_owners_change_wishes, rates_obey_owners,
+  sites_keep_slowdown, sites_recover_slowly,
 }
 import ./site { RemovedSite, Site }
 import ./vacancies { Vacancy, VacancyIndexes }
@@ -158,6 +158,10 @@ pub State is saved_state.Stored {
     by_owner = only_owners_change_wishes(before, after, tx.user_id)
     kept_by_owner = tx.keeps_rule("only a site's owner changes its wishes", by_owner)
     proved require kept_by_owner
+
+    by_operator = only_operators_remove_sites(before, after, tx.role)
+    kept_by_operator = tx.keeps_rule("only an operator removes a site", by_operator)
+    proved require kept_by_operator
   }
 }
 

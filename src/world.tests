@@ -1,5 +1,6 @@
 // Helpers for the tests that work on a State, with no server.
 import server/saved_state { Tx }
+import ./access
 import ./grouping
 import ./pace { Outcome }
 import ./state { Crawler, Owner, State }
@@ -19,7 +20,8 @@ pub fn World.new() -> World {
 // Makes a change as the store would. If it breaks a rule, this returns the rule and saves nothing.
 pub fn World.try_change(edit self, user_id: Str, change: fn(edit State, edit Tx)) -> Text? {
   @now += 1ms  // Two fake changes at one moment would make the same ids.
-  var after = copy @state, tx = saved_state.fake_tx(user_id, @now)
+  role = if user_id == "ops" { access.operator_role } else { 0 }
+  var after = copy @state, tx = saved_state.fake_tx(user_id, @now, role)
   change(edit after, edit tx)
   saved_state.run_rules(@state, after, edit tx)
   if tx.broken_rule is some(rule) { return "{rule.text()}" }
@@ -38,7 +40,7 @@ pub fn World.place(edit self, site: Str, servers: Str) {
 }
 
 pub fn World.remove(edit self, site: Str) {
-  @change((state, tx) => grouping.remove(edit state, edit tx, site))
+  expect @try_change("ops", (state, tx) => grouping.remove(edit state, edit tx, site)) == none
 }
 
 pub fn World.trouble(edit self, site: Str) { @learn(site, :trouble) }
