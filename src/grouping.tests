@@ -158,13 +158,19 @@ fn plain_labels(servers: Map<Few, FewServers>) -> Map<Few, Few> {
   labels
 }
 
-test "after any moves, the groups are just the connected sites" (moves: List<(Few, FewServers)>) {
+// A move to none removes the site.
+test "after any moves, the groups are just the connected sites" (moves: List<(Few, FewServers?)>) {
   var world = World(), model = Map<Few, FewServers>()
-  for (site, servers) in moves {
-    world.place("{site}", Set.of(servers).map(server => "{server}").join(" "))
-    model[site] = servers
+  for (site, destination) in moves {
+    if destination is some(servers) {
+      world.place("{site}", Set.of(servers).map(server => "{server}").join(" "))
+      model[site] = servers
+    } else if model.swap_remove(site) is not none {
+      world.remove("{site}")
+    }
 
     labels = plain_labels(model)
+    expect world.state.sites.size() == model.size
     expect world.state.groups.size() == Set.of(labels.values()).size
     for a, a_label in labels {
       for b, b_label in labels {
@@ -215,15 +221,8 @@ fn group_at(limit: Limit) -> Group {
   group
 }
 
-// Each server has a crowd of sites, and a few more sites link servers. A test above shows that the
-// groups are the connected sites, so this one can read the parts from them.
-test "after any move, each part has its share of the limit" (
-  crowds: [Crowd; 6],
-  links: FewLinks,
-  was_on: [Bool; 6],
-  moves_to: FewServers,
-  limit: Limit,
-) {
+// Each server has a crowd of sites, and a few more sites link servers, one of which is "mover".
+fn crowded_world(crowds: [Crowd; 6], links: FewLinks, was_on: [Bool; 6], limit: Limit) -> World {
   var world = World()
   for server, crowd in crowds {
     for i in 0..crowd { world.place("{server}-{i}", "{server}") }
@@ -237,7 +236,19 @@ test "after any move, each part has its share of the limit" (
   world.place("mover", old_servers.map(n => "{n}").join(" "))
   group = group_at(limit)
   for id in world.state.groups.all().keys() { world.state.groups.put(id, group) }
+  world
+}
 
+// A test above shows that the groups are the connected sites, so this one can read the parts from
+// them.
+test "after any move, each part has its share of the limit" (
+  crowds: [Crowd; 6],
+  links: FewLinks,
+  was_on: [Bool; 6],
+  moves_to: FewServers,
+  limit: Limit,
+) {
+  var world = crowded_world(crowds, links, was_on, limit)
   old_id = world.state.site("mover").group
   stays = moves_to.any(n => world.state.group_on("{n}") == old_id)
   brings_new_server = moves_to.any(n => world.state.group_on("{n}") is none)
@@ -254,5 +265,35 @@ test "after any move, each part has its share of the limit" (
 
     if brings_new_server and sites.has("mover") { expected = min(expected, 60) }
     expect world.state.group(id).pace.limit == expected
+  }
+}
+
+test "a removal leaves other sites as a report of no addresses does, and other groups alone" (
+  crowds: [Crowd; 6],
+  links: FewLinks,
+  was_on: [Bool; 6],
+  limit: Limit,
+) {
+  var world = crowded_world(crowds, links, was_on, limit)
+  world.now += 1m
+  for id in world.state.groups.all().keys() { _ = world.instruct(world.state.sites_in(id)[0]) }
+  before = copy world.state
+  old_id = before.site("mover").group
+  var reported = copy world
+  reported.place("mover", "")
+  world.remove("mover")
+
+  (state, expected) = (world.state, reported.state)
+  expect state.sites.all().keys() == before.sites.all().keys().filter(name => name != "mover")
+  expect state.groups.size() == expected.groups.size() - 1
+  expect state.vacancies.all().to_list() == expected.vacancies.all().to_list()
+  expect state.groups.has(old_id) == (before.site_count(old_id) > 1)
+  for (name, site) in state.sites.all().to_list() {
+    expect state.group(site.group) == expected.group_of(name)
+    expect state.sites_in(site.group) == expected.sites_in(expected.site(name).group)
+    expect (site.group == old_id) == (expected.site(name).group == old_id)
+    if before.site(name).group != old_id {
+      expect site == before.site(name) and state.group_of(name) == before.group_of(name)
+    }
   }
 }

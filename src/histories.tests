@@ -12,6 +12,7 @@ type Visit = healthy | refused | not_made
 type Step =
   | report(Crawler, site: Few, servers: FewServers, visit: Visit)
   | move(site: Few, to: Crawler)
+  | remove(site: Few)
   | replace_key(Crawler)
   | set_ceiling(Few)
   | wait_half_a_minute
@@ -31,6 +32,7 @@ data History {
   crawlers: List<TestClient>,
   owner: TestClient,
   ceiling: Int = 600,
+  // A removed site isn't here.
   servers: Map<Text, FewServers> = Map(),
   sent: List<Sent> = [],
   // How many times each crawler's key has been replaced.
@@ -42,10 +44,14 @@ data History {
 fn History.take_step(edit self, step: Step) {
   match step {
     :report(crawler, site, servers, visit) => @report(crawler, "s{site}.example", servers, visit)
-    :move(site, to) => {
+    :move(site, to) => if @servers.has("s{site}.example") {
       id = operator().get("/sites/s{site}.example").text_at("group")
       destination = json.object().put("crawler", to.name).finish()
       expect operator().put("/groups/{id}/crawler", destination).text_at("crawler") == to.name
+    }
+    :remove(site) => {
+      status = if @servers.swap_remove("s{site}.example") is none { 404 } else { 204 }
+      expect operator().delete("/sites/s{site}.example").status() == status
     }
     :replace_key(crawler) => {
       @crawlers[Int(crawler)] = scene.replace_key(crawler.name)
@@ -80,6 +86,7 @@ fn History.fetch(edit self, crawler: Crawler, client: TestClient) -> List<Instru
   key = (crawler, @replacements[Int(crawler)])
   for instruction in instructions {
     for rate in instruction.sites {
+      expect @servers.has(rate.site)
       expect @holders.get_or_insert((rate.site, instruction.ends), key) == key
     }
   }

@@ -1,5 +1,5 @@
-// Compares any history of reports with a plain model of cuts, suspects and pauses. There are two
-// hosts, each with one server, and with one site that never leaves it.
+// Compares any history of reports and removals with a plain model of cuts, suspects and pauses.
+// There are two hosts, each with one server, and with one site that never leaves it.
 import addr
 import ./reports { Report, record }
 import ./wishes { Wishes }
@@ -23,6 +23,7 @@ type Visit = healthy | healthy_by_stranger | slow | refused(retry_after: Span) |
 type Step =
   | report(SiteNumber, moves: Bool, visit: Visit)
   | fetch_and_visit(wait: Span, site: SiteNumber, visit: Visit)
+  | remove(SiteNumber)
   | set_ceiling(SiteNumber, ceiling: Ceiling)
   | wait(Span)
 
@@ -43,6 +44,8 @@ data Model {
   world: World,
   hosts: List<Host> = [],
   homes: Map<Text, HostNumber> = Map(),
+  // The host that each removed site was on, as it was then. Such a site has no home.
+  removed: Map<Text, (HostNumber, Host)> = Map(),
   suspects: Map<Text, Suspect> = Map(),
   pauses: List<(Text, Moment)> = [],
 }
@@ -67,9 +70,11 @@ fn Model.sites_on(self, host: Int) -> List<Text> {
   @homes.keys().filter(name => @homes[name] == host)
 }
 
+fn Model.latest_home(self, name: Text) -> HostNumber { @removed.get(name)?.0 else @homes[name] }
+
 fn Model.report(edit self, site: SiteNumber, moves: Bool, visit: Visit) {
   name = name_of(site)
-  home = if moves { 1 - @homes[name] } else { @homes[name] }
+  home = if moves { 1 - @latest_home(name) } else { @latest_home(name) }
   report = Report {
     site: name,
     addresses: [addr.parse(server_of(home)) else panic("it's an address")],
@@ -82,14 +87,26 @@ fn Model.report(edit self, site: SiteNumber, moves: Bool, visit: Visit) {
     retry_after_s: if visit is :refused(span) { span.seconds } else { none },
   }
 
-  crawler: Text = if visit is :healthy { @world.state.group_of(name).crawler } else { "stranger" }
+  neighbor = name_of(@latest_home(name))
+  crawler: Text = if visit is :healthy {
+    @world.state.group_of(neighbor).crawler
+  } else {
+    "stranger"
+  }
+
   @world.change((state, tx) => record(edit state, edit tx, crawler, report) catch _ {
     panic("the site is known")
   })
 
-  if moves { @move(name, home) }
+  returns = @removed.has(name)
+  if @removed.swap_remove(name) is some((_, left)) {
+    @arrive(name, home, left)
+  } else if moves {
+    @move(name, home)
+  }
+
   match visit {
-    :healthy => if not moves { @healthy(name) }
+    :healthy => if not moves and not returns { @healthy(name) }
     :slow => @trouble(name, :no_time)
     :refused(span) => @trouble(name, span)
     :healthy_by_stranger | :not_made => {}
@@ -98,16 +115,28 @@ fn Model.report(edit self, site: SiteNumber, moves: Bool, visit: Visit) {
 
 fn Model.move(edit self, name: Text, home: HostNumber) {
   @hosts[@homes[name]].rates = Map()
-  (left, now) = (copy @hosts[@homes[name]], @world.now)
+  left = copy @hosts[@homes[name]]
 
   // On a tie, the mover's group is the one that's kept, and it has no instruction.
   if @sites_on(home).size == 1 { @hosts[home].rates = Map() }
+  @hosts[home].is_cut = @hosts[home].is_cut and left.is_cut
+  @arrive(name, home, left)
+}
+
+fn Model.remove(edit self, name: Text) {
+  home = @homes.swap_remove(name) else return
+  @world.remove(name)
+  @hosts[home].rates = Map()
+  @removed[name] = (home, @hosts[home])
+}
+
+fn Model.arrive(edit self, name: Text, home: HostNumber, left: Host) {
+  now = @world.now
   @homes[name] = home
   edit host = @hosts[home]
   if left.limit < host.limit or now < left.ends or now >= host.ends { host.rates = Map() }
   host.limit = min(host.limit, left.limit)
   host.held_until = max(host.held_until, left.held_until)
-  host.is_cut = host.is_cut and left.is_cut
   host.ends = max(host.ends, left.ends)
   host.first_total = max(host.first_total, left.first_total)
 }
@@ -183,13 +212,14 @@ fn Model.take_step(edit self, step: Step) {
     :report(site, moves, visit) => @report(site, moves and site >= 2, visit)
     :fetch_and_visit(wait, site, visit) => {
       @take_step(:wait(wait))
-      @fetch(@homes[name_of(site)])
+      @fetch(@latest_home(name_of(site)))
       @report(site, moves: false, visit)
     }
+    :remove(site) => if site >= 2 { @remove(name_of(site)) }
     :set_ceiling(site, ceiling) => {
       name = name_of(site)
       @world.wish(name, Wishes { ceiling })
-      if edit @hosts[@homes[name]].rates.get(name) is some(rate) { rate = min(rate, ceiling) }
+      if edit @hosts[@latest_home(name)].rates.get(name) is some(rate) { rate = min(rate, ceiling) }
     }
     :wait(span) => @world.now += Duration.from_seconds(span.seconds)
   }
@@ -200,6 +230,7 @@ test "limits, rates and suspects match a plain model" (steps: List<Step>) {
   for step in steps {
     model.take_step(step)
     state = model.world.state
+    expect state.sites.size() == model.homes.size and state.groups.size() == 2
     for name, home in model.homes {
       site = state.site(name)
       expect state.group(site.group).pace.limit == model.hosts[home].limit

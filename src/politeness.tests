@@ -9,6 +9,7 @@ type Seconds = Int where 0 <= it <= 90
 
 type Step =
   | place(Few, FewServers)
+  | remove_and_place(Few, away: Seconds, FewServers)
   | trouble(Few)
   | healthy(Few)
   | thrive(Few, minutes: Few)
@@ -32,6 +33,12 @@ data History {
 fn History.take_step(edit self, step: Step) {
   match step {
     :place(site, servers) => @world.place("{site}", Set.of(servers).map(n => "server{n}").join(" "))
+    :remove_and_place(site, away, servers) => {
+      @world.remove("{site}")
+      @take_step(:wait(away))
+      for other in @world.state.sites.all().keys() { @fetch(other) }
+      @take_step(:place(site, servers))
+    }
     :trouble(site) => @complain("{site}")
     :healthy(site) => @world.learn("{site}", :healthy)
     :thrive(site, minutes) => for _ in 0..minutes {
