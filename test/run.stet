@@ -1,6 +1,7 @@
 // Runs the built server with the largest reports that it takes: two hosts of 15,000 sites, each
 // with the longest name and 16 addresses, which a site with 32 addresses merges and then splits.
-// Then it fetches a full page of instructions in which every site is a suspect.
+// That site merges them again, and is removed. Then it fetches a full page of instructions in which
+// every site is a suspect, and repeats that request after removing one of them.
 import exec
 import json { Json }
 import settings
@@ -13,7 +14,7 @@ const operator_token = "an-operator-token-for-tests"
 data Registered is Json { key: Text }
 data Group { sites: Int, limit: Int }
 data Groups is Json { items: List<Group> }
-data Share { visits: Int }
+data Share { site: Text, visits: Int }
 data Instruction { sites: List<Share> }
 data Instructions is Json { items: List<Instruction> }
 
@@ -44,6 +45,10 @@ fn report(crawler: web.Client, site: Str, addresses: List<Text>, refused: Bool =
 
 fn instructions(crawler: web.Client) -> List<Instruction> {
   crawler.post("/instructions?limit=200", :empty).parse_json<Instructions>().items
+}
+
+fn remove(operator: web.Client, site: Str) {
+  _ = operator.request("/sites/{site}", web.Request { method: "DELETE" })
 }
 
 fn require_groups(operator: web.Client, expected: List<Group>) {
@@ -81,6 +86,12 @@ fn main() {
   ])
   if not instructions(crawler).is_empty() { panic("the old instruction wasn't waited out") }
 
+  report(crawler, "bridge.example", addresses_of(1) + addresses_of(2))
+  remove(operator, "bridge.example")
+  _ = exec.stop(server, :kill, 0s)
+  server = start()
+  require_groups(operator, List.filled(2, Group { sites: sites_per_host, limit: 30 }))
+
   _ = tasks.map_index(70, host => {
     addresses = addresses_of(100 + host) + addresses_of(200 + host)
     for number in 0..30 {
@@ -88,7 +99,11 @@ fn main() {
     }
   })
 
-  if instructions(crawler).sum(sent => sent.sites.size) != 2_010 { panic("the page isn't full") }
+  retrying = web.Client { ..crawler, headers: [("idempotency-key", "full-page")] }
+  page = instructions(retrying)
+  if page.sum(sent => sent.sites.size) != 2_010 { panic("the page isn't full") }
+  remove(operator, page[0].sites[0].site)
+  if instructions(retrying) != page[1..] { panic("the repeat is wrong") }
 
   if exec.stop(server, :term, 10s) is not :exited(0) { panic("the server didn't stop cleanly") }
 }
