@@ -58,6 +58,12 @@ pub AsCrawler is verbs.Caller<Text> {
   }
 }
 
+// `Operator` has already refused anyone else, but a proof about a change only knows the role it
+// tests.
+pub fn require_operator(role: Int) {
+  if role != operator_role { fail error.forbidden() }
+}
+
 pub fn owns(state: State, user_id: Str, site: Str) -> Bool {
   state.owners.get(site) is some(owner) and user_id == "{owner_prefix}{owner.key_hash}"
 }

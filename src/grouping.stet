@@ -4,10 +4,14 @@ import server/saved_state { Tx }
 import ./group { Group }
 import ./pace { limit_for_part }
 import ./parts { all_in_group, drop_reconnected, smaller_parts }
+import ./rules { no_site_is_hurried }
 import ./site { RemovedSite, Site }
 import ./state { State }
 import ./vacancies { occupy, vacate }
-import ./validity { group_id, group_row, is_grouped, is_on, is_valid, rates_are_for_members }
+import ./validity {
+  group_id, group_row, is_grouped, is_on, is_valid, latest_group, latest_site,
+  rates_are_for_members,
+}
 
 // A merge or a split rewrites every site on its smaller side, which may be a whole large host.
 pub const route_options = http.Options { cpu: 20s, memory: 2 << 30 }
@@ -62,6 +66,25 @@ spec fn has_same_troubles(before: State, after: State) -> Bool {
   }
 }
 
+// The same, counting the removed sites too.
+spec fn has_same_latest_troubles(before: State, after: State) -> Bool {
+  every name: Text {
+    latest_site(after, name)?.suspect == latest_site(before, name)?.suspect
+      and latest_site(after, name)?.paused_until == latest_site(before, name)?.paused_until
+  }
+}
+
+// Returns whether every group but this one is as it was, and has just the sites that it had.
+spec fn leaves_other_groups(before: State, after: State, own: Text) -> Bool {
+  every id: Text {
+    if id != own and before.groups.row(id) is some(was) {
+      after.groups.row(id) == was and every name: Text {
+        (group_id(after, name) == id) == (group_id(before, name) == id)
+      }
+    }
+  }
+}
+
 // Records that the site is on these servers, and no longer on any others. Returns whether that
 // merged groups.
 pub fn place(edit state: State, edit tx: Tx, name: Str, servers: List<Text>) -> Bool {
@@ -70,14 +93,25 @@ pub fn place(edit state: State, edit tx: Tx, name: Str, servers: List<Text>) -> 
   claim if is_valid(old state) { is_valid(state) }
   claim if (old state).sites.row(name)?.servers == servers { identical(state, old state) }
   claim if not result { only_splits(old state, state) }
-  claim has_same_troubles(old state, state)
+  claim has_same_latest_troubles(old state, state)
   claim state.sites.row(name)?.servers == servers
+  claim state.removed_sites.differs_only_at((old state).removed_sites, name)
+  claim every other: Text {
+    if other != name {
+      (state.sites.row(other) is none) == ((old state).sites.row(other) is none)
+    }
+  }
+
+  claim if (old state).sites.row(name) is none and latest_group(old state, name) is some(was) {
+    group_row(state, name) is some(group) and group.is_as_gentle_as(was)
+  }
 
   if state.sites.get(name) is some(site) {
     if site.servers == servers { return false }
 
     // This comes first, so that the sites left behind never merge with those on the new servers.
     leave(edit state, edit tx, name, servers)
+    return join(edit state, edit tx, name, servers)
   }
 
   has_merged = join(edit state, edit tx, name, servers)
@@ -88,6 +122,18 @@ pub fn place(edit state: State, edit tx: Tx, name: Str, servers: List<Text>) -> 
 // Takes the site off its servers, and then out of the sites, along with the group that's left to
 // it.
 pub fn remove(edit state: State, edit tx: Tx, name: Str) {
+  claim state.sites.row(name) is none and state.removed_sites.row(name) is not none
+  claim state.removed_sites.differs_only_at((old state).removed_sites, name)
+  claim if is_grouped(old state) {
+    leaves_other_groups(old state, state, (old state).site(name).group)
+  }
+
+  claim if is_valid(old state) {
+    is_valid(state) and no_site_is_hurried(old state, state, old tx.now)
+  }
+
+  claim groups_only_slow(old state, state) and has_same_latest_troubles(old state, state)
+
   if not state.site(name).servers.is_empty() { leave(edit state, edit tx, name, []) }
   site = state.site(name)
   var group = state.group(site.group)
@@ -113,6 +159,13 @@ fn leave(edit state: State, edit tx: Tx, name: Str, next_servers: [Text]) {
   claim if is_grouped(old state) { is_grouped(state) and sites_only_slow(old state, state) }
   claim if is_valid(old state) { rates_are_for_members(state) }
   claim only_splits(old state, state) and has_same_troubles(old state, state)
+  claim if is_grouped(old state) {
+    leaves_other_groups(old state, state, (old state).site(name).group)
+  }
+
+  claim every other: Text {
+    (state.sites.row(other) is none) == ((old state).sites.row(other) is none)
+  }
 
   var site = state.site(name)
   left_servers = site.servers.filter(server => not next_servers.has(server))
@@ -142,6 +195,8 @@ fn leave(edit state: State, edit tx: Tx, name: Str, next_servers: [Text]) {
     invariant groups_only_slow(old state, state)
     invariant if is_grouped(old state) { is_grouped(state) and sites_only_slow(old state, state) }
     invariant if is_valid(old state) { rates_are_for_members(state) }
+    invariant if is_grouped(old state) { leaves_other_groups(old state, state, site.group) }
+    invariant every id in ids { id == site.group or (old state).groups.row(id) is none }
 
     prove if is_grouped(old state) { all_in_group(unsplit, part, site.group) }
 
@@ -160,6 +215,9 @@ fn leave(edit state: State, edit tx: Tx, name: Str, next_servers: [Text]) {
 fn share_limit(edit state: State, ids: [Text], name: Str, next_servers: [Text]) {
   claim identical(state, State { ..old state, groups: state.groups })
   claim groups_only_slow(old state, state) and keeps_groups(old state, state)
+  claim every id: Text {
+    ids.has(id) or state.groups.row(id) == (old state).groups.row(id)
+  }
 
   // A site that leaves all of the old group's servers is alone in its group, which isn't a part.
   stays = next_servers.any(server => state.group_on(server) is some(id) and ids.has(id))
@@ -196,6 +254,11 @@ fn join(edit state: State, edit tx: Tx, name: Str, servers: List<Text>) -> Bool 
   }
 
   claim state.sites.row(name)?.servers == servers
+  claim every other: Text {
+    if other != name {
+      (state.sites.row(other) is none) == ((old state).sites.row(other) is none)
+    }
+  }
 
   ids = connected_groups(state, name, servers)
 

@@ -14,7 +14,7 @@ import ./site { SiteName, servers_at }
 import ./state { State, database }
 import ./territories { view_site }
 import ./turns { only_changes_rate_of }
-import ./validity { group_id, group_row, is_grouped, is_on, is_valid }
+import ./validity { group_id, group_row, is_grouped, is_on, is_valid, latest_site }
 
 pub fn add_routes(edit router: http.Router<Text>) {
   router.with(grouping.route_options, routes => routes.write("POST /reports", add_report))
@@ -45,7 +45,8 @@ fn add_report(crawler: AsCrawler, request: Request, report: Report) -> Response 
 pub fn record(edit state: State, edit tx: Tx, crawler: Str, report: Report) {
   spec is_trouble = report.refused or report.response_ms is some(ms) and ms >= 2_000
   spec stored = (old state).sites.row(report.site)
-  spec was_suspect = stored?.suspect is not none
+  spec earlier_suspect = latest_site(old state, report.site)?.suspect
+  spec was_suspect = earlier_suspect is not none
   spec had_few_suspects = stored?.group is some(own) and has_few_suspects(old state, own)
   spec stays = if report.addresses is some(sent) { stored?.servers == servers_at(sent) }
 
@@ -55,6 +56,13 @@ pub fn record(edit state: State, edit tx: Tx, crawler: Str, report: Report) {
   claim fails == (report.addresses is none and stored is none)
   claim if report.addresses is some(found) {
     state.sites.row(report.site)?.servers == servers_at(found)
+  }
+
+  // A report brings back no removed site but its own, and that only with addresses.
+  claim every name: Text {
+    if (old state).sites.row(name) is none and state.sites.row(name) is not none {
+      name == report.site and report.addresses is not none
+    }
   }
 
   // Trouble makes the site a suspect, and pauses it if it asks, even when the store is full.
@@ -68,7 +76,7 @@ pub fn record(edit state: State, edit tx: Tx, crawler: Str, report: Report) {
       and end >= old tx.now + min(Duration.from_seconds(seconds), 24h)
   }
 
-  claim if is_trouble and stored?.suspect is some(was) and was.pace.in_use > 0 {
+  claim if succeeds and is_trouble and earlier_suspect is some(was) and was.pace.in_use > 0 {
     state.sites.row(report.site)?.suspect is some(suspect)
       and suspect.pace.limit <= max(was.pace.in_use / 2, 1)
   }
@@ -78,8 +86,8 @@ pub fn record(edit state: State, edit tx: Tx, crawler: Str, report: Report) {
     only_changes_rate_of(old state, state, report.site)
   }
 
-  // Other trouble reaches the site and all that share a server with it. For a suspect that moves,
-  // see the claims of `record_trouble`, which counts the suspects in its new group.
+  // Other trouble reaches the site and all that share a server with it. For a suspect that moves or
+  // returns, see the claims of `record_trouble`, which counts the suspects in its new group.
   claim if succeeds
       and is_trouble
       and is_grouped(old state)

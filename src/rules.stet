@@ -5,7 +5,9 @@ import ./group { Group }
 import ./shares { Share }
 import ./site { Site }
 import ./state { State }
-import ./validity { all_suit_owners, group_id, group_row, is_grouped, is_on, suits_owners }
+import ./validity {
+  all_suit_owners, group_id, is_grouped, is_on, latest_group, latest_site, suits_owners,
+}
 
 pub fn one_group_per_server(before: State, after: State) -> Bool {
   claim if is_grouped(after) { result }
@@ -92,11 +94,11 @@ pub fn groups_recover_slowly(before: State, after: State, now: Moment) -> Bool {
 
 // This says what the rules on waiting and slowdowns are for, from a site's side and without them.
 // No site goes to another crawler at a faster pace, or is given a rate by another crawler or
-// instruction while its old one may still be followed.
+// instruction while its old one may still be followed. A removal in between changes none of that.
 pub spec fn no_site_is_hurried(before: State, after: State, now: Moment) -> Bool {
   every name: Text {
-    if group_row(before, name) is some(was) {
-      group_row(after, name) is some(group) and is_patient_with(name, was, group, now)
+    if latest_group(before, name) is some(was) {
+      latest_group(after, name) is some(group) and is_patient_with(name, was, group, now)
     }
   }
 }
@@ -110,11 +112,12 @@ spec fn is_patient_with(site: Str, was: Group, group: Group, now: Moment) -> Boo
     and not (has_early_rate and (has_moved or group.busy_until != was.busy_until))
 }
 
-// No pause is shortened, and a suspect's own limit is only lifted slowly, and never by a move.
+// No pause is shortened, and a suspect's own limit is only lifted slowly, and never by a move or a
+// removal.
 pub spec fn sites_recover_slowly(before: State, after: State, now: Moment) -> Bool {
   every name: Text {
-    if before.sites.row(name) is some(was) {
-      after.sites.row(name) is some(site)
+    if latest_site(before, name) is some(was) {
+      latest_site(after, name) is some(site)
         and keeps_pause(was, site)
         and keeps_own_limit(was, site, now)
     }

@@ -202,6 +202,10 @@ pub fn State.site_count(self, group_id: Str) -> Int {
     any name: Text { @sites.row(name)?.group == group_id }
   }
 
+  claim every name: Text {
+    if @sites.row(name)?.group == group_id { result != 0 }
+  }
+
   spec members = @sites.rows_with(it => it.group, group_id)
   prove if members.keys().first() is some(name) {
     members.has(name) and @sites.row(name)?.group == group_id

@@ -105,6 +105,7 @@ fn show_site(_: Operator, request: Request, site: SiteName) -> SiteView {
 
 fn remove_site(operator: Operator, request: Request, site: SiteName) -> Response {
   database.write(request, operator, (state, tx) => {
+    access.require_operator(tx.role)
     if not state.sites.has(site) { fail error.not_found() }
     grouping.remove(edit state, edit tx, site)
     http.empty(204)

@@ -15,6 +15,20 @@ pub spec fn group_row(state: State, name: Str) -> Group? {
   state.groups.row(id)
 }
 
+// Returns the site, even if it has been removed.
+pub spec fn latest_site(state: State, name: Str) -> Site? {
+  state.sites.row(name) else state.removed_sites.row(name)?.site
+}
+
+// Returns the site's group, or the one that it had when it was removed.
+pub spec fn latest_group(state: State, name: Str) -> Group? {
+  if state.sites.row(name) is none {
+    state.removed_sites.row(name)?.group
+  } else {
+    group_row(state, name)
+  }
+}
+
 pub spec fn has_one_group_per_server(state: State) -> Bool {
   every a: Text, b: Text, server: Text {
     if is_on(state, a, server) and is_on(state, b, server) {
@@ -79,12 +93,22 @@ spec fn rates_are_for_issued_keys(state: State) -> Bool {
   }
 }
 
+// So a removed site is in no group, and by `rates_are_for_members` in no instruction.
+spec fn removed_sites_are_gone(state: State) -> Bool {
+  every name: Text {
+    if state.removed_sites.row(name) is some(removed) {
+      state.sites.row(name) is none and removed.group.shares.is_empty()
+    }
+  }
+}
+
 pub spec fn is_valid(state: State) -> Bool {
   is_grouped(state)
     and rates_are_for_members(state)
     and all_suit_owners(state)
     and all_suit_sites(state)
     and rates_are_for_issued_keys(state)
+    and removed_sites_are_gone(state)
 }
 
 pub proof fn new_state_is_valid() { claim is_valid(State {}) }
