@@ -62,7 +62,8 @@ it, about a second for each 100,000 sites with one address, and up to 20 seconds
 
 The store's limit is about 600,000 such sites, or far fewer if they have many addresses or memory is
 short. Past it, the report gets 413, 422 or 507 and the groups stay as they were. Any trouble in
-that report is lost too, so the crawler should report it again without `addresses`.
+that report is lost too, so the crawler should report it again without `addresses`. A removal that
+splits a group takes as long, and has the same limit.
 
 ## What's proved, and what isn't
 **Proved of every route and job** (`State.rules` in src/state.stet, and the claim on `Group`):
@@ -79,8 +80,10 @@ that report is lost too, so the crawler should report it again without `addresse
 - Nothing shortens a pause. An own limit rises by at most one, no sooner than ten minutes after the
   site's latest trouble, and is then held for a minute. A suspect isn't cleared within an hour of that
   trouble. It's neither raised nor cleared as it changes groups.
-- Every site is in a group, and sites that share a server are in the same one.
+- Every site that isn't removed is in a group, and sites that share a server are in the same one.
 - Only a site's recorded owner changes its wishes.
+- Only a caller with the operator's role removes a site. A removed site is in no group, and in no
+  group's instruction. It keeps its slowdown, wait, own limit and pause, and comes back with them.
 
 **Proved of one request:**
 - A crawler is sent only its own groups' instructions, and only those for its current key. Their
@@ -97,8 +100,11 @@ that report is lost too, so the crawler should report it again without `addresse
 - Other trouble withdraws the rates of the site and of all that share a server with it, and holds
   their limit for ten minutes. It at least halves that limit (down to 1), unless they count as cut
   already. A group that has rates never does.
-- If a suspect's report also changes its servers, those two are proved from where the move left it.
-  That the move comes first is only tested.
+- If a suspect's report also changes its servers, or brings it back after a removal, those two are
+  proved from where the move left it. That the move comes first is only tested.
+- A report brings back no removed site but its own, and that only if it has addresses.
+- A removal takes out just that site, and speeds up no group. Every group but the site's own stays as
+  it was, with the same sites.
 - A report only raises a group's limit if it's of a healthy visit by the group's own crawler.
 - The limit that's worked out for a part of a split is its share of the old one, rounded up, but at
   least 60, or the old limit if that's lower. Counting the parts' sites, and giving each part that
@@ -116,14 +122,14 @@ that report is lost too, so the crawler should report it again without `addresse
 - They don't rule out a panic, or a change that's too large for the store. Either saves nothing,
   so two huge hosts can stay in separate groups though a site connects them (see above).
 - They don't cover that a caller holds its crawler's current key, or that a reply stored for an
-  `idempotency-key` header goes to no other key. Both are tested.
+  `idempotency-key` header goes to no other key, or is checked for removed sites. Those are tested.
 - They limit a group, not each of its servers. One server's part of the limit can rise at once,
   when its neighbors go quiet or leave.
 - They end at the value that's handed to the JSON writer, and go by the service's clock. A crawler
   that doesn't ask again may follow a withdrawn instruction until its `ends`.
 
 **Also checked on every change, which isn't saved if it fails** (src/rules.stet): the rules on shared
-servers, slowdowns, waits, ceilings and who sets wishes.
+servers, slowdowns, waits, ceilings, who sets wishes and who removes sites.
 
 **Only tested:**
 - That valid requests are accepted, and that paging reaches all of a crawler's groups.
@@ -132,6 +138,8 @@ servers, slowdowns, waits, ceilings and who sets wishes.
 - A suspect's exact limit, that only its group's crawler raises or clears it and on what conditions,
   that a pause is no longer than was asked for, and that a group stays cut through splits and merges.
   Generated histories of two hosts are compared with a plain model (src/model.tests).
+- That a removal leaves the rest of the group as a report of no addresses would, that lists and counts
+  leave out the site and its emptied group, and which group it comes back to.
 - Which addresses are one server, and which hour a moment is in.
 - Signing in, who may use each route, verifying an owner, and that no other route shows wishes to
   another owner. The tests read an owner's file from fakes, not over real HTTPS.
