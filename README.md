@@ -71,8 +71,8 @@ splits a group takes as long, and has the same limit.
 - A site that goes to another crawler or group, by a move, a merge or a split, keeps its slowdown and
   its wait. Until its old instruction is over, no other crawler or instruction has a rate for it.
 - A stored instruction never passes to another key, even one with the same crawler's name.
-- A group's rates in force only fall. Its limit rises by at most one, only when all of it is
-  assigned, and is then held for a minute.
+- An instruction's rates can only fall. A group's limit rises by at most one at a time, only if its
+  latest instruction assigns all of it, and is then held for a minute.
 - No site is assigned more than its owner's ceiling, or any visit in an instruction that touches a
   quiet hour. That includes the instruction in force when the wishes change.
 - No site is assigned more than its own limit, or any visit in an instruction that starts before its
@@ -87,21 +87,22 @@ splits a group takes as long, and has the same limit.
 
 **Proved of one request:**
 - A crawler is sent only its own groups' instructions, and only those for its current key. Their
-  rates are the stored ones, and their `ends` is the time that the next crawler or key waits for.
-- When a free group's instruction is renewed, it gets some visits if any of its sites may be visited.
-- When a limit is divided, only a ceiling puts one of the chosen sites more than a visit behind
-  another, and visits are only left over if all are at their ceilings. Which sites are chosen is only
-  tested.
+  rates are the ones in force, and their `ends` is the time that the next crawler or key waits for.
+  A repeat under an `idempotency-key` is the exception (see below).
+- A group's next instruction has some visits, if any of its sites may be visited.
+- A limit is shared evenly among the sites whose turn it is, to within one visit, up to a cap for
+  each. Visits are only left over if all are at their caps. Whose turn it is, and that a site's cap is
+  no lower than its ceiling and own limit require, are only tested.
 - A report that's saved with trouble makes its site a suspect, and pauses it for at least as long as
   it asks, or a day. It leaves the own limit at no more than half (down to 1) of what the site is
   recorded as last given. Recording that is only tested.
 - While at most half of a group's sites are suspects, more trouble at one of them changes no group's
   limit or hold, and no other site's rate.
 - Other trouble withdraws the rates of the site and of all that share a server with it, and holds
-  their limit for ten minutes. It at least halves that limit (down to 1), unless they count as cut
-  already. A group that has rates never does.
-- If a suspect's report also changes its servers, or brings it back after a removal, those two are
-  proved from where the move left it. That the move comes first is only tested.
+  their limit for ten minutes. It at least halves that limit (down to 1), unless the group is marked
+  as already cut. Each new instruction clears that mark.
+- If a suspect's report also changes its servers, or brings it back after a removal, the last two
+  rules are proved of the group that it ends up in. That the move comes first is only tested.
 - A report brings back no removed site but its own, and that only if it has addresses.
 - A removal takes out just that site, and speeds up no group. Every group but the site's own stays as
   it was, with the same sites.
@@ -121,8 +122,13 @@ splits a group takes as long, and has the same limit.
   Nothing checks that of the data that's read at startup.
 - They don't rule out a panic, or a change that's too large for the store. Either saves nothing,
   so two huge hosts can stay in separate groups though a site connects them (see above).
-- They don't cover that a caller holds its crawler's current key, or that a reply stored for an
-  `idempotency-key` header goes to no other key, or is checked for removed sites. Those are tested.
+- They don't cover a repeat under an `idempotency-key` header. It gets the first reply's rates, even
+  after a stricter wish, a pause, a cut or a move to another crawler. That it goes to no other key,
+  and leaves out instructions with a removed site, is only tested.
+- They say that a limit never rises too fast, and not that it does recover. That's only tested, and
+  some groups whose addresses keep changing never do (REVIEWS.md).
+- They say that trouble halves a limit. Where ceilings kept a group below its limit, that its visits
+  fall too isn't proved of a whole report, and can fail just after it gains a server (REVIEWS.md).
 - They limit a group, not each of its servers. One server's part of the limit can rise at once,
   when its neighbors go quiet or leave.
 - They end at the value that's handed to the JSON writer, and go by the service's clock. A crawler
@@ -134,13 +140,14 @@ servers, slowdowns, waits, ceilings, who sets wishes and who removes sites.
 **Only tested:**
 - That valid requests are accepted, and that paging reaches all of a crawler's groups.
 - That groups split just when nothing connects them, that sites take turns, that a vacant server keeps
-  its slowdown, and that a retired crawler's groups are handed over.
+  its slowdown and its wait, and that a retired crawler's groups are handed over.
 - A suspect's exact limit, that only its group's crawler raises or clears it and on what conditions,
   that a pause is no longer than was asked for, and that a group stays cut through splits and merges.
   Generated histories of two hosts are compared with a plain model (src/model.tests).
 - That a removal leaves the rest of the group as a report of no addresses would, that lists and counts
   leave out the site and its emptied group, and which group it comes back to.
 - Which addresses are one server, and which hour a moment is in.
-- Signing in, who may use each route, verifying an owner, and that no other route shows wishes to
-  another owner. The tests read an owner's file from fakes, not over real HTTPS.
+- Signing in, that a caller holds its crawler's current key, who may use each route, verifying an
+  owner, and that no other route shows wishes to another owner. The tests read an owner's file from
+  fakes, not over real HTTPS.
 - Crashes, races, and that trouble is saved on a full disk. Full memory isn't tested.
