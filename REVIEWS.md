@@ -67,3 +67,64 @@ These follow the written rules or the server library's defaults, but could hurt.
 - A journal cut in half, which is refused at startup.
 
 Verifying an owner over real HTTPS wasn't tried.
+
+## 2027-01-08, a second review, at 4d08f41
+This looked where the first didn't: at turns, real HTTPS, old data and long runs. The code is the
+same, so the four bugs above are still open.
+
+### Bug
+A and B are servers, and there's one crawler.
+
+**5. Some of a host's sites never get a turn, if it keeps merging with a larger one and splitting off.**
+- Input: blog000.example to blog099.example are on A, and shop000.example to shop089.example on B.
+  Each minute, m.example is reported on A and B, and then on A alone, and the crawler asks for
+  instructions. There's no trouble, and there are no wishes.
+- Right: all 90 shops are visited about equally often. NOTES.md: "If there are more sites than
+  visits, they take turns." If m stays on A, the first shop gets 25 visits in half an hour, and the
+  last gets 24.
+- Seen: every instruction for B has shop000 to shop059, and the other 30 get nothing. That was six
+  in a row on the built server. After 1,440, through the real routes on a simulated clock and with
+  healthy visits, the first shop had 1,440 visits, and those 30 still had none. Nothing warns of it.
+- It happens with slower changes too. With 1,500 blogs and 1,000 shops, and m connecting them for
+  five minutes in every ten, 467 sites got nothing in a day, and the first shop got 144 visits. If m
+  stays on A, all are visited within half an hour.
+
+### For the owner to decide
+These follow the written rules or the server library's defaults, but could hurt. The one on memory was
+seen on the built server, and the rest through the real routes on a simulated clock.
+- **One site that always refuses with a short Retry-After can stop its host's recovery.** One of
+  twenty sites refused with a `retry_after_s` of 30 at the start of each instruction, before any
+  healthy report. The group was still at 30 after two hours. With a `retry_after_s` of 0 it was at 140.
+- **Rare slow responses keep a large host slow for good,** since each comes from a new suspect. With
+  2,003 sites, and one visit in 1,000 taking two seconds, it averaged 31 visits a minute over twelve
+  hours, and was never above 46 after the first.
+- **One site's owner can take other people's hosts from 600 to 1.** A lone site with a ceiling of 2
+  refused once, and was then reported with two healthy hosts' addresses beside its own. Both were left
+  at 1, even once the site was removed. Getting back takes ten hours, and no route shortens that.
+- **A site that keeps joining and leaving two hosts wears both down, with no trouble.** Two hosts of
+  three sites at 600 had 343 and 258 after one merge and split, and 60 each after four.
+- **A clock that's briefly a year ahead stops a group for a year,** if an instruction is fetched
+  meanwhile. A restart, a new key and removing the site didn't clear the wait. When that site was
+  reported on another host, it stopped that one too.
+- **Anyone who owns one site can fill the store,** since each newly verified key may store more
+  idempotency keys. With 512 MiB, 120 keys from many addresses set wishes 1.2 million times in under
+  two minutes. New sites and another owner's lower ceiling then got 507, until a restart. Instructions
+  were still sent.
+- **A site that refuses just after a regrouping can keep its rate.** Site a has a ceiling of 10 and is
+  given 10, in a group that's given 60. It's split off alone and refuses, and is given 10 again. So it
+  is if it was alone, and a site from a group at 60 has just moved in. This is bug 3's harm with no
+  vacant server, but NOTES.md doesn't say whose latest instruction counts here.
+- **A lone site that refuses once stays a suspect.** It still was one at 600, after a healthy day.
+
+### Also tried, with nothing found
+- Verifying owners over real HTTPS, on the loopback address with a test CA. It works, despite the
+  build's warning about port 0. A byte order mark, CR LF, chunks and early hints are accepted. A wrong
+  certificate, a redirect, a cut body, a file over 1,024 bytes and a fingerprint inside a page aren't.
+- 400 slow verifications at once, which held up nothing else, a kill during one, repeated ones, and
+  the limit of ten attempts on four cores. Misspelled, null and out-of-range wishes change nothing.
+- Data from the builds at 7e4f2d7, 04c32f3 and ba53d01. Each opened with the same groups, wishes,
+  instructions and stored replies, and all its sites could be removed. Those builds then won't start.
+- Handing 30,000 groups to 30 crawlers, with moves and three kills meanwhile. Each site ended up with
+  one instruction, and none started before its old one had ended.
+- A data folder reached through a link, a second server on it, and replacing it while in use. Writes
+  then get 503, so none is lost, though `/healthz` still says 200.
