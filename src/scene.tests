@@ -34,6 +34,11 @@ pub fn locate(crawler: TestClient, site: Str, addresses: List<Text>) -> Text {
   crawler.post("/reports", body).text_at("group")
 }
 
+// Adds sites such as a0.example and a1.example.
+pub fn add_sites(crawler: TestClient, prefix: Str, count: Int, server: Str) {
+  for i in 0..count { _ = locate(crawler, "{prefix}{i}.example", [server]) }
+}
+
 pub fn report_refusal(crawler: TestClient, site: Str) -> Reply {
   crawler.post("/reports", json.object().put("site", site).put("refused", true).finish())
 }

@@ -1,7 +1,7 @@
 // What each part's limit is after a split, through the real routes.
 import json
 import server/scenarios { TestClient, move_clock }
-import ./scene { bring_to, limit_of, locate, new_crawler, operator, with_server }
+import ./scene { add_sites, bring_to, limit_of, locate, new_crawler, operator, with_server }
 
 with scenarios
 
@@ -9,11 +9,6 @@ const server_a = "192.0.2.1"
 const server_b = "192.0.2.2"
 const server_c = "192.0.2.3"
 const server_d = "192.0.2.4"
-
-// Adds sites such as a0.example and a1.example.
-fn add_sites(crawler: TestClient, prefix: Str, count: Int, server: Str) {
-  for i in 0..count { _ = locate(crawler, "{prefix}{i}.example", [server]) }
-}
 
 // Returns the crawler of a group that has these many sites on A and on B, and a bridge on both.
 fn bridged_group(on_a: Int, on_b: Int, limit: Int) -> TestClient {

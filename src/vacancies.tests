@@ -1,6 +1,12 @@
-import server/scenarios { day, move_clock, wait }
-import ./scene { locate, new_crawler, operator, report_refusal, with_server }
+import server/scenarios { TestClient, day, move_clock, wait }
+import ./scene {
+  add_sites, bring_to, limit_of, locate, new_crawler, operator, report_refusal, visits, with_server,
+}
 import ./world { World }
+
+const server_a = "192.0.2.1"
+const server_b = "192.0.2.2"
+const server_c = "192.0.2.3"
 
 test "a server keeps its slowdown and its wait after its last site has left" {
   var world = World()
@@ -74,5 +80,42 @@ test "a vacant server is forgotten after a week" with scenarios {
     wait(5s)
     _ = locate(east, "c.example", ["192.0.2.2"])
     expect operator().get("/sites/c.example").int_at("limit") == 60
+  })
+}
+
+// Returns the crawler of 100 sites at 600 on A. One of them, m, was given 6 and has just left B.
+fn after_leaving_small_server() -> TestClient {
+  east = new_crawler("east")
+  _ = locate(east, "z.example", [server_c])
+  bring_to(east, "z", 600)
+  _ = locate(east, "m.example", [server_a, server_b])
+  bring_to(east, "m", 600)
+  add_sites(east, "a", 99, server_a)
+  expect visits(east).ends_with(" m.example=6 z.example=600")
+  _ = locate(east, "m.example", [server_a])
+  east
+}
+
+test "a site that goes back alone to a small server doesn't bring its host's limit" with scenarios {
+  with_server(() => {
+    east = after_leaving_small_server()
+    _ = locate(east, "m.example", [server_b])
+    expect limit_of("m") is 60 | 61 and limit_of("a0") == 600
+    move_clock(1m)
+    expect visits(east).contains(" m.example={limit_of("m")} ")
+  })
+}
+
+test "another group gets no more on a vacant server than its last site's share" with scenarios {
+  with_server(() => {
+    _ = locate(after_leaving_small_server(), "z.example", [server_b])
+    expect limit_of("z") == 60
+  })
+}
+
+test "a group that comes back whole to a small server keeps its limit" with scenarios {
+  with_server(() => {
+    _ = locate(after_leaving_small_server(), "m.example", [server_a, server_b])
+    expect limit_of("m") == 600
   })
 }
