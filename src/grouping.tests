@@ -1,5 +1,4 @@
 import ./pace { Limit }
-import ./shares { Allowance }
 import ./world { World }
 
 test "sites on one server share a group, and new groups are spread among the crawlers" {
@@ -207,20 +206,6 @@ test "a move leaves a group alone unless it changes its sites or gives it a serv
 type Crowd = Int where 0 <= it <= 20
 type FewLinks = List<FewServers> where it.size <= 2
 
-fn group_at(limit: Limit) -> Group {
-  var now = Moment.epoch()
-  var group = Group("east", now)
-  group.lower_limit(limit)
-  while group.pace.limit < limit {
-    now += 1m
-    group.instruct([Allowance { site: "a", ceiling: 600 }], 0, now)
-    group.learn(:healthy, now)
-  }
-
-  group.withdraw()
-  group
-}
-
 // Each server has a crowd of sites, and a few more sites link servers, one of which is "mover".
 fn crowded_world(crowds: [Crowd; 6], links: FewLinks, was_on: [Bool; 6], limit: Limit) -> World {
   var world = World()
@@ -234,8 +219,7 @@ fn crowded_world(crowds: [Crowd; 6], links: FewLinks, was_on: [Bool; 6], limit: 
 
   old_servers = List.filled_by(6, n => n).filter(n => was_on[n])
   world.place("mover", old_servers.map(n => "{n}").join(" "))
-  group = group_at(limit)
-  for id in world.state.groups.all().keys() { world.state.groups.put(id, group) }
+  world.set_limits(limit)
   world
 }
 

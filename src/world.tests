@@ -1,8 +1,10 @@
 // Helpers for the tests that work on a State, with no server.
 import server/saved_state { Tx }
 import ./access
+import ./group { Group }
 import ./grouping
-import ./pace { Outcome }
+import ./pace { Limit, Outcome }
+import ./shares { Allowance }
 import ./state { Crawler, Owner, State }
 import ./turns
 import ./wishes { Wishes }
@@ -73,6 +75,28 @@ pub fn World.thrive(edit self, site: Str, minutes: Int = 1) {
     _ = @instruct(site)
     @learn(site, :healthy)
   }
+}
+
+const at_top_limit = thriving_group()
+
+fn thriving_group() -> Group {
+  var now = Moment.epoch()
+  var group = Group("east", now)
+  while group.pace.limit < 600 {
+    now += 1m
+    group.instruct([Allowance { site: "a", ceiling: 600 }], 0, now)
+    group.learn(:healthy, now)
+  }
+
+  group.withdraw()
+  group
+}
+
+// Puts every group at this limit, with no instruction, wait or hold.
+pub fn World.set_limits(edit self, limit: Limit) {
+  var group = copy at_top_limit
+  group.lower_limit(limit)
+  for id in @state.groups.all().keys() { @state.groups.put(id, group) }
 }
 
 pub fn World.wish(edit self, site: Str, wishes: Wishes) {
