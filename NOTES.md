@@ -4,6 +4,10 @@
 - Should a removed site ever be forgotten? The ticket on removal has a later report add it again "as
   usual", but rules 3, 4 and 9 don't let a site shed a wait, a slowdown, an own limit or a pause. So
   it brings those back, however long it was away, and its name stays in the store.
+- When is a group "coming back whole" to a vacant server? It's taken to need all the sites that it
+  had, whatever its id now is and whatever it has gained. So a host that has lost even one gets only
+  the server's share. A server can't list a huge group, so it remembers the number of sites and eight
+  names. A group that has those eight, and has replaced any others that it lost, passes as whole.
 
 ## Rules that must always hold
 1. The rates assigned to a group's sites never add up to more than its limit.
@@ -23,6 +27,8 @@
 11. A removed site is in no list, count or instruction, until a crawler reports its addresses again.
 12. Only an operator can remove a site.
 13. Removing a site changes no group but the one that it was in.
+14. Sites that move onto a vacant server start at most one visit a minute above the share that it
+    remembers, unless their group is coming back whole.
 
 ## Other rules
 - A site is one host name, in lower case with no final dot. So www.a.example and a.example are two
@@ -86,9 +92,11 @@
 - A limit is shared evenly, and what a ceiling leaves goes to the other sites. If there are more
   sites than visits, they take turns. So a server's part of a limit may rise at once when its
   neighbors go quiet or leave.
-- A group that gains an unknown server drops to at most 60 visits a minute. A server that has lost
-  its last site keeps its slowdown for a week, for any other group that turns up there. The group
-  that left it comes back at no more than one visit a minute above the limit that it left with.
+- A group that gains an unknown server drops to at most 60 visits a minute.
+- For a week, a server that has lost its last site remembers its group's wait and hold, and that
+  site's share of the limit, worked out as for a part of a split. A group that turns up there takes
+  on all three. The group that left it, coming back whole, gets no more than one visit a minute above
+  the limit that it left with. One that fell vacant in old data remembers a share of at most 60.
 - Instructions end by the service's clock, so crawlers' clocks have to agree with it. If it's set
   back, groups wait that much longer.
 - An owner is verified by a file on the site, read once over HTTPS with no redirect. So a site

@@ -2,12 +2,12 @@
 import server/http
 import server/saved_state { Tx }
 import ./group { Group }
-import ./pace { limit_for_part }
+import ./pace { Limit, limit_for_part, max_limit }
 import ./parts { all_in_group, drop_reconnected, smaller_parts }
 import ./rules { no_site_is_hurried }
 import ./site { RemovedSite, Site }
 import ./state { State }
-import ./vacancies { occupy, vacate }
+import ./vacancies { Arrival, occupy, vacate }
 import ./validity {
   group_id, group_row, is_grouped, is_on, is_valid, latest_group, latest_site,
   rates_are_for_members,
@@ -85,14 +85,17 @@ spec fn leaves_other_groups(before: State, after: State, own: Text) -> Bool {
   }
 }
 
-// Records that the site is on these servers, and no longer on any others. Returns whether that
-// merged groups.
-pub fn place(edit state: State, edit tx: Tx, name: Str, servers: List<Text>) -> Bool {
+// What a site's new servers mean for a healthy visit in the same report. `top_limit` is the most
+// that its group may start at on those that had no sites.
+pub data Placement { has_merged: Bool = false, top_limit: Limit = max_limit }
+
+// Records that the site is on these servers, and no longer on any others.
+pub fn place(edit state: State, edit tx: Tx, name: Str, servers: List<Text>) -> Placement {
   claim groups_only_slow(old state, state)
   claim if is_grouped(old state) { is_grouped(state) and sites_only_slow(old state, state) }
   claim if is_valid(old state) { is_valid(state) }
   claim if (old state).sites.row(name)?.servers == servers { identical(state, old state) }
-  claim if not result { only_splits(old state, state) }
+  claim if not result.has_merged { only_splits(old state, state) }
   claim has_same_latest_troubles(old state, state)
   claim state.sites.row(name)?.servers == servers
   claim state.removed_sites.differs_only_at((old state).removed_sites, name)
@@ -107,16 +110,16 @@ pub fn place(edit state: State, edit tx: Tx, name: Str, servers: List<Text>) -> 
   }
 
   if state.sites.get(name) is some(site) {
-    if site.servers == servers { return false }
+    if site.servers == servers { return Placement {} }
 
     // This comes first, so that the sites left behind never merge with those on the new servers.
     leave(edit state, edit tx, name, servers)
     return join(edit state, edit tx, name, servers)
   }
 
-  has_merged = join(edit state, edit tx, name, servers)
+  placement = join(edit state, edit tx, name, servers)
   restore(edit state, name, tx.now)
-  has_merged
+  placement
 }
 
 // Takes the site off its servers, and then out of the sites, along with the group that's left to
@@ -178,7 +181,7 @@ fn leave(edit state: State, edit tx: Tx, name: Str, next_servers: [Text]) {
 
     match state.first_site_on(server) {
       some(neighbor) => starts.push(neighbor)
-      none => vacate(edit state, server, site.group, tx.now)
+      none => vacate(edit state, server, name, tx.now)
     }
   }
 
@@ -242,15 +245,16 @@ fn sites_to_connect(state: State, name: Str, servers: [Text]) -> List<Text> {
   sites
 }
 
-// Puts the site on the servers, and merges all the groups that it connects. Returns whether there
-// were several.
-fn join(edit state: State, edit tx: Tx, name: Str, servers: List<Text>) -> Bool {
+// Puts the site on the servers, and merges all the groups that it connects.
+fn join(edit state: State, edit tx: Tx, name: Str, servers: List<Text>) -> Placement {
   claim groups_only_slow(old state, state)
   claim if is_grouped(old state) { is_grouped(state) and sites_only_slow(old state, state) }
   claim has_same_troubles(old state, state)
   claim if rates_are_for_members(old state) { rates_are_for_members(state) }
   claim every other: Text {
-    if not result and group_id(old state, other) is some(id) { group_id(state, other) == id }
+    if not result.has_merged and group_id(old state, other) is some(id) {
+      group_id(state, other) == id
+    }
   }
 
   claim state.sites.row(name)?.servers == servers
@@ -266,8 +270,11 @@ fn join(edit state: State, edit tx: Tx, name: Str, servers: List<Text>) -> Bool 
   kept_id = ids.max_by(id => state.site_count(id)) else start_group(edit state, edit tx, name)
   var kept = state.group(kept_id)
   spec start = state
+  arrival = Arrival { site: name, groups: ids }
+  var top_limit: Limit = max_limit
   for server in servers {
-    if state.group_on(server) is none { occupy(edit state, server, kept_id, edit kept, tx.now) }
+    if state.group_on(server) is not none { continue }
+    top_limit = min(top_limit, occupy(edit state, server, arrival, edit kept, tx.now))
   }
 
   for done, id in ids {
@@ -285,7 +292,7 @@ fn join(edit state: State, edit tx: Tx, name: Str, servers: List<Text>) -> Bool 
   state.groups.put(kept_id, kept)
   site = state.sites.get(name) else Site { group: kept_id, servers: [] }
   state.sites.put(name, Site { ..site, group: kept_id, servers })
-  ids.size > 1
+  Placement { has_merged: ids.size > 1, top_limit }
 }
 
 // Returns whether the sites of these groups, and no others, have gone to the one that's kept.

@@ -1,4 +1,5 @@
 // What a visit's outcome does to its site, and to that site's group.
+import ./pace { Limit }
 import ./rules { sites_recover_slowly }
 import ./site { Site }
 import ./state { State }
@@ -73,7 +74,7 @@ pub fn record_trouble(edit state: State, name: Str, retry_after: Duration, now: 
   state.sites.put(name, site)
 }
 
-pub fn record_healthy(edit state: State, name: Str, crawler: Str, now: Moment) {
+pub fn record_healthy(edit state: State, name: Str, crawler: Str, top_limit: Limit, now: Moment) {
   claim only_touches(old state, state, name) and sites_recover_slowly(old state, state, now)
   claim if is_valid(old state) { is_valid(state) }
   claim group_row(old state, name) is some(before)
@@ -82,14 +83,16 @@ pub fn record_healthy(edit state: State, name: Str, crawler: Str, now: Moment) {
     and after.shares == before.shares
     and after.pace.steady_until >= before.pace.steady_until
     and if after.pace.limit > before.pace.limit {
-      before.crawler == crawler and after.shares.sum(share => share.visits) >= before.pace.limit
+      before.crawler == crawler
+        and after.shares.sum(share => share.visits) >= before.pace.limit
+        and after.pace.limit <= top_limit
     }
 
   var site = state.site(name)
   group = state.group(site.group)
   if group.crawler != crawler { return }
   may_raise = not state.has_replaced_key(group)
-  if may_raise {
+  if may_raise and group.pace.limit < top_limit {
     state.edit_group(site.group, stored => stored.learn(:healthy, now))
   }
 

@@ -2,7 +2,7 @@
 import server/store
 
 pub const max_limit = 600
-const starting_limit = 60
+pub const starting_limit = 60
 const wait_after_trouble = 10m
 const wait_between_raises = 1m
 const slow_response = 2s

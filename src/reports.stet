@@ -131,9 +131,9 @@ pub fn record(edit state: State, edit tx: Tx, crawler: Str, report: Report) {
   }
 
   earlier_group = state.sites.get(report.site)?.group
-  var has_merged = false
+  var placement = grouping.Placement {}
   if report.addresses is some(addresses) {
-    has_merged = grouping.place(edit state, edit tx, report.site, servers_at(addresses))
+    placement = grouping.place(edit state, edit tx, report.site, servers_at(addresses))
   }
 
   spec placed = state
@@ -159,8 +159,8 @@ pub fn record(edit state: State, edit tx: Tx, crawler: Str, report: Report) {
       }
     }
     // Sites that have just joined a group weren't visited at its pace, so it may not be safe.
-    :healthy => if not has_merged and earlier_group == site.group {
-      record_healthy(edit state, report.site, crawler, tx.now)
+    :healthy => if not placement.has_merged and earlier_group == site.group {
+      record_healthy(edit state, report.site, crawler, placement.top_limit, tx.now)
     }
   }
 }

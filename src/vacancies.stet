@@ -4,13 +4,37 @@ import server/jobs
 import server/saved_state { Tx }
 import server/store
 import ./group { Group }
-import ./pace { max_limit }
+import ./pace { Limit, limit_for_part, max_limit, starting_limit }
 import ./state { State, database }
 
 const memory = 24h * 7
 
-// `group` is the server's group as it was when the server fell vacant.
-pub data Vacancy { group_id: Text, group: Group, forget_at: Moment }
+// A group can be too large to list for each server that it leaves.
+const max_names = 8
+
+// How many sites a group had, and some of their names, starting with the one that left the server.
+pub data Members { count: Int, names: List<Text> } where count > 0
+
+// This describes the server's group as it was when the server fell vacant. Old data has no
+// `members`, and only then does `group_id` say which group that was, since ids don't follow sites.
+pub data Vacancy { group_id: Text, group: Group, forget_at: Moment, members: Members? = none }
+
+// Returns its last site's share of the limit, or the least that can have been.
+fn Vacancy.share(self) -> Limit {
+  members = @members else return min(@group.pace.limit, starting_limit)
+  limit_for_part(@group.pace.limit, 1, members.count)
+}
+
+// A site that's moving onto a server, and the ids of the groups that are about to be one with it.
+pub data Arrival { site: Text, groups: List<Text> }
+
+fn Arrival.brings_back_whole(self, state: State, vacancy: Vacancy) -> Bool {
+  members = vacancy.members else return @groups.has(vacancy.group_id)
+  count = @groups.sum(id => state.site_count(id)) + if state.sites.has(@site) { 0 } else { 1 }
+  count >= members.count and members.names.all(name => {
+    name == @site or state.sites.get(name) is some(site) and @groups.has(site.group)
+  })
+}
 
 pub data VacancyIndexes { expiry: store.Due }
 
@@ -18,27 +42,54 @@ pub VacancyIndexes is store.Indexes<Text, Vacancy> {
   fn add_keys(edit self, _server: Text, vacancy: Vacancy) { @expiry.add(vacancy.forget_at) }
 }
 
-pub fn vacate(edit state: State, server: Str, group_id: Str, now: Moment) {
+pub fn vacate(edit state: State, server: Str, last_site: Str, now: Moment) {
+  group_id = state.site(last_site).group
   var group = state.group(group_id)
   group.withdraw()
-  state.vacancies.put(server, Vacancy { group_id, group, forget_at: now + memory })
+  var names: List<Text> = [last_site]
+  for name in state.sites.all_with_key(it => it.group, group_id).limit(max_names).keys() {
+    if names.size < max_names { names.push_unique(name) }
+  }
+
+  members = Members { count: state.site_count(group_id), names }
+  state.vacancies.put(server, Vacancy { group_id, group, forget_at: now + memory, members })
 }
 
-// Slows a group to suit a server that it's moving onto, which has no sites.
-pub fn occupy(edit state: State, server: Str, group_id: Str, edit group: Group, now: Moment) {
-  claim group.pace.limit <= match (old state).vacancies.row(server) {
-    some(vacancy) => vacancy.group.pace.limit + 1
-    none => 60
+// Slows a group to suit a server that it's moving onto, which has no sites. Returns the most that a
+// healthy visit in the same report may raise its limit to.
+pub fn occupy(
+  edit state: State,
+  server: Str,
+  arrival: Arrival,
+  edit group: Group,
+  now: Moment,
+) -> Limit {
+  claim group.pace.limit <= result
+  claim match (old state).vacancies.row(server) {
+    some(vacancy) => group.pace.limit <= vacancy.group.pace.limit + 1
+      and (result <= vacancy.share() + 1 or arrival.brings_back_whole(old state, vacancy))
+    none => result <= 60
   }
 
   // A pace that was learned on other servers says nothing about what an unknown one can take.
-  vacancy = state.vacancies.get(server) else return group.absorb(Group(group.crawler, now), now)
+  vacancy = state.vacancies.get(server) else {
+    group.absorb(Group(group.crawler, now), now)
+    return starting_limit
+  }
+
+  is_back_whole = arrival.brings_back_whole(state, vacancy)
   state.vacancies.remove(server)
-  if vacancy.group_id != group_id { return group.absorb(vacancy.group, now) }
 
   // A group that returns keeps one step of what it has learned since. If it took its old pace back,
   // then a site whose address rotates would never recover.
-  group.lower_limit(min(vacancy.group.pace.limit + 1, max_limit))
+  if is_back_whole {
+    group.lower_limit(min(vacancy.group.pace.limit + 1, max_limit))
+    return max_limit
+  }
+
+  group.absorb(vacancy.group, now)
+  group.lower_limit(vacancy.share())
+  vacancy.share()
 }
 
 pub fn add_job(edit router: http.Router<Text>) {

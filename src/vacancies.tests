@@ -119,3 +119,57 @@ test "a group that comes back whole to a small server keeps its limit" with scen
     expect limit_of("m") == 600
   })
 }
+
+test "a healthy visit in the same report takes no group past a vacant server's share"
+    with scenarios {
+  with_server(() => {
+    east = new_crawler("east")
+    _ = locate(east, "x.example", [server_b])
+    _ = locate(east, "x.example", [])
+    _ = locate(east, "z.example", [server_c])
+    move_clock(1m)
+    expect visits(east) == "z.example=60"
+    moved = east.post("/reports", `{"site":"z.example","addresses":["192.0.2.2"],"response_ms":80}`)
+    expect moved.int_at("limit") == 60
+    expect east.post("/reports", `{"site":"z.example","response_ms":80}`).int_at("limit") == 61
+  })
+}
+
+// Returns a world with twenty sites at 600 on server 1, where m has just left server 2.
+fn large_group() -> World {
+  var world = World()
+  for i in 10..29 { world.place("a{i}", "1") }
+  world.place("m", "1 2")
+  world.set_limits(600)
+  world.place("m", "1")
+  world
+}
+
+test "a large group isn't whole without one of its sites, even one that wasn't named" {
+  var world = large_group()
+  world.place(each("a10", "a28"), "")
+  world.place("m", "1 2")
+  expect world.state.group_of("m").pace.limit is 60 | 61
+}
+
+test "a group is still whole when it has merged into a larger one, or its site was removed" {
+  var world = large_group()
+  if each(false, true) {
+    for i in 0..30 { world.place("c{i}", "3") }
+    world.set_limits(600)
+    world.place("a10", "1 3")
+  } else {
+    world.remove("m")
+  }
+
+  world.place("m", "1 2")
+  expect world.state.group_of("m").pace.limit == 600
+}
+
+test "a vacant server in old data gives at most 60 to any group but the one that has its id" {
+  (servers, expected) = each(("1 2", 600), ("2", 60))
+  var world = large_group()
+  expect world.state.vacancies.update("2", vacancy => { vacancy.members = none })
+  world.place("m", servers)
+  expect world.state.group_of("m").pace.limit == expected
+}
