@@ -1,3 +1,6 @@
+import json { Json }
+import server/scenarios { TestClient, move_clock }
+import ./scene { locate, new_crawler, with_server }
 import ./world { World }
 
 test "sites take turns when there are more of them than visits" {
@@ -85,4 +88,59 @@ test "a healthy group reaches 600 visits a minute, shared among all its sites" {
 
   shares = world.state.group_of("0").shares
   expect shares.size == site_count and shares.all(share => share.visits == 600 / site_count)
+}
+
+const server_a = "192.0.2.1"
+const server_b = "192.0.2.2"
+
+data Sent { sites: List<Share> }
+data SentPage is Json { items: List<Sent> }
+
+// Puts the blogs on A and the shops on B. In each minute, `move` reports m, and the crawler asks
+// for instructions. Returns the number of visits that each blog and each shop was given.
+fn visits_over(minutes: Int, blogs: Int, shops: Int, move: fn(TestClient, Int)) -> List<Int> {
+  east = new_crawler("east")
+  var totals = Map<Text, Int>()
+  for (prefix, count, server) in [("blog", blogs, server_a), ("shop", shops, server_b)] {
+    for i in 0..count {
+      site: Text = "{prefix}{i.zero_pad(3)}.example"
+      _ = locate(east, site, [server])
+      totals[site] = 0
+    }
+  }
+
+  for minute in 0..minutes {
+    move(east, minute)
+    for sent in json.decode<SentPage>(east.post("/instructions", "").body).items {
+      for share in sent.sites {
+        if edit totals.get(share.site) is some(total) { total += share.visits }
+      }
+    }
+
+    move_clock(1m)
+  }
+
+  totals.values()
+}
+
+test "turns carry on when two hosts merge and split every minute" with scenarios {
+  with_server(() => {
+    totals = visits_over(30, blogs: 100, shops: 90, (east, _) => {
+      _ = locate(east, "m.example", [server_a, server_b])
+      _ = locate(east, "m.example", [server_a])
+    })
+
+    expect totals.count(total => total < 15) == 0
+  })
+}
+
+test "turns carry on when two large hosts are one for five minutes in every ten" with scenarios {
+  set_time_limit(120s)
+  with_server(() => {
+    totals = visits_over(120, blogs: 1_500, shops: 1_000, (east, minute) => {
+      _ = locate(east, "m.example", if minute % 10 < 5 { [server_a, server_b] } else { [server_a] })
+    })
+
+    expect totals.count(total => total == 0) == 0
+  })
 }
