@@ -29,6 +29,7 @@
 13. Removing a site changes no group but the one that it was in.
 14. Sites that move onto a vacant server start at most one visit a minute above the share that it
     remembers, unless their group is coming back whole.
+15. Every site that may be visited gets its turn, however its group merges and splits.
 
 ## Other rules
 - A site is one host name, in lower case with no final dot. So www.a.example and a.example are two
@@ -92,6 +93,9 @@
 - A limit is shared evenly, and what a ceiling leaves goes to the other sites. If there are more
   sites than visits, they take turns. So a server's part of a limit may rise at once when its
   neighbors go quiet or leave.
+- Turns go to the sites that have waited longest. A site keeps its place in line when it changes
+  groups, and while it can't be visited. It loses it when an instruction with too few visits for all
+  has it, even one that's then withdrawn. A new site joins the back of the line.
 - A group that gains an unknown server drops to at most 60 visits a minute.
 - For a week, a server that has lost its last site remembers its group's wait and hold, and that
   site's share of the limit, worked out as for a part of a split. A group that turns up there takes

@@ -13,7 +13,8 @@ pub type Group {
   pub readonly shares: List<Share>,
   // Until this time, some crawler may be following an instruction, even one that was withdrawn.
   pub readonly busy_until: Moment,
-  // The next instruction starts after this site, so that sites take turns when visits are scarce.
+  // The last site in the latest instruction. If the next has room for all, it starts after this
+  // one.
   pub readonly last_served: Text,
   // Which of the crawler's keys the instruction is for. It counts as withdrawn once that key is
   // replaced. A crawler may have too many groups for one change to clear all their shares.

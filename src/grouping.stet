@@ -7,6 +7,7 @@ import ./parts { all_in_group, drop_reconnected, smaller_parts }
 import ./rules { no_site_is_hurried }
 import ./site { RemovedSite, Site }
 import ./state { State }
+import ./turns { back_of_line }
 import ./vacancies { Arrival, occupy, vacate }
 import ./validity {
   group_id, group_row, is_grouped, is_on, is_valid, latest_group, latest_site,
@@ -290,7 +291,12 @@ fn join(edit state: State, edit tx: Tx, name: Str, servers: List<Text>) -> Place
   }
 
   state.groups.put(kept_id, kept)
-  site = state.sites.get(name) else Site { group: kept_id, servers: [] }
+  site = state.sites.get(name) else Site {
+    group: kept_id,
+    servers: [],
+    waiting_since: back_of_line(state, kept_id) else tx.now,
+  }
+
   state.sites.put(name, Site { ..site, group: kept_id, servers })
   Placement { has_merged: ids.size > 1, top_limit }
 }

@@ -17,6 +17,9 @@ import ./state { database }
 import ./territories
 import ./vacancies
 
+// This has room for a merge or a split that rewrites about 600,000 sites.
+const max_change_bytes = 76 << 20
+
 fn add_routes(edit router: http.Router<Text>) {
   crawlers.add_routes(edit router)
   instructions.add_routes(edit router)
@@ -37,7 +40,7 @@ fn main() {
 
   // Check the settings first, since opening the data may upgrade it, and that can't be undone.
   http_config.validate(host)
-  with saved_state.Store = database.open() {
+  with saved_state.Store = database.open(saved_state.Options { max_change_bytes }) {
     cores.each(config.core_count(port), _ => {
       http.serve(
         host,

@@ -14,8 +14,8 @@ pub fn one_group_per_server(before: State, after: State) -> Bool {
 
   after.sites.all_new_values(
     before.sites,
-    site => site,
-    site => site.servers.all(server => has_only_group(after, server, site.group)),
+    site => (site.group, site.servers),
+    ((id, servers)) => servers.all(server => has_only_group(after, server, id)),
   )
 }
 

@@ -30,6 +30,8 @@ pub data Site {
   suspect: Suspect? = none,
   // When its latest pause ends, or ended. A pause can outlast the site's time as a suspect.
   paused_until: Moment? = none,
+  // Its place in line when visits are scarce, which it keeps in any group. Old data has the epoch.
+  waiting_since: Moment = Moment.epoch(),
 }
 
 // What's kept of a removed site, so that it can't shed a slowdown, a wait or a pause by coming

@@ -40,6 +40,7 @@ pub data SiteIndexes {
   server: store.Index<Text>,
   server_and_group: store.Index<(Text, Text)>,
   suspect_in: store.Index<Text>,
+  line: store.Index<(Text, Moment)>,
 }
 
 pub SiteIndexes is store.Indexes<Text, Site> {
@@ -60,6 +61,7 @@ pub SiteIndexes is store.Indexes<Text, Site> {
     }
 
     @group.add(site.group)
+    @line.add((site.group, site.waiting_since))
     if site.suspect is not none { @suspect_in.add(site.group) }
     for server in site.servers {
       @server.add(server)

@@ -1,5 +1,6 @@
 // Decides which sites an instruction covers, and holds each to its owner's wishes and own limit.
 import ./shares { Allowance, Share }
+import ./site { Site }
 import ./state { State }
 import ./validity { group_id, is_valid, suits_site }
 import ./wishes { Wishes }
@@ -12,7 +13,7 @@ spec fn may_visit(state: State, id: Str, name: Str, now: Moment) -> Bool {
     and state.wishes_for(name).allowed_visits(now) > 0
 }
 
-// Returns whether the sites are as they were, apart from what suspects were last given.
+// Returns whether the sites are as they were, apart from their turns and what suspects were given.
 pub spec fn only_notes_visits(before: State, after: State) -> Bool {
   every name: Text {
     (was, site) = (before.sites.row(name), after.sites.row(name))
@@ -49,8 +50,18 @@ pub fn renew_instruction(edit state: State, id: Str, now: Moment) {
 
   var group = state.group(id)
   if group.is_busy(now) { return }
-  allowances = next_sites(state, id, group.last_served, group.pace.limit, now)
+  var allowances = next_sites(state, id, group.last_served, group.pace.limit + 1, now)
   if allowances.is_empty() { return }
+  is_scarce = allowances.size > group.pace.limit
+  if is_scarce {
+    // Sites that share the front of the line, as all do at first, carry on in order of name.
+    allowances.truncate(group.pace.limit)
+    front = front_of_line(state, id)
+    if allowances.any(allowance => state.site(allowance.site).waiting_since != front) {
+      allowances = longest_waiting(state, id, group.pace.limit, now)
+    }
+  }
+
   group.instruct(allowances, state.crawler(group.crawler).key_number, now)
   prove every i in 0..group.shares.size {
     state.sites.row(group.shares[i].site) is some(site)
@@ -60,6 +71,28 @@ pub fn renew_instruction(edit state: State, id: Str, now: Moment) {
   state.groups.put(id, group)
   prove if is_valid(old state) { is_valid(state) }
   if state.suspect_count(id) > 0 { note_given(edit state, state.group(id).shares) }
+  if is_scarce { send_to_back(edit state, state.group(id).shares, now) }
+}
+
+fn front_of_line(state: State, id: Str) -> Moment? {
+  state.sites.all_by(it => it.line).under(id).limit(1).values().first()?.waiting_since
+}
+
+pub fn back_of_line(state: State, id: Str) -> Moment? {
+  state.sites.all_by(it => it.line).under(id).reversed().limit(1).values().first()?.waiting_since
+}
+
+// These times are later than any other in the group, even if the clock was set back, since a group
+// waits out the instructions of all its sites.
+fn send_to_back(edit state: State, shares: [Share], now: Moment) {
+  claim identical(state, State { ..old state, sites: state.sites })
+  claim only_notes_visits(old state, state)
+  claim if is_valid(old state) { is_valid(state) }
+
+  for i, share in shares {
+    waiting_since = now + 1us * (i + 1)
+    state.sites.put(share.site, Site { ..state.site(share.site), waiting_since })
+  }
 }
 
 // A suspect remembers its share as it's first given, since the group's copy may be lowered or lost.
@@ -128,14 +161,29 @@ fn next_sites(
       }
 
       if allowances.size == count { return allowances }
-      (name, site) = (row.key(), row.value())
-      ceiling = min(state.wishes_for(name).allowed_visits(now), site.allowed_visits(now))
-      if ceiling == 0 or site.servers.is_empty() { continue }
-      allowances.push(Allowance { site: name, ceiling })
+      allowances.push(allowance_for(state, row.key(), row.value(), now) else continue)
     }
   }
 
   allowances
+}
+
+// Returns the first `count` sites in the group's line that may be visited. The others keep their
+// places.
+fn longest_waiting(state: State, id: Str, count: Int, now: Moment) -> List<Allowance> {
+  var allowances = List<Allowance>()
+  for row in state.sites.all_by(it => it.line).under(id) {
+    allowances.push(allowance_for(state, row.key(), row.value(), now) else continue)
+    if allowances.size == count { return allowances }
+  }
+
+  panic("the group has that many sites that may be visited")
+}
+
+// Returns none if the site may not be visited.
+fn allowance_for(state: State, name: Str, site: Site, now: Moment) -> Allowance? {
+  ceiling = min(state.wishes_for(name).allowed_visits(now), site.allowed_visits(now))
+  if ceiling == 0 or site.servers.is_empty() { none } else { Allowance { site: name, ceiling } }
 }
 
 // Returns whether every group is as it was, apart from this site's rate.

@@ -14,6 +14,35 @@ test "sites take turns when there are more of them than visits" {
   }
 }
 
+test "sites from old data carry on from where their group had got to" {
+  var world = World()
+  for site in ["a", "b", "c", "d", "e"] { world.place(site, "1") }
+  world.set_limits(2)
+  expect world.instruct("a") == "b=1 c=1"
+  for name in world.state.sites.all().keys() {
+    _ = world.state.sites.update(name, site => { site.waiting_since = Moment.epoch() })
+  }
+
+  for expected in ["d=1 e=1", "a=1 b=1", "c=1 d=1", "e=1 a=1"] {
+    world.now += 1m
+    expect world.instruct("a") == expected
+  }
+}
+
+test "a stream of new sites doesn't keep the others from their turns" {
+  var world = World()
+  for site in ["a", "b"] { world.place(site, "1") }
+  world.set_limits(1)
+  var served = List<Text>()
+  for minute in 0..8 {
+    served.push(world.instruct("a"))
+    world.place("new{minute}", "1")
+    world.now += 1m
+  }
+
+  expect served.count(rates => rates == "a=1") >= 2 and served.count(rates => rates == "b=1") >= 2
+}
+
 test "a site that has no address gets no visits" {
   var world = World()
   world.place("a", "1")

@@ -1,7 +1,7 @@
 // Runs the built server with the largest reports that it takes: two hosts of 15,000 sites, each
 // with the longest name and 16 addresses, which a site with 32 addresses merges and then splits.
 // That site merges them again, and is removed. Then it fetches a full page of instructions in which
-// every site is a suspect, and repeats that request after removing one of them.
+// every site is a suspect and is taking its turn, and repeats that request after removing one.
 import exec
 import json { Json }
 import settings
@@ -94,8 +94,8 @@ fn main() {
 
   _ = tasks.map_index(70, host => {
     addresses = addresses_of(100 + host) + addresses_of(200 + host)
-    for number in 0..30 {
-      report(crawler, longest_name(3, 30 * host + number), addresses, refused: true)
+    for number in 0..31 {
+      report(crawler, longest_name(3, 31 * host + number), addresses, refused: true)
     }
   })
 
