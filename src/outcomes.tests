@@ -1,23 +1,14 @@
 // What trouble does to a site and its neighbors, through the real routes.
 import json
-import server/scenarios { Reply, TestClient, kill, move_clock, start }
+import server/scenarios { Reply, TestClient, kill, start }
 import ./scene {
-  locate, new_crawler, new_owner, operator, replace_key, report_refusal, visits, with_server,
+  go_to, locate, new_crawler, new_owner, noon, operator, replace_key, report_refusal, visits, with_server,
 }
 
 with scenarios
 
 const server_a = "192.0.2.1"
 const server_c = "192.0.2.3"
-
-// This is on the day that a scene starts.
-const noon = Moment.from_seconds(1_803_902_400)
-
-// A request's time varies by a few ms. So this runs 12 ms a minute late, which keeps a step from
-// arriving just before the end of an instruction or a hold that it's meant to follow.
-fn go_to(since_noon: Duration) {
-  move_clock(noon + since_noon + since_noon / 5_000 - Clock.now())
-}
 
 // Puts these sites on the two servers, and returns their crawler, who fetched instructions at noon.
 fn crawler_of(on_a: Str, on_c: Str = "") -> TestClient {

@@ -10,6 +10,15 @@ pub fn with_server(scene: fn()) {
   scenarios.run(main.main, settings: ["OPERATOR_TOKENS=ops:{operator_token}"], scene)
 }
 
+// This is on the day that a scene starts.
+pub const noon = Moment.from_seconds(1_803_902_400)
+
+// A request's time varies by a few ms. So this runs 12 ms a minute late, which keeps a step from
+// arriving just before the end of an instruction or a hold that it's meant to follow.
+pub fn go_to(since_noon: Duration) {
+  move_clock(noon + since_noon + since_noon / 5_000 - Clock.now())
+}
+
 pub fn operator() -> TestClient {
   as_user("ops").with_header("authorization", "Bearer {operator_token}")
 }

@@ -1,0 +1,58 @@
+// A healthy host's limit comes back after one refusal, through the real routes.
+import json
+import server/scenarios { TestClient }
+import ./scene { add_sites, go_to, limit_of, new_crawler, new_owner, visits, with_server }
+
+with scenarios
+
+const server_a = "192.0.2.1"
+
+fn visit(crawler: TestClient, site: Str) {
+  body = json.object().put("site", "{site}.example").put("response_ms", 80)
+  expect crawler.post("/reports", body.finish()).status() == 200
+}
+
+fn ask_to_wait(crawler: TestClient, site: Str, seconds: Int) {
+  body = json.object().put("site", "{site}.example").put("refused", true)
+  expect crawler.post("/reports", body.put("retry_after_s", seconds).finish()).status() == 200
+}
+
+test "one site's Retry-After doesn't stop its neighbors' recovery" {
+  (seconds, rate_in_force) = each((30, "s0.example=0 "), (0, "s0.example=1 "))
+  with_server(() => {
+    east = new_crawler("east")
+    add_sites(east, "s", 20, server_a)
+    var limits = List<Int>()
+    for minute in 0..=120 {
+      go_to(1m * minute)
+      _ = visits(east)
+      ask_to_wait(east, "s0", seconds)
+      visit(east, "s1")
+      limits.push(limit_of("s1"))
+      expect minute == 0 or visits(east).starts_with(rate_in_force)
+    }
+
+    expect (limits[9], limits[15], limits[120]) == (30, 36, 141)
+  })
+}
+
+test "an instruction that an owner lowers raises no limit, before or after spared trouble" {
+  is_before = each(false, true)
+  with_server(() => {
+    (east, ann) = (new_crawler("east"), new_owner("ann", "s2.example"))
+    add_sites(east, "s", 3, server_a)
+    ask_to_wait(east, "s0", 0)
+    go_to(0s)
+    expect visits(east) == "s0.example=10 s1.example=10 s2.example=10"
+    if not is_before { ask_to_wait(east, "s0", 30) }
+    expect ann.put("/sites/s2.example/wishes", `{"ceiling":9}`).status() == 200
+    if is_before { ask_to_wait(east, "s0", 30) }
+    visit(east, "s1")
+    expect limit_of("s1") == 30
+
+    go_to(1m)
+    _ = visits(east)
+    visit(east, "s1")
+    expect limit_of("s1") == 31
+  })
+}
