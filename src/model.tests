@@ -35,6 +35,8 @@ data Host {
   ends: Moment,
   first_total: Int = 0,
   rates: Map<Text, Int> = Map(),
+  // Whether it gave out all of the present limit, and no owner has lowered it.
+  tests_limit: Bool = false,
 }
 
 data Given { visits: Int, allowed: Int }
@@ -164,8 +166,13 @@ fn Model.trouble(edit self, name: Text, retry_after: Span) {
 fn Model.healthy(edit self, name: Text) {
   now = @world.now
   edit host = @hosts[@homes[name]]
-  if now >= host.held_until and host.rates.values().sum() == host.limit {
-    host = Host { ..host, limit: min(host.limit + 1, 600), held_until: now + 1m }
+  if now >= host.held_until and host.tests_limit and not host.rates.is_empty() {
+    host = Host {
+      ..host,
+      limit: min(host.limit + 1, 600),
+      held_until: now + 1m,
+      tests_limit: false,
+    }
   }
 
   edit suspect = @suspects.get(name) else return
@@ -201,6 +208,7 @@ fn Model.fetch(edit self, home: HostNumber) {
 
   edit host = @hosts[home]
   host = Host { ..host, is_cut: false, ends: @world.now + 1m, first_total: total, rates }
+  host.tests_limit = total == host.limit
 }
 
 fn Model.real_rates(self, name: Str) -> Map<Text, Int> {
@@ -219,7 +227,11 @@ fn Model.take_step(edit self, step: Step) {
     :set_ceiling(site, ceiling) => {
       name = name_of(site)
       @world.wish(name, Wishes { ceiling })
-      if edit @hosts[@latest_home(name)].rates.get(name) is some(rate) { rate = min(rate, ceiling) }
+      edit host = @hosts[@latest_home(name)]
+      if host.rates.get(name) is some(rate) and rate > ceiling {
+        host.rates[name] = ceiling
+        host.tests_limit = false
+      }
     }
     :wait(span) => @world.now += Duration.from_seconds(span.seconds)
   }
