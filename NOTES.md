@@ -74,8 +74,9 @@
   it up. Nor does it raise the site's own limit, or clear it.
 - If ceilings or own limits keep a group below its limit, a cut halves what its latest instruction
   first gave.
-- A group's limit doesn't rise while its instruction is withdrawn, or lowered by an owner, an own
-  limit or a pause.
+- A group's limit doesn't rise while its instruction is withdrawn, or lowered by an owner. Trouble
+  that the group is spared doesn't stop the rise, even if it lowers or pauses its suspect's rate. Nor
+  do wishes that allow all that such trouble has left.
 - Trouble makes a site a suspect, whose own limit works like a ceiling. It starts at the group's
   limit after the report, divided by its number of sites and rounded up. Later trouble lowers it to
   half of what the site was last given as a suspect, if anything, rounded down but at least 1.

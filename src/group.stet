@@ -21,8 +21,12 @@ pub type Group {
   pub readonly key_number: Int = 0,
   // Whether trouble has halved the limit since the latest instruction.
   pub readonly is_cut: Bool = false,
+  // What trouble that the group was spared has taken from `shares`. For a rise, it counts as
+  // assigned.
+  pub readonly spared_visits: Rate = 0,
 }
-  claim @shares.sum(share => share.visits) <= @pace.limit
+  claim @shares.sum(share => share.visits) + @spared_visits <= @pace.limit
+  claim @spared_visits == 0 or not @shares.is_empty()
   claim not @is_cut or @shares.is_empty()
 
 pub Group is store.Row
@@ -39,6 +43,13 @@ pub fn Group.assigned(self) -> Int {
   claim result == @shares.sum(share => share.visits)
 
   @shares.sum(share => Int(share.visits))
+}
+
+// Returns how much of the limit a healthy visit shows to be safe.
+pub fn Group.tried(self) -> Int {
+  claim result == @shares.sum(share => share.visits) + @spared_visits
+
+  @assigned() + @spared_visits
 }
 
 pub fn Group.assigned_to(self, site: Str) -> Rate {
@@ -112,7 +123,10 @@ pub fn Group.instruct(edit self, allowances: [Allowance], key_number: Int, now: 
 
   claim if not starts_one { self == old self }
   claim @crawler == old @crawler
-  claim if starts_one { @key_number == key_number and not @is_cut }
+  claim if starts_one {
+    @key_number == key_number and not @is_cut and @spared_visits == 0
+  }
+
   claim @pace.limit == old @pace.limit and @pace.steady_until == old @pace.steady_until
   claim if starts_one {
     @busy_until == now + 1m and @shares.size == allowances.size and every i in 0..@shares.size {
@@ -132,6 +146,7 @@ pub fn Group.instruct(edit self, allowances: [Allowance], key_number: Int, now: 
   if @is_busy(now) { return }
   last = allowances.last() else return
   @is_cut = false
+  @spared_visits = 0
   @shares = divide(@pace.limit, allowances)
   @pace.note_use(@assigned())
   @busy_until = now + instruction_time
@@ -144,6 +159,7 @@ pub fn Group.withdraw(edit self) {
   claim @shares.is_empty() and @differs_only_in_shares(old self)
 
   @shares = []
+  @spared_visits = 0
 }
 
 pub fn Group.cap(edit self, site: Str, ceiling: Rate) {
@@ -153,6 +169,7 @@ pub fn Group.cap(edit self, site: Str, ceiling: Rate) {
 
   // Nothing changes but a rate of this site's that was over the ceiling.
   claim @differs_only_in_shares(old self) and @shares.size == old @shares.size
+  claim @spared_visits == old @spared_visits
   claim every i, was in old @shares {
     @shares[i].site == was.site
       and @shares[i].visits == if was.site == site { min(was.visits, ceiling) } else { was.visits }
@@ -161,6 +178,15 @@ pub fn Group.cap(edit self, site: Str, ceiling: Rate) {
   for edit share in @shares {
     if share.site == site { share.visits = min(share.visits, ceiling) }
   }
+}
+
+// Caps a site for its own trouble, which doesn't stop the group's limit from rising.
+pub fn Group.cap_suspect(edit self, site: Str, ceiling: Rate) {
+  claim @tried() == (old self).tried()
+
+  assigned_before = @assigned()
+  @cap(site, ceiling)
+  @spared_visits += assigned_before - @assigned()
 }
 
 pub fn Group.lower_limit(edit self, limit: Limit) {
@@ -181,7 +207,7 @@ pub fn Group.learn(edit self, outcome: Outcome, now: Moment) {
       }
   } else if @pace != old @pace {
     now >= old @pace.steady_until
-      and @shares.sum(share => share.visits) == old @pace.limit
+      and @tried() == old @pace.limit
       and @pace.limit == old @pace.limit + 1
       and @pace.steady_until == now + 1m
   }
@@ -193,7 +219,7 @@ pub fn Group.learn(edit self, outcome: Outcome, now: Moment) {
   }
 
   match outcome {
-    :healthy => @pace.recover(@assigned(), now)
+    :healthy => @pace.recover(@tried(), now)
     :trouble => {
       @withdraw()
       if @is_cut { @pace.hold(now) } else { @pace.slow_down(now) }

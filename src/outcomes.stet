@@ -42,7 +42,9 @@ pub fn record_trouble(edit state: State, name: Str, retry_after: Duration, now: 
   claim group_row(old state, name) is some(before)
     and group_row(state, name) is some(after)
     and if is_spared {
-      after.differs_only_in_shares(before) and after.only_lowers(before, name)
+      after.differs_only_in_shares(before)
+        and after.only_lowers(before, name)
+        and after.tried() == before.tried()
     } else {
       after.keeps_or_withdraws(before)
         and after.is_as_gentle_as(before)
@@ -69,7 +71,7 @@ pub fn record_trouble(edit state: State, name: Str, retry_after: Duration, now: 
   site.pause(retry_after, now)
 
   // If the clock was set back, the instruction in force may seem to start after the pause.
-  group.cap(name, site.allowed_visits(min(group.instruction_start(), now)))
+  group.cap_suspect(name, site.allowed_visits(min(group.instruction_start(), now)))
   state.groups.put(site.group, group)
   state.sites.put(name, site)
 }
@@ -84,7 +86,7 @@ pub fn record_healthy(edit state: State, name: Str, crawler: Str, top_limit: Lim
     and after.pace.steady_until >= before.pace.steady_until
     and if after.pace.limit > before.pace.limit {
       before.crawler == crawler
-        and after.shares.sum(share => share.visits) >= before.pace.limit
+        and after.tried() >= before.pace.limit
         and after.pace.limit <= top_limit
     }
 

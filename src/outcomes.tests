@@ -2,7 +2,8 @@
 import json
 import server/scenarios { Reply, TestClient, kill, start }
 import ./scene {
-  go_to, locate, new_crawler, new_owner, noon, operator, replace_key, report_refusal, visits, with_server,
+  go_to, locate, new_crawler, new_owner, noon, operator, replace_key, report_refusal, visits,
+  with_server,
 }
 
 with scenarios
@@ -290,8 +291,8 @@ test "a pause goes on after its suspect is cleared, and follows the site to anot
     east = after_low_ceiling(on_c: "d")
     expect pause_in(ask_to_wait(east, "a", 7_200)) == 3h
     go_to(2h)
-    expect visit(east, "a") == (30, none)
+    expect visit(east, "a") == (31, none)
     _ = locate(east, "a.example", [server_c])
-    expect rates_at(east, 2h + 1m) == "b=15 c=15 d=30" and pause_in(shown("a")) == 3h
+    expect rates_at(east, 2h + 1m) == "b=16 c=15 d=31" and pause_in(shown("a")) == 3h
   })
 }

@@ -123,7 +123,7 @@ pub fn record(edit state: State, edit tx: Tx, crawler: Str, report: Report) {
         and state.groups.row(id) is some(group)
         and group.pace.limit > was.pace.limit {
       was.crawler == crawler
-        and group.shares.sum(share => share.visits) >= was.pace.limit
+        and group.tried() >= was.pace.limit
         and report.response_ms is not none
         and not is_trouble
         and state.sites.row(report.site)?.group == id

@@ -211,22 +211,22 @@ fn waits_out_instruction(before: Group, after: Group, now: Moment) -> Bool {
   true
 }
 
-// A limit only rises if all of it is assigned, and not in the change that moves its group to
-// another crawler.
+// A limit only rises if all of it is assigned, or was until trouble that its group was spared. Nor
+// does it rise in the change that moves its group to another crawler.
 fn recovers_slowly(before: Group, after: Group, now: Moment) -> Bool {
   claim if after.pace.is_no_faster_than(before.pace) { result }
   claim if result { after.pace.limit <= before.pace.limit + 1 }
   claim if result { after.pace.steady_until >= before.pace.steady_until }
   claim if result and after.pace.limit > before.pace.limit {
     after.crawler == before.crawler
-      and after.shares.sum(share => share.visits) >= before.pace.limit
+      and after.shares.sum(share => share.visits) + after.spared_visits >= before.pace.limit
       and before.pace.steady_until <= now
       and now + 1m <= after.pace.steady_until
   }
 
   if after.pace.is_no_faster_than(before.pace) { return true }
   after.crawler == before.crawler
-    and after.assigned() >= before.pace.limit
+    and after.tried() >= before.pace.limit
     and now >= before.pace.steady_until
     and after.pace.limit == before.pace.limit + 1
     and after.pace.steady_until >= now + 1m
