@@ -1,11 +1,14 @@
 // A healthy host's limit comes back after one refusal, through the real routes.
 import json
 import server/scenarios { TestClient }
-import ./scene { add_sites, go_to, limit_of, new_crawler, new_owner, visits, with_server }
+import ./scene {
+  add_sites, go_to, limit_of, locate, new_crawler, new_owner, report_refusal, visits, with_server,
+}
 
 with scenarios
 
 const server_a = "192.0.2.1"
+const server_b = "192.0.2.2"
 
 fn visit(crawler: TestClient, site: Str) {
   body = json.object().put("site", "{site}.example").put("response_ms", 80)
@@ -54,5 +57,46 @@ test "an instruction that an owner lowers raises no limit, before or after spare
     _ = visits(east)
     visit(east, "s1")
     expect limit_of("s1") == 31
+  })
+}
+
+test "two sites whose shared address alternates recover" {
+  with_server(() => {
+    (east, sites) = (new_crawler("east"), ["shop", "www.shop"])
+    for site in sites { _ = locate(east, "{site}.example", [server_a]) }
+    go_to(0s)
+    _ = report_refusal(east, "shop.example")
+    var limits: List<Int> = [limit_of("shop")]
+    for step in 1..=240 {
+      go_to(30s * step)
+      server: Text = if step % 2 == 1 { server_b } else { server_a }
+      for site in sites { _ = locate(east, "{site}.example", [server]) }
+      _ = visits(east)
+      for site in sites { visit(east, site) }
+      limits.push(limit_of("shop"))
+    }
+
+    expect limits[..20].all(limit => limit == 30)
+    expect limits[30] is 35 | 36 and limits[240] is 140 | 141
+  })
+}
+
+test "a host that gains an unknown server each minute recovers, as far as 60" {
+  with_server(() => {
+    east = new_crawler("east")
+    for site in ["a", "b", "c"] { _ = locate(east, "{site}.example", [server_a]) }
+    go_to(0s)
+    _ = report_refusal(east, "a.example")
+    var limits: List<Int> = [limit_of("a")], rates = ""
+    for minute in 1..=120 {
+      go_to(1m * minute)
+      _ = locate(east, "c.example", [server_a, "198.51.100.{minute}"])
+      rates = visits(east)
+      visit(east, "b")
+      limits.push(limit_of("a"))
+    }
+
+    expect (limits[9], limits[15]) == (30, 36)
+    expect rates == "a.example=10 b.example=25 c.example=25"
   })
 }
