@@ -97,7 +97,9 @@
 - Turns go to the sites that have waited longest. A site keeps its place in line when it changes
   groups, and while it can't be visited. It loses it when an instruction with too few visits for all
   has it, even one that's then withdrawn. A new site joins the back of the line.
-- A group that gains an unknown server drops to at most 60 visits a minute.
+- A group that gains an unknown server drops to at most 60 visits a minute, but its next rise isn't
+  put off. A healthy visit in that same report can't take it past 60, or past what a vacant server's
+  share allows.
 - For a week, a server that has lost its last site remembers its group's wait and hold, and that
   site's share of the limit, worked out as for a part of a split. A group that turns up there takes
   on all three. The group that left it, coming back whole, gets no more than one visit a minute above

@@ -100,3 +100,16 @@ test "a host that gains an unknown server each minute recovers, as far as 60" {
     expect rates == "a.example=10 b.example=25 c.example=25"
   })
 }
+
+test "a healthy visit in the report that adds an unknown server raises a limit, but not past 60" {
+  (refuses, expected) = each((true, 31), (false, 60))
+  with_server(() => {
+    east = new_crawler("east")
+    _ = locate(east, "a.example", [server_a])
+    if refuses { _ = report_refusal(east, "a.example") }
+    go_to(0s)
+    _ = visits(east)
+    body = `{"site":"a.example","addresses":["192.0.2.1","192.0.2.2"],"response_ms":80}`
+    expect east.post("/reports", body).int_at("limit") == expected
+  })
+}

@@ -73,7 +73,7 @@ pub fn occupy(
 
   // A pace that was learned on other servers says nothing about what an unknown one can take.
   vacancy = state.vacancies.get(server) else {
-    group.absorb(Group(group.crawler, now), now)
+    group.lower_limit(starting_limit)
     return starting_limit
   }
 
