@@ -30,6 +30,8 @@
 14. Sites that move onto a vacant server start at most one visit a minute above the share that it
     remembers, unless their group is coming back whole.
 15. Every site that may be visited gets its turn, however its group merges and splits.
+16. A healthy host recovers, despite trouble that it's spared, an address that alternates or unknown
+    servers, but never by more than one visit a minute.
 
 ## Other rules
 - A site is one host name, in lower case with no final dot. So www.a.example and a.example are two
@@ -102,8 +104,10 @@
   share allows.
 - For a week, a server that has lost its last site remembers its group's wait and hold, and that
   site's share of the limit, worked out as for a part of a split. A group that turns up there takes
-  on all three. The group that left it, coming back whole, gets no more than one visit a minute above
-  the limit that it left with. One that fell vacant in old data remembers a share of at most 60.
+  on all three. It may have one visit a minute more if it has one of the sites that the server
+  remembers by name, or has just split from one. The group that left it, coming back whole, gets at
+  most one above the limit that it left with.
+- A server that fell vacant in old data remembers a share of at most 60, and its group by id alone.
 - Instructions end by the service's clock, so crawlers' clocks have to agree with it. If it's set
   back, groups wait that much longer.
 - An owner is verified by a file on the site, read once over HTTPS with no redirect. So a site

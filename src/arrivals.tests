@@ -51,7 +51,7 @@ fn Model.move(edit self, site: Text, servers: List<Text>?) {
     if before.world.state.sites.has(site)
         and sites == before.sites_with(site)
         and @servers_of(site) == before.servers_of(site) + [server] {
-      expect limit >= min(before.world.state.group_of(site).pace.limit, most - 1)
+      expect limit == min(before.world.state.group_of(site).pace.limit, most)
     }
   }
 }

@@ -114,11 +114,11 @@ pub fn place(edit state: State, edit tx: Tx, name: Str, servers: List<Text>) -> 
     if site.servers == servers { return Placement {} }
 
     // This comes first, so that the sites left behind never merge with those on the new servers.
-    leave(edit state, edit tx, name, servers)
-    return join(edit state, edit tx, name, servers)
+    parts = leave(edit state, edit tx, name, servers)
+    return join(edit state, edit tx, name, servers, parts)
   }
 
-  placement = join(edit state, edit tx, name, servers)
+  placement = join(edit state, edit tx, name, servers, parts: [])
   restore(edit state, name, tx.now)
   placement
 }
@@ -138,7 +138,7 @@ pub fn remove(edit state: State, edit tx: Tx, name: Str) {
 
   claim groups_only_slow(old state, state) and has_same_latest_troubles(old state, state)
 
-  if not state.site(name).servers.is_empty() { leave(edit state, edit tx, name, []) }
+  if not state.site(name).servers.is_empty() { _ = leave(edit state, edit tx, name, []) }
   site = state.site(name)
   var group = state.group(site.group)
   group.withdraw()
@@ -158,7 +158,8 @@ fn restore(edit state: State, name: Str, now: Moment) {
 }
 
 // Takes the site off all but its next servers, and splits its group unless those hold it together.
-fn leave(edit state: State, edit tx: Tx, name: Str, next_servers: [Text]) {
+// Returns the ids of the parts.
+fn leave(edit state: State, edit tx: Tx, name: Str, next_servers: [Text]) -> List<Text> {
   claim groups_only_slow(old state, state) and keeps_groups(old state, state)
   claim if is_grouped(old state) { is_grouped(state) and sites_only_slow(old state, state) }
   claim if is_valid(old state) { rates_are_for_members(state) }
@@ -189,7 +190,7 @@ fn leave(edit state: State, edit tx: Tx, name: Str, next_servers: [Text]) {
   starts.push(name)
   var parts = smaller_parts(state, starts)
   drop_reconnected(edit parts, sites_to_connect(state, name, next_servers))
-  if parts.is_empty() { return }
+  if parts.is_empty() { return [site.group] }
 
   var ids: List<Text> = [site.group]
   spec unsplit = state
@@ -213,6 +214,7 @@ fn leave(edit state: State, edit tx: Tx, name: Str, next_servers: [Text]) {
   }
 
   share_limit(edit state, ids, name, next_servers)
+  ids
 }
 
 // Lowers the limit of each group that a split has left, to suit its number of sites.
@@ -246,8 +248,15 @@ fn sites_to_connect(state: State, name: Str, servers: [Text]) -> List<Text> {
   sites
 }
 
-// Puts the site on the servers, and merges all the groups that it connects.
-fn join(edit state: State, edit tx: Tx, name: Str, servers: List<Text>) -> Placement {
+// Puts the site on the servers, and merges all the groups that it connects. `parts` has the ids
+// that `leave` returned, if any.
+fn join(
+  edit state: State,
+  edit tx: Tx,
+  name: Str,
+  servers: List<Text>,
+  parts: [Text],
+) -> Placement {
   claim groups_only_slow(old state, state)
   claim if is_grouped(old state) { is_grouped(state) and sites_only_slow(old state, state) }
   claim has_same_troubles(old state, state)
@@ -271,7 +280,7 @@ fn join(edit state: State, edit tx: Tx, name: Str, servers: List<Text>) -> Place
   kept_id = ids.max_by(id => state.site_count(id)) else start_group(edit state, edit tx, name)
   var kept = state.group(kept_id)
   spec start = state
-  arrival = Arrival { site: name, groups: ids }
+  arrival = Arrival { site: name, groups: ids, parts }
   var top_limit: Limit = max_limit
   for server in servers {
     if state.group_on(server) is not none { continue }

@@ -11,6 +11,7 @@ type Change =
   | new_site_with_own_server
 
 type Changes = List<Change> where it.size <= 3
+type Minutes = List<Changes> where it.size <= 16
 
 data Host {
   world: World,
@@ -45,7 +46,7 @@ fn Host.change(edit self, change: Change) {
 test "a healthy host gains just one visit each minute, however its addresses change" (
   site_count: SiteCount,
   limit: Limit,
-  minutes: List<Changes>,
+  minutes: Minutes,
 ) {
   // The host is on server 0, and has had the same limit on server 1.
   var world = World()

@@ -25,15 +25,24 @@ fn Vacancy.share(self) -> Limit {
   limit_for_part(@group.pace.limit, 1, members.count)
 }
 
-// A site that's moving onto a server, and the ids of the groups that are about to be one with it.
-pub data Arrival { site: Text, groups: List<Text> }
+// A site that's moving onto a server. `groups` has the ids of those that are about to be one with
+// it, and `parts` of those that made up its group until this move.
+pub data Arrival { site: Text, groups: List<Text>, parts: List<Text> }
+
+fn Arrival.comes_from_old_group(self, state: State, vacancy: Vacancy) -> Bool {
+  ids = @groups + @parts
+  members = vacancy.members else return ids.has(vacancy.group_id)
+  members.names.any(name => is_in(state, name, ids))
+}
 
 fn Arrival.brings_back_whole(self, state: State, vacancy: Vacancy) -> Bool {
   members = vacancy.members else return @groups.has(vacancy.group_id)
   count = @groups.sum(id => state.site_count(id)) + if state.sites.has(@site) { 0 } else { 1 }
-  count >= members.count and members.names.all(name => {
-    name == @site or state.sites.get(name) is some(site) and @groups.has(site.group)
-  })
+  count >= members.count and members.names.all(name => name == @site or is_in(state, name, @groups))
+}
+
+fn is_in(state: State, name: Str, group_ids: [Text]) -> Bool {
+  state.sites.get(name) is some(site) and group_ids.has(site.group)
 }
 
 pub data VacancyIndexes { expiry: store.Due }
@@ -77,20 +86,23 @@ pub fn occupy(
     return starting_limit
   }
 
-  is_back_whole = arrival.brings_back_whole(state, vacancy)
   state.vacancies.remove(server)
 
-  // A group that returns keeps one step of what it has learned since. If it took its old pace back,
-  // then a site whose address rotates would never recover.
-  if is_back_whole {
-    group.lower_limit(min(vacancy.group.pace.limit + 1, max_limit))
+  // Sites that return already have the wait and the hold, and keep one step of what they've learned
+  // since. If they took their old pace back, then a host whose address rotates would never recover.
+  if arrival.brings_back_whole(state, vacancy) {
+    group.lower_limit(one_above(vacancy.group.pace.limit))
     return max_limit
   }
 
-  group.absorb(vacancy.group, now)
-  group.lower_limit(vacancy.share())
-  vacancy.share()
+  is_part = arrival.comes_from_old_group(state, vacancy)
+  if not is_part { group.absorb(vacancy.group, now) }
+  top_limit = if is_part { one_above(vacancy.share()) } else { vacancy.share() }
+  group.lower_limit(top_limit)
+  top_limit
 }
+
+fn one_above(limit: Limit) -> Limit { min(limit + 1, max_limit) }
 
 pub fn add_job(edit router: http.Router<Text>) {
   router.background(() => {

@@ -100,9 +100,9 @@ test "a site that goes back alone to a small server doesn't bring its host's lim
   with_server(() => {
     east = after_leaving_small_server()
     _ = locate(east, "m.example", [server_b])
-    expect limit_of("m") is 60 | 61 and limit_of("a0") == 600
+    expect limit_of("m") == 61 and limit_of("a0") == 600
     move_clock(1m)
-    expect visits(east).contains(" m.example={limit_of("m")} ")
+    expect visits(east).contains(" m.example=61 ")
   })
 }
 
@@ -149,7 +149,7 @@ test "a large group isn't whole without one of its sites, even one that wasn't n
   var world = large_group()
   world.place(each("a10", "a28"), "")
   world.place("m", "1 2")
-  expect world.state.group_of("m").pace.limit is 60 | 61
+  expect world.state.group_of("m").pace.limit == 61
 }
 
 test "a group is still whole when it has merged into a larger one, or its site was removed" {
@@ -166,8 +166,8 @@ test "a group is still whole when it has merged into a larger one, or its site w
   expect world.state.group_of("m").pace.limit == 600
 }
 
-test "a vacant server in old data gives at most 60 to any group but the one that has its id" {
-  (servers, expected) = each(("1 2", 600), ("2", 60))
+test "a vacant server in old data has a share of 60, and knows its group by its id" {
+  (servers, expected) = each(("1 2", 600), ("2", 61))
   var world = large_group()
   expect world.state.vacancies.update("2", vacancy => { vacancy.members = none })
   world.place("m", servers)
