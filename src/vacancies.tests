@@ -1,6 +1,8 @@
+import json
 import server/scenarios { TestClient, day, move_clock, wait }
 import ./scene {
-  add_sites, bring_to, limit_of, locate, new_crawler, operator, report_refusal, visits, with_server,
+  add_sites, bring_to, limit_of, locate, new_crawler, new_owner, operator, report_refusal, visits,
+  with_server,
 }
 import ./world { World }
 
@@ -172,4 +174,54 @@ test "a vacant server in old data has a share of 60, and knows its group by its 
   expect world.state.vacancies.update("2", vacancy => { vacancy.members = none })
   world.place("m", servers)
   expect world.state.group_of("m").pace.limit == expected
+}
+
+fn set_ceiling(site: Str, ceiling: Int) {
+  wishes = json.object().put("ceiling", ceiling).finish()
+  expect new_owner("ann", site).put("/sites/{site}/wishes", wishes).status() == 200
+}
+
+// Has x given these visits on B, and leave it for three days.
+fn leave_for_three_days(crawler: TestClient, given: Int) {
+  _ = locate(crawler, "x.example", [server_b])
+  expect visits(crawler) == "x.example={given}"
+  _ = locate(crawler, "x.example", [])
+  move_clock(day * 3)
+}
+
+test "a cut halves what its own site was given, not a vacant server's former one" with scenarios {
+  with_server(() => {
+    east = new_crawler("east")
+    leave_for_three_days(east, given: 60)
+    set_ceiling("a.example", 10)
+    _ = locate(east, "a.example", [server_a])
+    expect visits(east) == "a.example=10"
+    _ = locate(east, "a.example", [server_a, server_b])
+    refused = report_refusal(east, "a.example")
+    expect (refused.int_at("limit"), refused.int_at("own_limit")) == (5, 5)
+    move_clock(1m)
+    expect visits(east) == "a.example=5"
+  })
+}
+
+test "a former site's ceiling doesn't deepen a new site's cut" with scenarios {
+  with_server(() => {
+    east = new_crawler("east")
+    set_ceiling("x.example", 2)
+    leave_for_three_days(east, given: 2)
+    _ = locate(east, "new.example", [server_b])
+    expect limit_of("new") == 60
+    expect report_refusal(east, "new.example").int_at("limit") == 30
+  })
+}
+
+test "a former site's refusal still slows a new one" with scenarios {
+  with_server(() => {
+    east = new_crawler("east")
+    _ = locate(east, "x.example", [server_b])
+    _ = report_refusal(east, "x.example")
+    leave_for_three_days(east, given: 30)
+    _ = locate(east, "new.example", [server_b])
+    expect limit_of("new") == 30
+  })
 }
