@@ -80,6 +80,9 @@ pub fn occupy(
     none => result <= 60
   }
 
+  // A cut still goes by what the group's own sites were given.
+  claim group.pace.in_use == old group.pace.in_use and group.is_cut == old group.is_cut
+
   // A pace that was learned on other servers says nothing about what an unknown one can take.
   vacancy = state.vacancies.get(server) else {
     group.lower_limit(starting_limit)
