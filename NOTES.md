@@ -75,7 +75,7 @@
 - A report that takes a site to another group, or merges groups, can slow the group but can't speed
   it up. Nor does it raise the site's own limit, or clear it.
 - If ceilings or own limits keep a group below its limit, a cut halves what its latest instruction
-  first gave.
+  first gave. What a vacant server's former sites were given has no part in that.
 - A group's limit doesn't rise while its instruction is withdrawn, or lowered by an owner. Trouble
   that the group is spared doesn't stop the rise, even if it lowers or pauses its suspect's rate. Nor
   do wishes that allow all that such trouble has left.

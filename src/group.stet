@@ -236,6 +236,14 @@ pub fn Group.move_to(edit self, crawler: Str) {
   @crawler = crawler
 }
 
+// Returns just its slowdown and its wait, with no record of what its sites were given.
+pub fn Group.unused(self) -> Group {
+  var group = copy self
+  group.withdraw()
+  group.pace.note_use(0)
+  group
+}
+
 // Takes on the slowdown and the wait of another group, whose servers this one is gaining.
 pub fn Group.absorb(edit self, other: Group, now: Moment) {
   claim @is_as_gentle_as(old self) and @is_as_gentle_as(other)

@@ -99,7 +99,7 @@ pub fn occupy(
   }
 
   is_part = arrival.comes_from_old_group(state, vacancy)
-  if not is_part { group.absorb(vacancy.group, now) }
+  if not is_part { group.absorb(vacancy.group.unused(), now) }
   top_limit = if is_part { one_above(vacancy.share()) } else { vacancy.share() }
   group.lower_limit(top_limit)
   top_limit
