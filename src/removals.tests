@@ -1,8 +1,9 @@
 // Removing a site, and reporting it again, through the real routes.
 import tasks
-import server/scenarios { Reply, TestClient, anonymous, kill, main_host, move_clock, start }
+import server/scenarios { Reply, TestClient, anonymous, day, kill, main_host, move_clock, start }
 import ./scene {
-  bring_to, limit_of, locate, new_crawler, new_owner, operator, report_refusal, visits, with_server,
+  add_sites, bring_to, limit_of, locate, new_crawler, new_owner, operator, report_refusal, visits,
+  with_server,
 }
 
 with scenarios
@@ -216,5 +217,29 @@ test "a site can be removed when the disk is full" {
     main_host().edit_disk(disk => { disk.free_bytes = 0 })
     expect east.post("/reports", `{"site":"c.example","addresses":[]}`).status() == 507
     expect remove("a") == 204 and shown("a").status() == 404
+  })
+}
+
+// Returns the crawler of twenty sites on A, at 600.
+fn crawler_of_fast_host() -> TestClient {
+  east = new_crawler("east")
+  add_sites(east, "a", 20, server_a)
+  bring_to(east, "a0", 600)
+  east
+}
+
+test "a removed site is forgotten after a week, but its owner and wishes aren't" {
+  (days, limit, rate) = each((8, 600, 5), (6, 60, 2))
+  with_server(() => {
+    (east, ann) = (crawler_of_fast_host(), new_owner("ann", "d.example"))
+    expect ann.put("/sites/d.example/wishes", `{"ceiling":5}`).status() == 200
+    _ = locate(east, "d.example", [])
+    expect remove("d") == 204
+    move_clock(day * days)
+    kill()
+    start([])
+    _ = locate(east, "d.example", [server_a])
+    expect limit_of("d") == limit and rates(east).ends_with(" d={rate}")
+    expect ann.put("/sites/d.example/wishes", `{"ceiling":4}`).status() == 200
   })
 }
