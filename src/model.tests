@@ -16,6 +16,8 @@ table Span   | seconds: u32 {
   hold       | 600
   hour       | 3_600
   over_a_day | 90_000
+  six_days   | 518_400
+  week       | 604_800
 }
 
 type Visit = healthy | healthy_by_stranger | slow | refused(retry_after: Span) | not_made
@@ -46,8 +48,8 @@ data Model {
   world: World,
   hosts: List<Host> = [],
   homes: Map<Text, HostNumber> = Map(),
-  // The host that each removed site was on, as it was then. Such a site has no home.
-  removed: Map<Text, (HostNumber, Host)> = Map(),
+  // The host that each removed site was on, as it was then, and when that was. It has no home.
+  removed: Map<Text, (HostNumber, Host, Moment)> = Map(),
   suspects: Map<Text, Suspect> = Map(),
   pauses: List<(Text, Moment)> = [],
 }
@@ -101,8 +103,13 @@ fn Model.report(edit self, site: SiteNumber, moves: Bool, visit: Visit) {
   })
 
   returns = @removed.has(name)
-  if @removed.swap_remove(name) is some((_, left)) {
-    @arrive(name, home, left)
+  if @removed.swap_remove(name) is some((_, left, removed_at)) {
+    if @world.now < removed_at + 24h * 7 {
+      @arrive(name, home, left)
+    } else {
+      @homes[name] = home
+      _ = @suspects.swap_remove(name)
+    }
   } else if moves {
     @move(name, home)
   }
@@ -129,7 +136,7 @@ fn Model.remove(edit self, name: Text) {
   home = @homes.swap_remove(name) else return
   @world.remove(name)
   @hosts[home].rates = Map()
-  @removed[name] = (home, @hosts[home])
+  @removed[name] = (home, @hosts[home], @world.now)
 }
 
 fn Model.arrive(edit self, name: Text, home: HostNumber, left: Host) {
