@@ -1,9 +1,6 @@
 # Notes
 
 ## Open questions about the spec
-- Should a removed site ever be forgotten? The ticket on removal has a later report add it again "as
-  usual", but rules 3, 4 and 9 don't let a site shed a wait, a slowdown, an own limit or a pause. So
-  it brings those back, however long it was away, and its name stays in the store.
 - When is a group "coming back whole" to a vacant server? It's taken to need all the sites that it
   had, whatever its id now is and whatever it has gained. So a host that has lost even one gets only
   the server's share. A server can't list a huge group, so it remembers the number of sites and eight
@@ -26,7 +23,8 @@
     group's limit or another site's rate.
 11. A removed site is in no list, count or instruction, until a crawler reports its addresses again.
 12. Only an operator can remove a site.
-13. Removing a site changes no group but the one that it was in.
+13. Removing a site changes no group but the one that it was in. Rules 3, 4 and 9 follow it for a
+    week after its latest removal, and then it's forgotten.
 14. Sites that move onto a vacant server start at most one visit a minute above the share that it
     remembers, unless their group is coming back whole.
 15. Every site that may be visited gets its turn, however its group merges and splits.
@@ -43,7 +41,9 @@
   An empty list means that its name doesn't resolve, and it then gets no visits.
 - Removing a site treats the rest of its group, and its servers, as a report of no addresses would.
   The site's owner and wishes stay, and can still be read and changed.
-- A removed site that's reported again is grouped like a new one, so it never decides a group's id
+- A forgotten site comes back as a new one, with its owner and wishes. For a site that was removed in
+  old data, the week starts at the upgrade.
+- Within the week, a removed site that's reported again is grouped like a new one, so it never decides a group's id
   or crawler. But it's still a suspect, and paused, if it was. And it brings the slower pace and the
   wait that it left with, like a site that moves, even to the group that it was removed from. If it
   starts a group, that counts as cut if the one that it left did.

@@ -4,6 +4,7 @@ import server/saved_state { Tx }
 import ./group { Group }
 import ./pace { Limit, limit_for_part, max_limit }
 import ./parts { all_in_group, drop_reconnected, smaller_parts }
+import ./removals { forget_if_due }
 import ./rules { no_site_is_hurried }
 import ./site { RemovedSite, Site }
 import ./state { State }
@@ -67,11 +68,12 @@ spec fn has_same_troubles(before: State, after: State) -> Bool {
   }
 }
 
-// The same, counting the removed sites too.
-spec fn has_same_latest_troubles(before: State, after: State) -> Bool {
+// The same, counting the removed sites that aren't forgotten.
+spec fn has_same_latest_troubles(before: State, after: State, now: Moment) -> Bool {
   every name: Text {
-    latest_site(after, name)?.suspect == latest_site(before, name)?.suspect
-      and latest_site(after, name)?.paused_until == latest_site(before, name)?.paused_until
+    latest_site(after, name, now)?.suspect == latest_site(before, name, now)?.suspect
+      and latest_site(after, name, now)?.paused_until
+        == latest_site(before, name, now)?.paused_until
   }
 }
 
@@ -97,7 +99,7 @@ pub fn place(edit state: State, edit tx: Tx, name: Str, servers: List<Text>) -> 
   claim if is_valid(old state) { is_valid(state) }
   claim if (old state).sites.row(name)?.servers == servers { identical(state, old state) }
   claim if not result.has_merged { only_splits(old state, state) }
-  claim has_same_latest_troubles(old state, state)
+  claim has_same_latest_troubles(old state, state, old tx.now)
   claim state.sites.row(name)?.servers == servers
   claim state.removed_sites.differs_only_at((old state).removed_sites, name)
   claim every other: Text {
@@ -106,7 +108,8 @@ pub fn place(edit state: State, edit tx: Tx, name: Str, servers: List<Text>) -> 
     }
   }
 
-  claim if (old state).sites.row(name) is none and latest_group(old state, name) is some(was) {
+  claim if (old state).sites.row(name) is none
+      and latest_group(old state, name, old tx.now) is some(was) {
     group_row(state, name) is some(group) and group.is_as_gentle_as(was)
   }
 
@@ -118,6 +121,7 @@ pub fn place(edit state: State, edit tx: Tx, name: Str, servers: List<Text>) -> 
     return join(edit state, edit tx, name, servers, parts)
   }
 
+  forget_if_due(edit state, name, tx.now)
   placement = join(edit state, edit tx, name, servers, parts: [])
   restore(edit state, name, tx.now)
   placement
@@ -136,13 +140,14 @@ pub fn remove(edit state: State, edit tx: Tx, name: Str) {
     is_valid(state) and no_site_is_hurried(old state, state, old tx.now)
   }
 
-  claim groups_only_slow(old state, state) and has_same_latest_troubles(old state, state)
+  claim groups_only_slow(old state, state)
+    and has_same_latest_troubles(old state, state, old tx.now)
 
   if not state.site(name).servers.is_empty() { _ = leave(edit state, edit tx, name, []) }
   site = state.site(name)
   var group = state.group(site.group)
   group.withdraw()
-  state.removed_sites.put(name, RemovedSite { site, group })
+  state.removed_sites.put(name, RemovedSite { site, group, removed_at: tx.now })
   state.sites.remove(name)
   if state.site_count(site.group) != 0 { panic("a site with no servers is alone in its group") }
   state.groups.remove(site.group)

@@ -12,6 +12,7 @@ import ./handover
 import ./instructions
 import ./owners
 import ./privacy
+import ./removals
 import ./reports
 import ./state { database }
 import ./territories
@@ -27,6 +28,7 @@ fn add_routes(edit router: http.Router<Text>) {
   reports.add_routes(edit router)
   territories.add_routes(edit router)
   handover.add_job(edit router)
+  removals.add_job(edit router)
   vacancies.add_job(edit router)
   router.health("/healthz", () => true)
 }
@@ -41,6 +43,7 @@ fn main() {
   // Check the settings first, since opening the data may upgrade it, and that can't be undone.
   http_config.validate(host)
   with saved_state.Store = database.open(saved_state.Options { max_change_bytes }) {
+    removals.date_old_removals()
     cores.each(config.core_count(port), _ => {
       http.serve(
         host,

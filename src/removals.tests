@@ -1,6 +1,9 @@
 // Removing a site, and reporting it again, through the real routes.
 import tasks
-import server/scenarios { Reply, TestClient, anonymous, day, kill, main_host, move_clock, start }
+import server/scenarios {
+  Reply, TestClient, anonymous, day, kill, checkpoint, main_host, move_clock, start, wait,
+}
+import ./world { World }
 import ./scene {
   add_sites, bring_to, limit_of, locate, new_crawler, new_owner, operator, report_refusal, visits,
   with_server,
@@ -229,7 +232,7 @@ fn crawler_of_fast_host() -> TestClient {
 }
 
 test "a removed site is forgotten after a week, but its owner and wishes aren't" {
-  (days, limit, rate) = each((8, 600, 5), (6, 60, 2))
+  (days, limit, rate) = each((8, 600, 5), (6, 60, 3))
   with_server(() => {
     (east, ann) = (crawler_of_fast_host(), new_owner("ann", "d.example"))
     expect ann.put("/sites/d.example/wishes", `{"ceiling":5}`).status() == 200
@@ -242,4 +245,50 @@ test "a removed site is forgotten after a week, but its owner and wishes aren't"
     expect limit_of("d") == limit and rates(east).ends_with(" d={rate}")
     expect ann.put("/sites/d.example/wishes", `{"ceiling":4}`).status() == 200
   })
+}
+
+test "a site's week starts at its latest removal" {
+  with_server(() => {
+    east = crawler_of("a b")
+    _ = report_refusal(east, "a.example")
+    for (days, own_limit) in [(6, "15"), (6, "15"), (7, "null")] {
+      expect remove("a") == 204
+      move_clock(day * days)
+      _ = locate(east, "a.example", [server_a])
+      expect shown("a").json_at("own_limit") == own_limit
+    }
+  })
+}
+
+test "a forgotten site leaves the store, so setting the clock back doesn't bring back its pace" {
+  with_server(() => {
+    east = crawler_of("a")
+    _ = report_refusal(east, "a.example")
+    expect remove("a") == 204
+    move_clock(day * 7)
+    wait(2m)
+    move_clock(day * -1)
+    _ = locate(east, "a.example", [server_c])
+    expect limit_of("a") == 60
+  })
+}
+
+test "the week of a site that was removed in old data starts when that's opened" {
+  (away, expected) = each((day * 7 - 1s, 30), (day * 7, 60))
+  var world = World()
+  for site in ["old", "recent"] {
+    world.place(site, "")
+    world.trouble(site)
+    world.remove(site)
+  }
+
+  _ = world.state.removed_sites.update("old", removed => { removed.removed_at = none })
+  world.now += day * 365
+  undated = undated_removals(world.state)
+  world.change((state, tx) => date_removals(edit state, undated, tx.now))
+  expect undated == ["old"] and undated_removals(world.state) == []
+
+  world.now += away
+  world.place("old", "1")
+  expect world.state.group_of("old").pace.limit == expected
 }

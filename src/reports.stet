@@ -45,7 +45,7 @@ fn add_report(crawler: AsCrawler, request: Request, report: Report) -> Response 
 pub fn record(edit state: State, edit tx: Tx, crawler: Str, report: Report) {
   spec is_trouble = report.refused or report.response_ms is some(ms) and ms >= 2_000
   spec stored = (old state).sites.row(report.site)
-  spec earlier_suspect = latest_site(old state, report.site)?.suspect
+  spec earlier_suspect = latest_site(old state, report.site, old tx.now)?.suspect
   spec was_suspect = earlier_suspect is not none
   spec had_few_suspects = stored?.group is some(own) and has_few_suspects(old state, own)
   spec stays = if report.addresses is some(sent) { stored?.servers == servers_at(sent) }

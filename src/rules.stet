@@ -44,19 +44,19 @@ pub fn groups_exist(before: State, after: State) -> Bool {
     })
 }
 
-pub fn sites_keep_slowdown(before: State, after: State) -> Bool {
+pub fn sites_keep_slowdown(before: State, after: State, now: Moment) -> Bool {
   after.sites.all_changes(before.sites, (name, old_site, new_site) => {
     // A site that stays in its group is covered by the rules on groups.
-    old_site?.group == new_site?.group or keeps_slowdown(before, after, name)
+    old_site?.group == new_site?.group or keeps_slowdown(before, after, name, now)
   })
     and after.removed_sites.all_changes(before.removed_sites, (name, _, _) => {
-      keeps_slowdown(before, after, name)
+      keeps_slowdown(before, after, name, now)
     })
 }
 
-fn keeps_slowdown(before: State, after: State, site: Str) -> Bool {
-  was = before.latest_group_of(site) else return true
-  after.latest_group_of(site) is some(group) and group.is_as_gentle_as(was)
+fn keeps_slowdown(before: State, after: State, site: Str, now: Moment) -> Bool {
+  was = before.latest_group_of(site, now) else return true
+  after.latest_group_of(site, now) is some(group) and group.is_as_gentle_as(was)
 }
 
 pub fn rates_obey_owners(before: State, after: State) -> Bool {
@@ -75,7 +75,16 @@ pub fn only_owners_change_wishes(before: State, after: State, user_id: Str) -> B
 // `sites_keep_slowdown` lets a site go nowhere else but to this table.
 pub fn only_operators_remove_sites(before: State, after: State, role: Int) -> Bool {
   role == operator_role
-    or after.removed_sites.all_changes(before.removed_sites, (_, _, removed) => removed is none)
+    or after.removed_sites.all_changes(before.removed_sites, (_, was, removed) => {
+      removed is none or was is some(undated) and undated.removed_at is none
+    })
+}
+
+// So no removed site is forgotten early, or kept for good.
+pub fn removals_are_dated(before: State, after: State, now: Moment) -> Bool {
+  after.removed_sites.all_changes(before.removed_sites, (_, _, removed) => {
+    removed is none or removed?.removed_at == now
+  })
 }
 
 pub fn groups_wait(before: State, after: State, now: Moment) -> Bool {
@@ -94,11 +103,11 @@ pub fn groups_recover_slowly(before: State, after: State, now: Moment) -> Bool {
 
 // This says what the rules on waiting and slowdowns are for, from a site's side and without them.
 // No site goes to another crawler at a faster pace, or is given a rate by another crawler or
-// instruction while its old one may still be followed. A removal in between changes none of that.
+// instruction while its old one may still be followed. Nor after a removal of less than a week.
 pub spec fn no_site_is_hurried(before: State, after: State, now: Moment) -> Bool {
   every name: Text {
-    if latest_group(before, name) is some(was) {
-      latest_group(after, name) is some(group) and is_patient_with(name, was, group, now)
+    if latest_group(before, name, now) is some(was) {
+      latest_group(after, name, now) is some(group) and is_patient_with(name, was, group, now)
     }
   }
 }
@@ -113,11 +122,11 @@ spec fn is_patient_with(site: Str, was: Group, group: Group, now: Moment) -> Boo
 }
 
 // No pause is shortened, and a suspect's own limit is only lifted slowly, and never by a move or a
-// removal.
+// removal of less than a week.
 pub spec fn sites_recover_slowly(before: State, after: State, now: Moment) -> Bool {
   every name: Text {
-    if latest_site(before, name) is some(was) {
-      latest_site(after, name) is some(site)
+    if latest_site(before, name, now) is some(was) {
+      latest_site(after, name, now) is some(site)
         and keeps_pause(was, site)
         and keeps_own_limit(was, site, now)
     }

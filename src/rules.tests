@@ -47,12 +47,13 @@ test "a site can't shed its wait by changing groups, or by being forgotten" {
   expect broken_by(state => state.sites.remove("a")) == rule
 }
 
-test "a removed site can't be forgotten, or come back without its slowdown" {
+test "a removed site can't be forgotten within a week, or come back without its slowdown" {
   var world = World()
   world.place("a", "1")
   world.place("b", "2")
   world.trouble("a")
   world.remove("a")
+  world.now += each(0s, 24h * 7 - 1s)
   comes_back = each(false, true)
   broken = world.try_change("crawler:east", (state, _) => {
     state.removed_sites.remove("a")
@@ -60,6 +61,25 @@ test "a removed site can't be forgotten, or come back without its slowdown" {
   })
 
   expect broken == "a site keeps its slowdown and its wait wherever it goes"
+}
+
+test "a removal can't be undated or backdated, and only an operator can renew it" {
+  var world = World()
+  world.place("a", "1")
+  world.remove("a")
+  for removed_at in [none, some(noon - 1h)] {
+    broken = world.try_change("ops", (state, _) => {
+      _ = state.removed_sites.update("a", removed => { removed.removed_at = removed_at })
+    })
+
+    expect broken == "a removed site's week starts when it's removed"
+  }
+
+  renewed = world.try_change("crawler:east", (state, tx) => {
+    _ = state.removed_sites.update("a", removed => { removed.removed_at = tx.now })
+  })
+
+  expect renewed == "only an operator removes a site"
 }
 
 test "a crawler, an owner or a job can't remove a site" {

@@ -36,7 +36,14 @@ pub data Site {
 
 // What's kept of a removed site, so that it can't shed a slowdown, a wait or a pause by coming
 // back. `group` is the one that it was left alone in, which is no longer among the groups.
-pub data RemovedSite { site: Site, group: Group }
+// `removed_at` is only none in old data that's being opened.
+pub data RemovedSite { site: Site, group: Group, removed_at: Moment? = none }
+
+pub const removal_memory = 24h * 7
+
+pub fn RemovedSite.is_forgotten(self, now: Moment) -> Bool {
+  @removed_at is some(then) and now - then >= removal_memory
+}
 
 pub fn Site.is_paused(self, now: Moment) -> Bool { @paused_until is some(end) and now < end }
 

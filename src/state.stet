@@ -7,9 +7,9 @@ import ./group { Group }
 import ./rules {
   groups_exist, groups_recover_slowly, groups_wait, no_instruction_changes_keys, no_site_is_hurried,
   one_group_per_server, only_operators_remove_sites, only_owners_change_wishes, rates_obey_owners,
-  sites_keep_slowdown, sites_recover_slowly,
+  removals_are_dated, sites_keep_slowdown, sites_recover_slowly,
 }
-import ./site { RemovedSite, Site }
+import ./site { RemovedSite, Site, removal_memory }
 import ./vacancies { Vacancy, VacancyIndexes }
 import ./validity { is_on, is_valid }
 import ./wishes { Wishes }
@@ -70,6 +70,14 @@ pub SiteIndexes is store.Indexes<Text, Site> {
   }
 }
 
+pub data RemovedSiteIndexes { expiry: store.Due }
+
+pub RemovedSiteIndexes is store.Indexes<Text, RemovedSite> {
+  fn add_keys(edit self, _name: Text, removed: RemovedSite) {
+    if removed.removed_at is some(then) { @expiry.add(then + removal_memory) }
+  }
+}
+
 pub data GroupIndexes { crawler: store.Index<Text> }
 
 pub GroupIndexes is store.Indexes<Text, Group> {
@@ -92,7 +100,8 @@ pub type State {
   pub vacancies: store.Table<Text, Vacancy, store.InMemory, VacancyIndexes> = store.Table(),
   pub owners: store.Table<Text, Owner, store.InMemory, OwnerIndexes> = store.Table(),
   pub wishes: store.Table<Text, Wishes> = store.Table(),
-  pub removed_sites: store.Table<Text, RemovedSite> = store.Table(),
+  pub removed_sites: store.Table<Text, RemovedSite, store.InMemory, RemovedSiteIndexes> =
+    store.Table(),
 }
 
 pub State is store.Tables
@@ -149,7 +158,7 @@ pub State is saved_state.Stored {
     proved require if was_valid { have_groups }
     if not have_groups { return }  // The change is refused, and the next two rules would panic.
 
-    keep_slowdown = sites_keep_slowdown(before, after)
+    keep_slowdown = sites_keep_slowdown(before, after, tx.now)
     tx.guard_rule("a site keeps its slowdown and its wait wherever it goes", keep_slowdown)
     proved require if was_valid { keep_slowdown }
 
@@ -164,6 +173,10 @@ pub State is saved_state.Stored {
     by_operator = only_operators_remove_sites(before, after, tx.role)
     kept_by_operator = tx.keeps_rule("only an operator removes a site", by_operator)
     proved require kept_by_operator
+
+    are_dated = removals_are_dated(before, after, tx.now)
+    kept_dated = tx.keeps_rule("a removed site's week starts when it's removed", are_dated)
+    proved require kept_dated
   }
 }
 
@@ -182,9 +195,11 @@ pub fn State.group(self, id: Str) -> Group { @groups.get(id) else panic("the gro
 
 pub fn State.group_of(self, site: Str) -> Group { @group(@site(site).group) }
 
-// Returns the site's group, or the one that it had when it was removed.
-pub fn State.latest_group_of(self, site: Str) -> Group? {
-  if @sites.has(site) { @group_of(site) } else { @removed_sites.get(site)?.group }
+// Returns the site's group, or the one that it had when it was removed, until that's forgotten.
+pub fn State.latest_group_of(self, site: Str, now: Moment) -> Group? {
+  if @sites.has(site) { return @group_of(site) }
+  removed = try @removed_sites.get(site)
+  if removed.is_forgotten(now) { none } else { removed.group }
 }
 
 pub fn State.edit_group(edit self, id: Str, change: fn(edit Group)) {

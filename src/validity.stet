@@ -1,7 +1,7 @@
 // What's true of all the stored data. A new store starts out that way, and `State.rules` proves
 // that every change keeps it so. None of this runs.
 import ./group { Group }
-import ./site { Site }
+import ./site { RemovedSite, Site }
 import ./state { State }
 
 pub spec fn is_on(state: State, name: Str, server: Str) -> Bool {
@@ -15,15 +15,21 @@ pub spec fn group_row(state: State, name: Str) -> Group? {
   state.groups.row(id)
 }
 
-// Returns the site, even if it has been removed.
-pub spec fn latest_site(state: State, name: Str) -> Site? {
-  state.sites.row(name) else state.removed_sites.row(name)?.site
+// Returns what's kept of a site that was removed less than a week ago.
+spec fn recent_removal(state: State, name: Str, now: Moment) -> RemovedSite? {
+  removed = state.removed_sites.row(name) else return none
+  if removed.removed_at is some(then) and now - then >= 24h * 7 { none } else { removed }
 }
 
-// Returns the site's group, or the one that it had when it was removed.
-pub spec fn latest_group(state: State, name: Str) -> Group? {
+// Returns the site, even if it was removed in the last week.
+pub spec fn latest_site(state: State, name: Str, now: Moment) -> Site? {
+  state.sites.row(name) else recent_removal(state, name, now)?.site
+}
+
+// Returns the site's group, or the one that it had if it was removed in the last week.
+pub spec fn latest_group(state: State, name: Str, now: Moment) -> Group? {
   if state.sites.row(name) is none {
-    state.removed_sites.row(name)?.group
+    recent_removal(state, name, now)?.group
   } else {
     group_row(state, name)
   }
