@@ -46,6 +46,15 @@ fn undated_removals(state: State) -> List<Text> {
 }
 
 fn date_removals(edit state: State, names: [Text], now: Moment) {
+  claim identical(state, State { ..old state, removed_sites: state.removed_sites })
+  claim every name: Text {
+    (was, removed) = ((old state).removed_sites.row(name), state.removed_sites.row(name))
+    removed == was
+      or was is some(undated)
+        and undated.removed_at is none
+        and removed == RemovedSite { ..undated, removed_at: now }
+  }
+
   for name in names {
     if state.removed_sites.get(name) is some(removed) and removed.removed_at is none {
       state.removed_sites.put(name, RemovedSite { ..removed, removed_at: now })

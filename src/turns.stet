@@ -1,4 +1,5 @@
 // Decides which sites an instruction covers, and holds each to its owner's wishes and own limit.
+import ./pace { Limit }
 import ./shares { Allowance, Share }
 import ./site { Site }
 import ./state { State }
@@ -26,9 +27,19 @@ pub spec fn only_notes_visits(before: State, after: State) -> Bool {
   }
 }
 
+// Returns whether each group is as it was, or was free and has an instruction that starts now.
+pub spec fn only_renews(before: State, after: State, now: Moment) -> Bool {
+  every id: Text {
+    after.groups.row(id) == before.groups.row(id)
+      or before.groups.row(id) is some(was)
+        and now >= was.busy_until
+        and after.groups.row(id)?.busy_until == now + 1m
+  }
+}
+
 // Gives the group a new instruction, if its last one is over.
 pub fn renew_instruction(edit state: State, id: Str, now: Moment) {
-  claim only_notes_visits(old state, state)
+  claim only_notes_visits(old state, state) and only_renews(old state, state, now)
   claim if is_valid(old state) { is_valid(state) }
   claim if not (old state).group(id).is_busy(now) and state.group(id).is_busy(now) {
     every share in state.group(id).shares {
@@ -54,12 +65,7 @@ pub fn renew_instruction(edit state: State, id: Str, now: Moment) {
   if allowances.is_empty() { return }
   is_scarce = allowances.size > group.pace.limit
   if is_scarce {
-    // Sites that share the front of the line, as all do at first, carry on in order of name.
-    allowances.truncate(group.pace.limit)
-    front = front_of_line(state, id)
-    if allowances.any(allowance => state.site(allowance.site).waiting_since != front) {
-      allowances = longest_waiting(state, id, group.pace.limit, now)
-    }
+    keep_first_in_line(state, id, edit allowances, group.pace.limit, now)
   }
 
   group.instruct(allowances, state.crawler(group.crawler).key_number, now)
@@ -72,6 +78,36 @@ pub fn renew_instruction(edit state: State, id: Str, now: Moment) {
   prove if is_valid(old state) { is_valid(state) }
   if state.suspect_count(id) > 0 { note_given(edit state, state.group(id).shares) }
   if is_scarce { send_to_back(edit state, state.group(id).shares, now) }
+}
+
+// Returns whether these are different sites of the group, each with a ceiling that suits it.
+spec fn are_allowed(state: State, id: Str, allowances: [Allowance], now: Moment) -> Bool {
+  allowances.all_distinct(allowance => allowance.site) and every allowance in allowances {
+    0 < allowance.ceiling <= state.wishes_for(allowance.site).allowed_visits(now)
+      and state.sites.row(allowance.site) is some(site)
+      and site.group == id
+      and suits_site(site, allowance.ceiling, now)
+  }
+}
+
+// Leaves `count` sites that have waited longest, given more than that from `next_sites`.
+fn keep_first_in_line(
+  state: State,
+  id: Str,
+  edit allowances: List<Allowance>,
+  count: Limit,
+  now: Moment,
+) {
+  require allowances.size > count
+  claim allowances.size == count
+  claim if are_allowed(state, id, old allowances, now) { are_allowed(state, id, allowances, now) }
+
+  // Sites that share the front of the line, as all do at first, carry on in order of name.
+  allowances.truncate(count)
+  front = front_of_line(state, id)
+  if allowances.any(allowance => state.site(allowance.site).waiting_since != front) {
+    allowances = longest_waiting(state, id, count, now)
+  }
 }
 
 fn front_of_line(state: State, id: Str) -> Moment? {
@@ -170,10 +206,23 @@ fn next_sites(
 
 // Returns the first `count` sites in the group's line that may be visited. The others keep their
 // places.
-fn longest_waiting(state: State, id: Str, count: Int, now: Moment) -> List<Allowance> {
-  var allowances = List<Allowance>()
+fn longest_waiting(state: State, id: Str, count: Limit, now: Moment) -> List<Allowance> {
+  claim result.size == count and are_allowed(state, id, result, now)
+
+  var allowances = List<Allowance>(), chosen = Set<Text>()
   for row in state.sites.all_by(it => it.line).under(id) {
-    allowances.push(allowance_for(state, row.key(), row.value(), now) else continue)
+    invariant are_allowed(state, id, allowances, now)
+    invariant every allowance in allowances { chosen.has(allowance.site) }
+
+    name = row.key()
+    site = state.site(name)
+    allowance = allowance_for(state, name, site, now) else continue
+
+    // A proof can't see which rows an ordered walk of these indexes gives.
+    if site.group != id or chosen.has(name) { panic("a group's line has each of its sites once") }
+
+    chosen.add(name)
+    allowances.push(allowance)
     if allowances.size == count { return allowances }
   }
 
