@@ -3,8 +3,11 @@
 ## Open questions about the spec
 - When is a group "coming back whole" to a vacant server? It's taken to need all the sites that it
   had, whatever its id now is and whatever it has gained. So a host that has lost even one gets only
-  the server's share. A server can't list a huge group, so it remembers the number of sites and eight
-  names. A group that has those eight, and has replaced any others that it lost, passes as whole.
+  the server's share. A server can't list a huge group, so it remembers the number of sites and
+  eight names. A group that has those eight, and has replaced any others that it lost, passes as
+  whole.
+- Does a turn count if its instruction is withdrawn moments later? It's taken to, since the crawler
+  was sent it and may have made the visit.
 
 ## Rules that must always hold
 1. The rates assigned to a group's sites never add up to more than its limit.
@@ -41,12 +44,12 @@
   An empty list means that its name doesn't resolve, and it then gets no visits.
 - Removing a site treats the rest of its group, and its servers, as a report of no addresses would.
   The site's owner and wishes stay, and can still be read and changed.
-- A forgotten site comes back as a new one, with its owner and wishes. For a site that was removed in
-  old data, the week starts at the upgrade.
-- Within the week, a removed site that's reported again is grouped like a new one, so it never decides a group's id
-  or crawler. But it's still a suspect, and paused, if it was. And it brings the slower pace and the
-  wait that it left with, like a site that moves, even to the group that it was removed from. If it
-  starts a group, that counts as cut if the one that it left did.
+- A forgotten site comes back as a new one, with its owner and wishes. For a site that was removed
+  in old data, the week starts at the upgrade.
+- Within the week, a removed site that's reported again is grouped like a new one, so it never
+  decides a group's id or crawler. But it's still a suspect, and paused, if it was. And it brings
+  the slower pace and the wait that it left with, like a site that moves, even to the group that it
+  was removed from. If it starts a group, that counts as cut if the one that it left did.
 - A new group goes to the crawler with the fewest. A new crawler takes no groups from the others.
 - In a merge or a split, the largest part keeps the group's id, and the result has that part's
   crawler. For this, a split's parts are compared before the site joins any further servers.
@@ -77,8 +80,8 @@
 - If ceilings or own limits keep a group below its limit, a cut halves what its latest instruction
   first gave. What a vacant server's former sites were given has no part in that.
 - A group's limit doesn't rise while its instruction is withdrawn, or lowered by an owner. Trouble
-  that the group is spared doesn't stop the rise, even if it lowers or pauses its suspect's rate. Nor
-  do wishes that allow all that such trouble has left.
+  that the group is spared doesn't stop the rise, even if it lowers or pauses its suspect's rate.
+  Nor do wishes that allow all that such trouble has left.
 - Trouble makes a site a suspect, whose own limit works like a ceiling. It starts at the group's
   limit after the report, divided by its number of sites and rounded up. Later trouble lowers it to
   half of what the site was last given as a suspect, if anything, rounded down but at least 1.
@@ -98,7 +101,7 @@
   neighbors go quiet or leave.
 - Turns go to the sites that have waited longest. A site keeps its place in line when it changes
   groups, and while it can't be visited. It loses it when an instruction with too few visits for all
-  has it, even one that's then withdrawn. A new site joins the back of the line.
+  has it. A new site joins the back of the line.
 - A group that gains an unknown server drops to at most 60 visits a minute, but its next rise isn't
   put off. A healthy visit in that same report can't take it past 60, or past what a vacant server's
   share allows.

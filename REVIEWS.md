@@ -1,5 +1,9 @@
 # Reviews
 
+Each review describes the program as it was then. Bugs 1, 2, 3 and 5 have since been mended, and so
+have the points on a small server that gets 600, a removed name a year later, and a short Retry-After.
+The rest still stand.
+
 ## 2027-01-08, at 618a7bb
 
 ### Bugs, worst first
