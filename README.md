@@ -61,7 +61,7 @@ page.
 
 ## Very large groups
 A merge or a split rewrites the sites on its smaller side in one change. All other writes wait for
-it, about a second for each 100,000 sites with one address, and up to 20 seconds.
+it, one to three seconds for each 100,000 sites with one address, and up to 20 seconds.
 
 The store's limit is about 600,000 such sites, or far fewer if they have many addresses or memory is
 short. Past it, the report gets 413, 422 or 507 and the groups stay as they were. Any trouble in
@@ -77,9 +77,9 @@ has to pass them. That takes about a tenth of a second for each 100,000.
 - A site that goes to another crawler or group, by a move, a merge or a split, keeps its slowdown and
   its wait. Until its old instruction is over, no other crawler or instruction has a rate for it.
 - A stored instruction never passes to another key, even one with the same crawler's name.
-- An instruction's rates can only fall. A group's limit rises by at most one at a time, and is then held
-  for a minute. It only rises if its latest instruction assigns all of it, counting what's recorded as
-  taken by trouble that the group was spared.
+- An instruction's rates can only fall. A group's limit rises by at most one at a time, and is then
+  held for a minute. It only rises if its latest instruction assigns all of it, counting what's
+  recorded as taken by trouble that the group was spared.
 - No site is assigned more than its owner's ceiling, or any visit in an instruction that touches a
   quiet hour. That includes the instruction in force when the wishes change.
 - No site is assigned more than its own limit, or any visit in an instruction that starts before its

@@ -18,8 +18,8 @@ import ./state { database }
 import ./territories
 import ./vacancies
 
-// This has room for a merge or a split that rewrites about 600,000 sites.
-const max_change_bytes = 76 << 20
+// A merge or a split of 600,000 sites needs this much for the index keys that it edits.
+const max_change_bytes = 320 << 20
 
 fn add_routes(edit router: http.Router<Text>) {
   crawlers.add_routes(edit router)
