@@ -1,14 +1,5 @@
 # Notes
 
-## Open questions about the spec
-- When is a group "coming back whole" to a vacant server? It's taken to need all the sites that it
-  had, whatever its id now is and whatever it has gained. So a host that has lost even one gets only
-  the server's share. A server can't list a huge group, so it remembers the number of sites and
-  eight names. A group that has those eight, and has replaced any others that it lost, passes as
-  whole.
-- Does a turn count if its instruction is withdrawn moments later? It's taken to, since the crawler
-  was sent it and may have made the visit.
-
 ## Rules that must always hold
 1. The rates assigned to a group's sites never add up to more than its limit.
 2. Sites that share a server are in one group, and a group has one crawler.
@@ -101,7 +92,7 @@
   neighbors go quiet or leave.
 - Turns go to the sites that have waited longest. A site keeps its place in line when it changes
   groups, and while it can't be visited. It loses it when an instruction with too few visits for all
-  has it. A new site joins the back of the line.
+  has it, even if that's then withdrawn. A new site joins the back of the line.
 - A group that gains an unknown server drops to at most 60 visits a minute, but its next rise isn't
   put off. A healthy visit in that same report can't take it past 60, or past what a vacant server's
   share allows.
@@ -110,6 +101,9 @@
   on all three. It may have one visit a minute more if it has one of the sites that the server
   remembers by name, or has just split from one. The group that left it, coming back whole, gets at
   most one above the limit that it left with.
+- A group is whole if it has all the sites that it had, whatever its id now is and whatever it has
+  gained. A server remembers just their number and eight names, so a group that has those eight, and
+  has replaced any others that it lost, passes as whole.
 - A server that fell vacant in old data remembers a share of at most 60, and its group by id alone.
 - Instructions end by the service's clock, so crawlers' clocks have to agree with it. If it's set
   back, groups wait that much longer.
