@@ -3,6 +3,7 @@ import tasks
 import server/scenarios {
   TestClient, anonymous, as_user, checkpoint, kill, move_clock, start, wait,
 }
+import ./fixtures { server_a }
 import ./owner_files { OwnerFiles }
 import ./scene { with_server }
 
@@ -107,7 +108,7 @@ test "a new key waits out all of the old key's instructions, even through a cras
 test "a registration that's refused leaves the key its instruction" {
   with_server(() => {
     east = scene.new_crawler("east")
-    _ = scene.locate(east, "a.example", ["192.0.2.1"])
+    _ = scene.locate(east, "a.example", [server_a])
     first = east.post("/instructions", "")
     expect first.int_at("items.size") == 1 and scene.register("east").status() == 409
     expect east.post("/instructions", "").body == first.body
@@ -118,7 +119,7 @@ test "an old key's instruction raises no limit, and the group keeps its limit an
   healthy = `{"site":"a.example","response_ms":80}`
   with_server(() => {
     first = scene.new_crawler("east")
-    _ = scene.locate(first, "a.example", ["192.0.2.1"])
+    _ = scene.locate(first, "a.example", [server_a])
     _ = scene.report_refusal(first, "a.example")
 
     second = scene.replace_key("east")
@@ -137,7 +138,7 @@ test "an old key's instruction raises no limit, and the group keeps its limit an
 test "a new key that repeats the old key's request isn't sent the old key's reply" {
   with_server(() => {
     east = scene.new_crawler("east")
-    _ = scene.locate(east, "a.example", ["192.0.2.1"])
+    _ = scene.locate(east, "a.example", [server_a])
     expect scene.visits(east.with_header("idempotency-key", "fetch-1")) == "a.example=60"
     expect scene.visits(scene.replace_key("east").with_header("idempotency-key", "fetch-1")) == ""
   })

@@ -1,4 +1,4 @@
-const noon = Moment.from_seconds(1_800_014_400)
+import ./fixtures { noon }
 
 fn Group.instruct_for(edit self, site: Str, now: Moment) {
   @instruct([Allowance { site, ceiling: 600 }], 0, now)

@@ -1,4 +1,5 @@
 import server/scenarios { main_host, wait }
+import ./fixtures { server_a }
 import ./scene { locate, new_crawler, operator, report_refusal, visits, with_server }
 import ./state { Crawler }
 import ./world { World }
@@ -6,7 +7,7 @@ import ./world { World }
 test "a retired crawler's groups go to the next that there is, still slowed" with scenarios {
   with_server(() => {
     east = new_crawler("east")
-    _ = locate(east, "a.example", ["192.0.2.1"])
+    _ = locate(east, "a.example", [server_a])
     _ = report_refusal(east, "a.example")
     expect visits(east) == "a.example=30"
     expect operator().delete("/crawlers/east").status() == 204
@@ -23,7 +24,7 @@ test "a retired crawler's groups go to the next that there is, still slowed" wit
 
 test "a crawler that's registered again keeps the groups that were waiting" with scenarios {
   with_server(() => {
-    _ = locate(new_crawler("east"), "a.example", ["192.0.2.1"])
+    _ = locate(new_crawler("east"), "a.example", [server_a])
     expect operator().delete("/crawlers/east").status() == 204
     wait(1s)
     (east, _) = (new_crawler("east"), new_crawler("west"))
@@ -37,7 +38,7 @@ test "a crawler that's registered again keeps the groups that were waiting" with
 test "groups are still handed over when the store is full" with scenarios {
   with_server(() => {
     (east, _) = (new_crawler("east"), new_crawler("west"))
-    _ = locate(east, "a.example", ["192.0.2.1"])
+    _ = locate(east, "a.example", [server_a])
     main_host().edit_disk(disk => { disk.free_bytes = 0 })
     expect east.post("/reports", `{"site":"b.example","addresses":[]}`).status() == 507
     expect operator().delete("/crawlers/east").status() == 204

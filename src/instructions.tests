@@ -1,18 +1,18 @@
 import server/scenarios { move_clock, power_loss, start }
+import ./fixtures { noon, server_a, server_b }
 import ./group { Group }
 import ./scene { locate, new_crawler, report_refusal, visits, with_server }
 import ./site { Site }
 import ./state { Crawler }
-import ./world { noon }
 
 with scenarios
 
 test "a crawler is told of its own groups, and asking again gets it nothing more" {
   with_server(() => {
     (east, west) = (new_crawler("east"), new_crawler("west"))
-    _ = locate(east, "a.example", ["192.0.2.1"])
-    _ = locate(east, "b.example", ["192.0.2.1"])
-    _ = locate(east, "c.example", ["192.0.2.2"])
+    _ = locate(east, "a.example", [server_a])
+    _ = locate(east, "b.example", [server_a])
+    _ = locate(east, "c.example", [server_b])
     expect visits(east) == "a.example=30 b.example=30"
     expect visits(west) == "c.example=60"
 
@@ -40,7 +40,7 @@ test "trouble withdraws the instruction, and only the group's crawler can show a
   with_server(() => {
     (east, west) = (new_crawler("east"), new_crawler("west"))
     healthy = `{"site":"a.example","response_ms":80}`
-    _ = locate(east, "a.example", ["192.0.2.1"])
+    _ = locate(east, "a.example", [server_a])
     expect visits(east) == "a.example=60"
     _ = report_refusal(east, "a.example")
     expect visits(east) == ""

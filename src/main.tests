@@ -4,6 +4,7 @@ import tasks
 import server/access_test { Customer }
 import server/request_search
 import server/scenarios { checkpoint, move_clock }
+import ./fixtures { server_a }
 import ./scene { locate, new_crawler, new_owner, operator, report_refusal, visits, with_server }
 
 with scenarios
@@ -11,7 +12,7 @@ with scenarios
 test "whatever fails, two crawlers never hold instructions for a moving group at once" {
   with_server(() => {
     crawlers = [new_crawler("east"), new_crawler("west")]
-    id = locate(crawlers[0], "a.example", ["192.0.2.1"])
+    id = locate(crawlers[0], "a.example", [server_a])
     _ = report_refusal(crawlers[0], "a.example")
 
     (during, _) = simulate(
@@ -38,7 +39,7 @@ test "whatever fails, two crawlers never hold instructions for a moving group at
 test "a key that's replaced while it fetches never shares an instruction with the new key" {
   with_server(() => {
     old_key = new_crawler("east")
-    _ = locate(old_key, "a.example", ["192.0.2.1"])
+    _ = locate(old_key, "a.example", [server_a])
     (old_reply, new_reply) = simulate(
       only: [],
       () => tasks.all(
@@ -63,7 +64,7 @@ test "crawlers that find a server at the same time make one group, and their tro
   with_server(() => {
     crawlers = [new_crawler("east"), new_crawler("west"), new_crawler("north")]
     _ = simulate(only: [], () => tasks.map_index(3, i => {
-      _ = locate(crawlers[i], "s{i}.example", ["192.0.2.1"])
+      _ = locate(crawlers[i], "s{i}.example", [server_a])
       report_refusal(crawlers[i], "s{i}.example")
     }))
 
@@ -75,7 +76,7 @@ test "crawlers that find a server at the same time make one group, and their tro
 test "of the pauses that crawlers report at the same time, the longest stands" {
   with_server(() => {
     crawlers = [new_crawler("east"), new_crawler("west"), new_crawler("north")]
-    for site in ["a.example", "b.example"] { _ = locate(crawlers[0], site, ["192.0.2.1"]) }
+    for site in ["a.example", "b.example"] { _ = locate(crawlers[0], site, [server_a]) }
     _ = simulate(only: [], () => tasks.map_index(3, i => {
       refusal = json.object().put("site", "a.example").put("refused", true)
       crawlers[i].post("/reports", refusal.put("retry_after_s", 300 * i).finish())
@@ -93,7 +94,7 @@ fn set_up_customer(name: Str) -> Customer {
   site: Text = "{name}.example"
   crawler_name = if name == access_test.names[0] { "east" } else { "west" }
   (crawler, owner) = (new_crawler(crawler_name), new_owner("{name}-owner", site))
-  id = locate(crawler, site, ["192.0.2.1"])
+  id = locate(crawler, site, [server_a])
   destination = json.object().put("crawler", crawler_name).finish()
   expect operator().put("/groups/{id}/crawler", destination).status() == 200
   expect owner.put("/sites/{site}/wishes", `{"ceiling":7,"quiet_hours":[3]}`).status() == 200

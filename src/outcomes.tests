@@ -1,15 +1,12 @@
 // What trouble does to a site and its neighbors, through the real routes.
 import json
 import server/scenarios { Reply, TestClient, kill, start }
+import ./fixtures { noon, server_a, server_c }
 import ./scene {
-  go_to, locate, new_crawler, new_owner, noon, operator, replace_key, report_refusal, visits,
-  with_server,
+  go_to, locate, new_crawler, new_owner, operator, replace_key, report_refusal, visits, with_server,
 }
 
 with scenarios
-
-const server_a = "192.0.2.1"
-const server_c = "192.0.2.3"
 
 // Puts these sites on the two servers, and returns their crawler, who fetched instructions at noon.
 fn crawler_of(on_a: Str, on_c: Str = "") -> TestClient {

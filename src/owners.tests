@@ -1,6 +1,7 @@
 import tasks
 import server/scenarios { anonymous, kill, move_clock, start, wait }
 import server/two_worlds
+import ./fixtures { server_a }
 import ./scene {
   claim_site, locate, new_crawler, new_owner, new_owner_key, operator, visits, with_server,
 }
@@ -43,8 +44,8 @@ test "a new owner replaces the old one" {
 test "an owner's ceiling and quiet hours reach the crawler, and outlast a crash" {
   with_server(() => {  // It's just after 09:00.
     (east, ann) = (new_crawler("east"), new_owner("ann", "a.example"))
-    _ = locate(east, "a.example", ["192.0.2.1"])
-    _ = locate(east, "b.example", ["192.0.2.1"])
+    _ = locate(east, "a.example", [server_a])
+    _ = locate(east, "b.example", [server_a])
     expect visits(east) == "a.example=30 b.example=30"
     expect ann.put("/sites/a.example/wishes", `{"ceiling":5,"quiet_hours":[10]}`).status() == 200
     expect visits(east) == "a.example=5 b.example=30"
@@ -83,7 +84,7 @@ test "a neighbor can't tell what an owner has asked for" {
   two_worlds.run(with_server, worlds => {
     (ann, bo) = (new_owner("ann", "a.example"), new_owner("bo", "b.example"))
     east = new_crawler("east")
-    for site in ["a.example", "b.example"] { _ = locate(east, site, ["192.0.2.1"]) }
+    for site in ["a.example", "b.example"] { _ = locate(east, site, [server_a]) }
     _ = worlds.secretly(
       owner: ann,
       outsiders: [bo, anonymous()],

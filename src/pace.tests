@@ -1,4 +1,4 @@
-const noon = Moment.from_seconds(1_800_014_400)
+import ./fixtures { noon }
 
 expect outcome_of(false, none) is none
 expect outcome_of(false, 1999ms) == :healthy

@@ -1,14 +1,12 @@
 // A healthy host's limit comes back after one refusal, through the real routes.
 import json
 import server/scenarios { TestClient }
+import ./fixtures { server_a, server_b }
 import ./scene {
   add_sites, go_to, limit_of, locate, new_crawler, new_owner, report_refusal, visits, with_server,
 }
 
 with scenarios
-
-const server_a = "192.0.2.1"
-const server_b = "192.0.2.2"
 
 fn visit(crawler: TestClient, site: Str) {
   body = json.object().put("site", "{site}.example").put("response_ms", 80)

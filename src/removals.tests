@@ -3,6 +3,7 @@ import tasks
 import server/scenarios {
   Reply, TestClient, anonymous, day, kill, checkpoint, main_host, move_clock, start, wait,
 }
+import ./fixtures { server_a, server_c, server_d }
 import ./world { World }
 import ./scene {
   add_sites, bring_to, limit_of, locate, new_crawler, new_owner, operator, report_refusal, visits,
@@ -10,10 +11,6 @@ import ./scene {
 }
 
 with scenarios
-
-const server_a = "192.0.2.1"
-const server_c = "192.0.2.3"
-const third_server = "192.0.2.4"
 
 // Puts these sites on the two servers, and returns their crawler.
 fn crawler_of(on_a: Str, on_c: Str = "") -> TestClient {
@@ -105,7 +102,7 @@ test "a site that was alone takes its group with it, so its crawler gets the nex
     expect listed("/groups", "id") == [of_a] and operator().get("/groups/{of_b}").status() == 404
     expect listed("/crawlers", "name") == ["east", "west"]
     expect listed("/crawlers", "groups") == ["1", "0"]
-    _ = locate(east, "c.example", [third_server])
+    _ = locate(east, "c.example", [server_d])
     expect shown("c").text_at("crawler") == "west"
   })
 }
@@ -153,7 +150,7 @@ test "only an operator removes a site, and only one that was reported" {
 }
 
 test "a removed suspect isn't counted, but comes back with its own limit and its pause" {
-  server = each(server_a, third_server)
+  server = each(server_a, server_d)
   with_server(() => {
     east = crawler_of("a b c")
     paused = east.post("/reports", `{"site":"a.example","refused":true,"retry_after_s":300}`)

@@ -1,4 +1,5 @@
 import server/scenarios { kill, main_host, move_clock, start }
+import ./fixtures { server_a, server_b }
 import ./scene { locate, new_crawler, operator, report_refusal, visits, with_server }
 
 with scenarios
@@ -6,9 +7,9 @@ with scenarios
 test "trouble at one site slows all that share its server, and that outlasts a crash" {
   with_server(() => {
     (east, west) = (new_crawler("east"), new_crawler("west"))
-    group = locate(east, "a.example", ["192.0.2.1"])
+    group = locate(east, "a.example", [server_a])
     expect locate(west, "b.example", ["::ffff:192.0.2.1"]) == group
-    expect locate(east, "c.example", ["192.0.2.2"]) != group
+    expect locate(east, "c.example", [server_b]) != group
 
     expect east.post("/reports", `{"site":"a.example","response_ms":1999}`).int_at("limit") == 60
     expect east.post("/reports", `{"site":"a.example","response_ms":2000}`).int_at("limit") == 30
@@ -40,8 +41,8 @@ test "a report is refused unless it's from a crawler and makes sense" {
 test "the report that takes a site to another group doesn't also raise its pace" {
   with_server(() => {
     east = new_crawler("east")
-    _ = locate(east, "a.example", ["192.0.2.1"])
-    for site in ["b.example", "c.example"] { _ = locate(east, site, ["192.0.2.2"]) }
+    _ = locate(east, "a.example", [server_a])
+    for site in ["b.example", "c.example"] { _ = locate(east, site, [server_b]) }
     _ = visits(east)
 
     move_clock(1h)
@@ -53,8 +54,8 @@ test "the report that takes a site to another group doesn't also raise its pace"
 test "the report that merges another group into a site's own doesn't also raise its pace" {
   with_server(() => {
     east = new_crawler("east")
-    for site in ["a.example", "b.example"] { _ = locate(east, site, ["192.0.2.1"]) }
-    _ = locate(east, "c.example", ["192.0.2.2"])
+    for site in ["a.example", "b.example"] { _ = locate(east, site, [server_a]) }
+    _ = locate(east, "c.example", [server_b])
     _ = visits(east)
 
     move_clock(1h)
@@ -71,7 +72,7 @@ test "the report that merges another group into a site's own doesn't also raise 
 test "a report can change a site's address and raise its pace, if it stays in its group" {
   with_server(() => {
     east = new_crawler("east")
-    _ = locate(east, "a.example", ["192.0.2.1"])
+    _ = locate(east, "a.example", [server_a])
     _ = visits(east)
     _ = locate(east, "a.example", [])
 
@@ -84,11 +85,11 @@ test "a report can change a site's address and raise its pace, if it stays in it
 test "a site that moves between its group's servers leaves the group's id and instruction alone" {
   with_server(() => {
     east = new_crawler("east")
-    group = locate(east, "a.example", ["192.0.2.1"])
-    _ = locate(east, "b.example", ["192.0.2.1", "192.0.2.2"])
+    group = locate(east, "a.example", [server_a])
+    _ = locate(east, "b.example", [server_a, server_b])
     expect visits(east) == "a.example=30 b.example=30"
 
-    expect locate(east, "a.example", ["192.0.2.2"]) == group
+    expect locate(east, "a.example", [server_b]) == group
     expect visits(east) == "a.example=30 b.example=30"
   })
 }
@@ -96,7 +97,7 @@ test "a site that moves between its group's servers leaves the group's id and in
 test "healthy reports don't undo a slowdown that no instruction has tried" {
   with_server(() => {
     east = new_crawler("east")
-    _ = locate(east, "a.example", ["192.0.2.1"])
+    _ = locate(east, "a.example", [server_a])
     expect visits(east) == "a.example=60"
     for _ in 0..6 {
       move_clock(1m)
@@ -117,8 +118,8 @@ test "healthy reports don't undo a slowdown that no instruction has tried" {
 test "trouble is still recorded when the store is full" {
   with_server(() => {
     east = new_crawler("east")
-    _ = locate(east, "a.example", ["192.0.2.1"])
-    _ = locate(east, "c.example", ["192.0.2.2"])
+    _ = locate(east, "a.example", [server_a])
+    _ = locate(east, "c.example", [server_b])
     main_host().edit_disk(disk => { disk.free_bytes = 0 })
     expect east.post("/reports", `{"site":"b.example","addresses":["192.0.2.1"]}`).status() == 507
     expect report_refusal(east, "a.example").int_at("limit") == 30

@@ -1,12 +1,13 @@
 // These break each rule on purpose. No route does, so nothing else would notice a weakened rule.
 import server/saved_state
 import ./access
+import ./fixtures { noon }
 import ./grouping
 import ./pace { Rate }
 import ./shares { Allowance }
 import ./state { Crawler, Owner }
 import ./wishes { Wishes }
-import ./world { World, noon }
+import ./world { World }
 
 // Returns the rule that a change breaks, where the sites a and b are on the servers 1 and 2, and
 // a has an instruction.

@@ -1,6 +1,7 @@
 // Helpers for the tests that run the real server on a simulated network, disk and clock.
 import json
 import server/scenarios { Reply, TestClient, anonymous, as_user, move_clock }
+import ./fixtures { noon }
 import ./main
 import ./owner_files { OwnerFiles }
 
@@ -9,9 +10,6 @@ const operator_token = "an-operator-token-for-tests"
 pub fn with_server(scene: fn()) {
   scenarios.run(main.main, settings: ["OPERATOR_TOKENS=ops:{operator_token}"], scene)
 }
-
-// This is on the day that a scene starts.
-pub const noon = Moment.from_seconds(1_803_902_400)
 
 // A request's time varies by a few ms. So this runs 12 ms a minute late, which keeps a step from
 // arriving just before the end of an instruction or a hold that it's meant to follow.

@@ -1,14 +1,10 @@
 // What each part's limit is after a split, through the real routes.
 import json
 import server/scenarios { TestClient, move_clock }
+import ./fixtures { server_a, server_b, server_c, server_d }
 import ./scene { add_sites, bring_to, limit_of, locate, new_crawler, operator, with_server }
 
 with scenarios
-
-const server_a = "192.0.2.1"
-const server_b = "192.0.2.2"
-const server_c = "192.0.2.3"
-const server_d = "192.0.2.4"
 
 // Returns the crawler of a group that has these many sites on A and on B, and a bridge on both.
 fn bridged_group(on_a: Int, on_b: Int, limit: Int) -> TestClient {

@@ -1,4 +1,5 @@
 import server/scenarios { kill, move_clock, start }
+import ./fixtures { server_a }
 import ./scene { locate, new_crawler, operator, report_refusal, visits, with_server }
 
 with scenarios
@@ -6,8 +7,8 @@ with scenarios
 test "an operator pages through a group's sites" {
   with_server(() => {
     east = new_crawler("east")
-    id = locate(east, "a.example", ["192.0.2.1"])
-    _ = locate(east, "b.example", ["192.0.2.1"])
+    id = locate(east, "a.example", [server_a])
+    _ = locate(east, "b.example", [server_a])
     expect operator().get("/groups").text_at("items.0.id") == id
     expect operator().get("/groups/{id}").int_at("sites") == 2
 
@@ -25,7 +26,7 @@ test "an operator pages through a group's sites" {
 test "a moved group keeps its slowdown and waits out the old instruction, even through a crash" {
   with_server(() => {
     (east, west) = (new_crawler("east"), new_crawler("west"))
-    id = locate(east, "a.example", ["192.0.2.1"])
+    id = locate(east, "a.example", [server_a])
     _ = report_refusal(east, "a.example")
     expect visits(east) == "a.example=30"
     expect operator().put("/groups/{id}/crawler", `{"crawler":"west"}`).status() == 200
@@ -41,7 +42,7 @@ test "a moved group keeps its slowdown and waits out the old instruction, even t
 
 test "a group only moves to an active crawler" {
   with_server(() => {
-    id = locate(new_crawler("east"), "a.example", ["192.0.2.1"])
+    id = locate(new_crawler("east"), "a.example", [server_a])
     expect operator().put("/groups/none/crawler", `{"crawler":"east"}`).status() == 404
     expect operator().put("/groups/{id}/crawler", `{"crawler":"west"}`).status() == 409
     _ = new_crawler("west")

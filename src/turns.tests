@@ -1,5 +1,6 @@
 import json { Json }
 import server/scenarios { TestClient, move_clock }
+import ./fixtures { server_a, server_b }
 import ./scene { locate, new_crawler, with_server }
 import ./world { World }
 
@@ -118,9 +119,6 @@ test "a healthy group reaches 600 visits a minute, shared among all its sites" {
   shares = world.state.group_of("0").shares
   expect shares.size == site_count and shares.all(share => share.visits == 600 / site_count)
 }
-
-const server_a = "192.0.2.1"
-const server_b = "192.0.2.2"
 
 data Sent { sites: List<Share> }
 data SentPage is Json { items: List<Sent> }

@@ -1,14 +1,11 @@
 import json
 import server/scenarios { TestClient, day, move_clock, wait }
+import ./fixtures { server_a, server_b, server_c }
 import ./scene {
   add_sites, bring_to, limit_of, locate, new_crawler, new_owner, operator, report_refusal, visits,
   with_server,
 }
 import ./world { World }
-
-const server_a = "192.0.2.1"
-const server_b = "192.0.2.2"
-const server_c = "192.0.2.3"
 
 test "a server keeps its slowdown and its wait after its last site has left" {
   var world = World()
@@ -69,18 +66,18 @@ test "a site that returns to a struggling server doesn't bring the pace of the o
 test "a vacant server is forgotten after a week" with scenarios {
   with_server(() => {
     east = new_crawler("east")
-    _ = locate(east, "a.example", ["192.0.2.1", "192.0.2.2"])
+    _ = locate(east, "a.example", [server_a, server_b])
     _ = report_refusal(east, "a.example")
     _ = locate(east, "a.example", [])
 
     move_clock(day * 6)
     wait(5s)
-    _ = locate(east, "b.example", ["192.0.2.1"])
+    _ = locate(east, "b.example", [server_a])
     expect operator().get("/sites/b.example").int_at("limit") == 30
 
     move_clock(day)
     wait(5s)
-    _ = locate(east, "c.example", ["192.0.2.2"])
+    _ = locate(east, "c.example", [server_b])
     expect operator().get("/sites/c.example").int_at("limit") == 60
   })
 }

@@ -1,4 +1,5 @@
-const noon = Moment.from_seconds(1_800_014_400)
+import ./fixtures { noon }
+
 const lunch_break = Wishes { ceiling: 5, quiet_hours: [12] }
 
 expect lunch_break.allowed_visits(each(noon - 1m, noon + 1h)) == 5

@@ -1,6 +1,7 @@
 // Helpers for the tests that work on a State, with no server.
 import server/saved_state { Tx }
 import ./access
+import ./fixtures { noon }
 import ./group { Group }
 import ./grouping
 import ./pace { Limit, Outcome }
@@ -8,8 +9,6 @@ import ./shares { Allowance }
 import ./state { Crawler, Owner, State }
 import ./turns
 import ./wishes { Wishes }
-
-pub const noon = Moment.from_seconds(1_800_014_400)
 
 pub data World { state: State, now: Moment }
 
