@@ -38,7 +38,7 @@ test "a retired crawler's key stops working, even if its name is registered agai
 test "a crawler that's retired while its report is under way changes nothing" {
   with_server(() => {
     east = if each(false, true) {
-      new_crawler_that_owns("east", "b.example")
+      new_crawler_that_owns("east", "b")
     } else {
       scene.new_crawler("east")
     }
@@ -83,9 +83,7 @@ fn now() -> Moment { Moment.from_ms(checkpoint().at) }
 test "a new key waits out all of the old key's instructions, even through a crash" {
   with_server(() => {
     old_key = scene.new_crawler("east")
-    for i in 0..1_000 {
-      _ = scene.locate(old_key, "s{i}.example", ["2001:db8:{i}::1"])
-    }
+    for i in 0..1_000 { _ = scene.locate(old_key, "s{i}", ["2001:db8:{i}::1"]) }
 
     first_sent = now()
     expect all_visits(old_key) == List.filled(1_000, 60)
@@ -108,7 +106,7 @@ test "a new key waits out all of the old key's instructions, even through a cras
 test "a registration that's refused leaves the key its instruction" {
   with_server(() => {
     east = scene.new_crawler("east")
-    _ = scene.locate(east, "a.example", [server_a])
+    _ = scene.locate(east, "a", [server_a])
     first = east.post("/instructions", "")
     expect first.int_at("items.size") == 1 and scene.register("east").status() == 409
     expect east.post("/instructions", "").body == first.body
@@ -119,18 +117,18 @@ test "an old key's instruction raises no limit, and the group keeps its limit an
   healthy = `{"site":"a.example","response_ms":80}`
   with_server(() => {
     first = scene.new_crawler("east")
-    _ = scene.locate(first, "a.example", [server_a])
-    _ = scene.report_refusal(first, "a.example")
+    _ = scene.locate(first, "a", [server_a])
+    _ = scene.report_refusal(first, "a")
 
     second = scene.replace_key("east")
     move_clock(9m)
-    expect scene.visits(second) == "a.example=30"
+    expect scene.visits(second) == "a=30"
     expect second.post("/reports", healthy).int_at("limit") == 30
 
     third = scene.replace_key("east")
     move_clock(1m)
     expect third.post("/reports", healthy).int_at("limit") == 30
-    expect scene.visits(third) == "a.example=30"
+    expect scene.visits(third) == "a=30"
     expect third.post("/reports", healthy).int_at("limit") == 31
   })
 }
@@ -138,8 +136,8 @@ test "an old key's instruction raises no limit, and the group keeps its limit an
 test "a new key that repeats the old key's request isn't sent the old key's reply" {
   with_server(() => {
     east = scene.new_crawler("east")
-    _ = scene.locate(east, "a.example", [server_a])
-    expect scene.visits(east.with_header("idempotency-key", "fetch-1")) == "a.example=60"
+    _ = scene.locate(east, "a", [server_a])
+    expect scene.visits(east.with_header("idempotency-key", "fetch-1")) == "a=60"
     expect scene.visits(scene.replace_key("east").with_header("idempotency-key", "fetch-1")) == ""
   })
 }

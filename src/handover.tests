@@ -7,9 +7,9 @@ import ./world { World }
 test "a retired crawler's groups go to the next that there is, still slowed" with scenarios {
   with_server(() => {
     east = new_crawler("east")
-    _ = locate(east, "a.example", [server_a])
-    _ = report_refusal(east, "a.example")
-    expect visits(east) == "a.example=30"
+    _ = locate(east, "a", [server_a])
+    _ = report_refusal(east, "a")
+    expect visits(east) == "a=30"
     expect operator().delete("/crawlers/east").status() == 204
 
     wait(25s)
@@ -18,27 +18,27 @@ test "a retired crawler's groups go to the next that there is, still slowed" wit
     expect operator().get("/sites/a.example").text_at("crawler") == "west"
     expect visits(west) == ""
     wait(10s)
-    expect visits(west) == "a.example=30"
+    expect visits(west) == "a=30"
   })
 }
 
 test "a crawler that's registered again keeps the groups that were waiting" with scenarios {
   with_server(() => {
-    _ = locate(new_crawler("east"), "a.example", [server_a])
+    _ = locate(new_crawler("east"), "a", [server_a])
     expect operator().delete("/crawlers/east").status() == 204
     wait(1s)
     (east, _) = (new_crawler("east"), new_crawler("west"))
     wait(1m)
-    expect visits(east) == "a.example=60"
+    expect visits(east) == "a=60"
     wait(1s)
-    expect visits(east) == "a.example=60"
+    expect visits(east) == "a=60"
   })
 }
 
 test "groups are still handed over when the store is full" with scenarios {
   with_server(() => {
     (east, _) = (new_crawler("east"), new_crawler("west"))
-    _ = locate(east, "a.example", [server_a])
+    _ = locate(east, "a", [server_a])
     main_host().edit_disk(disk => { disk.free_bytes = 0 })
     expect east.post("/reports", `{"site":"b.example","addresses":[]}`).status() == 507
     expect operator().delete("/crawlers/east").status() == 204

@@ -123,7 +123,7 @@ test "valid requests are taken, no site has two rates at once, and none is starv
   with_server(() => {
     var history = History {
       crawlers: Crawler.all.map(crawler => new_crawler(crawler.name)),
-      owner: new_owner("ann", owned_site),
+      owner: new_owner("ann", owned_site.trim_suffix(".example")),
     }
 
     // Each group starts out ready for a raise, which random steps would seldom reach.

@@ -10,11 +10,11 @@ with scenarios
 test "a crawler is told of its own groups, and asking again gets it nothing more" {
   with_server(() => {
     (east, west) = (new_crawler("east"), new_crawler("west"))
-    _ = locate(east, "a.example", [server_a])
-    _ = locate(east, "b.example", [server_a])
-    _ = locate(east, "c.example", [server_b])
-    expect visits(east) == "a.example=30 b.example=30"
-    expect visits(west) == "c.example=60"
+    _ = locate(east, "a", [server_a])
+    _ = locate(east, "b", [server_a])
+    _ = locate(east, "c", [server_b])
+    expect visits(east) == "a=30 b=30"
+    expect visits(west) == "c=60"
 
     first = east.post("/instructions", "").body
     power_loss()
@@ -27,7 +27,7 @@ test "a crawler is told of its own groups, and asking again gets it nothing more
 test "instructions come in pages" {
   with_server(() => {
     east = new_crawler("east")
-    for i in 0..3 { _ = locate(east, "s{i}.example", ["192.0.2.{i}"]) }
+    for i in 0..3 { _ = locate(east, "s{i}", ["192.0.2.{i}"]) }
     first = east.post("/instructions?limit=2", "")
     second = east.post("/instructions?limit=2&from={first.text_at("next")}", "")
     expect first.int_at("items.size") == 2
@@ -40,19 +40,19 @@ test "trouble withdraws the instruction, and only the group's crawler can show a
   with_server(() => {
     (east, west) = (new_crawler("east"), new_crawler("west"))
     healthy = `{"site":"a.example","response_ms":80}`
-    _ = locate(east, "a.example", [server_a])
-    expect visits(east) == "a.example=60"
-    _ = report_refusal(east, "a.example")
+    _ = locate(east, "a", [server_a])
+    expect visits(east) == "a=60"
+    _ = report_refusal(east, "a")
     expect visits(east) == ""
 
     move_clock(9m)
-    expect visits(east) == "a.example=30"
+    expect visits(east) == "a=30"
     expect east.post("/reports", healthy).int_at("limit") == 30
 
     move_clock(1m)
     expect west.post("/reports", healthy).int_at("limit") == 30
     for _ in 0..2 { expect east.post("/reports", healthy).int_at("limit") == 31 }
-    expect visits(east) == "a.example=31"
+    expect visits(east) == "a=31"
   })
 }
 

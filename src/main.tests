@@ -12,8 +12,8 @@ with scenarios
 test "whatever fails, two crawlers never hold instructions for a moving group at once" {
   with_server(() => {
     crawlers = [new_crawler("east"), new_crawler("west")]
-    id = locate(crawlers[0], "a.example", [server_a])
-    _ = report_refusal(crawlers[0], "a.example")
+    id = locate(crawlers[0], "a", [server_a])
+    _ = report_refusal(crawlers[0], "a")
 
     (during, _) = simulate(
       () => tasks.all(
@@ -32,14 +32,14 @@ test "whatever fails, two crawlers never hold instructions for a moving group at
     // This is over a minute away if the fault set the clock back.
     free_at = json.decode<Moment>(operator().get("/groups/{id}").json_at("busy_until"))
     move_clock(max(free_at - Moment.from_ms(checkpoint().at), 0s))
-    expect visits(crawlers[0]) == "" and visits(crawlers[1]) == "a.example=30"
+    expect visits(crawlers[0]) == "" and visits(crawlers[1]) == "a=30"
   })
 }
 
 test "a key that's replaced while it fetches never shares an instruction with the new key" {
   with_server(() => {
     old_key = new_crawler("east")
-    _ = locate(old_key, "a.example", [server_a])
+    _ = locate(old_key, "a", [server_a])
     (old_reply, new_reply) = simulate(
       only: [],
       () => tasks.all(
@@ -64,8 +64,8 @@ test "crawlers that find a server at the same time make one group, and their tro
   with_server(() => {
     crawlers = [new_crawler("east"), new_crawler("west"), new_crawler("north")]
     _ = simulate(only: [], () => tasks.map_index(3, i => {
-      _ = locate(crawlers[i], "s{i}.example", [server_a])
-      report_refusal(crawlers[i], "s{i}.example")
+      _ = locate(crawlers[i], "s{i}", [server_a])
+      report_refusal(crawlers[i], "s{i}")
     }))
 
     groups = operator().get("/groups")
@@ -76,16 +76,16 @@ test "crawlers that find a server at the same time make one group, and their tro
 test "of the pauses that crawlers report at the same time, the longest stands" {
   with_server(() => {
     crawlers = [new_crawler("east"), new_crawler("west"), new_crawler("north")]
-    for site in ["a.example", "b.example"] { _ = locate(crawlers[0], site, [server_a]) }
+    for site in ["a", "b"] { _ = locate(crawlers[0], site, [server_a]) }
     _ = simulate(only: [], () => tasks.map_index(3, i => {
       refusal = json.object().put("site", "a.example").put("refused", true)
       crawlers[i].post("/reports", refusal.put("retry_after_s", 300 * i).finish())
     }))
 
     move_clock(9m)
-    expect visits(crawlers[0]) == "b.example=30"
+    expect visits(crawlers[0]) == "b=30"
     move_clock(1m)
-    expect visits(crawlers[0]) == "a.example=15 b.example=15"
+    expect visits(crawlers[0]) == "a=15 b=15"
   })
 }
 
@@ -93,8 +93,8 @@ test "of the pauses that crawlers report at the same time, the longest stands" {
 fn set_up_customer(name: Str) -> Customer {
   site: Text = "{name}.example"
   crawler_name = if name == access_test.names[0] { "east" } else { "west" }
-  (crawler, owner) = (new_crawler(crawler_name), new_owner("{name}-owner", site))
-  id = locate(crawler, site, [server_a])
+  (crawler, owner) = (new_crawler(crawler_name), new_owner("{name}-owner", name))
+  id = locate(crawler, name, [server_a])
   destination = json.object().put("crawler", crawler_name).finish()
   expect operator().put("/groups/{id}/crawler", destination).status() == 200
   expect owner.put("/sites/{site}/wishes", `{"ceiling":7,"quiet_hours":[3]}`).status() == 200

@@ -11,8 +11,8 @@ with scenarios
 // Puts these sites on the two servers, and returns their crawler, who fetched instructions at noon.
 fn crawler_of(on_a: Str, on_c: Str = "") -> TestClient {
   east = new_crawler("east")
-  for site in on_a.words() { _ = locate(east, "{site}.example", [server_a]) }
-  for site in on_c.words() { _ = locate(east, "{site}.example", [server_c]) }
+  for site in on_a.words() { _ = locate(east, "{site}", [server_a]) }
+  for site in on_c.words() { _ = locate(east, "{site}", [server_c]) }
   _ = rates_at(east, 0s)
   east
 }
@@ -20,7 +20,7 @@ fn crawler_of(on_a: Str, on_c: Str = "") -> TestClient {
 // Fetches the crawler's instructions at this time, and returns their rates, as in "a=30 b=30".
 fn rates_at(crawler: TestClient, since_noon: Duration) -> Text {
   go_to(since_noon)
-  visits(crawler).replace(".example", "")
+  visits(crawler)
 }
 
 // Returns the group's limit and the site's own.
@@ -37,7 +37,7 @@ fn suspects_around(site: Str) -> Int {
 }
 
 fn refuse(crawler: TestClient, site: Str) -> (Int, Int?) {
-  limits_in(report_refusal(crawler, "{site}.example"))
+  limits_in(report_refusal(crawler, "{site}"))
 }
 
 fn visit(crawler: TestClient, site: Str, response_ms: Int = 80) -> (Int, Int?) {
@@ -99,7 +99,7 @@ test "an own limit rises from ten minutes after trouble, and stays while it hold
 // Goes on from a's repeated refusals. Its owner sets a ceiling of 3, which it's given at 13:00:00.
 fn after_low_ceiling(on_c: Str = "") -> TestClient {
   east = after_repeated_refusals(on_c)
-  owner = new_owner("ann", "a.example")
+  owner = new_owner("ann", "a")
   expect owner.put("/sites/a.example/wishes", `{"ceiling":3}`).status() == 200
   expect rates_at(east, 1h).starts_with("a=3 ")
   east
@@ -159,7 +159,7 @@ test "a suspect that moves is counted in its new group, and brings its old group
   with_server(() => {
     east = after_repeated_refusals(on_c: "d e f g h")
     go_to(1m + 20s)
-    _ = locate(east, "a.example", [server_c])
+    _ = locate(east, "a", [server_c])
     expect limits_of("a") == (30, 5) and suspects_around("d") == 1
     expect limits_of("b") == (30, none) and suspects_around("b") == 0
     expect rates_at(east, 2m) == "a=5 b=15 c=15 d=5 e=5 f=5 g=5 h=5"
@@ -200,7 +200,7 @@ test "a merged group is halved again, unless both its parts were cut" {
     east = crawler_of("a1 a2", on_c: "c1 c2 c3")
     expect refuse(east, "a1").0 == 30
     if is_c_cut { _ = refuse(east, "c1") }
-    _ = locate(east, "new.example", [server_a, server_c])
+    _ = locate(east, "new", [server_a, server_c])
     expect limits_of("new") == (30, none)
     expect refuse(east, "new").0 == expected
     expect limits_of("a1") == (expected, 15)
@@ -221,7 +221,7 @@ test "a suspect keeps its own limit when it moves, and the others get what it le
   with_server(() => {
     east = crawler_of("a b c", on_c: "d")
     for _ in 0..2 { expect refuse(east, "a") == (30, 10) }
-    _ = locate(east, "a.example", [server_c])
+    _ = locate(east, "a", [server_c])
     expect rates_at(east, 1m) == "a=10 b=15 c=15 d=20"
   })
 }
@@ -289,7 +289,7 @@ test "a pause goes on after its suspect is cleared, and follows the site to anot
     expect pause_in(ask_to_wait(east, "a", 7_200)) == 3h
     go_to(2h)
     expect visit(east, "a") == (31, none)
-    _ = locate(east, "a.example", [server_c])
+    _ = locate(east, "a", [server_c])
     expect rates_at(east, 2h + 1m) == "b=16 c=15 d=31" and pause_in(shown("a")) == 3h
   })
 }

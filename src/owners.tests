@@ -21,13 +21,13 @@ test "a key signs nobody in until its fingerprint is on the site" {
   with_server(() => {
     ann = new_owner_key("ann")
     OwnerFiles.files["b.example"] = ann.fingerprint
-    expect claim_site("a.example", ann).status() == 403
+    expect claim_site("a", ann).status() == 403
     OwnerFiles.files["a.example"] = "A visitor wrote: {ann.fingerprint}"
-    expect claim_site("a.example", ann).status() == 403
+    expect claim_site("a", ann).status() == 403
     expect ann.client.get("/groups").status() == 401
 
     OwnerFiles.files["a.example"] = "{ann.fingerprint}\n"
-    expect claim_site("a.example", ann).status() == 204
+    expect claim_site("a", ann).status() == 204
     expect ann.client.get("/groups").status() == 403
     expect ann.client.post("/instructions", "").status() == 403
   })
@@ -35,34 +35,34 @@ test "a key signs nobody in until its fingerprint is on the site" {
 
 test "a new owner replaces the old one" {
   with_server(() => {
-    ann = new_owner("ann", "a.example")
-    _ = new_owner("bo", "a.example")
+    ann = new_owner("ann", "a")
+    _ = new_owner("bo", "a")
     expect ann.get("/groups").status() == 401
   })
 }
 
 test "an owner's ceiling and quiet hours reach the crawler, and outlast a crash" {
   with_server(() => {  // It's just after 09:00.
-    (east, ann) = (new_crawler("east"), new_owner("ann", "a.example"))
-    _ = locate(east, "a.example", [server_a])
-    _ = locate(east, "b.example", [server_a])
-    expect visits(east) == "a.example=30 b.example=30"
+    (east, ann) = (new_crawler("east"), new_owner("ann", "a"))
+    _ = locate(east, "a", [server_a])
+    _ = locate(east, "b", [server_a])
+    expect visits(east) == "a=30 b=30"
     expect ann.put("/sites/a.example/wishes", `{"ceiling":5,"quiet_hours":[10]}`).status() == 200
-    expect visits(east) == "a.example=5 b.example=30"
+    expect visits(east) == "a=5 b=30"
 
     kill()
     start([])
     move_clock(1h)
-    expect visits(east) == "b.example=60"
+    expect visits(east) == "b=60"
     move_clock(1h)
-    expect visits(east) == "a.example=5 b.example=55"
+    expect visits(east) == "a=5 b=55"
   })
 }
 
 test "wishes belong to a site's present owner, and an operator may only read them" {
   with_server(() => {
     path = "/sites/a.example/wishes"
-    (ann, bo) = (new_owner("ann", "a.example"), new_owner("bo", "b.example"))
+    (ann, bo) = (new_owner("ann", "a"), new_owner("bo", "b"))
     expect ann.put(path, `{"ceiling":5}`).status() == 200
     for bad in [`{"ceiling":-1}`, `{"ceiling":601}`, `{"quiet_hours":[24]}`] {
       expect ann.put(path, bad).status() == 400
@@ -75,16 +75,16 @@ test "wishes belong to a site's present owner, and an operator may only read the
     expect bo.get(path).status() == 403
     expect operator().get(path).int_at("ceiling") == 5
 
-    expect new_owner("cy", "a.example").get(path).int_at("ceiling") == 5
+    expect new_owner("cy", "a").get(path).int_at("ceiling") == 5
     expect ann.put(path, `{}`).status() == 401
   })
 }
 
 test "a neighbor can't tell what an owner has asked for" {
   two_worlds.run(with_server, worlds => {
-    (ann, bo) = (new_owner("ann", "a.example"), new_owner("bo", "b.example"))
+    (ann, bo) = (new_owner("ann", "a"), new_owner("bo", "b"))
     east = new_crawler("east")
-    for site in ["a.example", "b.example"] { _ = locate(east, site, [server_a]) }
+    for site in ["a", "b"] { _ = locate(east, site, [server_a]) }
     _ = worlds.secretly(
       owner: ann,
       outsiders: [bo, anonymous()],
@@ -99,9 +99,10 @@ test "a neighbor can't tell what an owner has asked for" {
 test "a stranger can't have the service flood a site, or call an address" {
   with_server(() => {
     stranger = new_owner_key("stranger")
-    expect claim_site("127.0.0.1", stranger).status() == 404
-    for _ in 0..20 { _ = claim_site("a.example", stranger) }
-    expect claim_site("a.example", stranger).status() == 429
+    ownership = json.object().put("fingerprint", stranger.fingerprint).finish()
+    expect anonymous().put("/sites/127.0.0.1/owner", ownership).status() == 404
+    for _ in 0..20 { _ = claim_site("a", stranger) }
+    expect claim_site("a", stranger).status() == 429
     expect 0 < OwnerFiles.fetch.calls.size <= 10
   })
 }
@@ -122,10 +123,10 @@ test "a slow read of the old file doesn't undo a new owner"
   with_server(() => {
     old_key = scene.OwnerKey { client: anonymous(), fingerprint: old_fingerprint }
     (late, _) = tasks.all(
-      () => claim_site("a.example", old_key),
+      () => claim_site("a", old_key),
       () => {
         wait(1s)
-        new_owner("bo", "a.example")
+        new_owner("bo", "a")
       },
     )
 
@@ -137,7 +138,7 @@ test "an owner who asks twice at once is verified both times"
     with OwnerFiles = SlowSite { file: old_fingerprint } {
   with_server(() => {
     key = scene.OwnerKey { client: anonymous(), fingerprint: old_fingerprint }
-    expect tasks.map_index(2, _ => claim_site("a.example", key).status()) == [204, 204]
+    expect tasks.map_index(2, _ => claim_site("a", key).status()) == [204, 204]
   })
 }
 
@@ -150,11 +151,11 @@ test "while a site's file stays the same, it alone decides, however requests ove
   has_owner: Bool,
 ) with OwnerFiles = SlowSite { file: old_fingerprint } {
   with_server(() => {
-    if has_owner { _ = new_owner("bo", "a.example") }
+    if has_owner { _ = new_owner("bo", "a") }
     _ = tasks.map(attempts, attempt => {
       wait(Duration.from_seconds(attempt.delay))
       fingerprint = if attempt.is_published { old_fingerprint } else { "1".repeat(64) }
-      reply = claim_site("a.example", scene.OwnerKey { client: anonymous(), fingerprint })
+      reply = claim_site("a", scene.OwnerKey { client: anonymous(), fingerprint })
       expect reply.status() == if attempt.is_published { 204 } else { 403 }
     })
   })

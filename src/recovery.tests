@@ -19,7 +19,7 @@ fn ask_to_wait(crawler: TestClient, site: Str, seconds: Int) {
 }
 
 test "one site's Retry-After doesn't stop its neighbors' recovery" {
-  (seconds, rate_in_force) = each((30, "s0.example=0 "), (0, "s0.example=1 "))
+  (seconds, rate_in_force) = each((30, "s0=0 "), (0, "s0=1 "))
   with_server(() => {
     east = new_crawler("east")
     add_sites(east, "s", 20, server_a)
@@ -40,11 +40,11 @@ test "one site's Retry-After doesn't stop its neighbors' recovery" {
 test "an instruction that an owner lowers raises no limit, before or after spared trouble" {
   is_before = each(false, true)
   with_server(() => {
-    (east, ann) = (new_crawler("east"), new_owner("ann", "s2.example"))
+    (east, ann) = (new_crawler("east"), new_owner("ann", "s2"))
     add_sites(east, "s", 3, server_a)
     ask_to_wait(east, "s0", 0)
     go_to(0s)
-    expect visits(east) == "s0.example=10 s1.example=10 s2.example=10"
+    expect visits(east) == "s0=10 s1=10 s2=10"
     if not is_before { ask_to_wait(east, "s0", 30) }
     expect ann.put("/sites/s2.example/wishes", `{"ceiling":9}`).status() == 200
     if is_before { ask_to_wait(east, "s0", 30) }
@@ -61,14 +61,14 @@ test "an instruction that an owner lowers raises no limit, before or after spare
 test "two sites whose shared address alternates recover" {
   with_server(() => {
     (east, sites) = (new_crawler("east"), ["shop", "www.shop"])
-    for site in sites { _ = locate(east, "{site}.example", [server_a]) }
+    for site in sites { _ = locate(east, "{site}", [server_a]) }
     go_to(0s)
-    _ = report_refusal(east, "shop.example")
+    _ = report_refusal(east, "shop")
     var limits: List<Int> = [limit_of("shop")]
     for step in 1..=240 {
       go_to(30s * step)
       server: Text = if step % 2 == 1 { server_b } else { server_a }
-      for site in sites { _ = locate(east, "{site}.example", [server]) }
+      for site in sites { _ = locate(east, "{site}", [server]) }
       _ = visits(east)
       for site in sites { visit(east, site) }
       limits.push(limit_of("shop"))
@@ -82,20 +82,20 @@ test "two sites whose shared address alternates recover" {
 test "a host that gains an unknown server each minute recovers, as far as 60" {
   with_server(() => {
     east = new_crawler("east")
-    for site in ["a", "b", "c"] { _ = locate(east, "{site}.example", [server_a]) }
+    for site in ["a", "b", "c"] { _ = locate(east, "{site}", [server_a]) }
     go_to(0s)
-    _ = report_refusal(east, "a.example")
+    _ = report_refusal(east, "a")
     var limits: List<Int> = [limit_of("a")], rates = ""
     for minute in 1..=120 {
       go_to(1m * minute)
-      _ = locate(east, "c.example", [server_a, "198.51.100.{minute}"])
+      _ = locate(east, "c", [server_a, "198.51.100.{minute}"])
       rates = visits(east)
       visit(east, "b")
       limits.push(limit_of("a"))
     }
 
     expect (limits[9], limits[15]) == (30, 36)
-    expect rates == "a.example=10 b.example=25 c.example=25"
+    expect rates == "a=10 b=25 c=25"
   })
 }
 
@@ -103,8 +103,8 @@ test "a healthy visit in the report that adds an unknown server raises a limit, 
   (refuses, expected) = each((true, 31), (false, 60))
   with_server(() => {
     east = new_crawler("east")
-    _ = locate(east, "a.example", [server_a])
-    if refuses { _ = report_refusal(east, "a.example") }
+    _ = locate(east, "a", [server_a])
+    if refuses { _ = report_refusal(east, "a") }
     go_to(0s)
     _ = visits(east)
     body = `{"site":"a.example","addresses":["192.0.2.1","192.0.2.2"],"response_ms":80}`

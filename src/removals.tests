@@ -15,16 +15,14 @@ with scenarios
 // Puts these sites on the two servers, and returns their crawler.
 fn crawler_of(on_a: Str, on_c: Str = "") -> TestClient {
   east = new_crawler("east")
-  for site in on_a.words() { _ = locate(east, "{site}.example", [server_a]) }
-  for site in on_c.words() { _ = locate(east, "{site}.example", [server_c]) }
+  for site in on_a.words() { _ = locate(east, "{site}", [server_a]) }
+  for site in on_c.words() { _ = locate(east, "{site}", [server_c]) }
   east
 }
 
 fn shown(site: Str) -> Reply { operator().get("/sites/{site}.example") }
 
 fn remove(site: Str) -> Int { operator().delete("/sites/{site}.example").status() }
-
-fn rates(crawler: TestClient) -> Text { visits(crawler).replace(".example", "") }
 
 // Returns a field of each item in one of the operator's lists.
 fn listed(path: Str, field: Str) -> List<Text> {
@@ -44,7 +42,7 @@ test "a removed site is gone from its group and its instructions, even after a r
       expect shown("a").status() == 404 and remove("a") == 404
       expect listed("/groups", "id") == [id] and listed("/groups", "sites") == ["2"]
       expect listed("/groups/{id}/sites", "site") == ["b.example", "c.example"]
-      expect rates(east) == "b=30 c=30"
+      expect visits(east) == "b=30 c=30"
       kill()
       start([])
     }
@@ -63,7 +61,7 @@ test "a removal withdraws its own group's instruction, and no other" {
     expect second.int_at("items.size") == 1
     expect second.json_at("items.0") == first.json_at("items.{of_c}")
     move_clock(40s)
-    expect rates(east) == "b=30 c=30 d=30 e=30"
+    expect visits(east) == "b=30 c=30 d=30 e=30"
   })
 }
 
@@ -73,17 +71,17 @@ test "a repeat under an idempotency key leaves out just the instruction that had
     first = retrying.post("/instructions", "")
     move_clock(1m)
     expect retrying.post("/instructions", "").body == first.body
-    expect rates(retrying) == "a=30 b=30 c=60"
+    expect visits(retrying) == "a=30 b=30 c=60"
     expect remove("a") == 204
     repeat = retrying.post("/instructions", "")
-    expect rates(retrying) == "c=60" and first.body.contains(repeat.json_at("items.0"))
+    expect visits(retrying) == "c=60" and first.body.contains(repeat.json_at("items.0"))
   })
 }
 
 test "removing the site that connects a group splits it, and shares out its limit" {
   with_server(() => {
     east = crawler_of("a b c", "d")
-    id = locate(east, "m.example", [server_a, server_c])
+    id = locate(east, "m", [server_a, server_c])
     bring_to(east, "m", 600)
     expect remove("m") == 204
     expect listed("/groups", "limit").sorted() == ["150", "450"]
@@ -95,21 +93,21 @@ test "removing the site that connects a group splits it, and shares out its limi
 test "a site that was alone takes its group with it, so its crawler gets the next one" {
   with_server(() => {
     (east, _) = (new_crawler("east"), new_crawler("west"))
-    of_a = locate(east, "a.example", [server_a])
-    of_b = locate(east, "b.example", [server_c])
+    of_a = locate(east, "a", [server_a])
+    of_b = locate(east, "b", [server_c])
     expect (shown("a").text_at("crawler"), shown("b").text_at("crawler")) == ("east", "west")
     expect remove("b") == 204
     expect listed("/groups", "id") == [of_a] and operator().get("/groups/{of_b}").status() == 404
     expect listed("/crawlers", "name") == ["east", "west"]
     expect listed("/crawlers", "groups") == ["1", "0"]
-    _ = locate(east, "c.example", [server_d])
+    _ = locate(east, "c", [server_d])
     expect shown("c").text_at("crawler") == "west"
   })
 }
 
 test "a name that doesn't resolve can be removed" {
   with_server(() => {
-    _ = locate(new_crawler("east"), "a.example", [])
+    _ = locate(new_crawler("east"), "a", [])
     expect remove("a") == 204
     expect listed("/groups", "id") == [] and listed("/crawlers", "groups") == ["0"]
   })
@@ -127,18 +125,14 @@ test "a removed site is unknown until its addresses are reported again" {
 
     added = east.post("/reports", `{"site":"a.example","addresses":["192.0.2.1"]}`)
     expect added.status() == 200 and added.text_at("group") == id and added.int_at("limit") == 60
-    expect rates(east) == "a=30 b=30"
+    expect visits(east) == "a=30 b=30"
   })
 }
 
 test "only an operator removes a site, and only one that was reported" {
   with_server(() => {
     east = crawler_of("a")
-    for (caller, status) in [
-      (east, 403),
-      (new_owner("ann", "a.example"), 403),
-      (anonymous(), 401),
-    ] {
+    for (caller, status) in [(east, 403), (new_owner("ann", "a"), 403), (anonymous(), 401)] {
       for path in ["/sites/a.example", "/sites/never.example"] {
         refusal = caller.delete(path)
         expect refusal.status() == status and refusal.body == caller.get(path).body
@@ -159,37 +153,37 @@ test "a removed suspect isn't counted, but comes back with its own limit and its
 
     kill()
     start([])
-    id = locate(east, "a.example", [server])
+    id = locate(east, "a", [server])
     expect operator().get("/groups/{id}").int_at("suspects") == 1
     expect shown("a").json_at("paused_until") == paused.json_at("paused_until")
-    expect rates(east) == "b=15 c=15"
+    expect visits(east) == "b=15 c=15"
     move_clock(5m)
-    expect rates(east).starts_with("a=10 ")
+    expect visits(east).starts_with("a=10 ")
   })
 }
 
 test "a removed site's owner and wishes stay, and apply when it comes back" {
   with_server(() => {
-    (east, ann) = (crawler_of("a"), new_owner("ann", "a.example"))
+    (east, ann) = (crawler_of("a"), new_owner("ann", "a"))
     expect ann.put("/sites/a.example/wishes", `{"ceiling":7}`).status() == 200
     expect remove("a") == 204
     expect ann.get("/sites/a.example/wishes").int_at("ceiling") == 7
     expect ann.put("/sites/a.example/wishes", `{"ceiling":5}`).status() == 200
     expect shown("a").status() == 404
-    _ = locate(east, "a.example", [server_a])
-    expect rates(east) == "a=5"
+    _ = locate(east, "a", [server_a])
+    expect visits(east) == "a=5"
   })
 }
 
 test "a removed site's server keeps its slowdown and its wait" {
   with_server(() => {
     east = crawler_of("a")
-    _ = report_refusal(east, "a.example")
-    expect rates(east) == "a=30" and remove("a") == 204
-    _ = locate(east, "b.example", [server_a])
-    expect rates(east) == ""
+    _ = report_refusal(east, "a")
+    expect visits(east) == "a=30" and remove("a") == 204
+    _ = locate(east, "b", [server_a])
+    expect visits(east) == ""
     move_clock(1m)
-    expect rates(east) == "b=30"
+    expect visits(east) == "b=30"
   })
 }
 
@@ -206,8 +200,8 @@ test "a pause that races with two removals is kept just if it was accepted" {
     )
 
     expect removals.sorted() == [204, 404] and report.status() is 200 | 409
-    _ = locate(east, "a.example", [server_a])
-    expect rates(east) == if report.status() == 200 { "b=30" } else { "a=30 b=30" }
+    _ = locate(east, "a", [server_a])
+    expect visits(east) == if report.status() == 200 { "b=30" } else { "a=30 b=30" }
   })
 }
 
@@ -231,15 +225,15 @@ fn crawler_of_fast_host() -> TestClient {
 test "a removed site is forgotten after a week, but its owner and wishes aren't" {
   (days, limit, rate) = each((8, 600, 5), (6, 60, 3))
   with_server(() => {
-    (east, ann) = (crawler_of_fast_host(), new_owner("ann", "d.example"))
+    (east, ann) = (crawler_of_fast_host(), new_owner("ann", "d"))
     expect ann.put("/sites/d.example/wishes", `{"ceiling":5}`).status() == 200
-    _ = locate(east, "d.example", [])
+    _ = locate(east, "d", [])
     expect remove("d") == 204
     move_clock(day * days)
     kill()
     start([])
-    _ = locate(east, "d.example", [server_a])
-    expect limit_of("d") == limit and rates(east).ends_with(" d={rate}")
+    _ = locate(east, "d", [server_a])
+    expect limit_of("d") == limit and visits(east).ends_with(" d={rate}")
     expect ann.put("/sites/d.example/wishes", `{"ceiling":4}`).status() == 200
   })
 }
@@ -247,11 +241,11 @@ test "a removed site is forgotten after a week, but its owner and wishes aren't"
 test "a site's week starts at its latest removal" {
   with_server(() => {
     east = crawler_of("a b")
-    _ = report_refusal(east, "a.example")
+    _ = report_refusal(east, "a")
     for (days, own_limit) in [(6, "15"), (6, "15"), (7, "null")] {
       expect remove("a") == 204
       move_clock(day * days)
-      _ = locate(east, "a.example", [server_a])
+      _ = locate(east, "a", [server_a])
       expect shown("a").json_at("own_limit") == own_limit
     }
   })
@@ -260,12 +254,12 @@ test "a site's week starts at its latest removal" {
 test "a forgotten site leaves the store, so setting the clock back doesn't bring back its pace" {
   with_server(() => {
     east = crawler_of("a")
-    _ = report_refusal(east, "a.example")
+    _ = report_refusal(east, "a")
     expect remove("a") == 204
     move_clock(day * 7)
     wait(2m)
     move_clock(day * -1)
-    _ = locate(east, "a.example", [server_c])
+    _ = locate(east, "a", [server_c])
     expect limit_of("a") == 60
   })
 }

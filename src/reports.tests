@@ -7,14 +7,14 @@ with scenarios
 test "trouble at one site slows all that share its server, and that outlasts a crash" {
   with_server(() => {
     (east, west) = (new_crawler("east"), new_crawler("west"))
-    group = locate(east, "a.example", [server_a])
-    expect locate(west, "b.example", ["::ffff:192.0.2.1"]) == group
-    expect locate(east, "c.example", [server_b]) != group
+    group = locate(east, "a", [server_a])
+    expect locate(west, "b", ["::ffff:192.0.2.1"]) == group
+    expect locate(east, "c", [server_b]) != group
 
     expect east.post("/reports", `{"site":"a.example","response_ms":1999}`).int_at("limit") == 60
     expect east.post("/reports", `{"site":"a.example","response_ms":2000}`).int_at("limit") == 30
     _ = visits(east)
-    expect report_refusal(west, "b.example").int_at("limit") == 15
+    expect report_refusal(west, "b").int_at("limit") == 15
 
     kill()
     start([])
@@ -26,8 +26,8 @@ test "trouble at one site slows all that share its server, and that outlasts a c
 test "a report is refused unless it's from a crawler and makes sense" {
   with_server(() => {
     east = new_crawler("east")
-    expect report_refusal(operator(), "a.example").status() == 403
-    expect report_refusal(east, "a.example").status() == 409
+    expect report_refusal(operator(), "a").status() == 403
+    expect report_refusal(east, "a").status() == 409
     expect east.post("/reports", `{"site":"A.example","addresses":[]}`).status() == 400
     expect east.post("/reports", `{"site":"a.example","addresses":["192.0.2"]}`).status() == 400
     expect east.post("/reports", `{"site":"a.example","response_ms":-1}`).status() == 400
@@ -41,8 +41,8 @@ test "a report is refused unless it's from a crawler and makes sense" {
 test "the report that takes a site to another group doesn't also raise its pace" {
   with_server(() => {
     east = new_crawler("east")
-    _ = locate(east, "a.example", [server_a])
-    for site in ["b.example", "c.example"] { _ = locate(east, site, [server_b]) }
+    _ = locate(east, "a", [server_a])
+    for site in ["b", "c"] { _ = locate(east, site, [server_b]) }
     _ = visits(east)
 
     move_clock(1h)
@@ -54,8 +54,8 @@ test "the report that takes a site to another group doesn't also raise its pace"
 test "the report that merges another group into a site's own doesn't also raise its pace" {
   with_server(() => {
     east = new_crawler("east")
-    for site in ["a.example", "b.example"] { _ = locate(east, site, [server_a]) }
-    _ = locate(east, "c.example", [server_b])
+    for site in ["a", "b"] { _ = locate(east, site, [server_a]) }
+    _ = locate(east, "c", [server_b])
     _ = visits(east)
 
     move_clock(1h)
@@ -72,9 +72,9 @@ test "the report that merges another group into a site's own doesn't also raise 
 test "a report can change a site's address and raise its pace, if it stays in its group" {
   with_server(() => {
     east = new_crawler("east")
-    _ = locate(east, "a.example", [server_a])
+    _ = locate(east, "a", [server_a])
     _ = visits(east)
-    _ = locate(east, "a.example", [])
+    _ = locate(east, "a", [])
 
     move_clock(1h)
     back = east.post("/reports", `{"site":"a.example","addresses":["192.0.2.1"],"response_ms":1}`)
@@ -85,24 +85,24 @@ test "a report can change a site's address and raise its pace, if it stays in it
 test "a site that moves between its group's servers leaves the group's id and instruction alone" {
   with_server(() => {
     east = new_crawler("east")
-    group = locate(east, "a.example", [server_a])
-    _ = locate(east, "b.example", [server_a, server_b])
-    expect visits(east) == "a.example=30 b.example=30"
+    group = locate(east, "a", [server_a])
+    _ = locate(east, "b", [server_a, server_b])
+    expect visits(east) == "a=30 b=30"
 
-    expect locate(east, "a.example", [server_b]) == group
-    expect visits(east) == "a.example=30 b.example=30"
+    expect locate(east, "a", [server_b]) == group
+    expect visits(east) == "a=30 b=30"
   })
 }
 
 test "healthy reports don't undo a slowdown that no instruction has tried" {
   with_server(() => {
     east = new_crawler("east")
-    _ = locate(east, "a.example", [server_a])
-    expect visits(east) == "a.example=60"
+    _ = locate(east, "a", [server_a])
+    expect visits(east) == "a=60"
     for _ in 0..6 {
       move_clock(1m)
       _ = visits(east)
-      _ = report_refusal(east, "a.example")
+      _ = report_refusal(east, "a")
     }
 
     // These come late, from visits that were made before the trouble.
@@ -111,18 +111,18 @@ test "healthy reports don't undo a slowdown that no instruction has tried" {
       _ = east.post("/reports", `{"site":"a.example","response_ms":80}`)
     }
 
-    expect visits(east) == "a.example=1"
+    expect visits(east) == "a=1"
   })
 }
 
 test "trouble is still recorded when the store is full" {
   with_server(() => {
     east = new_crawler("east")
-    _ = locate(east, "a.example", [server_a])
-    _ = locate(east, "c.example", [server_b])
+    _ = locate(east, "a", [server_a])
+    _ = locate(east, "c", [server_b])
     main_host().edit_disk(disk => { disk.free_bytes = 0 })
     expect east.post("/reports", `{"site":"b.example","addresses":["192.0.2.1"]}`).status() == 507
-    expect report_refusal(east, "a.example").int_at("limit") == 30
+    expect report_refusal(east, "a").int_at("limit") == 30
     pause = `{"site":"a.example","refused":true,"retry_after_s":600}`
     expect east.post("/reports", pause).status() == 200
     first_report = `{"site":"b.example","addresses":["192.0.2.1","192.0.2.2"],"response_ms":2000}`

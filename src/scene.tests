@@ -1,4 +1,5 @@
-// Helpers for the tests that run the real server on a simulated network, disk and clock.
+// Helpers for the tests that run the real server on a simulated network, disk and clock. They all
+// call a site by a short name, so "a" is a.example.
 import json
 import server/scenarios { Reply, TestClient, anonymous, as_user, move_clock }
 import ./fixtures { noon }
@@ -37,20 +38,23 @@ pub fn replace_key(name: Str) -> TestClient {
 
 // Reports the site's addresses, and returns the id of its group.
 pub fn locate(crawler: TestClient, site: Str, addresses: List<Text>) -> Text {
-  body = json.object().put("site", site).put("addresses", addresses).finish()
+  body = json.object().put("site", "{site}.example").put("addresses", addresses).finish()
   crawler.post("/reports", body).text_at("group")
 }
 
 // Adds sites such as a0.example and a1.example.
 pub fn add_sites(crawler: TestClient, prefix: Str, count: Int, server: Str) {
-  for i in 0..count { _ = locate(crawler, "{prefix}{i}.example", [server]) }
+  for i in 0..count { _ = locate(crawler, "{prefix}{i}", [server]) }
 }
 
 pub fn report_refusal(crawler: TestClient, site: Str) -> Reply {
-  crawler.post("/reports", json.object().put("site", site).put("refused", true).finish())
+  crawler.post(
+    "/reports",
+    json.object().put("site", "{site}.example").put("refused", true).finish(),
+  )
 }
 
-// Fetches the crawler's instructions, and returns their rates, as in "a.example=30 b.example=30".
+// Fetches the crawler's instructions, and returns their rates, as in "a=30 b=30".
 pub fn visits(crawler: TestClient) -> Text {
   reply = crawler.post("/instructions", "")
   var rates = List<Text>()
@@ -61,13 +65,13 @@ pub fn visits(crawler: TestClient) -> Text {
     }
   }
 
-  rates.sorted().join(" ")
+  rates.sorted().join(" ").replace(".example", "")
 }
 
 pub fn limit_of(site: Str) -> Int { operator().get("/sites/{site}.example").int_at("limit") }
 
 pub fn bring_to(crawler: TestClient, site: Str, limit: Int) {
-  while limit_of(site) > limit { _ = report_refusal(crawler, "{site}.example") }
+  while limit_of(site) > limit { _ = report_refusal(crawler, "{site}") }
   healthy = json.object().put("site", "{site}.example").put("response_ms", 80).finish()
   for _ in limit_of(site)..limit {
     move_clock(1m)
@@ -90,7 +94,8 @@ pub fn new_owner_key(name: Str) -> OwnerKey {
 }
 
 pub fn claim_site(site: Str, key: OwnerKey) -> Reply {
-  anonymous().put("/sites/{site}/owner", json.object().put("fingerprint", key.fingerprint).finish())
+  body = json.object().put("fingerprint", key.fingerprint).finish()
+  anonymous().put("/sites/{site}.example/owner", body)
 }
 
 pub fn new_owner(name: Str, site: Str) -> TestClient {

@@ -7,8 +7,8 @@ with scenarios
 test "an operator pages through a group's sites" {
   with_server(() => {
     east = new_crawler("east")
-    id = locate(east, "a.example", [server_a])
-    _ = locate(east, "b.example", [server_a])
+    id = locate(east, "a", [server_a])
+    _ = locate(east, "b", [server_a])
     expect operator().get("/groups").text_at("items.0.id") == id
     expect operator().get("/groups/{id}").int_at("sites") == 2
 
@@ -26,9 +26,9 @@ test "an operator pages through a group's sites" {
 test "a moved group keeps its slowdown and waits out the old instruction, even through a crash" {
   with_server(() => {
     (east, west) = (new_crawler("east"), new_crawler("west"))
-    id = locate(east, "a.example", [server_a])
-    _ = report_refusal(east, "a.example")
-    expect visits(east) == "a.example=30"
+    id = locate(east, "a", [server_a])
+    _ = report_refusal(east, "a")
+    expect visits(east) == "a=30"
     expect operator().put("/groups/{id}/crawler", `{"crawler":"west"}`).status() == 200
 
     kill()
@@ -36,13 +36,13 @@ test "a moved group keeps its slowdown and waits out the old instruction, even t
     move_clock(55s)
     expect visits(east) == "" and visits(west) == ""
     move_clock(5s)
-    expect visits(east) == "" and visits(west) == "a.example=30"
+    expect visits(east) == "" and visits(west) == "a=30"
   })
 }
 
 test "a group only moves to an active crawler" {
   with_server(() => {
-    id = locate(new_crawler("east"), "a.example", [server_a])
+    id = locate(new_crawler("east"), "a", [server_a])
     expect operator().put("/groups/none/crawler", `{"crawler":"east"}`).status() == 404
     expect operator().put("/groups/{id}/crawler", `{"crawler":"west"}`).status() == 409
     _ = new_crawler("west")

@@ -130,9 +130,9 @@ fn visits_over(minutes: Int, blogs: Int, shops: Int, move: fn(TestClient, Int)) 
   var totals = Map<Text, Int>()
   for (prefix, count, server) in [("blog", blogs, server_a), ("shop", shops, server_b)] {
     for i in 0..count {
-      site: Text = "{prefix}{i.zero_pad(3)}.example"
+      site: Text = "{prefix}{i.zero_pad(3)}"
       _ = locate(east, site, [server])
-      totals[site] = 0
+      totals["{site}.example"] = 0
     }
   }
 
@@ -153,8 +153,8 @@ fn visits_over(minutes: Int, blogs: Int, shops: Int, move: fn(TestClient, Int)) 
 test "turns carry on when two hosts merge and split every minute" with scenarios {
   with_server(() => {
     totals = visits_over(30, blogs: 100, shops: 90, (east, _) => {
-      _ = locate(east, "m.example", [server_a, server_b])
-      _ = locate(east, "m.example", [server_a])
+      _ = locate(east, "m", [server_a, server_b])
+      _ = locate(east, "m", [server_a])
     })
 
     expect totals.count(total => total < 15) == 0
@@ -165,7 +165,7 @@ test "turns carry on when two large hosts are one for five minutes in every ten"
   set_time_limit(120s)
   with_server(() => {
     totals = visits_over(120, blogs: 1_500, shops: 1_000, (east, minute) => {
-      _ = locate(east, "m.example", if minute % 10 < 5 { [server_a, server_b] } else { [server_a] })
+      _ = locate(east, "m", if minute % 10 < 5 { [server_a, server_b] } else { [server_a] })
     })
 
     expect totals.count(total => total == 0) == 0

@@ -66,18 +66,18 @@ test "a site that returns to a struggling server doesn't bring the pace of the o
 test "a vacant server is forgotten after a week" with scenarios {
   with_server(() => {
     east = new_crawler("east")
-    _ = locate(east, "a.example", [server_a, server_b])
-    _ = report_refusal(east, "a.example")
-    _ = locate(east, "a.example", [])
+    _ = locate(east, "a", [server_a, server_b])
+    _ = report_refusal(east, "a")
+    _ = locate(east, "a", [])
 
     move_clock(day * 6)
     wait(5s)
-    _ = locate(east, "b.example", [server_a])
+    _ = locate(east, "b", [server_a])
     expect operator().get("/sites/b.example").int_at("limit") == 30
 
     move_clock(day)
     wait(5s)
-    _ = locate(east, "c.example", [server_b])
+    _ = locate(east, "c", [server_b])
     expect operator().get("/sites/c.example").int_at("limit") == 60
   })
 }
@@ -85,36 +85,36 @@ test "a vacant server is forgotten after a week" with scenarios {
 // Returns the crawler of 100 sites at 600 on A. One of them, m, was given 6 and has just left B.
 fn after_leaving_small_server() -> TestClient {
   east = new_crawler("east")
-  _ = locate(east, "z.example", [server_c])
+  _ = locate(east, "z", [server_c])
   bring_to(east, "z", 600)
-  _ = locate(east, "m.example", [server_a, server_b])
+  _ = locate(east, "m", [server_a, server_b])
   bring_to(east, "m", 600)
   add_sites(east, "a", 99, server_a)
-  expect visits(east).ends_with(" m.example=6 z.example=600")
-  _ = locate(east, "m.example", [server_a])
+  expect visits(east).ends_with(" m=6 z=600")
+  _ = locate(east, "m", [server_a])
   east
 }
 
 test "a site that goes back alone to a small server doesn't bring its host's limit" with scenarios {
   with_server(() => {
     east = after_leaving_small_server()
-    _ = locate(east, "m.example", [server_b])
+    _ = locate(east, "m", [server_b])
     expect limit_of("m") == 61 and limit_of("a0") == 600
     move_clock(1m)
-    expect visits(east).contains(" m.example=61 ")
+    expect visits(east).contains(" m=61 ")
   })
 }
 
 test "another group gets no more on a vacant server than its last site's share" with scenarios {
   with_server(() => {
-    _ = locate(after_leaving_small_server(), "z.example", [server_b])
+    _ = locate(after_leaving_small_server(), "z", [server_b])
     expect limit_of("z") == 60
   })
 }
 
 test "a group that comes back whole to a small server keeps its limit" with scenarios {
   with_server(() => {
-    _ = locate(after_leaving_small_server(), "m.example", [server_a, server_b])
+    _ = locate(after_leaving_small_server(), "m", [server_a, server_b])
     expect limit_of("m") == 600
   })
 }
@@ -123,11 +123,11 @@ test "a healthy visit in the same report takes no group past a vacant server's s
     with scenarios {
   with_server(() => {
     east = new_crawler("east")
-    _ = locate(east, "x.example", [server_b])
-    _ = locate(east, "x.example", [])
-    _ = locate(east, "z.example", [server_c])
+    _ = locate(east, "x", [server_b])
+    _ = locate(east, "x", [])
+    _ = locate(east, "z", [server_c])
     move_clock(1m)
-    expect visits(east) == "z.example=60"
+    expect visits(east) == "z=60"
     moved = east.post("/reports", `{"site":"z.example","addresses":["192.0.2.2"],"response_ms":80}`)
     expect moved.int_at("limit") == 60
     expect east.post("/reports", `{"site":"z.example","response_ms":80}`).int_at("limit") == 61
@@ -175,14 +175,14 @@ test "a vacant server in old data has a share of 60, and knows its group by its 
 
 fn set_ceiling(site: Str, ceiling: Int) {
   wishes = json.object().put("ceiling", ceiling).finish()
-  expect new_owner("ann", site).put("/sites/{site}/wishes", wishes).status() == 200
+  expect new_owner("ann", site).put("/sites/{site}.example/wishes", wishes).status() == 200
 }
 
 // Has x given these visits on B, and leave it for three days.
 fn leave_for_three_days(crawler: TestClient, given: Int) {
-  _ = locate(crawler, "x.example", [server_b])
-  expect visits(crawler) == "x.example={given}"
-  _ = locate(crawler, "x.example", [])
+  _ = locate(crawler, "x", [server_b])
+  expect visits(crawler) == "x={given}"
+  _ = locate(crawler, "x", [])
   move_clock(day * 3)
 }
 
@@ -190,35 +190,35 @@ test "a cut halves what its own site was given, not a vacant server's former one
   with_server(() => {
     east = new_crawler("east")
     leave_for_three_days(east, given: 60)
-    set_ceiling("a.example", 10)
-    _ = locate(east, "a.example", [server_a])
-    expect visits(east) == "a.example=10"
-    _ = locate(east, "a.example", [server_a, server_b])
-    refused = report_refusal(east, "a.example")
+    set_ceiling("a", 10)
+    _ = locate(east, "a", [server_a])
+    expect visits(east) == "a=10"
+    _ = locate(east, "a", [server_a, server_b])
+    refused = report_refusal(east, "a")
     expect (refused.int_at("limit"), refused.int_at("own_limit")) == (5, 5)
     move_clock(1m)
-    expect visits(east) == "a.example=5"
+    expect visits(east) == "a=5"
   })
 }
 
 test "a former site's ceiling doesn't deepen a new site's cut" with scenarios {
   with_server(() => {
     east = new_crawler("east")
-    set_ceiling("x.example", 2)
+    set_ceiling("x", 2)
     leave_for_three_days(east, given: 2)
-    _ = locate(east, "new.example", [server_b])
+    _ = locate(east, "new", [server_b])
     expect limit_of("new") == 60
-    expect report_refusal(east, "new.example").int_at("limit") == 30
+    expect report_refusal(east, "new").int_at("limit") == 30
   })
 }
 
 test "a former site's refusal still slows a new one" with scenarios {
   with_server(() => {
     east = new_crawler("east")
-    _ = locate(east, "x.example", [server_b])
-    _ = report_refusal(east, "x.example")
+    _ = locate(east, "x", [server_b])
+    _ = report_refusal(east, "x")
     leave_for_three_days(east, given: 30)
-    _ = locate(east, "new.example", [server_b])
+    _ = locate(east, "new", [server_b])
     expect limit_of("new") == 30
   })
 }
