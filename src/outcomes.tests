@@ -3,16 +3,15 @@ import json
 import server/scenarios { Reply, TestClient, kill, start }
 import ./fixtures { noon, server_a, server_c }
 import ./scene {
-  go_to, locate, new_crawler, new_owner, operator, replace_key, report_refusal, visits, with_server,
+  crawler_of, go_to, locate, new_crawler, new_owner, operator, replace_key, report_refusal,
+  report_retry_after, report_visit, set_ceiling, shown, visits, with_server,
 }
 
 with scenarios
 
-// Puts these sites on the two servers, and returns their crawler, who fetched instructions at noon.
-fn crawler_of(on_a: Str, on_c: Str = "") -> TestClient {
-  east = new_crawler("east")
-  for site in on_a.words() { _ = locate(east, "{site}", [server_a]) }
-  for site in on_c.words() { _ = locate(east, "{site}", [server_c]) }
+// Returns the crawler of these sites, who fetched instructions at noon.
+fn instructed_at_noon(on_a: Str, on_c: Str = "") -> TestClient {
+  east = crawler_of(on_a, on_c)
   _ = rates_at(east, 0s)
   east
 }
@@ -28,28 +27,25 @@ fn limits_in(reply: Reply) -> (Int, Int?) {
   (reply.int_at("limit"), json.decode<Int?>(reply.json_at("own_limit")))
 }
 
-fn shown(site: Str) -> Reply { operator().get("/sites/{site}.example") }
-
 fn limits_of(site: Str) -> (Int, Int?) { limits_in(shown(site)) }
 
 fn suspects_around(site: Str) -> Int {
   operator().get("/groups/{shown(site).text_at("group")}").int_at("suspects")
 }
 
-fn refuse(crawler: TestClient, site: Str) -> (Int, Int?) {
+fn limits_after_refusal(crawler: TestClient, site: Str) -> (Int, Int?) {
   limits_in(report_refusal(crawler, "{site}"))
 }
 
-fn visit(crawler: TestClient, site: Str, response_ms: Int = 80) -> (Int, Int?) {
-  body = json.object().put("site", "{site}.example").put("response_ms", response_ms)
-  limits_in(crawler.post("/reports", body.finish()))
+fn limits_after_visit(crawler: TestClient, site: Str) -> (Int, Int?) {
+  limits_in(report_visit(crawler, site))
 }
 
 test "a hiccup at five of twenty sites cuts their group once, and makes them suspects" {
   with_server(() => {
-    east = crawler_of(List.filled_by(20, i => "s{i}").join(" "))
+    east = instructed_at_noon(List.filled_by(20, i => "s{i}").join(" "))
     go_to(10s)
-    for i in 0..5 { expect refuse(east, "s{i}") == (30, 2) }
+    for i in 0..5 { expect limits_after_refusal(east, "s{i}") == (30, 2) }
     expect rates_at(east, 11s) == "" and suspects_around("s0") == 5
     for i in 0..20 {
       expect limits_of("s{i}") == (30, if i < 5 { some(2) } else { none })
@@ -57,29 +53,29 @@ test "a hiccup at five of twenty sites cuts their group once, and makes them sus
 
     rates = rates_at(east, 1m)
     expect rates.count("=2") == 10 and rates.count("=1") == 10
-    expect visit(east, "s5", response_ms: 2_000) == (15, 1)
+    expect limits_in(report_visit(east, "s5", response_ms: 2_000)) == (15, 1)
   })
 }
 
 // Returns the crawler of a, b and c, on server A, after a has refused at 12:00:10 and at 12:01:10.
 fn after_repeated_refusals(on_c: Str = "") -> TestClient {
-  east = crawler_of("a b c", on_c)
+  east = instructed_at_noon("a b c", on_c)
   go_to(10s)
-  expect refuse(east, "a") == (30, 10)
+  expect limits_after_refusal(east, "a") == (30, 10)
   expect rates_at(east, 1m).starts_with("a=10 b=10 c=10")
   go_to(1m + 10s)
-  expect refuse(east, "a") == (30, 5)
+  expect limits_after_refusal(east, "a") == (30, 5)
   east
 }
 
 test "more trouble at a suspect slows only that site, and its group recovers meanwhile" {
   with_server(() => {
     east = after_repeated_refusals()
-    expect refuse(east, "a") == (30, 5)
+    expect limits_after_refusal(east, "a") == (30, 5)
     expect rates_at(east, 1m + 11s) == "a=5 b=10 c=10"
     expect rates_at(east, 10m) == "a=5 b=13 c=12"
     go_to(10m + 10s)
-    expect visit(east, "b") == (31, none)
+    expect limits_after_visit(east, "b") == (31, none)
   })
 }
 
@@ -88,11 +84,11 @@ test "an own limit rises from ten minutes after trouble, and stays while it hold
     east = after_repeated_refusals()
     expect rates_at(east, 11m) == "a=5 b=13 c=12"
     go_to(11m + 9s)
-    expect visit(east, "a").1 == 5
+    expect limits_after_visit(east, "a").1 == 5
     go_to(11m + 10s)
-    expect visit(east, "a").1 == 6
+    expect limits_after_visit(east, "a").1 == 6
     expect rates_at(east, 62m) == "a=6 b=13 c=12"
-    for _ in 0..2 { expect visit(east, "a").1 == 7 }
+    for _ in 0..2 { expect limits_after_visit(east, "a").1 == 7 }
   })
 }
 
@@ -100,7 +96,7 @@ test "an own limit rises from ten minutes after trouble, and stays while it hold
 fn after_low_ceiling(on_c: Str = "") -> TestClient {
   east = after_repeated_refusals(on_c)
   owner = new_owner("ann", "a")
-  expect owner.put("/sites/a.example/wishes", `{"ceiling":3}`).status() == 200
+  set_ceiling(owner, "a", 3)
   expect rates_at(east, 1h).starts_with("a=3 ")
   east
 }
@@ -109,10 +105,10 @@ test "an hour after its trouble, a suspect that was given less than its own limi
   with_server(() => {
     east = after_low_ceiling()
     go_to(61m + 9s)
-    expect visit(east, "a").1 == 5
+    expect limits_after_visit(east, "a").1 == 5
     expect rates_at(east, each(61m + 10s, 62m)).starts_with("a=3 ")
-    expect visit(new_crawler("west"), "a").1 == 5
-    expect visit(east, "a").1 is none and suspects_around("a") == 0
+    expect limits_after_visit(new_crawler("west"), "a").1 == 5
+    expect limits_after_visit(east, "a").1 is none and suspects_around("a") == 0
   })
 }
 
@@ -123,7 +119,7 @@ test "a report that moves a suspect to another group, or merges groups, doesn't 
     go_to(62m)
     body = json.object().put("site", "a.example").put("addresses", addresses).put("response_ms", 80)
     expect limits_in(east.post("/reports", body.finish())).1 == 5
-    expect visit(east, "a").1 is none
+    expect limits_after_visit(east, "a").1 is none
   })
 }
 
@@ -131,27 +127,27 @@ test "an own limit doesn't rise on an instruction whose key has been replaced" {
   with_server(() => {
     _ = rates_at(after_repeated_refusals(), 12m)
     new_key = replace_key("east")
-    expect visit(new_key, "a") == (30, 5)
+    expect limits_after_visit(new_key, "a") == (30, 5)
     _ = rates_at(new_key, 13m)
-    expect visit(new_key, "a") == (31, 6)
+    expect limits_after_visit(new_key, "a") == (31, 6)
   })
 }
 
 test "a suspect's trouble cuts the group once more than half of its sites are suspects" {
   with_server(() => {
-    east = crawler_of("a b c d")
+    east = instructed_at_noon("a b c d")
     for minute in 1..=540 {
       _ = rates_at(east, 61s * minute)
-      _ = visit(east, "a")
+      _ = limits_after_visit(east, "a")
     }
 
     expect rates_at(east, 10h) == "a=150 b=150 c=150 d=150"
-    for site in ["a", "b"] { expect refuse(east, site) == (300, 75) }
+    for site in ["a", "b"] { expect limits_after_refusal(east, site) == (300, 75) }
     expect rates_at(east, 10h + 1m) == "a=75 b=75 c=75 d=75"
-    expect refuse(east, "a") == (300, 37)
-    expect refuse(east, "c") == (150, 38)
+    expect limits_after_refusal(east, "a") == (300, 37)
+    expect limits_after_refusal(east, "c") == (150, 38)
     expect rates_at(east, 10h + 2m) == "a=37 b=38 c=38 d=37"
-    expect refuse(east, "a") == (75, 18) and suspects_around("a") == 3
+    expect limits_after_refusal(east, "a") == (75, 18) and suspects_around("a") == 3
   })
 }
 
@@ -169,8 +165,8 @@ test "a suspect that moves is counted in its new group, and brings its old group
 test "suspects are counted after the report's addresses are applied" {
   (on_a, on_c, expected) = each(("a", "c d", (30, 15)), ("a b c", "", (15, 5)))
   with_server(() => {
-    east = crawler_of(on_a, on_c)
-    _ = refuse(east, "a")
+    east = instructed_at_noon(on_a, on_c)
+    _ = limits_after_refusal(east, "a")
     _ = rates_at(east, 1m)
     moved = east.post("/reports", `{"site":"a.example","addresses":["192.0.2.3"],"refused":true}`)
     expect limits_in(moved) == (expected.0, some(expected.1))
@@ -179,37 +175,37 @@ test "suspects are counted after the report's addresses are applied" {
 
 test "a site that's alone falls and rises with its group" {
   with_server(() => {
-    east = crawler_of("a")
-    expect refuse(east, "a") == (30, 30)
+    east = instructed_at_noon("a")
+    expect limits_after_refusal(east, "a") == (30, 30)
     expect rates_at(east, 1m) == "a=30"
     go_to(1m + 10s)
-    expect refuse(east, "a") == (15, 15)
+    expect limits_after_refusal(east, "a") == (15, 15)
     expect rates_at(east, 11m + 10s) == "a=15"
-    expect visit(new_crawler("west"), "a") == (15, 15)
-    expect visit(east, "a") == (16, 16)
+    expect limits_after_visit(new_crawler("west"), "a") == (15, 15)
+    expect limits_after_visit(east, "a") == (16, 16)
 
     // Neither rises again until the 16 have been assigned.
     go_to(13m)
-    expect visit(east, "a") == (16, 16)
+    expect limits_after_visit(east, "a") == (16, 16)
   })
 }
 
 test "a merged group is halved again, unless both its parts were cut" {
   (is_c_cut, expected) = each((false, 15), (true, 30))
   with_server(() => {
-    east = crawler_of("a1 a2", on_c: "c1 c2 c3")
-    expect refuse(east, "a1").0 == 30
-    if is_c_cut { _ = refuse(east, "c1") }
+    east = instructed_at_noon("a1 a2", on_c: "c1 c2 c3")
+    expect limits_after_refusal(east, "a1").0 == 30
+    if is_c_cut { _ = limits_after_refusal(east, "c1") }
     _ = locate(east, "new", [server_a, server_c])
     expect limits_of("new") == (30, none)
-    expect refuse(east, "new").0 == expected
+    expect limits_after_refusal(east, "new").0 == expected
     expect limits_of("a1") == (expected, 15)
   })
 }
 
 test "an operator's lists show suspects" {
   with_server(() => {
-    _ = refuse(crawler_of("a b"), "a")
+    _ = limits_after_refusal(instructed_at_noon("a b"), "a")
     groups = operator().get("/groups")
     expect groups.int_at("items.0.suspects") == 1
     sites = operator().get("/groups/{groups.text_at("items.0.id")}/sites")
@@ -219,16 +215,11 @@ test "an operator's lists show suspects" {
 
 test "a suspect keeps its own limit when it moves, and the others get what it leaves" {
   with_server(() => {
-    east = crawler_of("a b c", on_c: "d")
-    for _ in 0..2 { expect refuse(east, "a") == (30, 10) }
+    east = instructed_at_noon("a b c", on_c: "d")
+    for _ in 0..2 { expect limits_after_refusal(east, "a") == (30, 10) }
     _ = locate(east, "a", [server_c])
     expect rates_at(east, 1m) == "a=10 b=15 c=15 d=20"
   })
-}
-
-fn ask_to_wait(crawler: TestClient, site: Str, seconds: Int) -> Reply {
-  body = json.object().put("site", "{site}.example").put("refused", true)
-  crawler.post("/reports", body.put("retry_after_s", seconds).finish())
 }
 
 // Returns how long after noon the site's pause ends, in whole seconds.
@@ -239,11 +230,11 @@ fn pause_in(reply: Reply) -> Duration? {
 
 test "a pause isn't shortened, outlasts a crash and a new crawler, and lasts at most a day" {
   with_server(() => {
-    east = crawler_of("a b c")
+    east = instructed_at_noon("a b c")
     go_to(10s)
-    expect pause_in(ask_to_wait(east, "a", 300)) == 5m + 10s
+    expect pause_in(report_retry_after(east, "a", 300)) == 5m + 10s
     go_to(20s)
-    expect pause_in(ask_to_wait(east, "a", 5)) == 5m + 10s
+    expect pause_in(report_retry_after(east, "a", 5)) == 5m + 10s
 
     kill()
     start([])
@@ -251,13 +242,13 @@ test "a pause isn't shortened, outlasts a crash and a new crawler, and lasts at 
     expect operator().put("/groups/{id}/crawler", `{"crawler":"west"}`).status() == 200
     expect rates_at(west, 5m + 9s) == "b=15 c=15" and pause_in(shown("a")) == 5m + 10s
     expect rates_at(west, 6m + 9s) == "a=10 b=10 c=10" and pause_in(shown("a")) is none
-    expect pause_in(ask_to_wait(west, "a", each(1_000_000, 4_294_967_295))) == 24h + 6m + 9s
+    expect pause_in(report_retry_after(west, "a", each(1_000_000, 4_294_967_295))) == 24h + 6m + 9s
   })
 }
 
 test "a pause that's out of range, or comes without a refusal, changes nothing" {
   with_server(() => {
-    east = crawler_of("a b c")
+    east = instructed_at_noon("a b c")
     before = shown("a").body
     for body in [
       `{"site":"a.example","refused":true,"retry_after_s":-1}`,
@@ -278,7 +269,7 @@ test "any pause but one of 0 stops a rate in force, even if the clock was set ba
   with_server(() => {
     east = after_repeated_refusals()
     go_to(each(1m + 20s, 30s))
-    expect (pause_in(ask_to_wait(east, "a", seconds)) is none) == (seconds == 0)
+    expect (pause_in(report_retry_after(east, "a", seconds)) is none) == (seconds == 0)
     expect rates_at(east, 1m + 30s) == expected
   })
 }
@@ -286,9 +277,9 @@ test "any pause but one of 0 stops a rate in force, even if the clock was set ba
 test "a pause goes on after its suspect is cleared, and follows the site to another host" {
   with_server(() => {
     east = after_low_ceiling(on_c: "d")
-    expect pause_in(ask_to_wait(east, "a", 7_200)) == 3h
+    expect pause_in(report_retry_after(east, "a", 7_200)) == 3h
     go_to(2h)
-    expect visit(east, "a") == (31, none)
+    expect limits_after_visit(east, "a") == (31, none)
     _ = locate(east, "a", [server_c])
     expect rates_at(east, 2h + 1m) == "b=16 c=15 d=31" and pause_in(shown("a")) == 3h
   })

@@ -1,22 +1,12 @@
 // A healthy host's limit comes back after one refusal, through the real routes.
-import json
-import server/scenarios { TestClient }
+import server/scenarios
 import ./fixtures { server_a, server_b }
 import ./scene {
-  add_sites, go_to, limit_of, locate, new_crawler, new_owner, report_refusal, visits, with_server,
+  add_sites, go_to, limit_of, locate, new_crawler, new_owner, report_refusal, report_retry_after,
+  report_visit, set_ceiling, visits, with_server,
 }
 
 with scenarios
-
-fn visit(crawler: TestClient, site: Str) {
-  body = json.object().put("site", "{site}.example").put("response_ms", 80)
-  expect crawler.post("/reports", body.finish()).status() == 200
-}
-
-fn ask_to_wait(crawler: TestClient, site: Str, seconds: Int) {
-  body = json.object().put("site", "{site}.example").put("refused", true)
-  expect crawler.post("/reports", body.put("retry_after_s", seconds).finish()).status() == 200
-}
 
 test "one site's Retry-After doesn't stop its neighbors' recovery" {
   (seconds, rate_in_force) = each((30, "s0=0 "), (0, "s0=1 "))
@@ -27,8 +17,8 @@ test "one site's Retry-After doesn't stop its neighbors' recovery" {
     for minute in 0..=120 {
       go_to(1m * minute)
       _ = visits(east)
-      ask_to_wait(east, "s0", seconds)
-      visit(east, "s1")
+      _ = report_retry_after(east, "s0", seconds)
+      _ = report_visit(east, "s1")
       limits.push(limit_of("s1"))
       expect minute == 0 or visits(east).starts_with(rate_in_force)
     }
@@ -42,18 +32,18 @@ test "an instruction that an owner lowers raises no limit, before or after spare
   with_server(() => {
     (east, ann) = (new_crawler("east"), new_owner("ann", "s2"))
     add_sites(east, "s", 3, server_a)
-    ask_to_wait(east, "s0", 0)
+    _ = report_retry_after(east, "s0", 0)
     go_to(0s)
     expect visits(east) == "s0=10 s1=10 s2=10"
-    if not is_before { ask_to_wait(east, "s0", 30) }
-    expect ann.put("/sites/s2.example/wishes", `{"ceiling":9}`).status() == 200
-    if is_before { ask_to_wait(east, "s0", 30) }
-    visit(east, "s1")
+    if not is_before { _ = report_retry_after(east, "s0", 30) }
+    set_ceiling(ann, "s2", 9)
+    if is_before { _ = report_retry_after(east, "s0", 30) }
+    _ = report_visit(east, "s1")
     expect limit_of("s1") == 30
 
     go_to(1m)
     _ = visits(east)
-    visit(east, "s1")
+    _ = report_visit(east, "s1")
     expect limit_of("s1") == 31
   })
 }
@@ -70,7 +60,7 @@ test "two sites whose shared address alternates recover" {
       server: Text = if step % 2 == 1 { server_b } else { server_a }
       for site in sites { _ = locate(east, "{site}", [server]) }
       _ = visits(east)
-      for site in sites { visit(east, site) }
+      for site in sites { _ = report_visit(east, site) }
       limits.push(limit_of("shop"))
     }
 
@@ -90,7 +80,7 @@ test "a host that gains an unknown server each minute recovers, as far as 60" {
       go_to(1m * minute)
       _ = locate(east, "c", [server_a, "198.51.100.{minute}"])
       rates = visits(east)
-      visit(east, "b")
+      _ = report_visit(east, "b")
       limits.push(limit_of("a"))
     }
 

@@ -1,28 +1,14 @@
 // Removing a site, and reporting it again, through the real routes.
 import tasks
-import server/scenarios {
-  Reply, TestClient, anonymous, day, kill, checkpoint, main_host, move_clock, start, wait,
-}
+import server/scenarios { TestClient, anonymous, day, kill, main_host, move_clock, start, wait }
 import ./fixtures { server_a, server_c, server_d }
 import ./world { World }
 import ./scene {
-  add_sites, bring_to, limit_of, locate, new_crawler, new_owner, operator, report_refusal, visits,
-  with_server,
+  add_sites, bring_to, crawler_of, delete_site, limit_of, locate, new_crawler, new_owner, operator,
+  report_refusal, set_ceiling, shown, visits, with_server,
 }
 
 with scenarios
-
-// Puts these sites on the two servers, and returns their crawler.
-fn crawler_of(on_a: Str, on_c: Str = "") -> TestClient {
-  east = new_crawler("east")
-  for site in on_a.words() { _ = locate(east, "{site}", [server_a]) }
-  for site in on_c.words() { _ = locate(east, "{site}", [server_c]) }
-  east
-}
-
-fn shown(site: Str) -> Reply { operator().get("/sites/{site}.example") }
-
-fn remove(site: Str) -> Int { operator().delete("/sites/{site}.example").status() }
 
 // Returns a field of each item in one of the operator's lists.
 fn listed(path: Str, field: Str) -> List<Text> {
@@ -37,9 +23,9 @@ test "a removed site is gone from its group and its instructions, even after a r
   with_server(() => {
     east = crawler_of("a b c")
     id = shown("a").text_at("group")
-    expect remove("a") == 204
+    expect delete_site("a") == 204
     for _ in 0..2 {
-      expect shown("a").status() == 404 and remove("a") == 404
+      expect shown("a").status() == 404 and delete_site("a") == 404
       expect listed("/groups", "id") == [id] and listed("/groups", "sites") == ["2"]
       expect listed("/groups/{id}/sites", "site") == ["b.example", "c.example"]
       expect visits(east) == "b=30 c=30"
@@ -55,7 +41,7 @@ test "a removal withdraws its own group's instruction, and no other" {
     first = east.post("/instructions", "")
     of_c = if first.text_at("items.0.sites.0.site") == "d.example" { 0 } else { 1 }
     move_clock(10s)
-    expect remove("a") == 204
+    expect delete_site("a") == 204
     move_clock(10s)
     second = east.post("/instructions", "")
     expect second.int_at("items.size") == 1
@@ -72,7 +58,7 @@ test "a repeat under an idempotency key leaves out just the instruction that had
     move_clock(1m)
     expect retrying.post("/instructions", "").body == first.body
     expect visits(retrying) == "a=30 b=30 c=60"
-    expect remove("a") == 204
+    expect delete_site("a") == 204
     repeat = retrying.post("/instructions", "")
     expect visits(retrying) == "c=60" and first.body.contains(repeat.json_at("items.0"))
   })
@@ -83,7 +69,7 @@ test "removing the site that connects a group splits it, and shares out its limi
     east = crawler_of("a b c", "d")
     id = locate(east, "m", [server_a, server_c])
     bring_to(east, "m", 600)
-    expect remove("m") == 204
+    expect delete_site("m") == 204
     expect listed("/groups", "limit").sorted() == ["150", "450"]
     expect listed("/groups/{id}/sites", "site") == ["a.example", "b.example", "c.example"]
     expect (limit_of("a"), limit_of("d")) == (450, 150)
@@ -96,7 +82,7 @@ test "a site that was alone takes its group with it, so its crawler gets the nex
     of_a = locate(east, "a", [server_a])
     of_b = locate(east, "b", [server_c])
     expect (shown("a").text_at("crawler"), shown("b").text_at("crawler")) == ("east", "west")
-    expect remove("b") == 204
+    expect delete_site("b") == 204
     expect listed("/groups", "id") == [of_a] and operator().get("/groups/{of_b}").status() == 404
     expect listed("/crawlers", "name") == ["east", "west"]
     expect listed("/crawlers", "groups") == ["1", "0"]
@@ -108,7 +94,7 @@ test "a site that was alone takes its group with it, so its crawler gets the nex
 test "a name that doesn't resolve can be removed" {
   with_server(() => {
     _ = locate(new_crawler("east"), "a", [])
-    expect remove("a") == 204
+    expect delete_site("a") == 204
     expect listed("/groups", "id") == [] and listed("/crawlers", "groups") == ["0"]
   })
 }
@@ -117,7 +103,7 @@ test "a removed site is unknown until its addresses are reported again" {
   with_server(() => {
     east = crawler_of("a b")
     id = shown("b").text_at("group")
-    expect remove("a") == 204
+    expect delete_site("a") == 204
     for body in [`{"site":"a.example","response_ms":80}`, `{"site":"a.example","refused":true}`] {
       refused = east.post("/reports", body)
       expect refused.status() == 409 and refused.contains("unknown_site")
@@ -139,7 +125,7 @@ test "only an operator removes a site, and only one that was reported" {
       }
     }
 
-    expect shown("a").status() == 200 and remove("never") == 404 and remove("A") == 404
+    expect shown("a").status() == 200 and delete_site("never") == 404 and delete_site("A") == 404
   })
 }
 
@@ -149,7 +135,7 @@ test "a removed suspect isn't counted, but comes back with its own limit and its
     east = crawler_of("a b c")
     paused = east.post("/reports", `{"site":"a.example","refused":true,"retry_after_s":300}`)
     expect paused.int_at("own_limit") == 10
-    expect remove("a") == 204 and listed("/groups", "suspects") == ["0"]
+    expect delete_site("a") == 204 and listed("/groups", "suspects") == ["0"]
 
     kill()
     start([])
@@ -165,10 +151,10 @@ test "a removed suspect isn't counted, but comes back with its own limit and its
 test "a removed site's owner and wishes stay, and apply when it comes back" {
   with_server(() => {
     (east, ann) = (crawler_of("a"), new_owner("ann", "a"))
-    expect ann.put("/sites/a.example/wishes", `{"ceiling":7}`).status() == 200
-    expect remove("a") == 204
+    set_ceiling(ann, "a", 7)
+    expect delete_site("a") == 204
     expect ann.get("/sites/a.example/wishes").int_at("ceiling") == 7
-    expect ann.put("/sites/a.example/wishes", `{"ceiling":5}`).status() == 200
+    set_ceiling(ann, "a", 5)
     expect shown("a").status() == 404
     _ = locate(east, "a", [server_a])
     expect visits(east) == "a=5"
@@ -179,7 +165,7 @@ test "a removed site's server keeps its slowdown and its wait" {
   with_server(() => {
     east = crawler_of("a")
     _ = report_refusal(east, "a")
-    expect visits(east) == "a=30" and remove("a") == 204
+    expect visits(east) == "a=30" and delete_site("a") == 204
     _ = locate(east, "b", [server_a])
     expect visits(east) == ""
     move_clock(1m)
@@ -194,7 +180,7 @@ test "a pause that races with two removals is kept just if it was accepted" {
     (removals, report) = simulate(
       only: [],
       () => tasks.all(
-        () => tasks.map_index(2, _ => remove("a")),
+        () => tasks.map_index(2, _ => delete_site("a")),
         () => east.post("/reports", refusal),
       ),
     )
@@ -210,7 +196,7 @@ test "a site can be removed when the disk is full" {
     east = crawler_of("a b")
     main_host().edit_disk(disk => { disk.free_bytes = 0 })
     expect east.post("/reports", `{"site":"c.example","addresses":[]}`).status() == 507
-    expect remove("a") == 204 and shown("a").status() == 404
+    expect delete_site("a") == 204 and shown("a").status() == 404
   })
 }
 
@@ -226,15 +212,15 @@ test "a removed site is forgotten after a week, but its owner and wishes aren't"
   (days, limit, rate) = each((8, 600, 5), (6, 60, 3))
   with_server(() => {
     (east, ann) = (crawler_of_fast_host(), new_owner("ann", "d"))
-    expect ann.put("/sites/d.example/wishes", `{"ceiling":5}`).status() == 200
+    set_ceiling(ann, "d", 5)
     _ = locate(east, "d", [])
-    expect remove("d") == 204
+    expect delete_site("d") == 204
     move_clock(day * days)
     kill()
     start([])
     _ = locate(east, "d", [server_a])
     expect limit_of("d") == limit and visits(east).ends_with(" d={rate}")
-    expect ann.put("/sites/d.example/wishes", `{"ceiling":4}`).status() == 200
+    set_ceiling(ann, "d", 4)
   })
 }
 
@@ -243,7 +229,7 @@ test "a site's week starts at its latest removal" {
     east = crawler_of("a b")
     _ = report_refusal(east, "a")
     for (days, own_limit) in [(6, "15"), (6, "15"), (7, "null")] {
-      expect remove("a") == 204
+      expect delete_site("a") == 204
       move_clock(day * days)
       _ = locate(east, "a", [server_a])
       expect shown("a").json_at("own_limit") == own_limit
@@ -255,7 +241,7 @@ test "a forgotten site leaves the store, so setting the clock back doesn't bring
   with_server(() => {
     east = crawler_of("a")
     _ = report_refusal(east, "a")
-    expect remove("a") == 204
+    expect delete_site("a") == 204
     move_clock(day * 7)
     wait(2m)
     move_clock(day * -1)

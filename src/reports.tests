@@ -26,8 +26,9 @@ test "trouble at one site slows all that share its server, and that outlasts a c
 test "a report is refused unless it's from a crawler and makes sense" {
   with_server(() => {
     east = new_crawler("east")
-    expect report_refusal(operator(), "a").status() == 403
-    expect report_refusal(east, "a").status() == 409
+    refusal = `{"site":"a.example","refused":true}`
+    expect operator().post("/reports", refusal).status() == 403
+    expect east.post("/reports", refusal).status() == 409
     expect east.post("/reports", `{"site":"A.example","addresses":[]}`).status() == 400
     expect east.post("/reports", `{"site":"a.example","addresses":["192.0.2"]}`).status() == 400
     expect east.post("/reports", `{"site":"a.example","response_ms":-1}`).status() == 400

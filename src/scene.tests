@@ -2,7 +2,7 @@
 // call a site by a short name, so "a" is a.example.
 import json
 import server/scenarios { Reply, TestClient, anonymous, as_user, move_clock }
-import ./fixtures { noon }
+import ./fixtures { noon, server_a, server_c }
 import ./main
 import ./owner_files { OwnerFiles }
 
@@ -36,10 +36,17 @@ pub fn replace_key(name: Str) -> TestClient {
   new_crawler(name)
 }
 
+// Fails the test unless the report is accepted.
+fn send_report(crawler: TestClient, body: Str) -> Reply {
+  reply = crawler.post("/reports", body)
+  expect reply.status() == 200
+  reply
+}
+
 // Reports the site's addresses, and returns the id of its group.
 pub fn locate(crawler: TestClient, site: Str, addresses: List<Text>) -> Text {
   body = json.object().put("site", "{site}.example").put("addresses", addresses).finish()
-  crawler.post("/reports", body).text_at("group")
+  send_report(crawler, body).text_at("group")
 }
 
 // Adds sites such as a0.example and a1.example.
@@ -47,11 +54,26 @@ pub fn add_sites(crawler: TestClient, prefix: Str, count: Int, server: Str) {
   for i in 0..count { _ = locate(crawler, "{prefix}{i}", [server]) }
 }
 
+// Puts these sites on A and on C, and returns their crawler.
+pub fn crawler_of(on_a: Str, on_c: Str = "") -> TestClient {
+  east = new_crawler("east")
+  for site in on_a.words() { _ = locate(east, "{site}", [server_a]) }
+  for site in on_c.words() { _ = locate(east, "{site}", [server_c]) }
+  east
+}
+
+pub fn report_visit(crawler: TestClient, site: Str, response_ms: Int = 80) -> Reply {
+  body = json.object().put("site", "{site}.example").put("response_ms", response_ms)
+  send_report(crawler, body.finish())
+}
+
 pub fn report_refusal(crawler: TestClient, site: Str) -> Reply {
-  crawler.post(
-    "/reports",
-    json.object().put("site", "{site}.example").put("refused", true).finish(),
-  )
+  send_report(crawler, json.object().put("site", "{site}.example").put("refused", true).finish())
+}
+
+pub fn report_retry_after(crawler: TestClient, site: Str, seconds: Int) -> Reply {
+  body = json.object().put("site", "{site}.example").put("refused", true)
+  send_report(crawler, body.put("retry_after_s", seconds).finish())
 }
 
 // Fetches the crawler's instructions, and returns their rates, as in "a=30 b=30".
@@ -68,15 +90,20 @@ pub fn visits(crawler: TestClient) -> Text {
   rates.sorted().join(" ").replace(".example", "")
 }
 
-pub fn limit_of(site: Str) -> Int { operator().get("/sites/{site}.example").int_at("limit") }
+// Returns the site as an operator sees it.
+pub fn shown(site: Str) -> Reply { operator().get("/sites/{site}.example") }
+
+pub fn limit_of(site: Str) -> Int { shown(site).int_at("limit") }
+
+// Returns the reply's status.
+pub fn delete_site(site: Str) -> Int { operator().delete("/sites/{site}.example").status() }
 
 pub fn bring_to(crawler: TestClient, site: Str, limit: Int) {
   while limit_of(site) > limit { _ = report_refusal(crawler, "{site}") }
-  healthy = json.object().put("site", "{site}.example").put("response_ms", 80).finish()
   for _ in limit_of(site)..limit {
     move_clock(1m)
     _ = crawler.post("/instructions", "")
-    _ = crawler.post("/reports", healthy)
+    _ = report_visit(crawler, site)
   }
 
   expect limit_of(site) == limit
@@ -103,4 +130,9 @@ pub fn new_owner(name: Str, site: Str) -> TestClient {
   OwnerFiles.fetch.answer_next(:found(key.fingerprint))
   expect claim_site(site, key).status() == 204
   key.client
+}
+
+pub fn set_ceiling(owner: TestClient, site: Str, ceiling: Int) {
+  wishes = json.object().put("ceiling", ceiling).finish()
+  expect owner.put("/sites/{site}.example/wishes", wishes).status() == 200
 }

@@ -1,9 +1,8 @@
-import json
 import server/scenarios { TestClient, day, move_clock, wait }
 import ./fixtures { server_a, server_b, server_c }
 import ./scene {
-  add_sites, bring_to, limit_of, locate, new_crawler, new_owner, operator, report_refusal, visits,
-  with_server,
+  add_sites, bring_to, limit_of, locate, new_crawler, new_owner, operator, report_refusal,
+  set_ceiling, visits, with_server,
 }
 import ./world { World }
 
@@ -173,11 +172,6 @@ test "a vacant server in old data has a share of 60, and knows its group by its 
   expect world.state.group_of("m").pace.limit == expected
 }
 
-fn set_ceiling(site: Str, ceiling: Int) {
-  wishes = json.object().put("ceiling", ceiling).finish()
-  expect new_owner("ann", site).put("/sites/{site}.example/wishes", wishes).status() == 200
-}
-
 // Has x given these visits on B, and leave it for three days.
 fn leave_for_three_days(crawler: TestClient, given: Int) {
   _ = locate(crawler, "x", [server_b])
@@ -190,7 +184,7 @@ test "a cut halves what its own site was given, not a vacant server's former one
   with_server(() => {
     east = new_crawler("east")
     leave_for_three_days(east, given: 60)
-    set_ceiling("a", 10)
+    set_ceiling(new_owner("ann", "a"), "a", 10)
     _ = locate(east, "a", [server_a])
     expect visits(east) == "a=10"
     _ = locate(east, "a", [server_a, server_b])
@@ -204,7 +198,7 @@ test "a cut halves what its own site was given, not a vacant server's former one
 test "a former site's ceiling doesn't deepen a new site's cut" with scenarios {
   with_server(() => {
     east = new_crawler("east")
-    set_ceiling("x", 2)
+    set_ceiling(new_owner("ann", "x"), "x", 2)
     leave_for_three_days(east, given: 2)
     _ = locate(east, "new", [server_b])
     expect limit_of("new") == 60
