@@ -72,9 +72,9 @@ fn new_crawler_that_owns(name: Str, site: Str) -> TestClient {
 fn all_visits(crawler: TestClient) -> List<Int> {
   var visits = List<Int>(), from = ""
   loop {
-    page = json.parse(crawler.post("/instructions?limit=200&from={from}", "").body)
-    visits += page.at("items").items().map(item => item.at("sites").item(0).at("visits").int())
-    from = page.at("next").opt_text() else return visits
+    page = scene.page_in(crawler.post("/instructions?limit=200&from={from}", ""))
+    visits += page.items.map(instruction => instruction.sites[0].visits)
+    from = page.next else return visits
   }
 }
 

@@ -1,6 +1,6 @@
 import server/scenarios { main_host, wait }
 import ./fixtures { server_a }
-import ./scene { locate, new_crawler, operator, report_refusal, visits, with_server }
+import ./scene { locate, new_crawler, operator, report_refusal, shown, visits, with_server }
 import ./state { Crawler }
 import ./world { World }
 
@@ -15,7 +15,7 @@ test "a retired crawler's groups go to the next that there is, still slowed" wit
     wait(25s)
     west = new_crawler("west")
     wait(25s)
-    expect operator().get("/sites/a.example").text_at("crawler") == "west"
+    expect shown("a").text_at("crawler") == "west"
     expect visits(west) == ""
     wait(10s)
     expect visits(west) == "a=30"
@@ -43,7 +43,7 @@ test "groups are still handed over when the store is full" with scenarios {
     expect east.post("/reports", `{"site":"b.example","addresses":[]}`).status() == 507
     expect operator().delete("/crawlers/east").status() == 204
     wait(5s)
-    expect operator().get("/sites/a.example").text_at("crawler") == "west"
+    expect shown("a").text_at("crawler") == "west"
   })
 }
 

@@ -1,8 +1,11 @@
 // Plays any history of valid requests through the real routes, and judges it only by the replies.
 // The proofs would all hold of a server that refused those requests, or sent no instructions.
-import json { Json }
+import json
 import server/scenarios { TestClient, move_clock, power_loss, start }
-import ./scene { new_crawler, new_owner, operator, with_server }
+import ./scene {
+  SentInstruction, SentShare, delete_site, instructions_for, new_crawler, new_owner, operator,
+  set_ceiling, shown, with_server,
+}
 
 type Few = Int where 0 <= it < 4
 type FewServers = List<Few> where it.size <= 3
@@ -20,13 +23,9 @@ type Step =
 
 type Steps = List<Step> where it.size <= 12
 
-data Rate { site: Text, visits: Int }
-data Instruction { limit: Int, starts: Moment, ends: Moment, sites: List<Rate> }
-data Instructions is Json { items: List<Instruction> }
+data Sent { crawler: Crawler, starts: Moment, ends: Moment, rate: SentShare }
 
-data Sent { crawler: Crawler, starts: Moment, ends: Moment, rate: Rate }
-
-const owned_site = "s0.example"
+const owned_site = "s0"
 
 data History {
   crawlers: List<TestClient>,
@@ -43,23 +42,22 @@ data History {
 
 fn History.take_step(edit self, step: Step) {
   match step {
-    :report(crawler, site, servers, visit) => @report(crawler, "s{site}.example", servers, visit)
-    :move(site, to) => if @servers.has("s{site}.example") {
-      id = operator().get("/sites/s{site}.example").text_at("group")
+    :report(crawler, site, servers, visit) => @report(crawler, "s{site}", servers, visit)
+    :move(site, to) => if @servers.has("s{site}") {
+      id = shown("s{site}").text_at("group")
       destination = json.object().put("crawler", to.name).finish()
       expect operator().put("/groups/{id}/crawler", destination).text_at("crawler") == to.name
     }
     :remove(site) => {
-      status = if @servers.swap_remove("s{site}.example") is none { 404 } else { 204 }
-      expect operator().delete("/sites/s{site}.example").status() == status
+      status = if @servers.swap_remove("s{site}") is none { 404 } else { 204 }
+      expect delete_site("s{site}") == status
     }
     :replace_key(crawler) => {
       @crawlers[Int(crawler)] = scene.replace_key(crawler.name)
       @replacements[Int(crawler)] += 1
     }
     :set_ceiling(ceiling) => {
-      wishes = json.object().put("ceiling", ceiling).finish()
-      expect @owner.put("/sites/{owned_site}/wishes", wishes).status() == 200
+      set_ceiling(@owner, owned_site, ceiling)
       @ceiling = ceiling
     }
     :wait_half_a_minute => move_clock(30s)
@@ -72,7 +70,7 @@ fn History.take_step(edit self, step: Step) {
 
 fn History.report(edit self, crawler: Crawler, site: Str, servers: FewServers, visit: Visit) {
   addresses: List<Text> = servers.map(server => "192.0.2.{server}")
-  var body = json.object().put("site", site).put("addresses", addresses)
+  var body = json.object().put("site", "{site}.example").put("addresses", addresses)
   if visit is not :not_made {
     body = body.put("response_ms", 80).put("refused", visit is :refused)
   }
@@ -81,8 +79,8 @@ fn History.report(edit self, crawler: Crawler, site: Str, servers: FewServers, v
   @servers[site] = servers
 }
 
-fn History.fetch(edit self, crawler: Crawler, client: TestClient) -> List<Instruction> {
-  instructions = json.decode<Instructions>(client.post("/instructions", "").body).items
+fn History.fetch(edit self, crawler: Crawler, client: TestClient) -> List<SentInstruction> {
+  instructions = instructions_for(client)
   key = (crawler, @replacements[Int(crawler)])
   for instruction in instructions {
     for rate in instruction.sites {
@@ -100,7 +98,7 @@ fn History.fetch_all(edit self) {
 
     // A repeat gets a stored reply, whose rates may be out of date but are still for just one key.
     _ = @fetch(crawler, client.with_header("idempotency-key", "always-the-same"))
-    for Instruction { limit, starts, ends, sites } in @fetch(crawler, client) {
+    for SentInstruction { limit, starts, ends, sites } in @fetch(crawler, client) {
       expect ends - starts == 1m and sites.sum(rate => rate.visits) <= limit
       for rate in sites { @receive(Sent { crawler, starts, ends, rate }) }
     }
@@ -123,11 +121,11 @@ test "valid requests are taken, no site has two rates at once, and none is starv
   with_server(() => {
     var history = History {
       crawlers: Crawler.all.map(crawler => new_crawler(crawler.name)),
-      owner: new_owner("ann", owned_site.trim_suffix(".example")),
+      owner: new_owner("ann", owned_site),
     }
 
     // Each group starts out ready for a raise, which random steps would seldom reach.
-    for site in 0..4 { history.report(:east, "s{site}.example", [site], :not_made) }
+    for site in 0..4 { history.report(:east, "s{site}", [site], :not_made) }
     history.fetch_all()
     move_clock(1m)
 

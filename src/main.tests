@@ -5,7 +5,9 @@ import server/access_test { Customer }
 import server/request_search
 import server/scenarios { checkpoint, move_clock }
 import ./fixtures { server_a }
-import ./scene { locate, new_crawler, new_owner, operator, report_refusal, visits, with_server }
+import ./scene {
+  locate, new_crawler, new_owner, operator, page_in, report_refusal, visits, with_server,
+}
 
 with scenarios
 
@@ -54,10 +56,8 @@ test "a key that's replaced while it fetches never shares an instruction with th
 
 // Returns when the instruction in a reply starts and ends, if one arrived.
 fn instruction_times(reply: scenarios.Reply) -> (Moment, Moment)? {
-  if reply.end is not :status(200) or reply.int_at("items.size") == 0 { return none }
-  starts = json.decode<Moment>(reply.json_at("items.0.starts"))
-  ends = json.decode<Moment>(reply.json_at("items.0.ends"))
-  (starts, ends)
+  if reply.end is not :status(200) { return none }
+  page_in(reply).items.first().map(instruction => (instruction.starts, instruction.ends))
 }
 
 test "crawlers that find a server at the same time make one group, and their trouble cuts it once" {

@@ -1,6 +1,8 @@
 import server/scenarios { kill, main_host, move_clock, start }
 import ./fixtures { server_a, server_b }
-import ./scene { locate, new_crawler, operator, report_refusal, visits, with_server }
+import ./scene {
+  limit_of, locate, new_crawler, operator, report_refusal, shown, visits, with_server,
+}
 
 with scenarios
 
@@ -18,8 +20,8 @@ test "trouble at one site slows all that share its server, and that outlasts a c
 
     kill()
     start([])
-    expect operator().get("/sites/b.example").int_at("limit") == 15
-    expect operator().get("/sites/c.example").int_at("limit") == 60
+    expect limit_of("b") == 15
+    expect limit_of("c") == 60
   })
 }
 
@@ -63,7 +65,7 @@ test "the report that merges another group into a site's own doesn't also raise 
     report = `{"site":"a.example","addresses":["192.0.2.1","192.0.2.2"],"response_ms":1}`
     merged = east.post("/reports", report)
     expect merged.status() == 200 and merged.int_at("limit") == 60
-    expect operator().get("/sites/c.example").text_at("group") == merged.text_at("group")
+    expect shown("c").text_at("group") == merged.text_at("group")
     expect east.post("/reports", report).int_at("limit") == 60
     _ = visits(east)
     expect east.post("/reports", report).int_at("limit") == 61
@@ -131,7 +133,7 @@ test "trouble is still recorded when the store is full" {
 
     kill()
     start([])
-    expect operator().get("/sites/b.example").int_at("limit") == 15
-    expect operator().get("/sites/a.example").json_at("paused_until") != "null"
+    expect limit_of("b") == 15
+    expect shown("a").json_at("paused_until") != "null"
   })
 }

@@ -1,6 +1,6 @@
 // Helpers for the tests that run the real server on a simulated network, disk and clock. They all
 // call a site by a short name, so "a" is a.example.
-import json
+import json { Json }
 import server/scenarios { Reply, TestClient, anonymous, as_user, move_clock }
 import ./fixtures { noon, server_a, server_c }
 import ./main
@@ -76,18 +76,34 @@ pub fn report_retry_after(crawler: TestClient, site: Str, seconds: Int) -> Reply
   send_report(crawler, body.put("retry_after_s", seconds).finish())
 }
 
-// Fetches the crawler's instructions, and returns their rates, as in "a=30 b=30".
-pub fn visits(crawler: TestClient) -> Text {
-  reply = crawler.post("/instructions", "")
-  var rates = List<Text>()
-  for item in 0..reply.int_at("items.size") {
-    for share in 0..reply.int_at("items.{item}.sites.size") {
-      path = "items.{item}.sites.{share}"
-      rates.push("{reply.text_at("{path}.site")}={reply.int_at("{path}.visits")}")
+// These aren't the service's own types, so that a test fails if the format of a reply changes.
+pub data SentShare { site: Text, visits: Int }
+pub data SentInstruction { limit: Int, starts: Moment, ends: Moment, sites: List<SentShare> }
+pub data SentPage is Json { items: List<SentInstruction>, next: Text? }
+
+pub fn SentInstruction.total(self) -> Int { @sites.sum(share => share.visits) }
+
+// Returns the page of instructions in a reply, with its sites' short names.
+pub fn page_in(reply: Reply) -> SentPage {
+  var page = json.decode<SentPage>(reply.body) catch _ { panic("the reply isn't a page") }
+  for edit instruction in page.items {
+    for edit share in instruction.sites {
+      share.site = share.site.strip_suffix(".example") else panic("a site's whole name is sent")
     }
   }
 
-  rates.sorted().join(" ").replace(".example", "")
+  page
+}
+
+// Fetches the first page of the crawler's instructions.
+pub fn instructions_for(crawler: TestClient) -> List<SentInstruction> {
+  page_in(crawler.post("/instructions", "")).items
+}
+
+// Fetches the crawler's instructions, and returns their rates, as in "a=30 b=30".
+pub fn visits(crawler: TestClient) -> Text {
+  shares = instructions_for(crawler).flat_map(instruction => instruction.sites)
+  shares.map(share => "{share.site}={share.visits}").sorted().join(" ")
 }
 
 // Returns the site as an operator sees it.

@@ -2,7 +2,9 @@
 import json
 import server/scenarios { TestClient, move_clock }
 import ./fixtures { server_a, server_b, server_c, server_d }
-import ./scene { add_sites, bring_to, limit_of, locate, new_crawler, operator, with_server }
+import ./scene {
+  add_sites, bring_to, instructions_for, limit_of, locate, new_crawler, operator, with_server,
+}
 
 with scenarios
 
@@ -18,10 +20,7 @@ fn bridged_group(on_a: Int, on_b: Int, limit: Int) -> TestClient {
 
 // Fetches the crawler's instructions, and returns what each adds up to.
 fn totals(crawler: TestClient) -> List<Int> {
-  reply = json.parse(crawler.post("/instructions", "").body)
-  reply.at("items").items().map(item => {
-    item.at("sites").items().map(share => share.at("visits").int()).sum()
-  })
+  instructions_for(crawler).map(instruction => instruction.total())
 }
 
 test "a small server that's split off gets 60, and the rest get their share" {

@@ -1,7 +1,6 @@
-import json { Json }
 import server/scenarios { TestClient, move_clock }
 import ./fixtures { server_a, server_b }
-import ./scene { locate, new_crawler, with_server }
+import ./scene { instructions_for, locate, new_crawler, with_server }
 import ./world { World }
 
 test "sites take turns when there are more of them than visits" {
@@ -120,9 +119,6 @@ test "a healthy group reaches 600 visits a minute, shared among all its sites" {
   expect shares.size == site_count and shares.all(share => share.visits == 600 / site_count)
 }
 
-data Sent { sites: List<Share> }
-data SentPage is Json { items: List<Sent> }
-
 // Puts the blogs on A and the shops on B. In each minute, `move` reports m, and the crawler asks
 // for instructions. Returns the number of visits that each blog and each shop was given.
 fn visits_over(minutes: Int, blogs: Int, shops: Int, move: fn(TestClient, Int)) -> List<Int> {
@@ -132,13 +128,13 @@ fn visits_over(minutes: Int, blogs: Int, shops: Int, move: fn(TestClient, Int)) 
     for i in 0..count {
       site: Text = "{prefix}{i.zero_pad(3)}"
       _ = locate(east, site, [server])
-      totals["{site}.example"] = 0
+      totals[site] = 0
     }
   }
 
   for minute in 0..minutes {
     move(east, minute)
-    for sent in json.decode<SentPage>(east.post("/instructions", "").body).items {
+    for sent in instructions_for(east) {
       for share in sent.sites {
         if edit totals.get(share.site) is some(total) { total += share.visits }
       }

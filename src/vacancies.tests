@@ -1,8 +1,8 @@
 import server/scenarios { TestClient, day, move_clock, wait }
 import ./fixtures { server_a, server_b, server_c }
 import ./scene {
-  add_sites, bring_to, limit_of, locate, new_crawler, new_owner, operator, report_refusal,
-  set_ceiling, visits, with_server,
+  add_sites, bring_to, limit_of, locate, new_crawler, new_owner, report_refusal, set_ceiling,
+  visits, with_server,
 }
 import ./world { World }
 
@@ -72,12 +72,12 @@ test "a vacant server is forgotten after a week" with scenarios {
     move_clock(day * 6)
     wait(5s)
     _ = locate(east, "b", [server_a])
-    expect operator().get("/sites/b.example").int_at("limit") == 30
+    expect limit_of("b") == 30
 
     move_clock(day)
     wait(5s)
     _ = locate(east, "c", [server_b])
-    expect operator().get("/sites/c.example").int_at("limit") == 60
+    expect limit_of("c") == 60
   })
 }
 
