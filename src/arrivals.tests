@@ -1,7 +1,7 @@
 // Compares what sites get on a vacant server with a plain model, which remembers all of the sites
 // that were in its group.
 import ./pace { Limit }
-import ./world { World }
+import ./world { World, server_names }
 
 type SiteNumber = Int where 0 <= it < 5
 type ServerNumber = Int where 0 <= it < 4
@@ -25,7 +25,7 @@ fn Model.sites_with(self, site: Str) -> Set<Text> {
 // A site that has no `servers` is removed.
 fn Model.move(edit self, site: Text, servers: List<Text>?) {
   before = copy self
-  if servers is some(names) { @world.place(site, names.join(" ")) } else { @world.remove(site) }
+  if servers is some(names) { @world.place(site, names) } else { @world.remove(site) }
 
   for server in before.servers_of(site) {
     if @world.state.group_on(server) is not none { continue }
@@ -58,7 +58,7 @@ fn Model.move(edit self, site: Text, servers: List<Text>?) {
 
 fn Model.take_step(edit self, step: Step) {
   match step {
-    :place(site, servers) => @move("{site}", Set.of(servers).map(server => "{server}"))
+    :place(site, servers) => @move("{site}", server_names(servers))
     :also_on(site, server) => {
       var servers = @servers_of("{site}")
       servers.push_unique("{server}")

@@ -1,6 +1,6 @@
 // Looks at any history from the side of a site that's waiting for its turn.
 import ./wishes { Wishes }
-import ./world { World }
+import ./world { World, server_names }
 
 type SiteNumber = Int where 0 <= it < 7
 type ServerNumber = Int where 0 <= it < 3
@@ -20,7 +20,7 @@ data History { world: World, went_first: Map<Text, Set<Text>> = Map() }
 
 fn History.take_step(edit self, step: Step) {
   match step {
-    :place(site, servers) => @world.place("{site}", Set.of(servers).map(n => "{n}").join(" "))
+    :place(site, servers) => @world.place("{site}", server_names(servers))
     :remove(site) => if @world.state.sites.has("{site}") { @world.remove("{site}") }
     :allow_visits(site, allows) =>
       @world.wish("{site}", Wishes { ceiling: if allows { 9 } else { 0 } })

@@ -1,11 +1,11 @@
 import ./pace { Limit }
-import ./world { World }
+import ./world { World, server_names }
 
 test "sites on one server share a group, and new groups are spread among the crawlers" {
   var world = World()
-  world.place("a", "1")
-  world.place("b", "2")
-  world.place("c", "1")
+  world.place("a", ["1"])
+  world.place("b", ["2"])
+  world.place("c", ["1"])
   expect world.groups() == "a c, b"
   expect world.state.group_of("a").crawler == "east"
   expect world.state.group_of("b").crawler == "west"
@@ -13,11 +13,11 @@ test "sites on one server share a group, and new groups are spread among the cra
 
 test "a site on two servers merges their groups into the larger, at the slower pace" {
   var world = World()
-  world.place("a", "1")
-  world.place("b", "2")
-  world.place("c", "2")
+  world.place("a", ["1"])
+  world.place("b", ["2"])
+  world.place("c", ["2"])
   world.trouble("a")
-  world.place("d", "1 2")
+  world.place("d", ["1", "2"])
   expect world.groups() == "a b c d"
   expect world.state.group_of("a").crawler == "west"
   expect world.state.group_of("b").pace.limit == 30
@@ -25,22 +25,22 @@ test "a site on two servers merges their groups into the larger, at the slower p
 
 test "a group splits when the site that connected it moves, and each part stays slow" {
   var world = World()
-  world.place("a", "1")
-  world.place("b", "2")
-  world.place("bridge", "1 2")
+  world.place("a", ["1"])
+  world.place("b", ["2"])
+  world.place("bridge", ["1", "2"])
   world.trouble("a")
-  world.place("bridge", "3")
+  world.place("bridge", ["3"])
   expect world.groups() == "a, b, bridge"
   expect world.state.group_of(each("a", "b", "bridge")).pace.limit == 30
 }
 
 test "the sites that one leaves behind don't get the slowdown of where it goes" {
   var world = World()
-  world.place("a", "1")
-  world.place("mover", "1")
-  world.place("b", "2")
+  world.place("a", ["1"])
+  world.place("mover", ["1"])
+  world.place("b", ["2"])
   world.trouble("b")
-  world.place("mover", "2")
+  world.place("mover", ["2"])
   expect world.groups() == "a, b mover"
   expect world.state.group_of("a").pace.limit == 60
   expect world.state.group_of("mover").pace.limit == 30
@@ -48,7 +48,7 @@ test "the sites that one leaves behind don't get the slowdown of where it goes" 
 
 test "a cut group is held again by more trouble, but only halved after a new instruction" {
   var world = World()
-  world.place("a", "1")
+  world.place("a", ["1"])
   world.trouble("a")
   world.now += 5m
   world.trouble("a")
@@ -61,13 +61,14 @@ test "a cut group is held again by more trouble, but only halved after a new ins
 
 test "the parts of a cut group count as cut, even on a server that's unknown or vacant" {
   var world = World()
-  world.place("gone", "vacant")
-  world.place("gone", "")
-  world.place("a", "1")
-  world.place("b", "2")
-  world.place("bridge", "1 2")
+  world.place("gone", ["vacant"])
+  world.place("gone", [])
+  world.place("a", ["1"])
+  world.place("b", ["2"])
+  world.place("bridge", ["1", "2"])
   world.trouble("a")
-  world.place("bridge", each("1", "1 unknown", "unknown", "vacant"))
+  servers: List<Text> = each(["1"], ["1", "unknown"], ["unknown"], ["vacant"])
+  world.place("bridge", servers)
   for site in ["a", "b", "bridge"] {
     world.trouble(site)
     expect world.state.group_of(site).pace.limit == 30
@@ -77,12 +78,12 @@ test "the parts of a cut group count as cut, even on a server that's unknown or 
 test "a merged group counts as cut only if all its parts did" {
   (is_a_cut, is_c_cut, expected) = each((true, false, 15), (false, true, 15), (true, true, 30))
   var world = World()
-  for site in ["a1", "a2"] { world.place(site, "A") }
-  for site in ["c1", "c2", "c3"] { world.place(site, "C") }
+  for site in ["a1", "a2"] { world.place(site, ["A"]) }
+  for site in ["c1", "c2", "c3"] { world.place(site, ["C"]) }
   for site in ["a1", "c1"] { _ = world.instruct(site) }
   if is_a_cut { world.trouble("a1") }
   if is_c_cut { world.trouble("c1") }
-  world.place("new", "A C")
+  world.place("new", ["A", "C"])
   expect world.state.group_of("new").pace.limit == 30
   world.trouble("new")
   expect world.state.group_of("new").pace.limit == expected
@@ -90,23 +91,24 @@ test "a merged group counts as cut only if all its parts did" {
 
 test "a removed site leaves no group of its own, and splits the one that it connected" {
   var world = World()
-  world.place("a", "1")
-  world.place("b", "2")
-  world.place("bridge", "1 2")
-  world.place("dead", "")
+  world.place("a", ["1"])
+  world.place("b", ["2"])
+  world.place("bridge", ["1", "2"])
+  world.place("dead", [])
   for site in ["bridge", "dead"] { world.remove(site) }
   expect world.groups() == "a, b" and world.state.sites.size() == 2
 }
 
 test "a removed site comes back with its slowdown and its wait, wherever that is" {
   var world = World()
-  world.place("a", "1")
-  if each(false, true) { world.place("neighbor", "1") }
-  world.place("b", "2")
+  world.place("a", ["1"])
+  if each(false, true) { world.place("neighbor", ["1"]) }
+  world.place("b", ["2"])
   world.trouble("a")
   _ = world.instruct("a")
   world.remove("a")
-  world.place("a", each("1", "2", "unknown"))
+  servers: List<Text> = each(["1"], ["2"], ["unknown"])
+  world.place("a", servers)
   expect world.state.group_of("a").pace.limit == 30 and world.instruct("a") == ""
   world.now += 1m
   expect world.instruct("a") != ""
@@ -114,28 +116,28 @@ test "a removed site comes back with its slowdown and its wait, wherever that is
 
 test "a group that a removed site starts is a new one, with a new one's crawler and limit" {
   var world = World()
-  world.place("a", "1")
+  world.place("a", ["1"])
   world.thrive("a", minutes: 5)
   world.remove("a")
-  world.place("b", "2")
-  world.place("a", "1")
+  world.place("b", ["2"])
+  world.place("a", ["1"])
   group = world.state.group_of("a")
   expect group.crawler == "west" and group.pace.limit == 60
 }
 
 test "a site's return doesn't let trouble halve a limit twice for one instruction" {
   var world = World()
-  world.place("a", "1")
+  world.place("a", ["1"])
   if each(false, true) {
     world.trouble("a")
     world.remove("a")
   } else {
-    world.place("b", "1")
+    world.place("b", ["1"])
     world.remove("a")
     world.trouble("b")
   }
 
-  world.place("a", "1")
+  world.place("a", ["1"])
   world.trouble("a")
   expect world.state.group_of("a").pace.limit == 30
 }
@@ -162,7 +164,7 @@ test "after any moves, the groups are just the connected sites" (moves: List<(Fe
   var world = World(), model = Map<Few, FewServers>()
   for (site, destination) in moves {
     if destination is some(servers) {
-      world.place("{site}", Set.of(servers).map(server => "{server}").join(" "))
+      world.place("{site}", server_names(servers))
       model[site] = servers
     } else if model.swap_remove(site) is not none {
       world.remove("{site}")
@@ -190,7 +192,7 @@ test "a move leaves a group alone unless it changes its sites or gives it a serv
     world.now += 1m
     for name in world.state.sites.all().keys() { _ = world.instruct(name) }
     before = copy world.state
-    world.place("{site}", Set.of(servers).map(server => "{server}").join(" "))
+    world.place("{site}", server_names(servers))
 
     for (id, was) in before.groups.all().to_list() {
       sites = before.sites_in(id)
@@ -210,15 +212,13 @@ type FewLinks = List<FewServers> where it.size <= 2
 fn crowded_world(crowds: [Crowd; 6], links: FewLinks, was_on: [Bool; 6], limit: Limit) -> World {
   var world = World()
   for server, crowd in crowds {
-    for i in 0..crowd { world.place("{server}-{i}", "{server}") }
+    for i in 0..crowd { world.place("{server}-{i}", ["{server}"]) }
   }
 
-  for i, servers in links {
-    world.place("link-{i}", Set.of(servers).map(n => "{n}").join(" "))
-  }
+  for i, servers in links { world.place("link-{i}", server_names(servers)) }
 
   old_servers = List.filled_by(6, n => n).filter(n => was_on[n])
-  world.place("mover", old_servers.map(n => "{n}").join(" "))
+  world.place("mover", server_names(old_servers))
   world.set_limits(limit)
   world
 }
@@ -237,7 +237,7 @@ test "after any move, each part has its share of the limit" (
   stays = moves_to.any(n => world.state.group_on("{n}") == old_id)
   brings_new_server = moves_to.any(n => world.state.group_on("{n}") is none)
   counted = world.state.sites_in(old_id).filter(site => stays or site != "mover")
-  world.place("mover", Set.of(moves_to).map(n => "{n}").join(" "))
+  world.place("mover", server_names(moves_to))
 
   for id in world.state.groups.all().keys() {
     sites = world.state.sites_in(id)
@@ -264,7 +264,7 @@ test "a removal leaves other sites as a report of no addresses does, and other g
   before = copy world.state
   old_id = before.site("mover").group
   var reported = copy world
-  reported.place("mover", "")
+  reported.place("mover", [])
   world.remove("mover")
 
   (state, expected) = (world.state, reported.state)

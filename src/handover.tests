@@ -49,7 +49,7 @@ test "groups are still handed over when the store is full" with scenarios {
 
 test "a large territory is handed over in batches" {
   var world = World()
-  for i in 0..500 { world.place("{i}", "{i}") }
+  for i in 0..500 { world.place("{i}", ["{i}"]) }
   world.state.crawlers.put("east", Crawler { key_hash: none })
   for groups_left in [50, 0] {
     world.change((state, tx) => hand_over_batch(edit state, edit tx, "east"))

@@ -61,7 +61,7 @@ fn server_of(host: Int) -> Text { "192.0.2.{host}" }
 fn Model.new() -> Model {
   var model = Model { world: World() }
   for site in 0..5 {
-    model.world.place(name_of(site), server_of(site % 2))
+    model.world.place(name_of(site), [server_of(site % 2)])
     model.homes[name_of(site)] = site % 2
     now = model.world.now
     if site < 2 { model.hosts.push(Host { held_until: now + 1m, ends: now }) }

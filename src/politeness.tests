@@ -32,7 +32,7 @@ data History {
 
 fn History.take_step(edit self, step: Step) {
   match step {
-    :place(site, servers) => @world.place("{site}", Set.of(servers).map(n => "server{n}").join(" "))
+    :place(site, servers) => @world.place("{site}", Set.of(servers).map(n => "server{n}"))
     :remove_and_place(site, away, servers) => {
       @world.remove("{site}")
       @take_step(:wait(away))

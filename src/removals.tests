@@ -254,7 +254,7 @@ test "the week of a site that was removed in old data starts when that's opened"
   (away, expected) = each((day * 7 - 1s, 30), (day * 7, 60))
   var world = World()
   for site in ["old", "recent"] {
-    world.place(site, "")
+    world.place(site, [])
     world.trouble(site)
     world.remove(site)
   }
@@ -266,6 +266,6 @@ test "the week of a site that was removed in old data starts when that's opened"
   expect undated == ["old"] and undated_removals(world.state) == []
 
   world.now += away
-  world.place("old", "1")
+  world.place("old", ["1"])
   expect world.state.group_of("old").pace.limit == expected
 }

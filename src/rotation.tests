@@ -25,7 +25,7 @@ data Host {
 
 fn Host.add_unknown_server(edit self, site: Text) {
   @unknown_servers += 1
-  @world.place(site, "{@server} unknown{@unknown_servers}")
+  @world.place(site, ["{@server}", "unknown{@unknown_servers}"])
   @sites.push_unique(site)
   @limit = min(@limit, 60)
 }
@@ -33,7 +33,10 @@ fn Host.add_unknown_server(edit self, site: Text) {
 fn Host.change(edit self, change: Change) {
   match change {
     :all_move(to, first_site) => if to != @server {
-      for i in 0..@sites.size { @world.place(@sites[(first_site + i) % @sites.size], "{to}") }
+      for i in 0..@sites.size {
+        @world.place(@sites[(first_site + i) % @sites.size], ["{to}"])
+      }
+
       @left_at[@server] = @limit
       @server = to
       @limit = min(@limit, @left_at.get(to).map(limit => limit + 1) else 60)
@@ -52,7 +55,7 @@ test "a healthy host gains just one visit each minute, however its addresses cha
   var world = World()
   sites: List<Text> = List.filled_by(site_count, i => "{i}")
   for server in ["1", "0"] {
-    for site in sites { world.place(site, server) }
+    for site in sites { world.place(site, [server]) }
     world.set_limits(limit)
   }
 

@@ -13,8 +13,8 @@ import ./world { World }
 // a has an instruction.
 fn broken_by(change: fn(edit State)) -> Text? {
   var world = World()
-  world.place("a", "1")
-  world.place("b", "2")
+  world.place("a", ["1"])
+  world.place("b", ["2"])
   _ = world.instruct("a")
   world.try_change("crawler:east", (state, _) => change(edit state))
 }
@@ -32,7 +32,7 @@ test "a site can't lose its group" {
 
 test "a site can't shed its slowdown by changing groups" {
   var world = World()
-  world.place("a", "1")
+  world.place("a", ["1"])
   world.trouble("a")
   broken = world.try_change("crawler:east", (state, tx) => {
     state.groups.insert("fresh", Group("east", tx.now))
@@ -50,8 +50,8 @@ test "a site can't shed its wait by changing groups, or by being forgotten" {
 
 test "a removed site can't be forgotten within a week, or come back without its slowdown" {
   var world = World()
-  world.place("a", "1")
-  world.place("b", "2")
+  world.place("a", ["1"])
+  world.place("b", ["2"])
   world.trouble("a")
   world.remove("a")
   world.now += each(0s, 24h * 7 - 1s)
@@ -66,7 +66,7 @@ test "a removed site can't be forgotten within a week, or come back without its 
 
 test "a removal can't be undated or backdated, and only an operator can renew it" {
   var world = World()
-  world.place("a", "1")
+  world.place("a", ["1"])
   world.remove("a")
   for removed_at in [none, some(noon - 1h)] {
     broken = world.try_change("ops", (state, _) => {
@@ -85,7 +85,7 @@ test "a removal can't be undated or backdated, and only an operator can renew it
 
 test "a crawler, an owner or a job can't remove a site" {
   var world = World()
-  world.place("a", "1")
+  world.place("a", ["1"])
   (user_id, role) = each(("crawler:east", access.crawler_role), ("owner:ann", 0), ("", 0))
   var after = copy world.state, tx = saved_state.fake_tx(user_id, world.now + 1ms, role)
   grouping.remove(edit after, edit tx, "a")
@@ -167,7 +167,7 @@ test "a limit can't rise unless all of it is assigned" {
 
 test "a limit can't rise on an instruction whose key has been replaced" {
   var world = World()
-  world.place("a", "1")
+  world.place("a", ["1"])
   world.now += 1m
   _ = world.instruct("a")
   world.state.crawlers.put("east", Crawler { key_hash: "new", key_number: 1 })
@@ -183,7 +183,7 @@ test "a rate can't be left or set above a ceiling" {
   expect broken_by(state => state.wishes.put("a", Wishes { ceiling: 59 })) == rule
 
   var world = World()
-  world.place("a", "1")
+  world.place("a", ["1"])
   world.wish("a", Wishes { quiet_hours: [12] })
   broken = world.try_change("crawler:east", (state, tx) => {
     allowance = Allowance { site: "a", ceiling: 1 }

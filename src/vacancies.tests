@@ -8,11 +8,11 @@ import ./world { World }
 
 test "a server keeps its slowdown and its wait after its last site has left" {
   var world = World()
-  world.place("a", "1")
+  world.place("a", ["1"])
   world.trouble("a")
   expect world.instruct("a") == "a=30"
-  world.place("a", "2")
-  world.place("b", "1")
+  world.place("a", ["2"])
+  world.place("b", ["1"])
   expect world.groups() == "a, b"
   expect world.instruct("b") == ""
   world.now += 1m
@@ -21,25 +21,25 @@ test "a server keeps its slowdown and its wait after its last site has left" {
 
 test "a site that alternates between two servers speeds up, until it moves to an unknown one" {
   var world = World()
-  world.place("a", "0 1")
+  world.place("a", ["0", "1"])
   for minute in 0..10 {
     world.now += 1m
-    world.place("a", "{minute % 2}")
+    world.place("a", ["{minute % 2}"])
     expect world.instruct("a") == "a={60 + minute}"
     world.learn("a", :healthy)
   }
 
-  world.place("a", "2")
+  world.place("a", ["2"])
   expect world.state.group_of("a").pace.limit == 60
 }
 
 test "a site whose address rotates still recovers, however often it does" {
   moves_per_minute = each(1, 2, 7)
   var world = World()
-  world.place("a", "0 1 2")
+  world.place("a", ["0", "1", "2"])
   world.trouble("a")
   for move in 0..90 * moves_per_minute {
-    world.place("a", "{move % 3}")
+    world.place("a", ["{move % 3}"])
     if move % moves_per_minute == 0 { world.thrive("a") }
   }
 
@@ -48,15 +48,15 @@ test "a site whose address rotates still recovers, however often it does" {
 
 test "a site that returns to a struggling server doesn't bring the pace of the one it was on" {
   var world = World()
-  world.place("a", "small")
+  world.place("a", ["small"])
   world.halve("a", times: 6)
   expect world.instruct("a") == "a=1"
 
-  world.place("a", "large")
+  world.place("a", ["large"])
   world.thrive("a", minutes: 620)
   expect world.instruct("a") == "a=600"
 
-  world.place("a", "small")
+  world.place("a", ["small"])
   expect world.instruct("a") == ""
   world.now += 1m
   expect world.instruct("a") == "a=2"
@@ -136,36 +136,36 @@ test "a healthy visit in the same report takes no group past a vacant server's s
 // Returns a world with twenty sites at 600 on server 1, where m has just left server 2.
 fn large_group() -> World {
   var world = World()
-  for i in 10..29 { world.place("a{i}", "1") }
-  world.place("m", "1 2")
+  for i in 10..29 { world.place("a{i}", ["1"]) }
+  world.place("m", ["1", "2"])
   world.set_limits(600)
-  world.place("m", "1")
+  world.place("m", ["1"])
   world
 }
 
 test "a large group isn't whole without one of its sites, even one that wasn't named" {
   var world = large_group()
-  world.place(each("a10", "a28"), "")
-  world.place("m", "1 2")
+  world.place(each("a10", "a28"), [])
+  world.place("m", ["1", "2"])
   expect world.state.group_of("m").pace.limit == 61
 }
 
 test "a group is still whole when it has merged into a larger one, or its site was removed" {
   var world = large_group()
   if each(false, true) {
-    for i in 0..30 { world.place("c{i}", "3") }
+    for i in 0..30 { world.place("c{i}", ["3"]) }
     world.set_limits(600)
-    world.place("a10", "1 3")
+    world.place("a10", ["1", "3"])
   } else {
     world.remove("m")
   }
 
-  world.place("m", "1 2")
+  world.place("m", ["1", "2"])
   expect world.state.group_of("m").pace.limit == 600
 }
 
 test "a vacant server in old data has a share of 60, and knows its group by its id" {
-  (servers, expected) = each(("1 2", 600), ("2", 61))
+  (servers, expected): (List<Text>, Int) = each((["1", "2"], 600), (["2"], 61))
   var world = large_group()
   expect world.state.vacancies.update("2", vacancy => { vacancy.members = none })
   world.place("m", servers)

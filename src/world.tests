@@ -34,10 +34,11 @@ pub fn World.change(edit self, change: fn(edit State, edit Tx)) {
   expect @try_change("crawler:east", change) == none
 }
 
-// `servers` has their names, with spaces between them.
-pub fn World.place(edit self, site: Str, servers: Str) {
-  names: List<Text> = servers.words().map(word => copy word)
-  @change((state, tx) => _ = grouping.place(edit state, edit tx, site, names))
+// Returns a server's name for each of these generated numbers, without repeats.
+pub fn server_names(numbers: [Int]) -> List<Text> { Set.of(numbers).map(number => "{number}") }
+
+pub fn World.place(edit self, site: Str, servers: List<Text>) {
+  @change((state, tx) => _ = grouping.place(edit state, edit tx, site, servers))
 }
 
 pub fn World.remove(edit self, site: Str) {
