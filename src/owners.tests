@@ -3,7 +3,8 @@ import server/scenarios { anonymous, kill, move_clock, start, wait }
 import server/two_worlds
 import ./fixtures { server_a }
 import ./scene {
-  claim_site, locate, new_crawler, new_owner, new_owner_key, operator, visits, with_server,
+  claim_site, crawler_of, go_to, instructions_for, locate, new_crawler, new_owner, new_owner_key,
+  operator, visits, with_server,
 }
 
 // `files` has each site's owner file.
@@ -56,6 +57,23 @@ test "an owner's ceiling and quiet hours reach the crawler, and outlast a crash"
     expect visits(east) == "b=60"
     move_clock(1h)
     expect visits(east) == "a=5 b=55"
+  })
+}
+
+test "setting wishes replaces both of them" {
+  with_server(() => {
+    (east, ann, path) = (crawler_of("a"), new_owner("ann", "a"), "/sites/a.example/wishes")
+    go_to(0s)
+    expect ann.put(path, `{"ceiling":5,"quiet_hours":[12]}`).status() == 200
+    expect instructions_for(east).is_empty()
+
+    go_to(1m)
+    expect ann.put(path, `{"ceiling":7}`).status() == 200
+    expect ann.get(path).body == `{"ceiling":7,"quiet_hours":[]}` and visits(east) == "a=7"
+
+    go_to(2m)
+    expect ann.put(path, `{"quiet_hours":[3]}`).status() == 200
+    expect ann.get(path).body == `{"ceiling":600,"quiet_hours":[3]}` and visits(east) == "a=60"
   })
 }
 

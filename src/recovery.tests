@@ -2,8 +2,8 @@
 import server/scenarios
 import ./fixtures { server_a, server_b }
 import ./scene {
-  add_sites, go_to, limit_of, locate, new_crawler, new_owner, report_refusal, report_retry_after,
-  report_visit, set_ceiling, visits, with_server,
+  add_sites, crawler_of, go_to, limit_of, locate, new_crawler, new_owner, report_refusal,
+  report_retry_after, report_visit, set_ceiling, visits, with_server,
 }
 
 with scenarios
@@ -45,6 +45,21 @@ test "an instruction that an owner lowers raises no limit, before or after spare
     _ = visits(east)
     _ = report_visit(east, "s1")
     expect limit_of("s1") == 31
+  })
+}
+
+test "wishes only stop a rise if they allow less than spared trouble has left" {
+  (ceiling, expected) = each((5, 31), (4, 30))
+  with_server(() => {
+    (east, ann) = (crawler_of("a b c"), new_owner("ann", "a"))
+    go_to(0s)
+    _ = report_refusal(east, "a")
+    go_to(10m)
+    expect visits(east) == "a=10 b=10 c=10"
+    _ = report_refusal(east, "a")
+    expect visits(east) == "a=5 b=10 c=10"
+    set_ceiling(ann, "a", ceiling)
+    expect report_visit(east, "b").int_at("limit") == expected
   })
 }
 

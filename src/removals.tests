@@ -64,6 +64,21 @@ test "a repeat under an idempotency key leaves out just the instruction that had
   })
 }
 
+test "a report that's repeated under an idempotency key doesn't bring back a removed site" {
+  report = `{"site":"a.example","addresses":["192.0.2.1"]}`
+  with_server(() => {
+    east = new_crawler("east")
+    retrying = east.with_header("idempotency-key", "report-1")
+    first = retrying.post("/reports", report)
+    expect delete_site("a") == 204
+    repeat = retrying.post("/reports", report)
+    expect repeat.status() == 200 and repeat.body == first.body and shown("a").status() == 404
+
+    expect east.with_header("idempotency-key", "report-2").post("/reports", report).status() == 200
+    expect shown("a").status() == 200
+  })
+}
+
 test "removing the site that connects a group splits it, and shares out its limit" {
   with_server(() => {
     east = crawler_of("a b c", "d")

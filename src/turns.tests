@@ -1,6 +1,9 @@
 import server/scenarios { TestClient, move_clock }
 import ./fixtures { server_a, server_b }
-import ./scene { instructions_for, locate, new_crawler, with_server }
+import ./scene {
+  add_sites, go_to, instructions_for, locate, new_crawler, new_owner, report_refusal, set_ceiling,
+  visits, with_server,
+}
 import ./world { World }
 
 test "sites take turns when there are more of them than visits" {
@@ -117,6 +120,46 @@ test "a healthy group reaches 600 visits a minute, shared among all its sites" {
 
   shares = world.state.group_of("0").shares
   expect shares.size == site_count and shares.all(share => share.visits == 600 / site_count)
+}
+
+test "a turn counts even if its instruction is withdrawn" with scenarios {
+  sites: List<Text> = List.filled_by(90, i => "s{i.zero_pad(2)}")
+  one_each: List<Text> = sites.map(site => "{site}=1")
+  with_server(() => {
+    east = new_crawler("east")
+    for site in sites { _ = locate(east, site, [server_a]) }
+    go_to(0s)
+    expect visits(east) == one_each[..60].join(" ")
+    go_to(1s)
+    _ = report_refusal(east, "s00")
+    expect visits(east) == ""
+    go_to(1m)
+    expect visits(east) == one_each[60..].join(" ")
+  })
+}
+
+// Fetches the crawler's one instruction, and returns the site's rate if it has that site.
+fn rate_of(crawler: TestClient, site: Str) -> Int? {
+  [instruction] = instructions_for(crawler) else panic("there isn't one instruction")
+  instruction.sites.first_where(share => share.site == site)?.visits
+}
+
+test "a site keeps its place in line while it can't be visited" with scenarios {
+  with_server(() => {
+    (east, ann) = (new_crawler("east"), new_owner("ann", "s0"))
+    add_sites(east, "s", 150, server_a)
+    set_ceiling(ann, "s0", 0)
+    for minute in 0..5 {
+      go_to(1m * minute)
+      expect rate_of(east, "s0") is none
+    }
+
+    expect ann.put("/sites/s0.example/wishes", `{}`).status() == 200
+    go_to(5m)
+    expect rate_of(east, "s0") == 1
+    go_to(6m)
+    expect rate_of(east, "s0") is none
+  })
 }
 
 // Puts the blogs on A and the shops on B. In each minute, `move` reports m, and the crawler asks

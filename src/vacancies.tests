@@ -1,8 +1,8 @@
 import server/scenarios { TestClient, day, move_clock, wait }
 import ./fixtures { server_a, server_b, server_c }
 import ./scene {
-  add_sites, bring_to, limit_of, locate, new_crawler, new_owner, report_refusal, set_ceiling,
-  visits, with_server,
+  add_sites, bring_to, crawler_of, delete_site, limit_of, locate, new_crawler, new_owner,
+  report_refusal, set_ceiling, visits, with_server,
 }
 import ./world { World }
 
@@ -115,6 +115,32 @@ test "a group that comes back whole to a small server keeps its limit" with scen
   with_server(() => {
     _ = locate(after_leaving_small_server(), "m", [server_a, server_b])
     expect limit_of("m") == 600
+  })
+}
+
+// Returns the crawler of a, b, c and m at 600 on A, and of z at 600 on C. m has just left B.
+fn after_leaving_quarter_share() -> TestClient {
+  east = crawler_of("a b c", on_c: "z")
+  _ = locate(east, "m", [server_a, server_b])
+  for site in ["m", "z"] { bring_to(east, site, 600) }
+  _ = locate(east, "m", [server_a])
+  east
+}
+
+test "a stranger gets a vacant server's share, and its former site one more" with scenarios {
+  (site, expected) = each(("z", 150), ("m", 151))
+  with_server(() => {
+    _ = locate(after_leaving_quarter_share(), site, [server_b])
+    expect (limit_of(site), limit_of("a")) == (expected, 600)
+  })
+}
+
+test "a group that has lost a site to a removal doesn't come back whole" with scenarios {
+  with_server(() => {
+    east = after_leaving_quarter_share()
+    expect delete_site("c") == 204
+    _ = locate(east, "m", [server_a, server_b])
+    expect (limit_of("a"), limit_of("m")) == (151, 151)
   })
 }
 
