@@ -1,92 +1,23 @@
 // Keeps the sites that share servers in one group.
 import server/http
 import server/saved_state { Tx }
+import ./changes {
+  groups_only_slow, has_same_latest_troubles, has_same_servers, has_same_troubles,
+  leaves_other_groups, only_splits, sites_only_slow,
+}
 import ./group { Group }
-import ./pace { Limit, limit_for_part, max_limit }
-import ./parts { all_in_group, drop_reconnected, smaller_parts }
+import ./pace { Limit, max_limit }
 import ./removals { forget_if_due }
 import ./rules { no_site_is_hurried }
 import ./site { RemovedSite, Site }
+import ./splits { leave }
 import ./state { State }
 import ./turns { back_of_line }
-import ./vacancies { Arrival, occupy, vacate }
-import ./validity {
-  group_id, group_row, is_grouped, is_on, is_valid, latest_group, latest_site,
-  rates_are_for_members,
-}
+import ./vacancies { Arrival, occupy }
+import ./validity { group_id, group_row, is_grouped, is_valid, latest_group, rates_are_for_members }
 
 // A merge or a split rewrites every site on its smaller side, which may be a whole large host.
 pub const route_options = http.Options { cpu: 20s, memory: 2 << 30 }
-
-// Returns whether no group is faster than it was, or has any new rates.
-spec fn groups_only_slow(before: State, after: State) -> Bool {
-  every id: Text {
-    if after.groups.row(id) is some(group) {
-      match before.groups.row(id) {
-        some(was) => group.is_slowed_from(was)
-        none => group.shares.is_empty()
-      }
-    }
-  }
-}
-
-// Returns whether every site has all of its slowdown and its wait, whichever group it's now in.
-spec fn sites_only_slow(before: State, after: State) -> Bool {
-  every name: Text {
-    if group_row(before, name) is some(was) {
-      group_row(after, name) is some(group) and group.inherits_from(was)
-    }
-  }
-}
-
-// Returns whether the sites that have changed groups have all gone to new ones.
-spec fn only_splits(before: State, after: State) -> Bool {
-  every name: Text {
-    if group_id(before, name) is some(was) {
-      group_id(after, name) is some(id) and (id == was or before.groups.row(id) is none)
-    }
-  }
-}
-
-spec fn keeps_groups(before: State, after: State) -> Bool {
-  every id: Text {
-    if before.groups.row(id) is not none { after.groups.row(id) is not none }
-  }
-}
-
-spec fn has_same_servers(before: State, after: State) -> Bool {
-  every name: Text {
-    after.sites.row(name)?.servers == before.sites.row(name)?.servers
-  }
-}
-
-// Returns whether each site has just the own limit and the pause that it had, if any.
-spec fn has_same_troubles(before: State, after: State) -> Bool {
-  every name: Text {
-    after.sites.row(name)?.suspect == before.sites.row(name)?.suspect
-      and after.sites.row(name)?.paused_until == before.sites.row(name)?.paused_until
-  }
-}
-
-// The same, counting the removed sites that aren't forgotten.
-spec fn has_same_latest_troubles(before: State, after: State, now: Moment) -> Bool {
-  every name: Text {
-    latest_site(after, name, now)?.suspect == latest_site(before, name, now)?.suspect
-      and latest_site(after, name, now)?.paused_until
-        == latest_site(before, name, now)?.paused_until
-  }
-}
-
-// Returns whether every group but this one is as it was, and has just the sites that it had.
-spec fn leaves_other_groups(before: State, after: State, own: Text) -> Bool {
-  every id: Text {
-    if id != own and before.groups.row(id) is some(was) {
-      after.groups.row(id) == was and every name: Text {
-        (group_id(after, name) == id) == (group_id(before, name) == id)
-      }
-    }
-  }
-}
 
 // What a site's new servers mean for a healthy visit in the same report. `top_limit` is the most
 // that its group may start at on those that had no sites.
@@ -162,97 +93,6 @@ fn restore(edit state: State, name: Str, now: Moment) {
   state.removed_sites.remove(name)
 }
 
-// Takes the site off all but its next servers, and splits its group unless those hold it together.
-// Returns the ids of the parts.
-fn leave(edit state: State, edit tx: Tx, name: Str, next_servers: [Text]) -> List<Text> {
-  claim groups_only_slow(old state, state) and keeps_groups(old state, state)
-  claim if is_grouped(old state) { is_grouped(state) and sites_only_slow(old state, state) }
-  claim if is_valid(old state) { rates_are_for_members(state) }
-  claim only_splits(old state, state) and has_same_troubles(old state, state)
-  claim if is_grouped(old state) {
-    leaves_other_groups(old state, state, (old state).site(name).group)
-  }
-
-  claim every other: Text {
-    (state.sites.row(other) is none) == ((old state).sites.row(other) is none)
-  }
-
-  var site = state.site(name)
-  left_servers = site.servers.filter(server => not next_servers.has(server))
-  site.servers.retain(server => not left_servers.has(server))
-  state.sites.put(name, site)
-
-  var starts = List<Text>()
-  for server in left_servers {
-    invariant if is_grouped(old state) { all_in_group(state, starts, site.group) }
-
-    match state.first_site_on(server) {
-      some(neighbor) => starts.push(neighbor)
-      none => vacate(edit state, server, name, tx.now)
-    }
-  }
-
-  starts.push(name)
-  var parts = smaller_parts(state, starts)
-  drop_reconnected(edit parts, sites_to_connect(state, name, next_servers))
-  if parts.is_empty() { return [site.group] }
-
-  var ids: List<Text> = [site.group]
-  spec unsplit = state
-  for part in parts {
-    invariant has_same_servers(unsplit, state) and has_same_troubles(old state, state)
-    invariant only_splits(old state, state) and keeps_groups(old state, state)
-    invariant groups_only_slow(old state, state)
-    invariant if is_grouped(old state) { is_grouped(state) and sites_only_slow(old state, state) }
-    invariant if is_valid(old state) { rates_are_for_members(state) }
-    invariant if is_grouped(old state) { leaves_other_groups(old state, state, site.group) }
-    invariant every id in ids { id == site.group or (old state).groups.row(id) is none }
-
-    prove if is_grouped(old state) { all_in_group(unsplit, part, site.group) }
-
-    // Each part starts as a copy of the group, and so has its crawler, its pace and its wait.
-    state.edit_group(site.group, group => group.withdraw())
-    id = tx.new_id()
-    state.groups.insert(id, state.group(site.group))
-    move_sites(edit state, part, id)
-    ids.push(id)
-  }
-
-  share_limit(edit state, ids, name, next_servers)
-  ids
-}
-
-// Lowers the limit of each group that a split has left, to suit its number of sites.
-fn share_limit(edit state: State, ids: [Text], name: Str, next_servers: [Text]) {
-  claim identical(state, State { ..old state, groups: state.groups })
-  claim groups_only_slow(old state, state) and keeps_groups(old state, state)
-  claim every id: Text {
-    ids.has(id) or state.groups.row(id) == (old state).groups.row(id)
-  }
-
-  // A site that leaves all of the old group's servers is alone in its group, which isn't a part.
-  stays = next_servers.any(server => state.group_on(server) is some(id) and ids.has(id))
-  counted = ids.filter(id => stays or id != state.site(name).group)
-  whole = counted.sum(id => state.site_count(id))
-
-  // The site is about to join these again, so they count as one part.
-  rejoined = connected_groups(state, name, next_servers).filter(id => ids.has(id))
-  rejoined_size = rejoined.sum(id => state.site_count(id))
-  for id in counted {
-    size = if rejoined.has(id) { rejoined_size } else { state.site_count(id) }
-    state.edit_group(id, group => group.lower_limit(limit_for_part(group.pace.limit, size, whole)))
-  }
-}
-
-// Returns the site, and one from each of these servers that its group is already on.
-fn sites_to_connect(state: State, name: Str, servers: [Text]) -> List<Text> {
-  id = state.site(name).group
-  var sites = servers.filter_map(server => state.first_site_on(server))
-  sites.retain(site => state.site(site).group == id)
-  sites.push(name)
-  sites
-}
-
 // Puts the site on the servers, and merges all the groups that it connects. `parts` has the ids
 // that `leave` returned, if any.
 fn join(
@@ -279,7 +119,7 @@ fn join(
     }
   }
 
-  ids = connected_groups(state, name, servers)
+  ids = state.connected_groups(name, servers)
 
   // The largest group keeps its id and its crawler, so that the fewest sites have to change.
   kept_id = ids.max_by(id => state.site_count(id)) else start_group(edit state, edit tx, name)
@@ -300,7 +140,7 @@ fn join(
 
     if id == kept_id { continue }
     kept.merge(state.group(id), tx.now)
-    move_sites(edit state, state.sites.all_with_key(it => it.group, id).keys(), kept_id)
+    state.move_sites(state.sites.all_with_key(it => it.group, id).keys(), kept_id)
     state.groups.remove(id)
   }
 
@@ -336,42 +176,10 @@ spec fn has_absorbed(before: State, after: State, ids: [Text], kept: Group) -> B
   }
 }
 
-// Returns the ids of the site's own group, and of those on the servers.
-fn connected_groups(state: State, name: Str, servers: [Text]) -> List<Text> {
-  claim if group_id(state, name) is some(id) { result.has(id) }
-  claim every other: Text, server: Text {
-    if is_grouped(state) and servers.has(server) and is_on(state, other, server) {
-      group_id(state, other) is some(id) and result.has(id)
-    }
-  }
-
-  var ids = List<Text>()
-  if state.sites.get(name) is some(site) { ids.push(site.group) }
-  for server in servers {
-    if state.group_on(server) is some(id) { ids.push_unique(id) }
-  }
-
-  ids
-}
-
 fn start_group(edit state: State, edit tx: Tx, site: Str) -> Text {
   crawler = state.least_busy_crawler() else panic("the crawler that's reporting is active")
   is_cut = state.removed_sites.get(site) is some(removed) and removed.group.is_cut
   id = tx.new_id()
   state.groups.insert(id, Group(crawler, tx.now, is_cut))
   id
-}
-
-fn move_sites(edit state: State, names: [Text], id: Str) {
-  claim identical(state, State { ..old state, sites: state.sites })
-  claim every name: Text {
-    group_id(state, name) == if names.has(name) { some(id) } else { group_id(old state, name) }
-  }
-
-  claim every name in names { group_id(old state, name) is not none }
-  claim has_same_servers(old state, state) and has_same_troubles(old state, state)
-
-  for name in names {
-    state.sites.put(name, Site { ..state.site(name), group: id })
-  }
 }

@@ -1,8 +1,9 @@
-// The stored data, and how to look things up in it.
+// The stored data, and how to look things up in it and edit them.
 import error
 import server/saved_state { Tx }
 import server/store
 import ./access
+import ./changes { has_same_servers, has_same_troubles }
 import ./group { Group }
 import ./rules {
   groups_exist, groups_recover_slowly, groups_wait, no_instruction_changes_keys, no_site_is_hurried,
@@ -11,7 +12,7 @@ import ./rules {
 }
 import ./site { RemovedSite, Site, removal_memory }
 import ./vacancies { Vacancy, VacancyIndexes }
-import ./validity { is_on, is_valid }
+import ./validity { group_id, is_grouped, is_on, is_valid }
 import ./wishes { Wishes }
 
 const name_letters = ascii_set_where(c => c is 'a'..='z' | '0'..='9' | '-')
@@ -206,6 +207,18 @@ pub fn State.edit_group(edit self, id: Str, change: fn(edit Group)) {
   if not @groups.update(id, change) { panic("the group is stored") }
 }
 
+pub fn State.move_sites(edit self, names: [Text], id: Str) {
+  claim identical(self, State { ..old self, sites: @sites })
+  claim every name: Text {
+    group_id(self, name) == if names.has(name) { some(id) } else { group_id(old self, name) }
+  }
+
+  claim every name in names { group_id(old self, name) is not none }
+  claim has_same_servers(old self, self) and has_same_troubles(old self, self)
+
+  for name in names { @sites.put(name, Site { ..@site(name), group: id }) }
+}
+
 pub fn State.wishes_for(self, site: Str) -> Wishes {
   claim result == (@wishes.row(site) else Wishes { ceiling: 600, quiet_hours: [] })
 
@@ -214,26 +227,24 @@ pub fn State.wishes_for(self, site: Str) -> Wishes {
 
 pub fn State.is_owner_key(self, hash: Str) -> Bool { @owners.count_by(it => it.key_hash, hash) > 0 }
 
-pub fn State.site_count(self, group_id: Str) -> Int {
+pub fn State.site_count(self, id: Str) -> Int {
   claim if result != 0 {
-    any name: Text { @sites.row(name)?.group == group_id }
+    any name: Text { @sites.row(name)?.group == id }
   }
 
   claim every name: Text {
-    if @sites.row(name)?.group == group_id { result != 0 }
+    if @sites.row(name)?.group == id { result != 0 }
   }
 
-  spec members = @sites.rows_with(it => it.group, group_id)
+  spec members = @sites.rows_with(it => it.group, id)
   prove if members.keys().first() is some(name) {
-    members.has(name) and @sites.row(name)?.group == group_id
+    members.has(name) and @sites.row(name)?.group == id
   }
 
-  @sites.count_by(it => it.group, group_id)
+  @sites.count_by(it => it.group, id)
 }
 
-pub fn State.suspect_count(self, group_id: Str) -> Int {
-  @sites.count_by(it => it.suspect_in, group_id)
-}
+pub fn State.suspect_count(self, id: Str) -> Int { @sites.count_by(it => it.suspect_in, id) }
 
 pub fn State.group_count(self, crawler: Str) -> Int { @groups.count_by(it => it.crawler, crawler) }
 
@@ -248,6 +259,24 @@ pub fn State.first_site_on(self, server: Str) -> Text? {
 
 // Returns the id of the group whose sites are on this server, if any are.
 pub fn State.group_on(self, server: Str) -> Text? { @site(try @first_site_on(server)).group }
+
+// Returns the ids of the site's own group, and of those on the servers.
+pub fn State.connected_groups(self, name: Str, servers: [Text]) -> List<Text> {
+  claim if group_id(self, name) is some(id) { result.has(id) }
+  claim every other: Text, server: Text {
+    if is_grouped(self) and servers.has(server) and is_on(self, other, server) {
+      group_id(self, other) is some(id) and result.has(id)
+    }
+  }
+
+  var ids = List<Text>()
+  if @sites.get(name) is some(site) { ids.push(site.group) }
+  for server in servers {
+    if @group_on(server) is some(id) { ids.push_unique(id) }
+  }
+
+  ids
+}
 
 pub fn State.is_active(self, name: Str) -> Bool {
   @crawlers.get(name) is some(crawler) and not crawler.is_retired()

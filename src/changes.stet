@@ -1,0 +1,74 @@
+// The terms in which claims compare the data before a change with the data after it. None of this
+// runs.
+import ./state { State }
+import ./validity { group_id, group_row, latest_site }
+
+// Returns whether no group is faster than it was, or has any new rates.
+pub spec fn groups_only_slow(before: State, after: State) -> Bool {
+  every id: Text {
+    if after.groups.row(id) is some(group) {
+      match before.groups.row(id) {
+        some(was) => group.is_slowed_from(was)
+        none => group.shares.is_empty()
+      }
+    }
+  }
+}
+
+// Returns whether every site has all of its slowdown and its wait, whichever group it's now in.
+pub spec fn sites_only_slow(before: State, after: State) -> Bool {
+  every name: Text {
+    if group_row(before, name) is some(was) {
+      group_row(after, name) is some(group) and group.inherits_from(was)
+    }
+  }
+}
+
+// Returns whether the sites that have changed groups have all gone to new ones.
+pub spec fn only_splits(before: State, after: State) -> Bool {
+  every name: Text {
+    if group_id(before, name) is some(was) {
+      group_id(after, name) is some(id) and (id == was or before.groups.row(id) is none)
+    }
+  }
+}
+
+pub spec fn keeps_groups(before: State, after: State) -> Bool {
+  every id: Text {
+    if before.groups.row(id) is not none { after.groups.row(id) is not none }
+  }
+}
+
+pub spec fn has_same_servers(before: State, after: State) -> Bool {
+  every name: Text {
+    after.sites.row(name)?.servers == before.sites.row(name)?.servers
+  }
+}
+
+// Returns whether each site has just the own limit and the pause that it had, if any.
+pub spec fn has_same_troubles(before: State, after: State) -> Bool {
+  every name: Text {
+    after.sites.row(name)?.suspect == before.sites.row(name)?.suspect
+      and after.sites.row(name)?.paused_until == before.sites.row(name)?.paused_until
+  }
+}
+
+// The same, counting the removed sites that aren't forgotten.
+pub spec fn has_same_latest_troubles(before: State, after: State, now: Moment) -> Bool {
+  every name: Text {
+    latest_site(after, name, now)?.suspect == latest_site(before, name, now)?.suspect
+      and latest_site(after, name, now)?.paused_until
+        == latest_site(before, name, now)?.paused_until
+  }
+}
+
+// Returns whether every group but this one is as it was, and has just the sites that it had.
+pub spec fn leaves_other_groups(before: State, after: State, own: Text) -> Bool {
+  every id: Text {
+    if id != own and before.groups.row(id) is some(was) {
+      after.groups.row(id) == was and every name: Text {
+        (group_id(after, name) == id) == (group_id(before, name) == id)
+      }
+    }
+  }
+}
