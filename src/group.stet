@@ -31,8 +31,8 @@ pub type Group {
 
 pub Group is store.Row
 
-pub fn Group.new(crawler: Str, now: Moment, is_cut: Bool = false) -> Group {
-  Group { crawler, pace: Pace(now), shares: [], busy_until: now, last_served: "", is_cut }
+pub fn Group.new(crawler: Str, now: Moment) -> Group {
+  Group { crawler, pace: Pace(now), shares: [], busy_until: now, last_served: "" }
 }
 
 pub fn Group.is_busy(self, now: Moment) -> Bool { now < @busy_until }
@@ -194,6 +194,12 @@ pub fn Group.lower_limit(edit self, limit: Limit) {
 
   if limit < @pace.limit { @withdraw() }
   @pace.lower_limit(limit)
+}
+
+// Until its next instruction, trouble won't halve its limit.
+pub fn Group.mark_as_cut(edit self) {
+  @withdraw()
+  @is_cut = true
 }
 
 pub fn Group.learn(edit self, outcome: Outcome, now: Moment) {

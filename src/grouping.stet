@@ -2,14 +2,13 @@
 import server/http
 import server/saved_state { Tx }
 import ./changes {
-  groups_only_slow, has_same_latest_troubles, has_same_servers, has_same_troubles,
-  leaves_other_groups, only_splits, sites_only_slow,
+  groups_only_slow, has_same_latest_troubles, has_same_servers, has_same_troubles, only_splits,
+  sites_only_slow,
 }
 import ./group { Group }
 import ./pace { Limit, max_limit }
-import ./removals { forget_if_due }
-import ./rules { no_site_is_hurried }
-import ./site { RemovedSite, Site }
+import ./removals { forget_if_due, restore }
+import ./site { Site }
 import ./splits { leave }
 import ./state { State }
 import ./turns { back_of_line }
@@ -53,44 +52,10 @@ pub fn place(edit state: State, edit tx: Tx, name: Str, servers: List<Text>) -> 
   }
 
   forget_if_due(edit state, name, tx.now)
+  starts_group = servers.all(server => state.first_site_on(server) is none)
   placement = join(edit state, edit tx, name, servers, parts: [])
-  restore(edit state, name, tx.now)
+  restore(edit state, name, starts_group, tx.now)
   placement
-}
-
-// Takes the site off its servers, and then out of the sites, along with the group that's left to
-// it.
-pub fn remove(edit state: State, edit tx: Tx, name: Str) {
-  claim state.sites.row(name) is none and state.removed_sites.row(name) is not none
-  claim state.removed_sites.differs_only_at((old state).removed_sites, name)
-  claim if is_grouped(old state) {
-    leaves_other_groups(old state, state, (old state).site(name).group)
-  }
-
-  claim if is_valid(old state) {
-    is_valid(state) and no_site_is_hurried(old state, state, old tx.now)
-  }
-
-  claim groups_only_slow(old state, state)
-    and has_same_latest_troubles(old state, state, old tx.now)
-
-  if not state.site(name).servers.is_empty() { _ = leave(edit state, edit tx, name, []) }
-  site = state.site(name)
-  var group = state.group(site.group)
-  group.withdraw()
-  state.removed_sites.put(name, RemovedSite { site, group, removed_at: tx.now })
-  state.sites.remove(name)
-  if state.site_count(site.group) != 0 { panic("a site with no servers is alone in its group") }
-  state.groups.remove(site.group)
-}
-
-// If the site has just joined as a new one but was removed before, gives it back what slowed it.
-fn restore(edit state: State, name: Str, now: Moment) {
-  removed = state.removed_sites.get(name) else return
-  joined = state.site(name)
-  state.sites.put(name, Site { ..removed.site, group: joined.group, servers: joined.servers })
-  state.edit_group(joined.group, group => group.absorb(removed.group, now))
-  state.removed_sites.remove(name)
 }
 
 // Puts the site on the servers, and merges all the groups that it connects. `parts` has the ids
@@ -122,7 +87,7 @@ fn join(
   ids = state.connected_groups(name, servers)
 
   // The largest group keeps its id and its crawler, so that the fewest sites have to change.
-  kept_id = ids.max_by(id => state.site_count(id)) else start_group(edit state, edit tx, name)
+  kept_id = ids.max_by(id => state.site_count(id)) else start_group(edit state, edit tx)
   var kept = state.group(kept_id)
   spec start = state
   arrival = Arrival { site: name, groups: ids, parts }
@@ -176,10 +141,9 @@ spec fn has_absorbed(before: State, after: State, ids: [Text], kept: Group) -> B
   }
 }
 
-fn start_group(edit state: State, edit tx: Tx, site: Str) -> Text {
+fn start_group(edit state: State, edit tx: Tx) -> Text {
   crawler = state.least_busy_crawler() else panic("the crawler that's reporting is active")
-  is_cut = state.removed_sites.get(site) is some(removed) and removed.group.is_cut
   id = tx.new_id()
-  state.groups.insert(id, Group(crawler, tx.now, is_cut))
+  state.groups.insert(id, Group(crawler, tx.now))
   id
 }

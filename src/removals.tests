@@ -1,4 +1,4 @@
-// Removing a site, and reporting it again, through the real routes.
+// Removing a site, and reporting it again.
 import tasks
 import server/scenarios { TestClient, anonymous, day, kill, main_host, move_clock, start, wait }
 import ./fixtures { server_a, server_c, server_d }
@@ -263,6 +263,59 @@ test "a forgotten site leaves the store, so setting the clock back doesn't bring
     _ = locate(east, "a", [server_c])
     expect limit_of("a") == 60
   })
+}
+
+test "a removed site leaves no group of its own, and splits the one that it connected" {
+  var world = World()
+  world.place("a", ["1"])
+  world.place("b", ["2"])
+  world.place("bridge", ["1", "2"])
+  world.place("dead", [])
+  for site in ["bridge", "dead"] { world.remove(site) }
+  expect world.groups() == "a, b" and world.state.sites.size() == 2
+}
+
+test "a removed site comes back with its slowdown and its wait, wherever that is" {
+  var world = World()
+  world.place("a", ["1"])
+  if each(false, true) { world.place("neighbor", ["1"]) }
+  world.place("b", ["2"])
+  world.trouble("a")
+  _ = world.instruct("a")
+  world.remove("a")
+  servers: List<Text> = each(["1"], ["2"], ["unknown"])
+  world.place("a", servers)
+  expect world.state.group_of("a").pace.limit == 30 and world.instruct("a") == ""
+  world.now += 1m
+  expect world.instruct("a") != ""
+}
+
+test "a group that a removed site starts is a new one, with a new one's crawler and limit" {
+  var world = World()
+  world.place("a", ["1"])
+  world.thrive("a", minutes: 5)
+  world.remove("a")
+  world.place("b", ["2"])
+  world.place("a", ["1"])
+  group = world.state.group_of("a")
+  expect group.crawler == "west" and group.pace.limit == 60
+}
+
+test "a site's return doesn't let trouble halve a limit twice for one instruction" {
+  var world = World()
+  world.place("a", ["1"])
+  if each(false, true) {
+    world.trouble("a")
+    world.remove("a")
+  } else {
+    world.place("b", ["1"])
+    world.remove("a")
+    world.trouble("b")
+  }
+
+  world.place("a", ["1"])
+  world.trouble("a")
+  expect world.state.group_of("a").pace.limit == 30
 }
 
 test "the week of a site that was removed in old data starts when that's opened" {

@@ -2,8 +2,8 @@
 import server/saved_state
 import ./access
 import ./fixtures { noon }
-import ./grouping
 import ./pace { Rate }
+import ./removals
 import ./shares { Allowance }
 import ./state { Crawler, Owner }
 import ./wishes { Wishes }
@@ -88,7 +88,7 @@ test "a crawler, an owner or a job can't remove a site" {
   world.place("a", ["1"])
   (user_id, role) = each(("crawler:east", access.crawler_role), ("owner:ann", 0), ("", 0))
   var after = copy world.state, tx = saved_state.fake_tx(user_id, world.now + 1ms, role)
-  grouping.remove(edit after, edit tx, "a")
+  removals.remove(edit after, edit tx, "a")
   saved_state.run_rules(world.state, after, edit tx)
   expect tx.broken_rule is some(rule) and "{rule.text()}" == "only an operator removes a site"
 }

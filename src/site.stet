@@ -1,6 +1,5 @@
 // A website, the servers that it's on, and how its own trouble has slowed it.
 import addr { Addr }
-import ./group { Group }
 import ./pace { Rate, max_limit }
 import ./suspect { Suspect }
 
@@ -32,17 +31,6 @@ pub data Site {
   paused_until: Moment? = none,
   // Its place in line when visits are scarce, which it keeps in any group. Old data has the epoch.
   waiting_since: Moment = Moment.epoch(),
-}
-
-// What's kept of a removed site, so that it can't shed a slowdown, a wait or a pause by coming
-// back. `group` is the one that it was left alone in, which is no longer among the groups.
-// `removed_at` is only none in old data that's being opened.
-pub data RemovedSite { site: Site, group: Group, removed_at: Moment? = none }
-
-pub const removal_memory = 24h * 7
-
-pub fn RemovedSite.is_forgotten(self, now: Moment) -> Bool {
-  @removed_at is some(then) and now - then >= removal_memory
 }
 
 pub fn Site.is_paused(self, now: Moment) -> Bool { @paused_until is some(end) and now < end }

@@ -5,12 +5,13 @@ import server/store
 import ./access
 import ./changes { has_same_servers, has_same_troubles }
 import ./group { Group }
+import ./removals { RemovedSite, RemovedSiteIndexes }
 import ./rules {
   groups_exist, groups_recover_slowly, groups_wait, no_instruction_changes_keys, no_site_is_hurried,
   one_group_per_server, only_operators_remove_sites, only_owners_change_wishes, rates_obey_owners,
   removals_are_dated, sites_keep_slowdown, sites_recover_slowly,
 }
-import ./site { RemovedSite, Site, removal_memory }
+import ./site { Site }
 import ./vacancies { Vacancy, VacancyIndexes }
 import ./validity { group_id, is_grouped, is_on, is_valid }
 import ./wishes { Wishes }
@@ -68,14 +69,6 @@ pub SiteIndexes is store.Indexes<Text, Site> {
       @server.add(server)
       @server_and_group.add((server, site.group))
     }
-  }
-}
-
-pub data RemovedSiteIndexes { expiry: store.Due }
-
-pub RemovedSiteIndexes is store.Indexes<Text, RemovedSite> {
-  fn add_keys(edit self, _name: Text, removed: RemovedSite) {
-    if removed.removed_at is some(then) { @expiry.add(then + removal_memory) }
   }
 }
 

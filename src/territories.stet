@@ -7,6 +7,7 @@ import ./access { Operator }
 import ./grouping
 import ./pace { Limit }
 import ./paging { Page, PageWanted }
+import ./removals
 import ./site { SiteName }
 import ./state { CrawlerName, State, database }
 
@@ -107,7 +108,7 @@ fn remove_site(operator: Operator, request: Request, site: SiteName) -> Response
   database.write(request, operator, (state, tx) => {
     access.require_operator(tx.role)
     if not state.sites.has(site) { fail error.not_found() }
-    grouping.remove(edit state, edit tx, site)
+    removals.remove(edit state, edit tx, site)
     http.empty(204)
   })
 }

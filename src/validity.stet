@@ -1,7 +1,8 @@
 // What's true of all the stored data. A new store starts out that way, and `State.rules` proves
 // that every change keeps it so. None of this runs.
 import ./group { Group }
-import ./site { RemovedSite, Site }
+import ./removals { RemovedSite }
+import ./site { Site }
 import ./state { State }
 
 pub spec fn is_on(state: State, name: Str, server: Str) -> Bool {

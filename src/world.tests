@@ -5,6 +5,7 @@ import ./fixtures { noon }
 import ./group { Group }
 import ./grouping
 import ./pace { Limit, Outcome }
+import ./removals
 import ./shares { Allowance }
 import ./state { Crawler, Owner, State }
 import ./turns
@@ -42,7 +43,7 @@ pub fn World.place(edit self, site: Str, servers: List<Text>) {
 }
 
 pub fn World.remove(edit self, site: Str) {
-  expect @try_change("ops", (state, tx) => grouping.remove(edit state, edit tx, site)) == none
+  expect @try_change("ops", (state, tx) => removals.remove(edit state, edit tx, site)) == none
 }
 
 pub fn World.trouble(edit self, site: Str) { @learn(site, :trouble) }
