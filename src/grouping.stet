@@ -2,10 +2,10 @@
 import server/http
 import server/saved_state { Tx }
 import ./changes {
-  groups_only_slow, has_same_latest_troubles, has_same_servers, has_same_troubles, only_splits,
-  sites_only_slow,
+  groups_only_slow, has_same_latest_troubles, has_same_troubles, only_splits, sites_only_slow,
 }
 import ./group { Group }
+import ./merges { merge_groups, surviving_group }
 import ./pace { Limit, max_limit }
 import ./removals { forget_if_due, restore }
 import ./site { Site }
@@ -47,25 +47,25 @@ pub fn place(edit state: State, edit tx: Tx, name: Str, servers: List<Text>) -> 
     if site.servers == servers { return Placement {} }
 
     // This comes first, so that the sites left behind never merge with those on the new servers.
-    parts = leave(edit state, edit tx, name, servers)
-    return join(edit state, edit tx, name, servers, parts)
+    former_ids = leave(edit state, edit tx, name, servers)
+    return join(edit state, edit tx, name, servers, former_ids)
   }
 
   forget_if_due(edit state, name, tx.now)
   starts_group = servers.all(server => state.first_site_on(server) is none)
-  placement = join(edit state, edit tx, name, servers, parts: [])
+  placement = join(edit state, edit tx, name, servers, former_ids: [])
   restore(edit state, name, starts_group, tx.now)
   placement
 }
 
-// Puts the site on the servers, and merges all the groups that it connects. `parts` has the ids
-// that `leave` returned, if any.
+// Puts the site on the servers, and merges all the groups that it connects. `former_ids` is what
+// `leave` returned, and is empty for a new site.
 fn join(
   edit state: State,
   edit tx: Tx,
   name: Str,
   servers: List<Text>,
-  parts: [Text],
+  former_ids: [Text],
 ) -> Placement {
   claim groups_only_slow(old state, state)
   claim if is_grouped(old state) { is_grouped(state) and sites_only_slow(old state, state) }
@@ -85,60 +85,13 @@ fn join(
   }
 
   ids = state.connected_groups(name, servers)
-
-  // The largest group keeps its id and its crawler, so that the fewest sites have to change.
-  kept_id = ids.max_by(id => state.site_count(id)) else start_group(edit state, edit tx)
+  kept_id = surviving_group(state, ids) else start_group(edit state, edit tx)
   var kept = state.group(kept_id)
-  spec start = state
-  arrival = Arrival { site: name, groups: ids, parts }
-  var top_limit: Limit = max_limit
-  for server in servers {
-    if state.group_on(server) is not none { continue }
-    top_limit = min(top_limit, occupy(edit state, server, arrival, edit kept, tx.now))
-  }
-
-  for done, id in ids {
-    invariant has_same_servers(old state, state) and has_same_troubles(old state, state)
-    invariant has_moved_sites(old state, state, ids[..done], kept_id)
-    invariant has_absorbed(old state, state, ids[..done], kept)
-    invariant groups_only_slow(old state, state) and kept.is_slowed_from(start.group(kept_id))
-
-    if id == kept_id { continue }
-    kept.merge(state.group(id), tx.now)
-    state.move_sites(state.sites.all_with_key(it => it.group, id).keys(), kept_id)
-    state.groups.remove(id)
-  }
-
-  state.groups.put(kept_id, kept)
-  site = state.sites.get(name) else Site {
-    group: kept_id,
-    servers: [],
-    waiting_since: back_of_line(state, kept_id) else tx.now,
-  }
-
-  state.sites.put(name, Site { ..site, group: kept_id, servers })
+  arrival = Arrival { site: name, connected_ids: ids, former_ids }
+  top_limit = occupy(edit state, servers, arrival, edit kept, tx.now)
+  merge_groups(edit state, ids, kept_id, kept, tx.now)
+  put_in_group(edit state, name, servers, kept_id, tx.now)
   Placement { has_merged: ids.size > 1, top_limit }
-}
-
-// Returns whether the sites of these groups, and no others, have gone to the one that's kept.
-spec fn has_moved_sites(before: State, after: State, ids: [Text], kept_id: Text) -> Bool {
-  every name: Text {
-    group_id(after, name)
-      == if group_id(before, name) is some(id) and ids.has(id) {
-        some(kept_id)
-      } else {
-        group_id(before, name)
-      }
-  }
-}
-
-// Returns whether `kept` has the slowdowns and waits of these groups, and the others are unchanged.
-spec fn has_absorbed(before: State, after: State, ids: [Text], kept: Group) -> Bool {
-  every id: Text {
-    if before.groups.row(id) is some(was) {
-      if ids.has(id) { kept.inherits_from(was) } else { after.groups.row(id) == was }
-    }
-  }
 }
 
 fn start_group(edit state: State, edit tx: Tx) -> Text {
@@ -146,4 +99,11 @@ fn start_group(edit state: State, edit tx: Tx) -> Text {
   id = tx.new_id()
   state.groups.insert(id, Group(crawler, tx.now))
   id
+}
+
+// A new site joins the back of its group's line, and any other keeps its place.
+fn put_in_group(edit state: State, name: Str, servers: List<Text>, id: Str, now: Moment) {
+  site = state.sites.get(name)
+    else Site { group: id, servers: [], waiting_since: back_of_line(state, id) else now }
+  state.sites.put(name, Site { ..site, group: id, servers })
 }

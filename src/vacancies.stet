@@ -25,20 +25,27 @@ fn Vacancy.share(self) -> Limit {
   limit_for_part(@group.pace.limit, 1, members.count)
 }
 
-// A site that's moving onto a server. `groups` has the ids of those that are about to be one with
-// it, and `parts` of those that made up its group until this move.
-pub data Arrival { site: Text, groups: List<Text>, parts: List<Text> }
+// A site that's moving onto a server.
+pub data Arrival {
+  site: Text,
+  // The groups that are about to be one with it.
+  connected_ids: List<Text>,
+  // The groups that were one with it until this move.
+  former_ids: List<Text>,
+}
 
 fn Arrival.comes_from_old_group(self, state: State, vacancy: Vacancy) -> Bool {
-  ids = @groups + @parts
+  ids = @connected_ids + @former_ids
   members = vacancy.members else return ids.has(vacancy.group_id)
   members.names.any(name => is_in(state, name, ids))
 }
 
 fn Arrival.brings_back_whole(self, state: State, vacancy: Vacancy) -> Bool {
-  members = vacancy.members else return @groups.has(vacancy.group_id)
-  count = @groups.sum(id => state.site_count(id)) + if state.sites.has(@site) { 0 } else { 1 }
-  count >= members.count and members.names.all(name => name == @site or is_in(state, name, @groups))
+  members = vacancy.members else return @connected_ids.has(vacancy.group_id)
+  count = @connected_ids.sum(id => state.site_count(id))
+    + if state.sites.has(@site) { 0 } else { 1 }
+  count >= members.count
+    and members.names.all(name => name == @site or is_in(state, name, @connected_ids))
 }
 
 fn is_in(state: State, name: Str, group_ids: [Text]) -> Bool {
@@ -64,9 +71,26 @@ pub fn vacate(edit state: State, server: Str, last_site: Str, now: Moment) {
   state.vacancies.put(server, Vacancy { group_id, group, forget_at: now + memory, members })
 }
 
+// Slows a group to suit those of the servers that it's moving onto which have no sites.
+pub fn occupy(
+  edit state: State,
+  servers: [Text],
+  arrival: Arrival,
+  edit group: Group,
+  now: Moment,
+) -> Limit {
+  var top_limit: Limit = max_limit
+  for server in servers {
+    if state.first_site_on(server) is not none { continue }
+    top_limit = min(top_limit, occupy_server(edit state, server, arrival, edit group, now))
+  }
+
+  top_limit
+}
+
 // Slows a group to suit a server that it's moving onto, which has no sites. Returns the most that a
 // healthy visit in the same report may raise its limit to.
-pub fn occupy(
+fn occupy_server(
   edit state: State,
   server: Str,
   arrival: Arrival,
@@ -98,9 +122,9 @@ pub fn occupy(
     return max_limit
   }
 
-  is_part = arrival.comes_from_old_group(state, vacancy)
-  if not is_part { group.absorb(vacancy.group.unused(), now) }
-  top_limit = if is_part { one_above(vacancy.share()) } else { vacancy.share() }
+  is_returning = arrival.comes_from_old_group(state, vacancy)
+  if not is_returning { group.absorb(vacancy.group.unused(), now) }
+  top_limit = if is_returning { one_above(vacancy.share()) } else { vacancy.share() }
   group.lower_limit(top_limit)
   top_limit
 }
