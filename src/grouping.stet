@@ -6,7 +6,6 @@ import ./changes {
 }
 import ./group { Group }
 import ./merges { merge_groups, surviving_group }
-import ./pace { Limit, max_limit }
 import ./removals { forget_if_due, restore }
 import ./site { Site }
 import ./splits { leave }
@@ -18,9 +17,13 @@ import ./validity { group_id, group_row, is_grouped, is_valid, latest_group, rat
 // A merge or a split rewrites every site on its smaller side, which may be a whole large host.
 pub const route_options = http.Options { cpu: 20s, memory: 2 << 30 }
 
-// What a site's new servers mean for a healthy visit in the same report. `top_limit` is the most
-// that its group may start at on those that had no sites.
-pub data Placement { has_merged: Bool = false, top_limit: Limit = max_limit }
+// What a report's addresses did to its site's group.
+pub type Placement =
+  | same_group
+  // The same, but the group already has the highest limit that its new servers allow it for now.
+  | same_group_without_room
+  // The site is new, has changed groups, or has merged another group into its own.
+  | regrouped
 
 // Records that the site is on these servers, and no longer on any others.
 pub fn place(edit state: State, edit tx: Tx, name: Str, servers: List<Text>) -> Placement {
@@ -28,7 +31,7 @@ pub fn place(edit state: State, edit tx: Tx, name: Str, servers: List<Text>) -> 
   claim if is_grouped(old state) { is_grouped(state) and sites_only_slow(old state, state) }
   claim if is_valid(old state) { is_valid(state) }
   claim if (old state).sites.row(name)?.servers == servers { identical(state, old state) }
-  claim if not result.has_merged { only_splits(old state, state) }
+  claim if result is not :regrouped { only_splits(old state, state) }
   claim has_same_latest_troubles(old state, state, old tx.now)
   claim state.sites.row(name)?.servers == servers
   claim state.removed_sites.differs_only_at((old state).removed_sites, name)
@@ -44,18 +47,19 @@ pub fn place(edit state: State, edit tx: Tx, name: Str, servers: List<Text>) -> 
   }
 
   if state.sites.get(name) is some(site) {
-    if site.servers == servers { return Placement {} }
+    if site.servers == servers { return :same_group }
 
     // This comes first, so that the sites left behind never merge with those on the new servers.
     former_ids = leave(edit state, edit tx, name, servers)
-    return join(edit state, edit tx, name, servers, former_ids)
+    placement = join(edit state, edit tx, name, servers, former_ids)
+    return if state.site(name).group == site.group { placement } else { :regrouped }
   }
 
   forget_if_due(edit state, name, tx.now)
   starts_group = servers.all(server => state.first_site_on(server) is none)
-  placement = join(edit state, edit tx, name, servers, former_ids: [])
+  _ = join(edit state, edit tx, name, servers, former_ids: [])
   restore(edit state, name, starts_group, tx.now)
-  placement
+  :regrouped
 }
 
 // Puts the site on the servers, and merges all the groups that it connects. `former_ids` is what
@@ -72,7 +76,7 @@ fn join(
   claim has_same_troubles(old state, state)
   claim if rates_are_for_members(old state) { rates_are_for_members(state) }
   claim every other: Text {
-    if not result.has_merged and group_id(old state, other) is some(id) {
+    if result is not :regrouped and group_id(old state, other) is some(id) {
       group_id(state, other) == id
     }
   }
@@ -88,10 +92,10 @@ fn join(
   kept_id = surviving_group(state, ids) else start_group(edit state, edit tx)
   var kept = state.group(kept_id)
   arrival = Arrival { site: name, connected_ids: ids, former_ids }
-  top_limit = occupy(edit state, servers, arrival, edit kept, tx.now)
+  has_room = occupy(edit state, servers, arrival, edit kept, tx.now)
   merge_groups(edit state, ids, kept_id, kept, tx.now)
   put_in_group(edit state, name, servers, kept_id, tx.now)
-  Placement { has_merged: ids.size > 1, top_limit }
+  if ids.size > 1 { :regrouped } else if has_room { :same_group } else { :same_group_without_room }
 }
 
 fn start_group(edit state: State, edit tx: Tx) -> Text {

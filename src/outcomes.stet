@@ -1,10 +1,10 @@
 // What a visit's outcome does to its site, and to that site's group.
-import ./pace { Limit }
+import ./grouping { Placement }
 import ./rules { sites_recover_slowly }
 import ./site { Site }
 import ./state { State }
 import ./suspect { Suspect }
-import ./validity { group_id, group_row, is_grouped, is_valid }
+import ./validity { group_row, is_grouped, is_valid }
 
 // The store only counts rows up to 1 << 50.
 pub spec fn has_few_suspects(state: State, id: Text) -> Bool {
@@ -76,7 +76,15 @@ pub fn record_trouble(edit state: State, name: Str, retry_after: Duration, now: 
   state.sites.put(name, site)
 }
 
-pub fn record_healthy(edit state: State, name: Str, crawler: Str, top_limit: Limit, now: Moment) {
+// A healthy visit may raise its group's limit, and raise a suspect's own or clear it. Beyond the
+// conditions here, `Pace.recover` only raises a limit that's all assigned and is no longer held.
+pub fn record_healthy(
+  edit state: State,
+  name: Str,
+  crawler: Str,
+  placement: Placement,
+  now: Moment,
+) {
   claim only_touches(old state, state, name) and sites_recover_slowly(old state, state, now)
   claim if is_valid(old state) { is_valid(state) }
   claim group_row(old state, name) is some(before)
@@ -85,16 +93,18 @@ pub fn record_healthy(edit state: State, name: Str, crawler: Str, top_limit: Lim
     and after.shares == before.shares
     and after.pace.steady_until >= before.pace.steady_until
     and if after.pace.limit > before.pace.limit {
-      before.crawler == crawler
-        and after.tried() >= before.pace.limit
-        and after.pace.limit <= top_limit
+      before.crawler == crawler and after.tried() >= before.pace.limit and placement is :same_group
     }
 
+  claim if placement is :regrouped { identical(state, old state) }
+
+  // Sites that have just joined a group weren't visited at its pace, so it may not be safe.
+  if placement is :regrouped { return }
   var site = state.site(name)
   group = state.group(site.group)
   if group.crawler != crawler { return }
   may_raise = not state.has_replaced_key(group)
-  if may_raise and group.pace.limit < top_limit {
+  if may_raise and placement is :same_group {
     state.edit_group(site.group, stored => stored.learn(:healthy, now))
   }
 

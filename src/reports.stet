@@ -130,8 +130,7 @@ pub fn record(edit state: State, edit tx: Tx, crawler: Str, report: Report) {
     }
   }
 
-  earlier_group = state.sites.get(report.site)?.group
-  var placement = grouping.Placement {}
+  var placement = grouping.Placement.same_group
   if report.addresses is some(addresses) {
     placement = grouping.place(edit state, edit tx, report.site, servers_at(addresses))
   }
@@ -139,8 +138,10 @@ pub fn record(edit state: State, edit tx: Tx, crawler: Str, report: Report) {
   spec placed = state
   prove if is_valid(old state) { no_site_is_hurried(old state, placed, tx.now) }
 
-  site = state.sites.get(report.site)
-    else fail error.conflict("A site's first report needs its addresses.", code: "unknown_site")
+  if not state.sites.has(report.site) {
+    fail error.conflict("A site's first report needs its addresses.", code: "unknown_site")
+  }
+
   response_time = report.response_ms.map(ms => Duration.from_ms(ms))
   outcome = outcome_of(report.refused, response_time) else return
   match outcome {
@@ -151,16 +152,13 @@ pub fn record(edit state: State, edit tx: Tx, crawler: Str, report: Report) {
       prove every name: Text {
         group_id(state, name) == group_id(placed, name)
           and group_row(state, name)
-            == if group_id(placed, name) == site.group {
+            == if group_id(placed, name) == group_id(placed, report.site) {
               group_row(state, report.site)
             } else {
               group_row(placed, name)
             }
       }
     }
-    // Sites that have just joined a group weren't visited at its pace, so it may not be safe.
-    :healthy => if not placement.has_merged and earlier_group == site.group {
-      record_healthy(edit state, report.site, crawler, placement.top_limit, tx.now)
-    }
+    :healthy => record_healthy(edit state, report.site, crawler, placement, tx.now)
   }
 }

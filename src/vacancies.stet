@@ -71,21 +71,26 @@ pub fn vacate(edit state: State, server: Str, last_site: Str, now: Moment) {
   state.vacancies.put(server, Vacancy { group_id, group, forget_at: now + memory, members })
 }
 
-// Slows a group to suit those of the servers that it's moving onto which have no sites.
+// Slows a group to suit those of the servers that it's moving onto which have no sites. Returns
+// whether they all leave room for a healthy visit in the same report to raise its limit.
 pub fn occupy(
   edit state: State,
   servers: [Text],
   arrival: Arrival,
   edit group: Group,
   now: Moment,
-) -> Limit {
+) -> Bool {
+  claim every occupy_server(_, _, _, _, _) returned most {
+    if result { group.pace.limit < most }
+  }
+
   var top_limit: Limit = max_limit
   for server in servers {
     if state.first_site_on(server) is not none { continue }
     top_limit = min(top_limit, occupy_server(edit state, server, arrival, edit group, now))
   }
 
-  top_limit
+  group.pace.limit < top_limit
 }
 
 // Slows a group to suit a server that it's moving onto, which has no sites. Returns the most that a
