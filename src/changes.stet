@@ -72,3 +72,14 @@ pub spec fn leaves_other_groups(before: State, after: State, own: Text) -> Bool 
     }
   }
 }
+
+// Returns whether every group is as it was, apart from this site's rate.
+pub spec fn only_changes_rate_of(before: State, after: State, name: Str) -> Bool {
+  every id: Text {
+    if before.groups.row(id) is some(was) {
+      after.groups.row(id) is some(group)
+        and group.differs_only_in_shares(was)
+        and every i, share in was.shares { share.site == name or group.shares.get(i) == share }
+    }
+  }
+}

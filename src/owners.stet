@@ -9,10 +9,11 @@ import server/rate
 import server/rules
 import server/verbs { Verbs }
 import ./access
+import ./changes { only_changes_rate_of }
 import ./owner_files { OwnerFiles }
 import ./site { SiteName }
-import ./state { Owner, database }
-import ./turns
+import ./state { Owner, State, database }
+import ./validity { is_valid }
 import ./wishes { Wishes }
 
 // Each verification is a visit to a site, so strangers can't ask for many.
@@ -76,11 +77,24 @@ fn set_wishes(
   site: SiteName,
   wishes: Wishes,
 ) -> Response {
-  claim before turns.set_wishes(_, name, saved) { name == site and saved == wishes }
+  claim before apply_wishes(_, name, saved) { name == site and saved == wishes }
 
   database.write(request, caller, (state, tx) => {
     access.require_owner(state, tx.user_id, site)
-    turns.set_wishes(edit state, site, wishes)
+    apply_wishes(edit state, site, wishes)
     http.json_of(200, wishes)
+  })
+}
+
+// The wishes also apply to the instruction that's in force. Its other sites keep their rates.
+pub fn apply_wishes(edit state: State, name: Str, wishes: Wishes) {
+  claim state.wishes.row(name) == wishes and state.wishes.differs_only_at((old state).wishes, name)
+  claim if is_valid(old state) { is_valid(state) }
+  claim only_changes_rate_of(old state, state, name)
+
+  state.wishes.put(name, wishes)
+  site = state.sites.get(name) else return
+  state.edit_group(site.group, group => {
+    group.cap(name, wishes.allowed_visits(group.instruction_start()))
   })
 }

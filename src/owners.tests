@@ -6,6 +6,7 @@ import ./scene {
   claim_site, crawler_of, go_to, instructions_for, locate, new_crawler, new_owner, new_owner_key,
   operator, visits, with_server,
 }
+import ./world { World }
 
 // `files` has each site's owner file.
 shared data FakeSites { files: Map<Text, Text> = Map() }
@@ -58,6 +59,40 @@ test "an owner's ceiling and quiet hours reach the crawler, and outlast a crash"
     move_clock(1h)
     expect visits(east) == "a=5 b=55"
   })
+}
+
+test "a ceiling lowers a rate at once, and the other sites get what it leaves next time" {
+  var world = World()
+  world.place("a", ["1"])
+  world.place("b", ["1"])
+  expect world.instruct("a") == "a=30 b=30"
+  world.wish("a", Wishes { ceiling: 5 })
+  expect world.instruct("a") == "a=5 b=30"
+  world.wish("a", Wishes { ceiling: 10 })
+  expect world.instruct("a") == "a=5 b=30"
+  world.now += 1m
+  expect world.instruct("a") == "a=10 b=50"
+}
+
+test "quiet hours follow a site to another server" {
+  var world = World()
+  world.wish("a", Wishes { quiet_hours: [12] })
+  world.place("a", ["1"])
+  expect world.instruct("a") == ""
+  world.place("b", ["2"])
+  world.place("a", ["2"])
+  expect world.instruct("a") == "b=60"
+  world.now += 1h
+  expect world.instruct("a") == "a=30 b=30"
+}
+
+test "quiet hours apply to the instruction in force" {
+  var world = World()
+  world.place("a", ["1"])
+  world.place("b", ["1"])
+  expect world.instruct("a") == "a=30 b=30"
+  world.wish("a", Wishes { quiet_hours: [12] })
+  expect world.instruct("a") == "a=0 b=30"
 }
 
 test "setting wishes replaces both of them" {

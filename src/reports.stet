@@ -6,6 +6,7 @@ import server/http { Request, Response }
 import server/saved_state { Tx }
 import server/verbs { Verbs }
 import ./access { AsCrawler }
+import ./changes { only_changes_rate_of }
 import ./grouping
 import ./outcomes { has_few_suspects, record_healthy, record_trouble }
 import ./pace { outcome_of }
@@ -13,7 +14,6 @@ import ./rules { no_site_is_hurried, sites_recover_slowly }
 import ./site { SiteName, servers_at }
 import ./state { State, database }
 import ./territories { view_site }
-import ./turns { only_changes_rate_of }
 import ./validity { group_id, group_row, is_grouped, is_on, is_valid, latest_site }
 
 pub fn add_routes(edit router: http.Router<Text>) {

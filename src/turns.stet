@@ -4,7 +4,6 @@ import ./shares { Allowance, Share }
 import ./site { Site }
 import ./state { State }
 import ./validity { group_id, is_valid, suits_site }
-import ./wishes { Wishes }
 
 spec fn may_visit(state: State, id: Str, name: Str, now: Moment) -> Bool {
   site = state.sites.row(name) else return false
@@ -233,28 +232,4 @@ fn longest_waiting(state: State, id: Str, count: Limit, now: Moment) -> List<All
 fn allowance_for(state: State, name: Str, site: Site, now: Moment) -> Allowance? {
   ceiling = min(state.wishes_for(name).allowed_visits(now), site.allowed_visits(now))
   if ceiling == 0 or site.servers.is_empty() { none } else { Allowance { site: name, ceiling } }
-}
-
-// Returns whether every group is as it was, apart from this site's rate.
-pub spec fn only_changes_rate_of(before: State, after: State, name: Str) -> Bool {
-  every id: Text {
-    if before.groups.row(id) is some(was) {
-      after.groups.row(id) is some(group)
-        and group.differs_only_in_shares(was)
-        and every i, share in was.shares { share.site == name or group.shares.get(i) == share }
-    }
-  }
-}
-
-// The wishes also apply to the instruction that's in force. Its other sites keep their rates.
-pub fn set_wishes(edit state: State, name: Str, wishes: Wishes) {
-  claim state.wishes.row(name) == wishes and state.wishes.differs_only_at((old state).wishes, name)
-  claim if is_valid(old state) { is_valid(state) }
-  claim only_changes_rate_of(old state, state, name)
-
-  state.wishes.put(name, wishes)
-  site = state.sites.get(name) else return
-  state.edit_group(site.group, group => {
-    group.cap(name, wishes.allowed_visits(group.instruction_start()))
-  })
 }

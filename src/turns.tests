@@ -74,40 +74,6 @@ test "both parts of a split wait out the old instruction" {
   expect world.instruct("a") == "a=60" and world.instruct("b") == "b=60"
 }
 
-test "a ceiling lowers a rate at once, and the other sites get what it leaves next time" {
-  var world = World()
-  world.place("a", ["1"])
-  world.place("b", ["1"])
-  expect world.instruct("a") == "a=30 b=30"
-  world.wish("a", Wishes { ceiling: 5 })
-  expect world.instruct("a") == "a=5 b=30"
-  world.wish("a", Wishes { ceiling: 10 })
-  expect world.instruct("a") == "a=5 b=30"
-  world.now += 1m
-  expect world.instruct("a") == "a=10 b=50"
-}
-
-test "quiet hours follow a site to another server" {
-  var world = World()
-  world.wish("a", Wishes { quiet_hours: [12] })
-  world.place("a", ["1"])
-  expect world.instruct("a") == ""
-  world.place("b", ["2"])
-  world.place("a", ["2"])
-  expect world.instruct("a") == "b=60"
-  world.now += 1h
-  expect world.instruct("a") == "a=30 b=30"
-}
-
-test "quiet hours apply to the instruction in force" {
-  var world = World()
-  world.place("a", ["1"])
-  world.place("b", ["1"])
-  expect world.instruct("a") == "a=30 b=30"
-  world.wish("a", Wishes { quiet_hours: [12] })
-  expect world.instruct("a") == "a=0 b=30"
-}
-
 test "a healthy group reaches 600 visits a minute, shared among all its sites" {
   site_count = each(1, 100)
   var world = World()

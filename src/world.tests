@@ -4,6 +4,7 @@ import ./access
 import ./fixtures { noon }
 import ./group { Group }
 import ./grouping
+import ./owners { apply_wishes }
 import ./pace { Limit, Outcome }
 import ./removals
 import ./shares { Allowance }
@@ -102,7 +103,7 @@ pub fn World.set_limits(edit self, limit: Limit) {
 
 pub fn World.wish(edit self, site: Str, wishes: Wishes) {
   @state.owners.put(site, Owner { key_hash: "ann" })
-  expect @try_change("owner:ann", (state, _) => turns.set_wishes(edit state, site, wishes)) == none
+  expect @try_change("owner:ann", (state, _) => apply_wishes(edit state, site, wishes)) == none
 }
 
 // Returns the sites of each group, as in "a b, c".
