@@ -83,3 +83,26 @@ pub spec fn only_changes_rate_of(before: State, after: State, name: Str) -> Bool
     }
   }
 }
+
+// Returns whether the sites are as they were, apart from their turns and what suspects were given.
+pub spec fn only_notes_turns_and_visits(before: State, after: State) -> Bool {
+  every name: Text {
+    (was, site) = (before.sites.row(name), after.sites.row(name))
+    site?.group == was?.group
+      and site?.servers == was?.servers
+      and site?.paused_until == was?.paused_until
+      and site?.suspect?.pace.limit == was?.suspect?.pace.limit
+      and site?.suspect?.pace.steady_until == was?.suspect?.pace.steady_until
+      and site?.suspect?.latest_trouble == was?.suspect?.latest_trouble
+  }
+}
+
+// Returns whether each group is as it was, or was free and has an instruction that starts now.
+pub spec fn only_renews(before: State, after: State, now: Moment) -> Bool {
+  every id: Text {
+    after.groups.row(id) == before.groups.row(id)
+      or before.groups.row(id) is some(was)
+        and now >= was.busy_until
+        and after.groups.row(id)?.busy_until == now + 1m
+  }
+}

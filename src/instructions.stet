@@ -3,12 +3,13 @@ import json { Json }
 import server/http { Request, Response }
 import server/verbs { Verbs }
 import ./access { AsCrawler }
+import ./changes { only_notes_turns_and_visits, only_renews }
 import ./pace { Limit }
 import ./paging { Page, PageWanted }
+import ./renewals { renew_instruction }
 import ./rules { recipient }
 import ./shares { Share }
 import ./state { State, database }
-import ./turns { only_notes_visits, only_renews, renew_instruction }
 import ./validity { group_id, is_valid }
 
 // A page ends early once it has this many sites, since other writers wait while it's made.
@@ -74,7 +75,7 @@ fn issue_page(
   now: Moment,
 ) -> Page<Instruction> {
   claim if is_valid(old state) { is_valid(state) }
-  claim has_same_limits(old state, state) and only_notes_visits(old state, state)
+  claim has_same_limits(old state, state) and only_notes_turns_and_visits(old state, state)
   claim only_renews(old state, state, now)
   claim result.items.all_distinct(sent => sent.group)
   claim every sent in result.items {
@@ -97,7 +98,7 @@ fn issue_page(
   ids = territory.from(wanted.from).limit(wanted.limit + 1).keys()
   var items = List<Instruction>(), site_count = 0
   for done, id in ids {
-    invariant only_notes_visits(old state, state) and only_renews(old state, state, now)
+    invariant only_notes_turns_and_visits(old state, state) and only_renews(old state, state, now)
     invariant if is_valid(old state) { is_valid(state) }
     invariant every other: Text {
       state.groups.row(other)?.crawler == (old state).groups.row(other)?.crawler

@@ -7,9 +7,9 @@ import ./grouping
 import ./owners { apply_wishes }
 import ./pace { Limit, Outcome }
 import ./removals
+import ./renewals { renew_instruction }
 import ./shares { Allowance }
 import ./state { Crawler, Owner, State }
-import ./turns
 import ./wishes { Wishes }
 
 pub data World { state: State, now: Moment }
@@ -66,7 +66,7 @@ pub fn World.learn(edit self, site: Str, outcome: Outcome) {
 
 // Asks for an instruction for the site's group, and returns the rates in force, as in "a=30 b=30".
 pub fn World.instruct(edit self, site: Str) -> Text {
-  @change((state, tx) => turns.renew_instruction(edit state, state.site(site).group, tx.now))
+  @change((state, tx) => renew_instruction(edit state, state.site(site).group, tx.now))
   @state.group_of(site).shares_in_force(@now).map(share => "{share.site}={share.visits}").join(" ")
 }
 
