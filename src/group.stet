@@ -202,36 +202,34 @@ pub fn Group.mark_as_cut(edit self) {
   @is_cut = true
 }
 
-pub fn Group.learn(edit self, outcome: Outcome, now: Moment) {
+// Slows the group for trouble. Its limit is only halved once for each instruction.
+pub fn Group.cut(edit self, now: Moment) {
   claim @crawler == old @crawler and @busy_until == old @busy_until
-  claim if outcome is :trouble {
-    @pace.steady_until >= now + 10m
-      and if old @is_cut {
-        @pace.limit == old @pace.limit
-      } else {
-        @pace.limit <= max(old @pace.limit / 2, 1)
-      }
-  } else if @pace != old @pace {
+  claim @shares.is_empty() and @is_cut and @pace.steady_until >= now + 10m
+  claim if old @is_cut {
+    @pace.limit == old @pace.limit
+  } else {
+    @pace.limit <= max(old @pace.limit / 2, 1)
+  }
+
+  claim if not old @is_cut and old @pace.in_use > 0 { @pace.limit <= max(old @pace.in_use / 2, 1) }
+
+  if @is_cut { @pace.hold(now) } else { @pace.slow_down(now) }
+  @mark_as_cut()
+}
+
+// Raises the limit for a healthy visit, if it's ready to rise.
+pub fn Group.recover(edit self, now: Moment) {
+  claim @crawler == old @crawler and @busy_until == old @busy_until
+  claim @shares == old @shares and @is_cut == old @is_cut
+  claim if @pace != old @pace {
     now >= old @pace.steady_until
       and @tried() == old @pace.limit
       and @pace.limit == old @pace.limit + 1
       and @pace.steady_until == now + 1m
   }
 
-  claim if outcome is :trouble { @shares.is_empty() } else { @shares == old @shares }
-  claim @is_cut == (outcome is :trouble or old @is_cut)
-  claim if outcome is :trouble and not old @is_cut and old @pace.in_use > 0 {
-    @pace.limit <= max(old @pace.in_use / 2, 1)
-  }
-
-  match outcome {
-    :healthy => @pace.recover(@tried(), now)
-    :trouble => {
-      @withdraw()
-      if @is_cut { @pace.hold(now) } else { @pace.slow_down(now) }
-      @is_cut = true
-    }
-  }
+  @pace.recover(@tried(), now)
 }
 
 pub fn Group.move_to(edit self, crawler: Str) {

@@ -18,7 +18,7 @@ test "an instruction lasts a minute, and isn't replaced in that time" {
 
 test "a new crawler waits for the old instruction, and then goes at the slower pace" {
   var group = Group("east", noon)
-  group.learn(:trouble, noon)
+  group.cut(noon)
   group.instruct_for("a.example", noon)
   group.move_to("west")
   group.instruct_for("a.example", noon + 59s)
@@ -45,6 +45,6 @@ test "trouble after a merge halves the rate that the busier side was using" {
   group.instruct([Allowance { site: "a.example", ceiling: ours }], 0, noon)
   other.instruct([Allowance { site: "b.example", ceiling: theirs }], 0, noon)
   group.absorb(other, noon)
-  group.learn(:trouble, noon)
+  group.cut(noon)
   expect group.pace.limit == expected
 }

@@ -61,7 +61,7 @@ pub fn record_trouble(edit state: State, name: Str, retry_after: Duration, now: 
 
   var site = state.site(name)
   var group = state.group(site.group)
-  if not spares_group(state, site) { group.learn(:trouble, now) }
+  if not spares_group(state, site) { group.cut(now) }
   if edit site.suspect is some(suspect) {
     suspect.slow_down(now)
   } else {
@@ -105,7 +105,7 @@ pub fn record_healthy(
   if group.crawler != crawler { return }
   may_raise = not state.has_replaced_key(group)
   if may_raise and placement is :same_group {
-    state.edit_group(site.group, stored => stored.learn(:healthy, now))
+    state.edit_group(site.group, stored => stored.recover(now))
   }
 
   edit suspect = site.suspect else return

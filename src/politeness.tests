@@ -40,7 +40,7 @@ fn History.take_step(edit self, step: Step) {
       @take_step(:place(site, servers))
     }
     :trouble(site) => @complain("{site}")
-    :healthy(site) => @world.learn("{site}", :healthy)
+    :healthy(site) => @world.recover("{site}")
     :thrive(site, minutes) => for _ in 0..minutes {
       @take_step(:wait(60))
       @take_step(:fetch(site))

@@ -65,7 +65,7 @@ test "a healthy host gains just one visit each minute, however its addresses cha
     host.world.now += 1m
     for change in changes { host.change(change) }
     _ = host.world.instruct("0")
-    for _ in 0..2 { host.world.learn("0", :healthy) }
+    for _ in 0..2 { host.world.recover("0") }
     host.limit = min(host.limit + 1, 600)
     expect host.world.state.group_of("0").pace.limit == host.limit
   }

@@ -105,8 +105,7 @@ test "an instruction can't be forgotten or replaced early" {
 }
 
 test "a pace can't rise early" {
-  expect broken_by_group_edit(group => group.learn(:healthy, noon + 1h))
-    == "a pace only comes back slowly"
+  expect broken_by_group_edit(group => group.recover(noon + 1h)) == "a pace only comes back slowly"
 }
 
 // Returns a crawler's group with a limit of 60, which was given these rates when `at` came.
@@ -142,7 +141,7 @@ test "a rate in force can fall, but can't rise, be repeated or go to another sit
 // Uses the whole limit, and shows that it's safe.
 fn Group.raise(edit self, now: Moment) {
   @instruct([Allowance { site: "a", ceiling: 600 }], 0, now)
-  @learn(:healthy, now)
+  @recover(now)
 }
 
 test "a limit rises by one, is then held for a minute, and can't rise as its group moves" {
@@ -172,7 +171,7 @@ test "a limit can't rise on an instruction whose key has been replaced" {
   _ = world.instruct("a")
   world.state.crawlers.put("east", Crawler { key_hash: "new", key_number: 1 })
   broken = world.try_change("crawler:east:1", (state, tx) => {
-    state.edit_group(state.site("a").group, group => group.learn(:healthy, tx.now))
+    state.edit_group(state.site("a").group, group => group.recover(tx.now))
   })
 
   expect broken == "a pace only comes back slowly"

@@ -81,7 +81,7 @@ test "a healthy group reaches 600 visits a minute, shared among all its sites" {
   for _ in 60..=600 {
     world.now += 1m
     _ = world.instruct("0")
-    world.learn("0", :healthy)
+    world.recover("0")
   }
 
   shares = world.state.group_of("0").shares

@@ -26,7 +26,7 @@ test "a site that alternates between two servers speeds up, until it moves to an
     world.now += 1m
     world.place("a", ["{minute % 2}"])
     expect world.instruct("a") == "a={60 + minute}"
-    world.learn("a", :healthy)
+    world.recover("a")
   }
 
   world.place("a", ["2"])

@@ -47,7 +47,15 @@ pub fn World.remove(edit self, site: Str) {
   expect @try_change("ops", (state, tx) => removals.remove(edit state, edit tx, site)) == none
 }
 
-pub fn World.trouble(edit self, site: Str) { @learn(site, :trouble) }
+// Cuts the site's group as trouble would, but makes no suspect.
+pub fn World.trouble(edit self, site: Str) {
+  @change((state, tx) => state.edit_group(state.site(site).group, group => group.cut(tx.now)))
+}
+
+// Lets the site's group recover as a healthy visit would.
+pub fn World.recover(edit self, site: Str) {
+  @change((state, tx) => state.edit_group(state.site(site).group, group => group.recover(tx.now)))
+}
 
 // Halves the limit of the site's group this many times, with an instruction before each.
 pub fn World.halve(edit self, site: Str, times: Int) {
@@ -56,12 +64,6 @@ pub fn World.halve(edit self, site: Str, times: Int) {
     @now += 1m
     @trouble(site)
   }
-}
-
-pub fn World.learn(edit self, site: Str, outcome: Outcome) {
-  @change((state, tx) => {
-    state.edit_group(state.site(site).group, group => group.learn(outcome, tx.now))
-  })
 }
 
 // Asks for an instruction for the site's group, and returns the rates in force, as in "a=30 b=30".
@@ -75,7 +77,7 @@ pub fn World.thrive(edit self, site: Str, minutes: Int = 1) {
   for _ in 0..minutes {
     @now += 1m
     _ = @instruct(site)
-    @learn(site, :healthy)
+    @recover(site)
   }
 }
 
@@ -87,7 +89,7 @@ fn thriving_group() -> Group {
   while group.pace.limit < 600 {
     now += 1m
     group.instruct([Allowance { site: "a", ceiling: 600 }], 0, now)
-    group.learn(:healthy, now)
+    group.recover(now)
   }
 
   group.withdraw()
