@@ -13,16 +13,14 @@ pub type Group {
   pub readonly shares: List<Share>,
   // Until this time, some crawler may be following an instruction, even one that was withdrawn.
   pub readonly busy_until: Moment,
-  // The last site in the latest instruction. If the next has room for all, it starts after this
-  // one.
+  // The last site in the latest instruction. `next_turn` says when the next one starts after it.
   pub readonly last_served: Text,
   // Which of the crawler's keys the instruction is for. It counts as withdrawn once that key is
   // replaced. A crawler may have too many groups for one change to clear all their shares.
   pub readonly key_number: Int = 0,
   // Whether trouble has halved the limit since the latest instruction.
   pub readonly is_cut: Bool = false,
-  // What trouble that the group was spared has taken from `shares`. For a rise, it counts as
-  // assigned.
+  // What trouble that the group was spared has taken from `shares`.
   pub readonly spared_visits: Rate = 0,
 }
   claim @shares.sum(share => share.visits) + @spared_visits <= @pace.limit
@@ -39,14 +37,16 @@ pub fn Group.is_busy(self, now: Moment) -> Bool { now < @busy_until }
 
 pub fn Group.instruction_start(self) -> Moment { @busy_until - instruction_time }
 
+// Returns what the latest instruction's rates add up to now, after any lowering or withdrawal.
 pub fn Group.assigned(self) -> Int {
   claim result == @shares.sum(share => share.visits)
 
   @shares.sum(share => Int(share.visits))
 }
 
-// Returns how much of the limit a healthy visit shows to be safe.
-pub fn Group.tried(self) -> Int {
+// The limit only rises when this has reached it. Trouble that the group is spared lowers what's
+// assigned, but not this.
+pub fn Group.counted_toward_rise(self) -> Int {
   claim result == @shares.sum(share => share.visits) + @spared_visits
 
   @assigned() + @spared_visits
@@ -135,8 +135,11 @@ pub fn Group.instruct(edit self, allowances: [Allowance], key_number: Int, now: 
   }
 
   // It assigns the whole limit, unless every site is at its ceiling.
-  claim if starts_one { @pace.in_use == @shares.sum(share => share.visits) }
-  claim if starts_one and @pace.in_use != @pace.limit {
+  claim if starts_one {
+    (@pace.last_given() else 0) == @shares.sum(share => share.visits)
+  }
+
+  claim if starts_one and @pace.last_given() != @pace.limit {
     every i in 0..@shares.size { @shares[i].visits == allowances[i].ceiling }
   }
 
@@ -148,7 +151,7 @@ pub fn Group.instruct(edit self, allowances: [Allowance], key_number: Int, now: 
   @is_cut = false
   @spared_visits = 0
   @shares = divide(@pace.limit, allowances)
-  @pace.note_use(@assigned())
+  @pace.note_given(@assigned())
   @busy_until = now + instruction_time
   @last_served = last.site
   @key_number = key_number
@@ -182,7 +185,7 @@ pub fn Group.cap(edit self, site: Str, ceiling: Rate) {
 
 // Caps a site for its own trouble, which doesn't stop the group's limit from rising.
 pub fn Group.cap_suspect(edit self, site: Str, ceiling: Rate) {
-  claim @tried() == (old self).tried()
+  claim @counted_toward_rise() == (old self).counted_toward_rise()
 
   assigned_before = @assigned()
   @cap(site, ceiling)
@@ -212,7 +215,9 @@ pub fn Group.cut(edit self, now: Moment) {
     @pace.limit <= max(old @pace.limit / 2, 1)
   }
 
-  claim if not old @is_cut and old @pace.in_use > 0 { @pace.limit <= max(old @pace.in_use / 2, 1) }
+  claim if not old @is_cut and (old @pace).last_given() is some(given) {
+    @pace.limit <= max(given / 2, 1)
+  }
 
   if @is_cut { @pace.hold(now) } else { @pace.slow_down(now) }
   @mark_as_cut()
@@ -224,12 +229,12 @@ pub fn Group.recover(edit self, now: Moment) {
   claim @shares == old @shares and @is_cut == old @is_cut
   claim if @pace != old @pace {
     now >= old @pace.steady_until
-      and @tried() == old @pace.limit
+      and @counted_toward_rise() == old @pace.limit
       and @pace.limit == old @pace.limit + 1
       and @pace.steady_until == now + 1m
   }
 
-  @pace.recover(@tried(), now)
+  @pace.recover(@counted_toward_rise(), now)
 }
 
 pub fn Group.move_to(edit self, crawler: Str) {
@@ -240,16 +245,17 @@ pub fn Group.move_to(edit self, crawler: Str) {
   @crawler = crawler
 }
 
-// Returns just its slowdown and its wait, with no record of what its sites were given.
-pub fn Group.unused(self) -> Group {
+// Returns the group with no record of what its sites were given, for a cut to go by.
+pub fn Group.with_nothing_given(self) -> Group {
   var group = copy self
   group.withdraw()
-  group.pace.note_use(0)
+  group.pace.forget_given()
   group
 }
 
-// Takes on the slowdown and the wait of another group, whose servers this one is gaining.
-pub fn Group.absorb(edit self, other: Group, now: Moment) {
+// Takes on another group's slowdown and wait, and stays cut if it was. Use it for a group that's
+// only remembered, by a vacant server or a removed site. For one that still has sites, use `merge`.
+pub fn Group.adopt_slowdown(edit self, other: Group, now: Moment) {
   claim @is_as_gentle_as(old self) and @is_as_gentle_as(other)
   claim @crawler == old @crawler and @pace == slower_of(old @pace, other.pace)
   claim @is_cut == old @is_cut
@@ -263,7 +269,9 @@ pub fn Group.absorb(edit self, other: Group, now: Moment) {
   @busy_until = max(@busy_until, other.busy_until)
 }
 
+// Becomes one with a group whose sites are joining it. The result only counts as cut if both did,
+// so that trouble still halves the limit if it would have halved either's.
 pub fn Group.merge(edit self, other: Group, now: Moment) {
-  @absorb(other, now)
+  @adopt_slowdown(other, now)
   @is_cut = @is_cut and other.is_cut
 }

@@ -30,11 +30,11 @@ test "a new crawler waits for the old instruction, and then goes at the slower p
 test "a merge withdraws the instruction if the other group has one too" {
   var group = Group("east", noon), other = Group("west", noon)
   group.instruct_for("a.example", noon + 10s)
-  group.absorb(other, noon + 20s)
+  group.adopt_slowdown(other, noon + 20s)
   expect group.visits_at(noon + 20s) == 60
 
   other.instruct_for("b.example", noon)
-  group.absorb(other, noon + 20s)
+  group.adopt_slowdown(other, noon + 20s)
   expect group.visits_at(noon + 20s) == 0
   expect group.busy_until == noon + 70s
 }
@@ -44,7 +44,7 @@ test "trouble after a merge halves the rate that the busier side was using" {
   var group = Group("east", noon), other = Group("west", noon)
   group.instruct([Allowance { site: "a.example", ceiling: ours }], 0, noon)
   other.instruct([Allowance { site: "b.example", ceiling: theirs }], 0, noon)
-  group.absorb(other, noon)
+  group.adopt_slowdown(other, noon)
   group.cut(noon)
   expect group.pace.limit == expected
 }

@@ -16,7 +16,7 @@ pub fn merge_groups(edit state: State, ids: [Text], kept_id: Text, take kept: Gr
   for done, id in ids {
     invariant has_same_servers(old state, state) and has_same_troubles(old state, state)
     invariant has_moved_sites(old state, state, ids[..done], kept_id)
-    invariant has_absorbed(old state, state, ids[..done], kept)
+    invariant has_inherited(old state, state, ids[..done], kept)
     invariant groups_only_slow(old state, state) and kept.is_slowed_from(old kept)
 
     if id == kept_id { continue }
@@ -41,7 +41,7 @@ spec fn has_moved_sites(before: State, after: State, ids: [Text], kept_id: Text)
 }
 
 // Returns whether `kept` has the slowdowns and waits of these groups, and the others are unchanged.
-spec fn has_absorbed(before: State, after: State, ids: [Text], kept: Group) -> Bool {
+spec fn has_inherited(before: State, after: State, ids: [Text], kept: Group) -> Bool {
   every id: Text {
     if before.groups.row(id) is some(was) {
       if ids.has(id) { kept.inherits_from(was) } else { after.groups.row(id) == was }

@@ -44,7 +44,7 @@ pub fn record_trouble(edit state: State, name: Str, retry_after: Duration, now: 
     and if is_spared {
       after.differs_only_in_shares(before)
         and after.only_lowers(before, name)
-        and after.tried() == before.tried()
+        and after.counted_toward_rise() == before.counted_toward_rise()
     } else {
       after.keeps_or_withdraws(before)
         and after.is_as_gentle_as(before)
@@ -54,7 +54,7 @@ pub fn record_trouble(edit state: State, name: Str, retry_after: Duration, now: 
   claim state.sites.row(name)?.suspect is some(suspect)
     and suspect.latest_trouble >= now
     and (if was is some(earlier) { suspect.pace.is_no_faster_than(earlier.pace) })
-    and if was?.pace.in_use is some(given) and given > 0 { suspect.pace.limit <= max(given / 2, 1) }
+    and if was?.pace.last_given() is some(given) { suspect.pace.limit <= max(given / 2, 1) }
   claim if retry_after > 0s {
     state.sites.row(name)?.paused_until is some(end) and end >= now + min(retry_after, 24h)
   }
@@ -93,7 +93,9 @@ pub fn record_healthy(
     and after.shares == before.shares
     and after.pace.steady_until >= before.pace.steady_until
     and if after.pace.limit > before.pace.limit {
-      before.crawler == crawler and after.tried() >= before.pace.limit and placement is :same_group
+      before.crawler == crawler
+        and after.counted_toward_rise() >= before.pace.limit
+        and placement is :same_group
     }
 
   claim if placement is :regrouped { identical(state, old state) }

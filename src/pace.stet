@@ -13,16 +13,16 @@ pub type Limit = Int where 1 <= it <= max_limit
 
 pub type Pace {
   pub readonly limit: Limit,
-  // What the latest instruction added up to. Owners' ceilings can keep it far below the limit.
-  pub readonly in_use: Rate,
+  // This is how `last_given` is stored.
+  given_or_zero: Rate,
   // The limit doesn't rise before this.
   pub readonly steady_until: Moment,
 }
 
-pub Pace is store.Row
+pub Pace is store.Row { given_or_zero as "in_use" }
 
 pub fn Pace.new(now: Moment, limit: Limit = starting_limit) -> Pace {
-  Pace { limit, in_use: 0, steady_until: now + wait_between_raises }
+  Pace { limit, given_or_zero: 0, steady_until: now + wait_between_raises }
 }
 
 pub type Outcome = healthy | trouble
@@ -36,17 +36,27 @@ pub fn outcome_of(is_refused: Bool, response_time: Duration?) -> Outcome? {
   if (try response_time) >= slow_response { :trouble } else { :healthy }
 }
 
-pub fn Pace.note_use(edit self, total: Rate) { @in_use = total }
+// Returns what the latest instruction gave when it was made, even if it has since been lowered,
+// withdrawn or ended. Returns none if nothing has been given.
+pub fn Pace.last_given(self) -> Limit? {
+  claim (result else 0) == @given_or_zero
+
+  Limit.of(@given_or_zero)
+}
+
+pub fn Pace.note_given(edit self, visits: Rate) { @given_or_zero = visits }
+
+pub fn Pace.forget_given(edit self) { @given_or_zero = 0 }
 
 pub fn Pace.lower_limit(edit self, limit: Limit) { @limit = min(@limit, limit) }
 
-// This halves the rate that was really in use, since halving an unused limit would slow nothing.
+// Ceilings can keep what's given so far below the limit that halving the limit would slow nothing.
 pub fn Pace.slow_down(edit self, now: Moment) {
   claim @limit == 1 or 2 * @limit <= old @limit
-  claim if old @in_use > 0 { @limit == 1 or 2 * @limit <= old @in_use }
+  claim if (old self).last_given() is some(given) { @limit == 1 or 2 * @limit <= given }
   claim @steady_until >= now + 10m and @steady_until >= old @steady_until
 
-  troubling_rate = if @in_use == 0 { @limit } else { min(@limit, @in_use) }
+  troubling_rate = min(@limit, @last_given() else @limit)
   @limit = max(troubling_rate / 2, 1)
   @hold(now)
 }
@@ -56,14 +66,15 @@ pub fn Pace.hold(edit self, now: Moment) {
 }
 
 // A healthy visit says nothing about a limit that isn't all assigned, so that one stays as it is.
-pub fn Pace.recover(edit self, assigned: Int, now: Moment) {
-  claim if now >= old @steady_until and assigned >= old @limit and old @limit < 600 {
+// The caller says how many visits count as assigned.
+pub fn Pace.recover(edit self, counted_toward_rise: Int, now: Moment) {
+  claim if now >= old @steady_until and counted_toward_rise >= old @limit and old @limit < 600 {
     @limit == old @limit + 1 and @steady_until == now + 1m
   } else {
     self == old self
   }
 
-  if now < @steady_until or assigned < @limit or @limit == max_limit { return }
+  if now < @steady_until or counted_toward_rise < @limit or @limit == max_limit { return }
   @limit += 1
   @steady_until = now + wait_between_raises
 }
@@ -77,13 +88,13 @@ pub fn slower_of(a: Pace, b: Pace) -> Pace {
   claim result.limit == a.limit or result.limit == b.limit
   claim result.steady_until == a.steady_until or result.steady_until == b.steady_until
 
-  // Trouble halves the rate in use, and a side that was idle mustn't hide the other's.
-  claim result.in_use >= a.in_use and result.in_use >= b.in_use
-  claim result.in_use == a.in_use or result.in_use == b.in_use
+  // Trouble halves what was last given, and a side that was idle mustn't hide the other's.
+  claim result.given_or_zero >= a.given_or_zero and result.given_or_zero >= b.given_or_zero
+  claim result.given_or_zero == a.given_or_zero or result.given_or_zero == b.given_or_zero
 
   Pace {
     limit: min(a.limit, b.limit),
-    in_use: max(a.in_use, b.in_use),
+    given_or_zero: max(a.given_or_zero, b.given_or_zero),
     steady_until: max(a.steady_until, b.steady_until),
   }
 }

@@ -16,7 +16,7 @@ test "each cut halves the limit, down to one visit a minute" {
 
 test "trouble under a low ceiling halves the rate in use" {
   var pace = Pace(noon)
-  pace.note_use(10)
+  pace.note_given(10)
   pace.slow_down(noon)
   expect pace.limit == 5
 }

@@ -68,7 +68,7 @@ pub fn restore(edit state: State, name: Str, has_started_group: Bool, now: Momen
   joined = state.site(name)
   state.sites.put(name, Site { ..removed.site, group: joined.group, servers: joined.servers })
   state.edit_group(joined.group, group => {
-    group.absorb(removed.group, now)
+    group.adopt_slowdown(removed.group, now)
 
     // Otherwise, trouble could halve its limit twice for one instruction.
     if has_started_group and removed.group.is_cut { group.mark_as_cut() }

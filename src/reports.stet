@@ -76,9 +76,9 @@ pub fn record(edit state: State, edit tx: Tx, crawler: Str, report: Report) {
       and end >= old tx.now + min(Duration.from_seconds(seconds), 24h)
   }
 
-  claim if succeeds and is_trouble and earlier_suspect is some(was) and was.pace.in_use > 0 {
+  claim if succeeds and is_trouble and earlier_suspect?.pace.last_given() is some(given) {
     state.sites.row(report.site)?.suspect is some(suspect)
-      and suspect.pace.limit <= max(was.pace.in_use / 2, 1)
+      and suspect.pace.limit <= max(given / 2, 1)
   }
 
   // More trouble at one of a few suspects costs no other site anything.
@@ -123,7 +123,7 @@ pub fn record(edit state: State, edit tx: Tx, crawler: Str, report: Report) {
         and state.groups.row(id) is some(group)
         and group.pace.limit > was.pace.limit {
       was.crawler == crawler
-        and group.tried() >= was.pace.limit
+        and group.counted_toward_rise() >= was.pace.limit
         and report.response_ms is not none
         and not is_trouble
         and state.sites.row(report.site)?.group == id

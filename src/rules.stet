@@ -235,7 +235,7 @@ fn recovers_slowly(before: Group, after: Group, now: Moment) -> Bool {
 
   if after.pace.is_no_faster_than(before.pace) { return true }
   after.crawler == before.crawler
-    and after.tried() >= before.pace.limit
+    and after.counted_toward_rise() >= before.pace.limit
     and now >= before.pace.steady_until
     and after.pace.limit == before.pace.limit + 1
     and after.pace.steady_until >= now + 1m

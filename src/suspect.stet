@@ -5,7 +5,7 @@ import ./pace { Limit, Pace, Rate }
 const wait_to_clear = 1h
 
 pub type Suspect {
-  // Its `in_use` is what the site was last given as a suspect, or 0 if it has been given nothing.
+  // Its `last_given` only covers the site's time as a suspect.
   pub readonly pace: Pace,
   // Whether that was less than its limit at the time, so that the limit wasn't holding it back.
   pub readonly had_room: Bool,
@@ -19,7 +19,7 @@ pub Suspect is store.Row
 pub fn Suspect.new(group_limit: Limit, site_count: Int, now: Moment) -> Suspect {
   require site_count > 0
   claim (result.pace.limit - 1) * site_count < group_limit <= result.pace.limit * site_count
-  claim result.pace.in_use == 0 and not result.had_room and result.latest_trouble == now
+  claim result.pace.last_given() is none and not result.had_room and result.latest_trouble == now
 
   var pace = Pace(now, limit: group_limit.ceil_div(site_count))
   pace.hold(now)
@@ -27,13 +27,13 @@ pub fn Suspect.new(group_limit: Limit, site_count: Int, now: Moment) -> Suspect 
 }
 
 pub fn Suspect.note_given(edit self, visits: Rate) {
-  @pace.note_use(visits)
+  @pace.note_given(visits)
   @had_room = visits < @pace.limit
 }
 
 // This halves what was given and not the limit, so that one instruction's trouble only counts once.
 pub fn Suspect.slow_down(edit self, now: Moment) {
-  if @pace.in_use > 0 { @pace.lower_limit(max(@pace.in_use / 2, 1)) }
+  if @pace.last_given() is some(given) { @pace.lower_limit(max(given / 2, 1)) }
   @pace.hold(now)
   @latest_trouble = max(@latest_trouble, now)
 }

@@ -110,7 +110,8 @@ fn occupy_server(
   }
 
   // A cut still goes by what the group's own sites were given.
-  claim group.pace.in_use == old group.pace.in_use and group.is_cut == old group.is_cut
+  claim group.pace.last_given() == (old group).pace.last_given()
+    and group.is_cut == old group.is_cut
 
   // A pace that was learned on other servers says nothing about what an unknown one can take.
   vacancy = state.vacancies.get(server) else {
@@ -128,7 +129,10 @@ fn occupy_server(
   }
 
   is_returning = arrival.comes_from_old_group(state, vacancy)
-  if not is_returning { group.absorb(vacancy.group.unused(), now) }
+  if not is_returning {
+    group.adopt_slowdown(vacancy.group.with_nothing_given(), now)
+  }
+
   top_limit = if is_returning { one_above(vacancy.share()) } else { vacancy.share() }
   group.lower_limit(top_limit)
   top_limit
