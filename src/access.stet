@@ -38,7 +38,8 @@ pub fn holder_of(state: State, key_hash: Str) -> (Text, Int)? {
 }
 
 // Replies to idempotency keys are stored by the caller's id, so each of a crawler's keys needs its
-// own, or it could be sent an earlier key's instructions.
+// own, or it could be sent an earlier key's instructions. Key 0 has the id that crawlers had before
+// keys were numbered, so that the replies stored for them then are still found.
 fn crawler_id(name: Str, key_number: Int) -> Text {
   if key_number == 0 { "{crawler_prefix}{name}" } else { "{crawler_prefix}{name}:{key_number}" }
 }

@@ -1,5 +1,6 @@
-// The rules that every change has to follow, whichever route or job made it. `State.rules`
-// applies them, and a change that breaks one isn't saved.
+// The rules that every change has to follow, whichever route or job made it. `State.rules` has them
+// all proved. It also runs those that aren't spec functions, and doesn't save a change that breaks
+// one of them. The three that are spec functions never run.
 import ./access { operator_role, owns }
 import ./group { Group }
 import ./shares { Share }
@@ -72,7 +73,9 @@ pub fn only_owners_change_wishes(before: State, after: State, user_id: Str) -> B
   after.wishes.all_changes(before.wishes, (site, _, _) => owns(before, user_id, site))
 }
 
-// `sites_keep_slowdown` lets a site go nowhere else but to this table.
+// `sites_keep_slowdown` lets a site go nowhere else but to this table. Anyone may edit an undated
+// row, whose site is already removed, because `date_old_removals` does so at startup with no
+// caller.
 pub fn only_operators_remove_sites(before: State, after: State, role: Int) -> Bool {
   role == operator_role
     or after.removed_sites.all_changes(before.removed_sites, (_, was, removed) => {

@@ -115,6 +115,9 @@ pub State is saved_state.Stored {
     }
   }
 
+  // `keeps_rule` and `guard_rule` both refuse a change that breaks their rule, and differ only in
+  // its proof. A `keeps_rule` is proved whatever data the change starts from. A `guard_rule` is
+  // proved on the line below it, and only if that data was valid.
   fn rules(before: State, after: State, edit tx: Tx) {
     // A new table won't compile until it's listed here. Give it a rule if it needs one.
     State {
