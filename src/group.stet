@@ -201,6 +201,8 @@ pub fn Group.lower_limit(edit self, limit: Limit) {
 
 // Until its next instruction, trouble won't halve its limit.
 pub fn Group.mark_as_cut(edit self) {
+  claim @is_cut and @shares.is_empty() and @keeps_or_withdraws(old self) and @pace == old @pace
+
   @withdraw()
   @is_cut = true
 }
@@ -219,8 +221,9 @@ pub fn Group.cut(edit self, now: Moment) {
     @pace.limit <= max(given / 2, 1)
   }
 
+  @withdraw()
   if @is_cut { @pace.hold(now) } else { @pace.slow_down(now) }
-  @mark_as_cut()
+  @is_cut = true
 }
 
 // Raises the limit for a healthy visit, if it's ready to rise.

@@ -12,7 +12,9 @@ import ./splits { leave }
 import ./state { State }
 import ./turns { back_of_line }
 import ./vacancies { Arrival, occupy }
-import ./validity { group_id, group_row, is_grouped, is_valid, latest_group, rates_are_for_members }
+import ./validity {
+  group_id, group_row, is_grouped, is_unconnected, is_valid, latest_group, rates_are_for_members,
+}
 
 // A merge or a split rewrites every site on its smaller side, which may be a whole large host.
 pub const route_options = http.Options { cpu: 20s, memory: 2 << 30 }
@@ -57,6 +59,7 @@ pub fn place(edit state: State, edit tx: Tx, name: Str, servers: List<Text>) -> 
 
   forget_if_due(edit state, name, tx.now)
   starts_group = servers.all(server => state.first_site_on(server) is none)
+  prove if starts_group { is_unconnected(state, name, servers) }
   _ = join(edit state, edit tx, name, servers, former_ids: [])
   restore(edit state, name, starts_group, tx.now)
   :regrouped
@@ -86,6 +89,12 @@ fn join(
     if other != name {
       (state.sites.row(other) is none) == ((old state).sites.row(other) is none)
     }
+  }
+
+  claim if is_unconnected(old state, name, servers) {
+    result is not :regrouped
+      and group_id(state, name) is some(id)
+      and (old state).groups.row(id) is none
   }
 
   ids = state.connected_groups(name, servers)

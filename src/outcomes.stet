@@ -100,11 +100,13 @@ pub fn record_healthy(
 
   claim if placement is :regrouped { identical(state, old state) }
 
-  // Sites that have just joined a group weren't visited at its pace, so it may not be safe.
-  if placement is :regrouped { return }
   var site = state.site(name)
   group = state.group(site.group)
   if group.crawler != crawler { return }
+
+  // Sites that have just joined a group weren't visited at its pace, so it may not be safe.
+  if placement is :regrouped { return }
+
   may_raise = not state.has_replaced_key(group)
   if may_raise and placement is :same_group {
     state.edit_group(site.group, stored => stored.recover(now))

@@ -74,8 +74,7 @@ pub fn only_owners_change_wishes(before: State, after: State, user_id: Str) -> B
 }
 
 // `sites_keep_slowdown` lets a site go nowhere else but to this table. Anyone may edit an undated
-// row, whose site is already removed, because `date_old_removals` does so at startup with no
-// caller.
+// row, whose site is already removed, because `date_old_removals` does so with no caller.
 pub fn only_operators_remove_sites(before: State, after: State, role: Int) -> Bool {
   role == operator_role
     or after.removed_sites.all_changes(before.removed_sites, (_, was, removed) => {

@@ -13,7 +13,7 @@ import ./rules {
 }
 import ./site { Site }
 import ./vacancies { Vacancy, VacancyIndexes }
-import ./validity { group_id, is_grouped, is_on, is_valid }
+import ./validity { group_id, is_grouped, is_on, is_unconnected, is_valid }
 import ./wishes { Wishes }
 
 const name_letters = ascii_set_where(c => c is 'a'..='z' | '0'..='9' | '-')
@@ -264,6 +264,8 @@ pub fn State.connected_groups(self, name: Str, servers: [Text]) -> List<Text> {
       group_id(self, other) is some(id) and result.has(id)
     }
   }
+
+  claim if is_unconnected(self, name, servers) { result.is_empty() }
 
   var ids = List<Text>()
   if @sites.get(name) is some(site) { ids.push(site.group) }

@@ -92,6 +92,13 @@ fn next_by_name(
 
     members = state.sites.all_with_key(it => it.group, id)
     rows = if has_wrapped { members.through(last_served) } else { members.after(last_served) }
+
+    // The two passes divide the group between them.
+    prove every name: Text {
+      rows.rows_left().has(name)
+        == (group_id(state, name) == id and (name <= last_served) == has_wrapped)
+    }
+
     for row in rows {
       invariant allowances.all_distinct(allowance => allowance.site)
       invariant every allowance in allowances { not _rest.rows_left().has(allowance.site) }

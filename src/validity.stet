@@ -36,6 +36,13 @@ pub spec fn latest_group(state: State, name: Str, now: Moment) -> Group? {
   }
 }
 
+// Returns whether the site is new, and would be the only one on these servers.
+pub spec fn is_unconnected(state: State, name: Str, servers: [Text]) -> Bool {
+  state.sites.row(name) is none and every other: Text, server: Text {
+    if servers.has(server) { not is_on(state, other, server) }
+  }
+}
+
 pub spec fn has_one_group_per_server(state: State) -> Bool {
   every a: Text, b: Text, server: Text {
     if is_on(state, a, server) and is_on(state, b, server) {
