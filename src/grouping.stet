@@ -24,8 +24,9 @@ pub type Placement =
   | same_group
   // The same, but the group already has the highest limit that its new servers allow it for now.
   | same_group_without_room
-  // The site is new, has changed groups, or has merged another group into its own.
-  | regrouped
+  // The site is new, or has split off into a group with another id.
+  | other_group
+  | merged
 
 // Records that the site is on these servers, and no longer on any others.
 pub fn place(edit state: State, edit tx: Tx, name: Str, servers: List<Text>) -> Placement {
@@ -33,7 +34,11 @@ pub fn place(edit state: State, edit tx: Tx, name: Str, servers: List<Text>) -> 
   claim if is_grouped(old state) { is_grouped(state) and sites_only_slow(old state, state) }
   claim if is_valid(old state) { is_valid(state) }
   claim if (old state).sites.row(name)?.servers == servers { identical(state, old state) }
-  claim if result is not :regrouped { only_splits(old state, state) }
+  claim if result is not :merged { only_splits(old state, state) }
+  claim if result is :same_group | :same_group_without_room {
+    group_id(state, name) == group_id(old state, name)
+  }
+
   claim has_same_latest_troubles(old state, state, old tx.now)
   claim state.sites.row(name)?.servers == servers
   claim state.removed_sites.differs_only_at((old state).removed_sites, name)
@@ -53,16 +58,15 @@ pub fn place(edit state: State, edit tx: Tx, name: Str, servers: List<Text>) -> 
 
     // This comes first, so that the sites left behind never merge with those on the new servers.
     former_ids = leave(edit state, edit tx, name, servers)
-    placement = join(edit state, edit tx, name, servers, former_ids)
-    return if state.site(name).group == site.group { placement } else { :regrouped }
+    return join(edit state, edit tx, name, servers, former_ids)
   }
 
   forget_if_due(edit state, name, tx.now)
   starts_group = servers.all(server => state.first_site_on(server) is none)
   prove if starts_group { is_unconnected(state, name, servers) }
-  _ = join(edit state, edit tx, name, servers, former_ids: [])
+  placement = join(edit state, edit tx, name, servers, former_ids: [])
   restore(edit state, name, starts_group, tx.now)
-  :regrouped
+  placement
 }
 
 // Puts the site on the servers, and merges all the groups that it connects. `former_ids` is what
@@ -79,7 +83,7 @@ fn join(
   claim has_same_troubles(old state, state)
   claim if rates_are_for_members(old state) { rates_are_for_members(state) }
   claim every other: Text {
-    if result is not :regrouped and group_id(old state, other) is some(id) {
+    if result is not :merged and group_id(old state, other) is some(id) {
       group_id(state, other) == id
     }
   }
@@ -91,8 +95,12 @@ fn join(
     }
   }
 
+  claim if result is :same_group | :same_group_without_room {
+    group_id(state, name) == former_ids.first()
+  }
+
   claim if is_unconnected(old state, name, servers) {
-    result is not :regrouped
+    result is not :merged
       and group_id(state, name) is some(id)
       and (old state).groups.row(id) is none
   }
@@ -104,7 +112,10 @@ fn join(
   has_room = occupy(edit state, servers, arrival, edit kept, tx.now)
   merge_groups(edit state, ids, kept_id, kept, tx.now)
   put_in_group(edit state, name, servers, kept_id, tx.now)
-  if ids.size > 1 { :regrouped } else if has_room { :same_group } else { :same_group_without_room }
+
+  if ids.size > 1 { return :merged }
+  if former_ids.first() != kept_id { return :other_group }
+  if has_room { :same_group } else { :same_group_without_room }
 }
 
 fn start_group(edit state: State, edit tx: Tx) -> Text {

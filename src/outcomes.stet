@@ -98,14 +98,14 @@ pub fn record_healthy(
         and placement is :same_group
     }
 
-  claim if placement is :regrouped { identical(state, old state) }
+  claim if placement is :other_group | :merged { identical(state, old state) }
 
   var site = state.site(name)
   group = state.group(site.group)
   if group.crawler != crawler { return }
 
   // Sites that have just joined a group weren't visited at its pace, so it may not be safe.
-  if placement is :regrouped { return }
+  if placement is :other_group | :merged { return }
 
   may_raise = not state.has_replaced_key(group)
   if may_raise and placement is :same_group {

@@ -8,7 +8,7 @@ import ./pace { limit_for_part }
 import ./parts { all_in_group, drop_reconnected, smaller_parts }
 import ./state { State }
 import ./vacancies { vacate }
-import ./validity { is_grouped, is_valid, rates_are_for_members }
+import ./validity { group_id, is_grouped, is_valid, rates_are_for_members }
 
 // Takes the site off all but its next servers, and splits its group unless those hold it together.
 // Returns the ids of the groups that its group has become, starting with the old id.
@@ -16,6 +16,7 @@ pub fn leave(edit state: State, edit tx: Tx, name: Str, next_servers: [Text]) ->
   claim groups_only_slow(old state, state) and keeps_groups(old state, state)
   claim if is_grouped(old state) { is_grouped(state) and sites_only_slow(old state, state) }
   claim if is_valid(old state) { rates_are_for_members(state) }
+  claim result.first() == group_id(old state, name)
   claim only_splits(old state, state) and has_same_troubles(old state, state)
   claim if is_grouped(old state) {
     leaves_other_groups(old state, state, (old state).site(name).group)
@@ -54,6 +55,7 @@ pub fn leave(edit state: State, edit tx: Tx, name: Str, next_servers: [Text]) ->
     invariant if is_grouped(old state) { is_grouped(state) and sites_only_slow(old state, state) }
     invariant if is_valid(old state) { rates_are_for_members(state) }
     invariant if is_grouped(old state) { leaves_other_groups(old state, state, site.group) }
+    invariant ids.first() == site.group
     invariant every id in ids { id == site.group or (old state).groups.row(id) is none }
 
     prove if is_grouped(old state) { all_in_group(unsplit, part, site.group) }
