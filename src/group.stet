@@ -1,6 +1,6 @@
 // A group of sites that share servers: who crawls it, how fast, and what that crawler was told.
 import server/store
-import ./pace { Limit, Outcome, Pace, Rate, slower_of }
+import ./pace { Limit, Pace, Rate, slower_of }
 import ./shares { Allowance, Share, divide, is_even }
 
 // Rates count visits in a minute, so a share is also all the visits that one instruction allows.

@@ -5,7 +5,7 @@ import ./fixtures { noon }
 import ./group { Group }
 import ./grouping
 import ./owners { apply_wishes }
-import ./pace { Limit, Outcome }
+import ./pace { Limit }
 import ./removals
 import ./renewals { renew_instruction }
 import ./shares { Allowance }
